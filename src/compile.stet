@@ -1,0 +1,133 @@
+// Adds shapes to a matcher. It works from a shape's end to its start: each function is given
+// `next`, the node that matches all that follows its piece, and returns a node that matches the
+// piece and then that.
+import ./matcher { Edge, Goal, Matcher, Node, NodeId }
+import ./shapes { Piece, Run, hex_digits, unreserved }
+
+// Returns the goal that a link reaches if it fits `shape`.
+pub fn add_shape(edit matcher: Matcher, shape: [Piece]) -> Goal {
+  goal = matcher.starts.size
+  first = add_pieces(edit matcher, shape, Node { goal })
+  start = store(edit matcher, first)
+  matcher.starts.push(start)
+  goal
+}
+
+fn add_pieces(edit matcher: Matcher, pieces: [Piece], next: Node) -> Node {
+  var rest = next
+  for piece in reverse pieces {
+    rest = match piece {
+      :literal(text) => add_literal(edit matcher, text, rest)
+      :one_of(words) => add_choice(edit matcher, words, rest)
+      :run(run) => add_run(edit matcher, run, rest)
+      :encoded_text => add_encoded_text(edit matcher, rest)
+      :optional(inner) => either(add_pieces(edit matcher, inner, rest), rest)
+    }
+  }
+
+  rest
+}
+
+fn add_literal(edit matcher: Matcher, text: [u8], next: Node) -> Node {
+  var rest = next
+  for byte in reverse text { rest = add_char(edit matcher, only(byte), rest) }
+  rest
+}
+
+fn add_choice(edit matcher: Matcher, words: [Text], next: Node) -> Node {
+  var choice = Node {}
+  for word in words {
+    choice = either(choice, add_literal(edit matcher, word, next))
+  }
+
+  choice
+}
+
+fn add_encoded_text(edit matcher: Matcher, next: Node) -> Node {
+  again = store(edit matcher, next)
+  last_digit = Node { edges: [Edge { chars: hex_digits, to: again }] }
+  digits = add_char(edit matcher, hex_digits, last_digit)
+  escape = add_char(edit matcher, only('%'), digits)
+  first = either(Node { edges: [Edge { chars: unreserved, to: again }] }, escape)
+  matcher.nodes[again].edges.extend(first.edges)
+  first
+}
+
+// There's a node for each count of characters read. A run with no `max` loops at its last one.
+fn add_run(edit matcher: Matcher, run: Run, next: Node) -> Node {
+  top = run.max else run.min
+  var counts = List<NodeId>()
+  for count in 0..=top {
+    counts.push(store(edit matcher, if count >= run.min { next } else { Node {} }))
+  }
+
+  for count, node in counts {
+    if node_after(run, counts, count) is some(to) {
+      matcher.nodes[node].edges.push(Edge { chars: run.chars, to })
+    }
+  }
+
+  if run.except.is_empty() { return matcher.nodes[counts[0]] }
+  add_exceptions(edit matcher, run, counts, next)
+}
+
+// Returns where one more character leads, once a run has `count` of them.
+fn node_after(run: Run, counts: [NodeId], count: Size) -> NodeId? {
+  if run.max is none { counts[min(count + 1, run.min)] } else { counts.get(count + 1) }
+}
+
+// Adds a node for each prefix of an excepted word. A link leaves those for the plain `counts` at
+// the first character that no such word goes on with.
+fn add_exceptions(edit matcher: Matcher, run: Run, counts: [NodeId], next: Node) -> Node {
+  var prefixes = Map<List<u8>, Prefix>()
+  prefixes[List<u8>()] = Prefix {}
+  for word in run.except {
+    if not word.bytes.all(byte => run.chars.has(byte)) or word.size > (run.max else word.size) {
+      continue  // The run can't spell this word anyway.
+    }
+
+    for size, byte in word.bytes {
+      prefixes[word.bytes[..size]].next_bytes.push_unique(byte)
+      _ = prefixes.get_or_insert(word.bytes[..=size], Prefix {})
+    }
+
+    prefixes[word.bytes].is_word = true
+  }
+
+  var ids = Map<List<u8>, NodeId>()
+  for text, prefix in prefixes {
+    can_end = text.size >= run.min and not prefix.is_word
+    ids[text] = store(edit matcher, if can_end { next } else { Node {} })
+  }
+
+  for text, prefix in prefixes {
+    edit edges = matcher.nodes[ids[text]].edges
+    for byte in prefix.next_bytes {
+      edges.push(Edge { chars: only(byte), to: ids[text + [byte]] })
+    }
+
+    if node_after(run, counts, text.size) is some(to) {
+      edges.push(Edge { chars: run.chars.without(prefix.next_bytes), to })
+    }
+  }
+
+  matcher.nodes[ids[List<u8>()]]
+}
+
+type Prefix { next_bytes: List<u8> = [], is_word: Bool = false }
+
+fn add_char(edit matcher: Matcher, chars: AsciiSet, take next: Node) -> Node {
+  Node { edges: [Edge { chars, to: store(edit matcher, next) }] }
+}
+
+// Both nodes have to belong to one shape, since the result has only one goal.
+fn either(take a: Node, b: Node) -> Node {
+  Node { edges: a.edges + b.edges, goal: a.goal else b.goal }
+}
+
+fn store(edit matcher: Matcher, take node: Node) -> NodeId {
+  matcher.nodes.push(node)
+  matcher.nodes.size - 1
+}
+
+fn only(byte: u8) -> AsciiSet { ascii_set([Ascii(byte)]) }
