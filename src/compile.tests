@@ -1,4 +1,5 @@
 import ./model
+import ./samples { SampleShape }
 
 fn goals_for(matcher: Matcher, link: Str) -> List<Goal> {
   var position = matcher.starts
@@ -23,45 +24,10 @@ test "encoded text has only whole escapes" {
   expect not accepts([:encoded_text], each("", "%", "%2", "%2g", "a/b"))
 }
 
-// Generated pieces use few characters, so that they often overlap.
-table Word | text: Str {
-  empty    | ""
-  a        | "a"
-  b        | "b"
-  aa       | "aa"
-  ab       | "ab"
-  aba      | "aba"
-  percent  | "%"
-}
-
-type Small = Int where 0 <= it <= 3
-
-type Sample =
-  | literal(Word)
-  | one_of([Word; 2])
-  | run(chars: Word, min: Small, extra: Small?, except: List<Word>)
-  | encoded_text
-  | optional(Word, Word)
-
-fn Sample.piece(self) -> Piece {
-  match self {
-    :literal(word) => :literal(word.text)
-    :one_of(words) => :one_of(words.map(word => Text(word.text)))
-    :run(chars, min, extra, except) => :run(Run {
-      chars: ascii_set_where(c => chars.text.bytes.has(c)),
-      min,
-      max: extra.map(more => min + more),
-      except: except.map(word => Text(word.text)),
-    })
-    :encoded_text => :encoded_text
-    :optional(first, second) => :optional([:literal(first.text), :literal(second.text)])
-  }
-}
-
 test "shapes that share a matcher each fit just the links that the model says" (
-  samples: [[Sample?; 3]; 2],
+  samples: [SampleShape; 2],
 ) {
-  shapes = samples.map(row => row.filter_map(sample => sample?.piece()))
+  shapes = samples.map(sample => sample.shape())
   var matcher = Matcher {}
   goals = shapes.map(shape => add_shape(edit matcher, shape))
   for link in model.all_texts("ab%", 5) {

@@ -31,5 +31,8 @@ pub fn Matcher.step(self, position: [NodeId], byte: u8) -> Position {
 
 // Returns the goals of the shapes that a link fits, if it ends at `position`.
 pub fn Matcher.goals_at(self, position: [NodeId]) -> List<Goal> {
-  position.filter_map(node => @nodes[node].goal)
+  var goals = position.filter_map(node => @nodes[node].goal)
+  goals.sort()
+  goals.dedup()  // A link may fit one shape in several ways.
+  goals
 }

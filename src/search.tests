@@ -1,0 +1,47 @@
+import ./compile
+import ./model
+import ./samples { SampleShape }
+import ./shapes { Run, Shape }
+
+fn matcher_of(shapes: [Shape]) -> Matcher {
+  var matcher = Matcher {}
+  for shape in shapes { _ = compile.add_shape(edit matcher, shape) }
+  matcher
+}
+
+fn goals_by_model(patterns: [Shape], link: [u8]) -> List<Goal> {
+  var goals = List<Goal>()
+  for goal, pattern in patterns {
+    if model.fits(pattern, link) { goals.push(goal) }
+  }
+
+  goals
+}
+
+test "finds the one link in a billion that a pattern fits" {
+  template: Shape = [:run(Run { chars: ascii_set("0123456789"), min: 1 })]
+  pattern: Shape = [:literal("314159265")]
+  found = examples(matcher_of([template]), matcher_of([pattern]))
+  expect found[0] == Example { link: "1".bytes, goals: [] }
+  expect found.filter(example => example.goals == [0]).map(example => example.link)
+    == [copy "314159265".bytes]
+}
+
+test "every example is real, and every short link has an example like it" (
+  sample: SampleShape,
+  samples: [SampleShape; 3],
+) {
+  template = sample.shape()
+  patterns = samples.map(each_sample => each_sample.shape())
+  found = examples(matcher_of([template]), matcher_of(patterns))
+  for example in found {
+    expect model.fits(template, example.link)
+    expect example.goals == goals_by_model(patterns, example.link)
+  }
+
+  for link in model.all_texts("ab%", 5) {
+    if not model.fits(template, link) { continue }
+    goals = goals_by_model(patterns, link)
+    expect found.any(example => example.goals == goals and example.link.size <= link.size)
+  }
+}
