@@ -1,0 +1,58 @@
+import ./model
+
+fn declared(definition: Str) -> Shape {
+  var types = Types.built_in()
+  types.declare("mine", definition.words().list())
+  types.shape_of("mine")
+}
+
+fn refusal(definition: Str) -> Text {
+  _ = declared(definition) catch e { return e.message }
+  "accepted"
+}
+
+fn is_a(name: Str, value: Str) -> Bool { model.fits(Types.built_in().shape_of(name), value) }
+
+test "the built-in types" {
+  expect is_a("int", each("0", "007", "12345678901234567890123"))
+  expect not is_a("int", each("", "-1", "1a"))
+  expect is_a("slug", each("a", "my-post-2", "7"))
+  expect not is_a("slug", each("", "A", "a_b"))
+  expect is_a("text", "Caf%C3%A9_1.~-")
+  expect not is_a("text", each("", "a/b", "@a"))
+  expect is_a("uuid", "123e4567-e89b-12d3-A456-426614174000")
+  expect not is_a("uuid", "123e4567-e89b-12d3-a456-42661417400")
+}
+
+test "a type can list its values" {
+  expect declared("one of posts likes") == [:one_of(["posts", "likes"])]
+}
+
+test "a type can give its characters, lengths and exceptions" {
+  chars = ascii_set("abc_-")
+  expect declared("[a-c_-]") == [:run(Run { chars, min: 1 })]
+  expect declared("[-_a-c] 8") == [:run(Run { chars, min: 8, max: 8 })]
+  expect declared("[a-c_-] 3..") == [:run(Run { chars, min: 3 })]
+  expect declared("[a-c_-] except a") == [:run(Run { chars, min: 1, except: ["a"] })]
+  expect declared("[a-c_-] 1..1000 except ab c")
+    == [:run(Run { chars, min: 1, max: 1000, except: ["ab", "c"] })]
+}
+
+test "a mistaken definition is refused" {
+  expect refusal(each("", "one of", "a-z")).starts_with("expected `one of")
+  expect refusal(each("[]", "[a-z")).starts_with("expected characters")
+  expect refusal(each("[a/]", "[%]", "[é]", "[A-z]", "[^a]")).contains("may only have")
+  expect refusal(each("[z-a]", "[a] 5..4")).contains("backwards")
+  expect refusal(each("[a] 0", "[a] ..5", "[a] 1..1001", "[a] x")).starts_with("expected lengths")
+  expect refusal("[a] 1 2").starts_with("expected only")
+  expect refusal("[a] except") == "expected words after `except`"
+  expect refusal(each("one of a/b", "[a-z] except Help")).contains("can't hold")
+}
+
+test "a type's name has to be new, and a blank's type has to be known" {
+  var types = Types.built_in()
+  expect types.declare("int", ["[0-9]"]) fails Mistake { message: "there's already a type `int`" }
+  expect types.shape_of("number") fails Mistake {
+    message: "there's no type `number`; so far there are int, slug, text, uuid",
+  }
+}
