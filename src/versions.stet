@@ -1,0 +1,84 @@
+// App versions, and the conditions that decide which of them are sent a link.
+import ./mistake { Mistake }
+
+// The parts of a number such as 5.10.2, without zeros at the end. So 5 equals 5.0, and the
+// ordinary order of lists is the order of versions.
+pub type Number = List<Int>
+
+pub type Users = Int where it >= 0
+
+// `name` is the number as the file spells it.
+pub data Version { platform: Text, name: Text, number: Number, users: Users }
+
+pub table Relation | symbol: Str {
+  below            | "<"
+  at_most          | "<="
+  exactly          | "="
+  other_than       | "!="
+  at_least         | ">="
+  above            | ">"
+}
+
+pub data Bound { relation: Relation, number: Number }
+
+// The versions of one platform that meet all of the bounds.
+pub data Condition { platform: Text, bounds: List<Bound> }
+
+// A link with no conditions goes to every version. Otherwise, one of them has to hold.
+pub fn is_sent_to(version: Version, conditions: [Condition]) -> Bool {
+  conditions.is_empty() or conditions.any(condition => condition.holds_for(version))
+}
+
+fn Condition.holds_for(self, version: Version) -> Bool {
+  @platform == version.platform and @bounds.all(bound => bound.holds_for(version.number))
+}
+
+fn Bound.holds_for(self, number: Number) -> Bool {
+  match @relation {
+    :below => number < @number
+    :at_most => number <= @number
+    :exactly => number == @number
+    :other_than => number != @number
+    :at_least => number >= @number
+    :above => number > @number
+  }
+}
+
+pub fn read_number(text: Str) -> Number {
+  var number = List<Int>()
+  for part in text.split('.') {
+    number.push(whole_number(part)
+      else fail Mistake { message: "expected a version such as 5.10.2, but found `{text}`" })
+  }
+
+  while number.last() == 0 { _ = number.pop() }
+  number
+}
+
+// Reads 12000 or 12,000.
+pub fn read_users(text: Str) -> Users {
+  if whole_number(text.replace(",", "")) is some(count) {
+    if not text.has(',') or text == count.with_commas() { return count }
+  }
+
+  fail Mistake { message: "expected a count of users such as 12,000, but found `{text}`" }
+}
+
+fn whole_number(text: Str) -> Int? { Int.of(try text.to_u64()) }
+
+// Reads words such as `>= 5.0 and < 7`, or none at all.
+pub fn read_bounds(words: [Str]) -> List<Bound> {
+  if words.is_empty() { return [] }
+  words.split_where(word => word == "and").map(bound => read_bound(bound))
+}
+
+fn read_bound(words: [Str]) -> Bound {
+  if words is [symbol, number]
+      and Relation.all.first_where(r => r.symbol == symbol) is some(relation) {
+    return Bound { relation, number: read_number(number) }
+  }
+
+  fail Mistake {
+    message: "expected bounds such as `>= 5.0 and < 7`, with spaces around <, <=, =, !=, >= or >",
+  }
+}

@@ -1,0 +1,48 @@
+fn version(platform: Str, name: Str) -> Version {
+  Version { platform, name, number: read_number(name), users: 1 }
+}
+
+fn condition(platform: Str, bounds: Str) -> Condition {
+  Condition { platform, bounds: read_bounds(bounds.words().list()) }
+}
+
+fn let_through(bounds: Str) -> Text {
+  names = ["0", "4.9", "4.10", "5", "5.0.0", "5.0.1", "10"]
+  names.filter(name => is_sent_to(version("ios", name), [condition("ios", bounds)])).join(" ")
+}
+
+test "versions are compared as numbers, part by part" {
+  expect let_through("< 5.0") == "0 4.9 4.10"
+  expect let_through("<= 5.0") == "0 4.9 4.10 5 5.0.0"
+  expect let_through("= 5.0") == "5 5.0.0"
+  expect let_through("!= 5.0") == "0 4.9 4.10 5.0.1 10"
+  expect let_through(">= 5.0") == "5 5.0.0 5.0.1 10"
+  expect let_through("> 5.0") == "5.0.1 10"
+  expect let_through("> 4.9 and < 10 and != 5") == "4.10 5.0.1"
+  expect let_through("") == "0 4.9 4.10 5 5.0.0 5.0.1 10"
+}
+
+test "any one condition is enough, but only for its own platform" {
+  conditions = [condition("ios", "< 2"), condition("ios", "> 8"), condition("android", ">= 5")]
+  expect is_sent_to(version("ios", each("1", "9")), conditions)
+  expect is_sent_to(version("android", "5"), conditions)
+  expect not is_sent_to(version("ios", "5"), conditions)
+  expect not is_sent_to(version("web", "9"), conditions)
+}
+
+test "a link with no conditions goes to everyone" { expect is_sent_to(version("web", "1"), []) }
+
+test "a mistaken version or bound is refused" {
+  expect read_number(each("", "5.", "v5", "5-beta", "-1", "9223372036854775808")) fails Mistake {
+    ..,
+  }
+
+  expect condition("ios", each(">=5", "5", "== 5", "> 5 and", "> 5 < 7")) fails Mistake { .. }
+}
+
+test "commas in a count have to separate thousands" {
+  expect read_users(each("1234567", "1,234,567")) == 1_234_567
+  expect read_users(each("1,5", ",1", "-1", "1.5", "12k", "9223372036854775808")) fails Mistake {
+    ..,
+  }
+}
