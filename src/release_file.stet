@@ -1,0 +1,166 @@
+// Reads a release file, whose format README.md describes.
+import ./address
+import ./blanks { Types }
+import ./mistake { Mistake }
+import ./release { App, Release, Template }
+import ./versions { Condition, Number, Users, Version }
+
+// `line` is none if the fault is in the file as a whole.
+pub data Refusal { line: Int?, message: Text }
+
+// What each kind of line looks like.
+table Keyword | form: Str {
+  type        | "type NAME DEFINITION"
+  link        | "link NAME TEMPLATE"
+  opens       | "opens SCREEN [or SCREEN]..."
+  send        | "send to PLATFORM [BOUNDS]"
+  app         | "app PLATFORM"
+  version     | "version NUMBER has COUNT users"
+  pattern     | "pattern PATTERN opens SCREEN"
+}
+
+// The block that the next lines belong to.
+type Block = link | app
+
+type Reader {
+  release: Release = Release {},
+  types: Types = Types.built_in(),
+  block: Block? = none,
+  line: Int = 0,
+  link_lines: Map<Text, Int> = Map(),
+  version_lines: Map<(Text, Number), Int> = Map(),
+  send_lines: Map<Text, Int> = Map(),  // where each platform is first sent to
+  total_users: Users = 0,
+}
+
+pub fn read(text: Str) -> Release {
+  var reader = Reader {}
+  for line in text.lines() {
+    reader.line += 1
+    words = line.words().list()
+    comment = words.find_where(word => word.starts_with("#")) else words.size
+    reader.read_line(words[..comment]) catch e {
+      fail Refusal { line: reader.line, message: e.message }
+    }
+  }
+
+  reader.check_complete()
+  take reader.release
+}
+
+fn Reader.read_line(edit self, words: [Str]) {
+  match words {
+    [] => {}
+    ["type", name, ..] => {
+      @types.declare(name, words[2..])
+      @block = none
+    }
+    ["link", name, template] => @start_link(name, template)
+    ["opens", _, ..] => @add_screens(words[1..])
+    ["send", "to", platform, ..] => @add_condition(platform.lower_ascii(), words[3..])
+    ["app", platform] => @start_app(platform.lower_ascii())
+    ["version", number, "has", count, "users" | "user"] => @add_version(number, count)
+    ["pattern", pattern, "opens", screen] => @add_pattern(pattern, screen)
+    [first, ..] => fail malformed(Keyword.from_name(first) else fail unknown_keyword(first))
+  }
+}
+
+fn malformed(keyword: Keyword) -> Mistake { Mistake { message: "expected `{keyword.form}`" } }
+
+fn unknown_keyword(word: Str) -> Mistake {
+  known = Keyword.all.map(keyword => keyword.name).join(", ")
+  Mistake { message: "a line can't start with `{word}`, but only with one of {known}" }
+}
+
+fn Reader.start_link(edit self, name: Str, template: Str) {
+  if @link_lines.get(name) is some(first) {
+    fail Mistake { message: "line {first} already has a link named `{name}`" }
+  }
+
+  shape = address.read_template(template, @types)
+  @link_lines[name] = @line
+  @release.templates.push(Template(name, template, @line, shape))
+  @block = :link
+}
+
+fn Reader.add_screens(edit self, words: [Str]) {
+  edit template = @open_link()
+  for choice in words.split_where(word => word == "or") {
+    [screen] = choice else fail malformed(:opens)
+    template.screens.push_unique(screen)
+  }
+}
+
+fn Reader.add_condition(edit self, platform: Str, bounds: [Str]) {
+  @open_link().conditions.push(Condition { platform, bounds: versions.read_bounds(bounds) })
+  line = @line
+  _ = @send_lines.get_or_insert(platform, line)
+}
+
+fn Reader.start_app(edit self, platform: Str) {
+  @release.apps.push(App { platform, line: @line })
+  @block = :app
+}
+
+fn Reader.add_version(edit self, name: Str, count: Str) {
+  platform = @open_app().platform
+  number = versions.read_number(name)
+  users = versions.read_users(count)
+
+  // Its users would be counted twice.
+  if @version_lines.get((platform, number)) is some(first) {
+    fail Mistake { message: "line {first} already has {platform} {name}" }
+  }
+
+  @version_lines[(platform, number)] = @line
+  @total_users = @total_users.checked_add(users)
+    else fail Mistake { message: "the users add up to more than {Int.max_value().with_commas()}" }
+  @open_app().versions.push(Version { platform, name, number, users })
+}
+
+fn Reader.add_pattern(edit self, pattern: Str, screen: Str) {
+  shapes = address.read_pattern(pattern, @types)
+  line = @line
+  @open_app().add_pattern(pattern, screen, line, shapes)
+}
+
+fn Reader.open_link(self) -> edit Template fails Mistake {
+  if @block != :link {
+    fail Mistake { message: "this line belongs under a `link` line" }
+  }
+
+  @release.templates[@release.templates.size - 1]
+}
+
+fn Reader.open_app(self) -> edit App fails Mistake {
+  if @block != :app {
+    fail Mistake { message: "this line belongs under an `app` line" }
+  }
+
+  @release.apps[@release.apps.size - 1]
+}
+
+// Refuses the gaps that would otherwise let a release pass without being checked.
+fn Reader.check_complete(self) {
+  if @release.templates.is_empty() {
+    fail Refusal { line: none, message: "there's no `link` line" }
+  }
+
+  if @release.apps.is_empty() {
+    fail Refusal { line: none, message: "there's no `app` line" }
+  }
+
+  if @release.templates.first_where(template => template.screens.is_empty()) is some(template) {
+    fail Refusal { line: template.line, message: "this link has no `opens` line" }
+  }
+
+  if @release.apps.first_where(app => app.versions.is_empty()) is some(app) {
+    fail Refusal { line: app.line, message: "this app has no `version` line" }
+  }
+
+  for platform, line in @send_lines {
+    if not @release.apps.any(app => app.platform == platform) {
+      fail Refusal { line, message: "there's no `app {platform}`" }
+    }
+  }
+}

@@ -1,0 +1,98 @@
+import tasks
+
+const sample = """
+  # Release 9
+  type tab one of posts likes
+
+  link profile /u/\{name:slug}/\{tab:tab}#top  # from the share button
+    opens Profile or Person
+    send to ios >= 5 and < 7
+    send to web
+
+  app ios
+    version 5.0 has 1,200 users
+    version 5.1 has 1 user
+    pattern /u/** opens Profile
+    pattern /search?q=*&in=\{tab:tab} opens Search
+
+  app web
+    version 1 has 0 users
+  """
+
+fn refusal(text: Str) -> Text {
+  _ = read(text) catch e { return "{e.line else 0}: {e.message}" }
+  "accepted"
+}
+
+// The sample has 16 lines.
+fn refusal_of_more(lines: Str) -> Text { refusal("{sample}\n{lines}") }
+
+test "reads every kind of line" {
+  release = read(sample)
+  expect release.templates.size == 1
+  template = release.templates[0]
+  expect (template.name, template.address) == ("profile", `/u/{name:slug}/{tab:tab}#top`)
+  expect template.screens == ["Profile", "Person"]
+  expect template.conditions.map(c => "{c.platform} {c.bounds.size}") == ["ios 2", "web 0"]
+  expect release.apps.map(
+    app => app.versions.map(v => "{v.platform} {v.name} {v.users}").join(", ")
+  ) == ["ios 5.0 1200, ios 5.1 1", "web 1 0"]
+  expect release.apps[0].patterns.map(p => "{p.line} {p.screen} {p.goals}")
+    == ["12 Profile [0]", "13 Search [1, 2]"]
+}
+
+test "a file from Windows reads the same" {
+  expect read("\u{feff}" + sample.replace("\n", "\r\n")) == read(sample)
+}
+
+test "iOS and ios are one platform" {
+  expect read(sample.replace("app ios", "app iOS").replace("to ios", "to IOS")) == read(sample)
+}
+
+test "a malformed line is refused" {
+  expect refusal_of_more("route /a").starts_with("17: a line can't start with `route`")
+  expect refusal_of_more("pattern /a -> A") == "17: expected `pattern PATTERN opens SCREEN`"
+  expect refusal_of_more("version 2") == "17: expected `version NUMBER has COUNT users`"
+  expect refusal_of_more("link a /a\nopens A B") == "18: expected `opens SCREEN [or SCREEN]...`"
+  expect refusal_of_more("link a /a\nsend ios") == "18: expected `send to PLATFORM [BOUNDS]`"
+  expect refusal_of_more(`link a /{a:b}`).starts_with("17: there's no type `b`")
+}
+
+test "a line outside its block is refused" {
+  expect refusal_of_more(each("opens A", "send to ios"))
+    == "17: this line belongs under a `link` line"
+  expect refusal_of_more(each("link a /a", "type a [a]") + "\npattern /a opens A")
+    == "18: this line belongs under an `app` line"
+  expect refusal("version 1 has 1 user") == "1: this line belongs under an `app` line"
+}
+
+test "a version or a link can only be listed once" {
+  expect refusal_of_more("app ios\nversion 5.0.0 has 3 users")
+    == "18: line 10 already has ios 5.0.0"
+  expect refusal_of_more("version 5.0 has 3 users") == "accepted"  // That's web 5.0.
+  expect refusal_of_more("link profile /p") == "17: line 4 already has a link named `profile`"
+}
+
+test "the users have to fit in a number" {
+  expect refusal_of_more("version 2 has {Int.max_value() - 1201} users") == "accepted"
+  expect refusal_of_more("version 2 has {Int.max_value() - 1200} users")
+    .starts_with("17: the users add up to more than")
+}
+
+test "a gap that would let a release pass unchecked is refused" {
+  expect refusal("") == "0: there's no `link` line"
+  expect refusal("link a /a\nopens A") == "0: there's no `app` line"
+  expect refusal_of_more("link a /a") == "17: this link has no `opens` line"
+  expect refusal_of_more("app android") == "17: this app has no `version` line"
+  expect refusal_of_more("link a /a\nopens A\nsend to iso") == "19: there's no `app iso`"
+}
+
+test "a damaged file is read or refused, without a panic or a hang" (position: u16, new_byte: u8?) {
+  var input = copy sample.bytes
+  index = Int(position) % input.size
+  if new_byte is some(byte) { input[index] = byte } else { input.truncate(index) }
+  _ = tasks.isolated(
+    limits: tasks.Limits { cpu: :total(1s), memory: 1 << 28 },
+    () => refusal(input.utf8_lossy()),
+  )
+}
