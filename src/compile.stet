@@ -97,7 +97,7 @@ fn add_exceptions(edit matcher: Matcher, run: Run, counts: [NodeId], next: Node)
   var ids = Map<List<u8>, NodeId>()
   for text, prefix in prefixes {
     can_end = text.size >= run.min and not prefix.is_word
-    ids[text] = store(edit matcher, if can_end { next } else { Node {} })
+    ids[copy text] = store(edit matcher, if can_end { next } else { Node {} })
   }
 
   for text, prefix in prefixes {
@@ -121,7 +121,7 @@ fn add_char(edit matcher: Matcher, chars: AsciiSet, take next: Node) -> Node {
 }
 
 // Both nodes have to belong to one shape, since the result has only one goal.
-fn either(take a: Node, b: Node) -> Node {
+fn either(take a: Node, take b: Node) -> Node {
   Node { edges: a.edges + b.edges, goal: a.goal else b.goal }
 }
 

@@ -33,22 +33,25 @@ type Reader {
   total_users: Users = 0,
 }
 
-pub fn read(text: Str) -> Release {
+pub fn read(file: [u8]) -> Release {
   var reader = Reader {}
-  for line in text.lines() {
+  for line in (file.strip_prefix("\u{feff}") else file).split('\n') {
     reader.line += 1
-    words = line.words().list()
-    comment = words.find_where(word => word.starts_with("#")) else words.size
-    reader.read_line(words[..comment]) catch e {
-      fail Refusal { line: reader.line, message: e.message }
-    }
+    reader.read_line(line) catch e { fail Refusal { line: reader.line, message: e.message } }
   }
 
   reader.check_complete()
   take reader.release
 }
 
-fn Reader.read_line(edit self, words: [Str]) {
+fn Reader.read_line(edit self, line: [u8]) {
+  text = line.utf8() else fail Mistake { message: "this line isn't UTF-8" }
+  words = text.words().list()
+  comment = words.find_where(word => word.starts_with("#")) else words.size
+  @read_words(words[..comment])
+}
+
+fn Reader.read_words(edit self, words: [Str]) {
   match words {
     [] => {}
     ["type", name, ..] => {

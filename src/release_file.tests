@@ -19,7 +19,7 @@ const sample = """
     version 1 has 0 users
   """
 
-fn refusal(text: Str) -> Text {
+fn refusal(text: [u8]) -> Text {
   _ = read(text) catch e { return "{e.line else 0}: {e.message}" }
   "accepted"
 }
@@ -50,6 +50,7 @@ test "iOS and ios are one platform" {
 }
 
 test "a malformed line is refused" {
+  expect refusal(['\n', 0xff]) == "2: this line isn't UTF-8"
   expect refusal_of_more("route /a").starts_with("17: a line can't start with `route`")
   expect refusal_of_more("pattern /a -> A") == "17: expected `pattern PATTERN opens SCREEN`"
   expect refusal_of_more("version 2") == "17: expected `version NUMBER has COUNT users`"
@@ -93,6 +94,6 @@ test "a damaged file is read or refused, without a panic or a hang" (position: u
   if new_byte is some(byte) { input[index] = byte } else { input.truncate(index) }
   _ = tasks.isolated(
     limits: tasks.Limits { cpu: :total(1s), memory: 1 << 28 },
-    () => refusal(input.utf8_lossy()),
+    () => refusal(input),
   )
 }

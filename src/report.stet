@@ -1,0 +1,72 @@
+// Checks every template of a release, and puts the verdicts into words.
+import printf
+import ./check { AppVerdict, Outcome, Verdict }
+import ./release { App, Release, Template }
+
+pub data Report { text: Text, failed_links: Size }
+
+pub fn report(release: Release) -> Report {
+  var lines = List<Text>(), failed_links = 0
+  for template in release.templates {
+    verdict = check.check_template(template, release.apps)
+    if verdict.exposed_users > 0 { failed_links += 1 }
+    lines.append(template_lines(template, verdict, release.apps))
+  }
+
+  lines.push(
+    "Failing links: {failed_links.with_commas()} of {release.templates.size.with_commas()}"
+  )
+
+  // Names come from the file, and may hold anything but spaces.
+  text = lines.map(line => printf.replace_control_chars(line) + "\n").join("")
+  Report { text, failed_links }
+}
+
+fn template_lines(template: Template, verdict: Verdict, apps: [App]) -> List<Text> {
+  var lines: List<Text> = [headline(template, verdict)]
+  if verdict.exposed_users > 0 {
+    lines.push(
+      "  line {template.line}: {template.address} should open {template.screens.join(" or ")}"
+    )
+  }
+
+  for index, app_verdict in verdict.apps {
+    shown = app_verdict.outcomes.filter(outcome => outcome.is_failure())
+    if shown.is_empty() { continue }
+    lines.push("  {recipients_text(apps[index], app_verdict)}")
+    for outcome in shown { lines.append(outcome_lines(outcome, apps[index])) }
+  }
+
+  lines.push("")
+  lines
+}
+
+fn headline(template: Template, verdict: Verdict) -> Text {
+  reached = verdict.reached_users.with_noun("user")
+  if verdict.exposed_users > 0 {
+    "FAIL {template.name}: {verdict.exposed_users.with_commas()} of {reached} exposed"
+  } else if verdict.reached_users > 0 {
+    "ok {template.name}: sent to {reached}"
+  } else {
+    "unsent {template.name}: no version in use is sent this link"
+  }
+}
+
+fn recipients_text(app: App, verdict: AppVerdict) -> Text {
+  names = verdict.recipients.map(version => version.name).join(", ")
+  "{app.platform} {names} ({verdict.users().with_noun("user")})"
+}
+
+fn outcome_lines(outcome: Outcome, app: App) -> List<Text> {
+  link = outcome.link.utf8() else panic("a matcher only reads ASCII")
+  winner = app.patterns[outcome.winner else return ["    no screen: {link} matches no pattern"]]
+  var lines: List<Text> = [
+    "    wrong screen: {link} opens {winner.screen}",
+    "      captured by line {winner.line}: {winner.address}",
+  ]
+  if outcome.intended is some(index) {
+    lines.push("      stolen from line {app.patterns[index].line}: {app.patterns[index].address}")
+  }
+
+  lines
+}
