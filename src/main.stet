@@ -1,4 +1,4 @@
-// linkcheck FILE
+// linkcheck [--all] FILE
 //
 // Reads a release file and prints its report. This is the only module that uses ports.
 import cli
@@ -11,6 +11,7 @@ import ./report { report }
 // wrong screen or none.
 data Options {
   file: cli.FileOrDash,  // the release file, or - for standard input
+  all: Bool,             // also list the patterns that open the right screen
 }
 
 Options is cli.Cli { file as "FILE" }
@@ -42,7 +43,7 @@ fn main() -> u8 {
     return stop(:bad_input, refusal_text(options.file.text(), refusal))
   }
 
-  found = report(release)
+  found = report(release, options.all)
   io.with_stdout(print => print(found.text)) catch e {
     return stop(:output_lost, "the report is incomplete: {e}")
   }

@@ -48,6 +48,30 @@ test "a wrong screen isn't a theft if no later pattern is right" with scenarios 
   })
 }
 
+test "--all lists every pattern that can capture a template" with scenarios {
+  input = one_app
+    + "pattern /b opens B\npattern /* opens A\npattern /** opens C\n"
+    + "link a /\{name:slug}\nopens A"
+  stdout = """
+    FAIL a: 1 of 1 user exposed
+      line 7: /\{name:slug} should open A
+      ios 1 (1 user)
+        right screen: /a opens A
+          captured by line 3: /a
+        wrong screen: /b opens B
+          captured by line 4: /b
+          stolen from line 5: /*
+        right screen: /c opens A
+          captured by line 5: /*
+
+    Failing links: 1 of 1
+
+    """
+  with_tool(() => {
+    expect run_command("--all -", input: input) == CommandResult { exit_code: 1, stdout }
+  })
+}
+
 test "a name can't send control characters to the terminal" with scenarios {
   with_tool(() => {
     expect run_command("-", input: one_app + "link \u{1b}[2J /a\nopens A").stdout

@@ -5,12 +5,13 @@ import ./release { App, Release, Template }
 
 pub data Report { text: Text, failed_links: Size }
 
-pub fn report(release: Release) -> Report {
+// With `shows_all`, it also lists the patterns that capture a link and open a right screen.
+pub fn report(release: Release, shows_all: Bool) -> Report {
   var lines = List<Text>(), failed_links = 0
   for template in release.templates {
     verdict = check.check_template(template, release.apps)
     if verdict.exposed_users > 0 { failed_links += 1 }
-    lines.append(template_lines(template, verdict, release.apps))
+    lines.append(template_lines(template, verdict, release.apps, shows_all))
   }
 
   lines.push(
@@ -22,16 +23,21 @@ pub fn report(release: Release) -> Report {
   Report { text, failed_links }
 }
 
-fn template_lines(template: Template, verdict: Verdict, apps: [App]) -> List<Text> {
+fn template_lines(
+  template: Template,
+  verdict: Verdict,
+  apps: [App],
+  shows_all: Bool,
+) -> List<Text> {
   var lines: List<Text> = [headline(template, verdict)]
-  if verdict.exposed_users > 0 {
+  if shows_all or verdict.exposed_users > 0 {
     lines.push(
       "  line {template.line}: {template.address} should open {template.screens.join(" or ")}"
     )
   }
 
   for index, app_verdict in verdict.apps {
-    shown = app_verdict.outcomes.filter(outcome => outcome.is_failure())
+    shown = app_verdict.outcomes.filter(outcome => shows_all or outcome.is_failure())
     if shown.is_empty() { continue }
     lines.push("  {recipients_text(apps[index], app_verdict)}")
     for outcome in shown { lines.append(outcome_lines(outcome, apps[index])) }
@@ -60,11 +66,12 @@ fn recipients_text(app: App, verdict: AppVerdict) -> Text {
 fn outcome_lines(outcome: Outcome, app: App) -> List<Text> {
   link = outcome.link.utf8() else panic("a matcher only reads ASCII")
   winner = app.patterns[outcome.winner else return ["    no screen: {link} matches no pattern"]]
+  label = if outcome.is_failure() { "wrong screen" } else { "right screen" }
   var lines: List<Text> = [
-    "    wrong screen: {link} opens {winner.screen}",
+    "    {label}: {link} opens {winner.screen}",
     "      captured by line {winner.line}: {winner.address}",
   ]
-  if outcome.intended is some(index) {
+  if outcome.intended is some(index) and outcome.is_failure() {
     lines.push("      stolen from line {app.patterns[index].line}: {app.patterns[index].address}")
   }
 
