@@ -1,16 +1,46 @@
 // Adds shapes to a matcher. It works from a shape's end to its start: each function is given
 // `next`, the node that matches all that follows its piece, and returns a node that matches the
 // piece and then that.
-import ./matcher { Edge, Goal, Matcher, Node, NodeId }
+import ./matcher { Edge, Goal, Matcher, Node, NodeId, root }
 import ./shapes { Piece, Run, hex_digits, unreserved }
 
 // Returns the goal that a link reaches if it fits `shape`.
 pub fn add_shape(edit matcher: Matcher, shape: [Piece]) -> Goal {
-  goal = matcher.starts.size
-  first = add_pieces(edit matcher, shape, Node { goal })
-  start = store(edit matcher, first)
-  matcher.starts.push(start)
+  goal = matcher.shape_count
+  matcher.shape_count += 1
+  if shape is [:literal(prefix), ..] and prefix.bytes.last() is some(last) {
+    rest = add_pieces(edit matcher, shape[1..], Node { goal })
+    branch = add_char(edit matcher, only(last), rest)
+    fork = shared_node(edit matcher, prefix.bytes[..prefix.size - 1])
+    matcher.nodes[fork].edges.extend(branch.edges)
+  } else {
+    first = add_pieces(edit matcher, shape, Node { goal })
+    start = store(edit matcher, first)
+    matcher.starts.push(start)
+  }
+
   goal
+}
+
+// Returns the shared node that `prefix` leads to, adding it if it's new. Most of an app's patterns
+// begin with the same scheme and host, and this way a search reads those once for all of them.
+fn shared_node(edit matcher: Matcher, prefix: [u8]) -> NodeId {
+  var node = root
+  for byte in prefix {
+    known = matcher.nodes[node].edges.first_where(edge => {
+      edge.chars.has(byte) and matcher.nodes[edge.to].is_shared
+    })
+
+    if known is some(edge) {
+      node = edge.to
+    } else {
+      to = store(edit matcher, Node { is_shared: true })
+      matcher.nodes[node].edges.push(Edge { chars: only(byte), to })
+      node = to
+    }
+  }
+
+  node
 }
 
 fn add_pieces(edit matcher: Matcher, pieces: [Piece], next: Node) -> Node {
@@ -103,7 +133,7 @@ fn add_exceptions(edit matcher: Matcher, run: Run, counts: [NodeId], next: Node)
   for text, prefix in prefixes {
     edit edges = matcher.nodes[ids[text]].edges
     for byte in prefix.next_bytes {
-      edges.push(Edge { chars: only(byte), to: ids[text + [byte]] })
+      edges.push(Edge { chars: only(byte), to: ids[copy text + [byte]] })
     }
 
     if node_after(run, counts, text.size) is some(to) {

@@ -19,6 +19,14 @@ test "a run keeps to its lengths, and leaves out its exceptions" {
   expect not accepts([handle], each("", "a", "ab", "bbb", "aaaa", "ac"))
 }
 
+test "shapes that begin alike share nodes, but not goals" {
+  var matcher = Matcher {}
+  for text in ["/ab", "/a", "/abc", "/ab"] { _ = add_shape(edit matcher, [:literal(text)]) }
+  expect ["/", "/a", "/ab", "/abc"].map(link => "{goals_for(matcher, link)}")
+    == ["[]", "[1]", "[0, 3]", "[2]"]
+  expect matcher.step(matcher.starts, '/').size == 1
+}
+
 test "encoded text has only whole escapes" {
   expect accepts([:encoded_text], each("a", "%2F", "caf%c3%a9-1"))
   expect not accepts([:encoded_text], each("", "%", "%2", "%2g", "a/b"))

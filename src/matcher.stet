@@ -8,9 +8,19 @@ pub type Goal = Size
 
 pub data Edge { chars: AsciiSet, to: NodeId }
 
-// A link that ends at a node with a goal fits that goal's shape.
-pub data Node { edges: List<Edge> = [], goal: Goal? = none }
-pub data Matcher { nodes: List<Node> = [], starts: List<NodeId> = [] }
+pub data Node {
+  edges: List<Edge> = [],
+  goal: Goal? = none,       // a link that ends here fits that goal's shape
+  is_shared: Bool = false,  // several shapes may pass through it
+}
+
+pub const root: NodeId = 0
+
+pub data Matcher {
+  nodes: List<Node> = [Node { is_shared: true }],
+  starts: List<NodeId> = [root],
+  shape_count: Size = 0,
+}
 
 // All the nodes that some link leads to.
 pub type Position = List<NodeId>

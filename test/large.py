@@ -1,0 +1,50 @@
+#!/usr/bin/env python3
+"""Runs a large release through the built program: 200 templates, and 400 versions that each have
+their own list of about 200 patterns. The counts that it has to print follow from how it's made."""
+import os
+import random
+import re
+import subprocess
+import time
+
+rng = random.Random(1)
+HOST = "https://chirp.example"
+sections = sorted({"".join(rng.choices("abcdefghijklmnop", k=8)) for _ in range(195)})
+ENDINGS = ["{id:int}", "{id:uuid}", "{name:handle}/posts/{id:int}", "{q:text}?tab={tab:slug}"]
+addresses = {name: f"{HOST}/{name}/{rng.choice(ENDINGS)}" for name in sections}
+lines = ["type handle [a-zA-Z0-9_] 1..30"]
+exposed = {}
+
+for name, address in addresses.items():
+    lines += [f"link {name} {address}", f"opens {name}"]
+    exposed[name] = 0
+
+# These are the costly ones, since a handle can begin like any section's name.
+profiles = [f"profile{n}" for n in range(5)]
+for name in profiles:
+    lines += [f"link {name} {HOST}/{{user:handle}}?from={name}", "opens Profile"]
+    exposed[name] = 0
+
+for number in range(400):
+    users = rng.randrange(1, 1_000_000)
+    known = [name for name in sections if rng.random() < 0.99]
+    rng.shuffle(known)
+    patterns = [f"pattern {addresses[name]} opens {name}" for name in known]
+    patterns.append(f"pattern {HOST}/{{user}} opens Profile")
+    if number % 10 == 0:
+        patterns.insert(0, f"pattern {HOST}/settings opens Settings")
+        for name in profiles:
+            exposed[name] += users
+    for name in set(sections) - set(known):
+        exposed[name] += users
+    lines += ["app ios", f"version 1.{number} has {users} users"] + patterns
+
+with open("large.links", "w") as file:
+    file.write("\n".join(lines))
+
+started = time.monotonic()
+run = subprocess.run([os.environ["PROGRAM"], "large.links"], capture_output=True, text=True)
+print(f"checked in {time.monotonic() - started:.1f} s")
+assert run.returncode == 1, run.stderr
+printed = re.findall(r"^FAIL (\S+): ([\d,]+) of", run.stdout, re.MULTILINE)
+assert printed == [(name, f"{count:,}") for name, count in exposed.items() if count > 0]
