@@ -1,6 +1,8 @@
 // A template has endlessly many links, but they lead to only finitely many positions in two
 // matchers. Visiting each pair of positions once covers every link.
-import ./matcher { Goal, Matcher, Position }
+import ./matcher { Goal, Matcher, NodeId, Position, step_extends_link }
+
+part proofs/search
 
 // A link of the template, and the goals of all the patterns' shapes that it fits.
 pub data Example { link: List<u8>, goals: List<Goal> }
@@ -21,8 +23,31 @@ fn plain_bytes_then_others() -> List<u8> {
 // Returns a link for each way in which the template's links can fit the patterns, shortest first.
 // Several may have the same goals.
 pub fn examples(template: Matcher, patterns: Matcher) -> List<Example> {
+  // Every example is real.
+  claim every example in result {
+    template.accepts(example.link) and patterns.are_goals_of(example.goals, example.link)
+  }
+
+  // Every link of the template fits just the same shapes as one of the examples.
+  claim every link: [u8] {
+    if template.accepts(link) {
+      any example in result { patterns.are_goals_of(example.goals, link) }
+    }
+  }
+
   var found = List<Example>()
-  for visit in visit_all(template, patterns) {
+  visits = visit_all(template, patterns)
+  for done, visit in visits {
+    invariant every example in found {
+      template.accepts(example.link) and patterns.are_goals_of(example.goals, example.link)
+    }
+
+    invariant every link: [u8] {
+      if template.accepts(link) and is_visited(template, patterns, visits[..done], link) {
+        any example in found { patterns.are_goals_of(example.goals, link) }
+      }
+    }
+
     if not template.goals_at(visit.pair.template).is_empty() {
       found.push(Example { link: visit.link, goals: patterns.goals_at(visit.pair.patterns) })
     }
@@ -31,23 +56,76 @@ pub fn examples(template: Matcher, patterns: Matcher) -> List<Example> {
   found
 }
 
-// A breadth-first search, whose queue is `visits[done..]`.
+// A breadth-first search, whose queue is the visits from `done` on.
 fn visit_all(template: Matcher, patterns: Matcher) -> List<Visit> {
+  claim are_real(template, patterns, result)
+  claim every link: [u8] {
+    if template.accepts(link) { is_visited(template, patterns, result, link) }
+  }
+
   start = Pair { template: template.starts, patterns: patterns.starts }
-  var visits: List<Visit> = [Visit { link: [], pair: start }]
-  var seen = Set<Pair>(), done = 0
-  seen.add(start)
-  while done < visits.size {
-    from = visits[done]
-    for byte in byte_order {
-      in_template = template.step(from.pair.template, byte)
-      if in_template.is_empty() { continue }
-      pair = Pair { template: in_template, patterns: patterns.step(from.pair.patterns, byte) }
-      if seen.add(pair) { visits.push(Visit { link: from.link + [byte], pair }) }
+  var search = Search { visits: [Visit { link: [], pair: start }], seen: Set.of([start]) }, done = 0
+  while done < search.visits.size {
+    invariant 0 <= done <= search.visits.size and is_covered(template, patterns, search.seen, [])
+    invariant are_real(template, patterns, search.visits)
+    invariant every i in 0..done {
+      every byte: u8 {
+        is_followed(template, patterns, search.seen, search.visits[i].pair, byte)
+      }
     }
 
+    search.follow(template, patterns, search.visits[done])
     done += 1
   }
 
-  visits
+  prove is_closed(template, patterns, search.seen)
+  prove every link: [u8] {
+    if template.accepts(link) { is_visited(template, patterns, search.visits, link) }
+  } by {
+    closed_set_has_every_link(template, patterns, search.seen, link)
+  }
+
+  take search.visits
+}
+
+type Search { visits: List<Visit>, seen: Set<Pair> }
+  claim every pair: Pair {
+    @seen.has(pair) == any visit in @visits { visit.pair == pair }
+  }
+
+// Queues each new pair that's one byte on from `from`.
+fn Search.follow(edit self, template: Matcher, patterns: Matcher, from: Visit) {
+  proved require is_pair_of(template, patterns, from.pair, from.link),
+    are_real(template, patterns, @visits)
+  claim are_real(template, patterns, @visits)
+  claim (old @visits).is_prefix_of(@visits)
+  claim every pair: Pair {
+    if (old @seen).has(pair) { @seen.has(pair) }
+  }
+
+  claim every byte: u8 { is_followed(template, patterns, @seen, from.pair, byte) }
+
+  for tried, byte in byte_order {
+    invariant are_real(template, patterns, @visits)
+    invariant (old @visits).is_prefix_of(@visits)
+    invariant every pair: Pair {
+      if (old @seen).has(pair) { @seen.has(pair) }
+    }
+
+    invariant every earlier in byte_order[..tried] {
+      is_followed(template, patterns, @seen, from.pair, earlier)
+    }
+
+    in_template = template.step(from.pair.template, byte)
+    if in_template.is_empty() { continue }
+    pair = Pair { template: in_template, patterns: patterns.step(from.pair.patterns, byte) }
+    proof step_extends_link(template, from.link, from.pair.template, byte, pair.template)
+    proof step_extends_link(patterns, from.link, from.pair.patterns, byte, pair.patterns)
+    if @seen.add(pair) { @visits.push(Visit { link: from.link + [byte], pair }) }
+  }
+
+  prove every byte: u8 { byte >= 128 or byte_order.has(byte) }
+  prove every byte: u8 {
+    if byte >= 128 { template.is_step(from.pair.template, byte, []) }
+  }
 }
