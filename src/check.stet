@@ -2,7 +2,8 @@
 import ./matcher { Goal }
 import ./release { App, Pattern, Template }
 import ./search { Example }
-import ./versions { Condition, Version, is_sent_to }
+import ./versions { Condition, Version, is_excluded, is_sent_to }
+import ./rules { can_fail, exposed_users, is_winner, matches, opens_right_screen }
 
 // One thing that can happen to a template's links in an app, with a link that it happens to.
 pub data Outcome {
@@ -23,7 +24,55 @@ pub fn AppVerdict.has_failure(self) -> Bool { @outcomes.any(outcome => outcome.i
 
 pub fn AppVerdict.users(self) -> Int { @recipients.sum(version => version.users) }
 
+// The link is one of the template's, and all that the outcome says of it is true.
+pub spec fn is_real(template: Template, app: App, outcome: Outcome) -> Bool {
+  template.matcher.accepts(outcome.link)
+    and is_winner(app, outcome.link, outcome.winner)
+    and outcome.is_failure() == not opens_right_screen(template, app, outcome.link)
+    and if outcome.intended is some(index) {
+      index < app.patterns.size
+        and matches(app, app.patterns[index], outcome.link)
+        and template.screens.has(app.patterns[index].screen)
+        and outcome.winner is some(winner)
+        and winner <= index
+    } else {
+      true
+    }
+}
+
+// Whichever pattern captures a link of the template, or if none does, an outcome says so.
+pub spec fn are_complete(template: Template, app: App, outcomes: [Outcome]) -> Bool {
+  every link: [u8] {
+    if template.matcher.accepts(link) {
+      any outcome in outcomes { is_winner(app, link, outcome.winner) }
+    }
+  }
+}
+
+pub spec fn is_right(template: Template, app: App, verdict: AppVerdict) -> Bool {
+  verdict.recipients == app.versions.filter(
+    version => version.users > 0 and not is_excluded(version, template.conditions)
+  )
+    and (every outcome in verdict.outcomes { is_real(template, app, outcome) })
+    and if verdict.recipients.is_empty() {
+      verdict.outcomes.is_empty()
+    } else {
+      are_complete(template, app, verdict.outcomes)
+    }
+}
+
 pub fn check_template(template: Template, apps: [App]) -> Verdict {
+  claim result.apps.size == apps.size
+  claim every index, app in apps { is_right(template, app, result.apps[index]) }
+  claim result.exposed_users == apps.sum(app => exposed_users(template, app))
+
+  // Nobody who isn't sent the link is blamed, and no more people are exposed than are sent it.
+  claim every verdict in result.apps {
+    every version in verdict.recipients { not is_excluded(version, template.conditions) }
+  }
+
+  claim 0 <= result.exposed_users <= result.reached_users
+
   verdicts = apps.map(app => check_app(template, app))
   Verdict {
     apps: verdicts,
@@ -33,6 +82,10 @@ pub fn check_template(template: Template, apps: [App]) -> Verdict {
 }
 
 fn check_app(template: Template, app: App) -> AppVerdict {
+  claim is_right(template, app, result)
+  claim exposed_users(template, app)
+    == if result.has_failure() { result.recipients.sum(version => version.users) } else { 0 }
+
   recipients = app.versions.filter(version => is_recipient(version, template.conditions))
   AppVerdict {
     recipients,
@@ -47,8 +100,18 @@ fn is_recipient(version: Version, conditions: [Condition]) -> Bool {
 
 // Returns each different outcome once, with its shortest link.
 fn outcomes(template: Template, app: App) -> List<Outcome> {
+  claim every outcome in result { is_real(template, app, outcome) }
+  claim are_complete(template, app, result)
+  claim result.any(outcome => outcome.is_failure()) == can_fail(template, app)
+
   var found = List<Outcome>()
-  for example in search.examples(template.matcher, app.matcher) {
+  examples = search.examples(template.matcher, app.matcher)
+  for done, example in examples {
+    invariant every outcome in found { is_real(template, app, outcome) }
+    invariant every earlier in examples[..done] {
+      any outcome in found { is_winner(app, earlier.link, outcome.winner) }
+    }
+
     outcome = outcome_of(example, template, app)
     if not found.any(
       known => known.winner == outcome.winner and known.intended == outcome.intended
@@ -61,6 +124,10 @@ fn outcomes(template: Template, app: App) -> List<Outcome> {
 }
 
 fn outcome_of(example: Example, template: Template, app: App) -> Outcome {
+  proved require template.matcher.accepts(example.link),
+    app.matcher.are_goals_of(example.goals, example.link)
+  claim result.link == example.link and is_real(template, app, result)
+
   Outcome {
     link: example.link,
     winner: app.patterns.find_where(pattern => is_met(pattern, example.goals)),

@@ -2,13 +2,24 @@
 import printf
 import ./check { AppVerdict, Outcome, Verdict }
 import ./release { App, Release, Template }
+import ./rules
 
 pub data Report { text: Text, failed_links: Size }
 
+spec fn exposes_someone(template: Template, apps: [App]) -> Bool {
+  apps.sum(app => rules.exposed_users(template, app)) > 0
+}
+
 // With `shows_all`, it also lists the patterns that capture a link and open a right screen.
 pub fn report(release: Release, shows_all: Bool) -> Report {
+  claim result.failed_links
+    == release.templates.count(template => exposes_someone(template, release.apps))
+
   var lines = List<Text>(), failed_links = 0
-  for template in release.templates {
+  for done, template in release.templates {
+    invariant failed_links
+      == release.templates[..done].count(earlier => exposes_someone(earlier, release.apps))
+
     verdict = check.check_template(template, release.apps)
     if verdict.exposed_users > 0 { failed_links += 1 }
     lines.append(template_lines(template, verdict, release.apps, shows_all))

@@ -26,7 +26,23 @@ pub data Condition { platform: Text, bounds: List<Bound> }
 
 // A link with no conditions goes to every version. Otherwise, one of them has to hold.
 pub fn is_sent_to(version: Version, conditions: [Condition]) -> Bool {
+  claim result == not is_excluded(version, conditions)
+
   conditions.is_empty() or conditions.any(condition => condition.holds_for(version))
+}
+
+// The same rule from the other side, for claims: there are conditions, and it breaks each of them.
+pub spec fn is_excluded(version: Version, conditions: [Condition]) -> Bool {
+  conditions.size > 0 and every condition in conditions {
+    condition.platform != version.platform
+      or any bound in condition.bounds { breaks(version.number, bound) }
+  }
+}
+
+spec fn breaks(number: Number, bound: Bound) -> Bool {
+  if number == bound.number { return bound.relation is :below | :other_than | :above }
+  if number < bound.number { return bound.relation is :exactly | :at_least | :above }
+  bound.relation is :below | :at_most | :exactly
 }
 
 fn Condition.holds_for(self, version: Version) -> Bool {

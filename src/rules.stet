@@ -1,0 +1,38 @@
+// The spec's terms, for claims to use. They speak of every possible link, and none of them runs.
+import ./release { App, Pattern, Template }
+import ./versions { is_excluded }
+
+pub spec fn matches(app: App, pattern: Pattern, link: [u8]) -> Bool {
+  every goal in pattern.goals { app.matcher.reaches(link, goal) }
+}
+
+// `winner` is the index of the first pattern that matches, or none if no pattern does.
+pub spec fn is_winner(app: App, link: [u8], winner: Size?) -> Bool {
+  index = winner else return every pattern in app.patterns { not matches(app, pattern, link) }
+  index < app.patterns.size
+    and matches(app, app.patterns[index], link)
+    and every earlier in 0..index { not matches(app, app.patterns[earlier], link) }
+}
+
+pub spec fn opens_right_screen(template: Template, app: App, link: [u8]) -> Bool {
+  any index, pattern in app.patterns {
+    is_winner(app, link, index) and template.screens.has(pattern.screen)
+  }
+}
+
+// Some link of the template opens the wrong screen, or none.
+pub spec fn can_fail(template: Template, app: App) -> Bool {
+  any link: [u8] {
+    template.matcher.accepts(link) and not opens_right_screen(template, app, link)
+  }
+}
+
+// Each version adds its users once, or not at all.
+pub spec fn exposed_users(template: Template, app: App) -> Int {
+  if not can_fail(template, app) { return 0 }
+  app.versions.sum(version => if is_excluded(version, template.conditions) {
+    0
+  } else {
+    version.users
+  })
+}
