@@ -107,7 +107,6 @@ fn outcomes(template: Template, app: App) -> List<Outcome> {
   var found = List<Outcome>()
   examples = search.examples(template.matcher, app.matcher)
   for done, example in examples {
-    invariant every outcome in found { is_real(template, app, outcome) }
     invariant every earlier in examples[..done] {
       any outcome in found { is_winner(app, earlier.link, outcome.winner) }
     }

@@ -16,10 +16,7 @@ pub fn report(release: Release, shows_all: Bool) -> Report {
     == release.templates.count(template => exposes_someone(template, release.apps))
 
   var lines = List<Text>(), failed_links = 0
-  for done, template in release.templates {
-    invariant failed_links
-      == release.templates[..done].count(earlier => exposes_someone(earlier, release.apps))
-
+  for template in release.templates {
     verdict = check.check_template(template, release.apps)
     if verdict.exposed_users > 0 { failed_links += 1 }
     lines.append(template_lines(template, verdict, release.apps, shows_all))

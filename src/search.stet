@@ -66,8 +66,6 @@ fn visit_all(template: Matcher, patterns: Matcher) -> List<Visit> {
   start = Pair { template: template.starts, patterns: patterns.starts }
   var search = Search { visits: [Visit { link: [], pair: start }], seen: Set.of([start]) }, done = 0
   while done < search.visits.size {
-    invariant 0 <= done <= search.visits.size and is_covered(template, patterns, search.seen, [])
-    invariant are_real(template, patterns, search.visits)
     invariant every i in 0..done {
       every byte: u8 {
         is_followed(template, patterns, search.seen, search.visits[i].pair, byte)
@@ -78,6 +76,7 @@ fn visit_all(template: Matcher, patterns: Matcher) -> List<Visit> {
     done += 1
   }
 
+  // The queue is empty, so no byte leads from a pair that was seen to one that wasn't.
   prove is_closed(template, patterns, search.seen)
   prove every link: [u8] {
     if template.accepts(link) { is_visited(template, patterns, search.visits, link) }

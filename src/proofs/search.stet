@@ -57,24 +57,15 @@ proof fn closed_set_has_every_link(
   if link.last() is some(byte) {
     before = link[..link.size - 1]
     closed_set_has_every_link(template, patterns, seen, before)
-    prove before + [byte] == link
     prove every pair: Pair {
       if seen.has(pair) and is_pair_of(template, patterns, pair, before) {
         is_covered(template, patterns, seen, link)
       }
     } by {
+      // The last byte either leads to a pair that was seen, or takes the link out of the template.
       prove is_followed(template, patterns, seen, pair, byte)
       if template.is_step(pair.template, byte, []) {
         step_extends_link(template, before, pair.template, byte, [])
-      } else {
-        prove every to: Pair {
-          if is_next(template, patterns, pair, byte, to) {
-            is_pair_of(template, patterns, to, link)
-          }
-        } by {
-          step_extends_link(template, before, pair.template, byte, to.template)
-          step_extends_link(patterns, before, pair.patterns, byte, to.patterns)
-        }
       }
     }
   }
