@@ -48,6 +48,12 @@ test "a pattern needs all of its parameters, in any order" {
     == ["/p?tab=a&id=1 1 1", "/p?tab=likes&id=7 0 1"]
 }
 
+test "long blanks that can hold their own separator don't swamp the search" {
+  types = "type name [a-] 1..40 except aaa"
+  pair = `/{x:name}-{y:name}`
+  expect outcomes_for(pair, ["{pair} opens Right"], types) == ["/a-a 0 0"]
+}
+
 test "users count once however many ways a link fails, and only if they're sent it" {
   verdict = verdict_of("""
     link a /\{name:slug}

@@ -45,11 +45,11 @@ fn shared_node(edit matcher: Matcher, prefix: [u8]) -> NodeId {
 
 fn add_pieces(edit matcher: Matcher, pieces: [Piece], next: Node) -> Node {
   var rest = next
-  for piece in reverse pieces {
+  for index, piece in reverse pieces {
     rest = match piece {
       :literal(text) => add_literal(edit matcher, text, rest)
       :one_of(words) => add_choice(edit matcher, words, rest)
-      :run(run) => add_run(edit matcher, run, rest)
+      :run(run) => add_run(edit matcher, run, has_loose_start(run, pieces[..index]), rest)
       :encoded_text => add_encoded_text(edit matcher, rest)
       :optional(inner) => either(add_pieces(edit matcher, inner, rest), rest)
     }
@@ -83,8 +83,19 @@ fn add_encoded_text(edit matcher: Matcher, next: Node) -> Node {
   first
 }
 
+// Whether a link can be at several counts of the run at once, as a-b-c is in {x}-{y} if both blanks
+// can hold a dash. This only affects speed.
+fn has_loose_start(run: Run, before: [Piece]) -> Bool {
+  for piece in reverse before {
+    :literal(text) = piece else return true
+    if not text.bytes.all(byte => run.chars.has(byte)) { return false }
+  }
+
+  false
+}
+
 // There's a node for each count of characters read. A run with no `max` loops at its last one.
-fn add_run(edit matcher: Matcher, run: Run, next: Node) -> Node {
+fn add_run(edit matcher: Matcher, run: Run, is_loose: Bool, next: Node) -> Node {
   top = run.max else run.min
   var counts = List<NodeId>()
   for count in 0..=top {
@@ -92,23 +103,36 @@ fn add_run(edit matcher: Matcher, run: Run, next: Node) -> Node {
   }
 
   for count, node in counts {
-    if node_after(run, counts, count) is some(to) {
+    // Skipping ahead once is enough, since the higher counts then go up together.
+    for to in nodes_after(run, counts, count, is_loose and count < max(run.min, 1)) {
       matcher.nodes[node].edges.push(Edge { chars: run.chars, to })
     }
   }
 
   if run.except.is_empty() { return matcher.nodes[counts[0]] }
-  add_exceptions(edit matcher, run, counts, next)
+  add_exceptions(edit matcher, run, counts, is_loose, next)
 }
 
 // Returns where one more character leads, once a run has `count` of them.
-fn node_after(run: Run, counts: [NodeId], count: Size) -> NodeId? {
-  if run.max is none { counts[min(count + 1, run.min)] } else { counts.get(count + 1) }
+//
+// With `skips_ahead`, a run that's long enough also goes to every higher count, which lets no more
+// links fit. A position then holds a range of the counts and not just any subset, so a search meets
+// about `max` positions and not 2^max.
+fn nodes_after(run: Run, counts: [NodeId], count: Size, skips_ahead: Bool) -> List<NodeId> {
+  if run.max is none { return [counts[min(count + 1, run.min)]] }
+  higher = counts[count + 1..]
+  if skips_ahead and count + 1 >= run.min { higher } else { higher.first_items(1) }
 }
 
 // Adds a node for each prefix of an excepted word. A link leaves those for the plain `counts` at
 // the first character that no such word goes on with.
-fn add_exceptions(edit matcher: Matcher, run: Run, counts: [NodeId], next: Node) -> Node {
+fn add_exceptions(
+  edit matcher: Matcher,
+  run: Run,
+  counts: [NodeId],
+  is_loose: Bool,
+  next: Node,
+) -> Node {
   var prefixes = Map<List<u8>, Prefix>()
   prefixes[List<u8>()] = Prefix {}
   for word in run.except {
@@ -136,7 +160,7 @@ fn add_exceptions(edit matcher: Matcher, run: Run, counts: [NodeId], next: Node)
       edges.push(Edge { chars: only(byte), to: ids[copy text + [byte]] })
     }
 
-    if node_after(run, counts, text.size) is some(to) {
+    for to in nodes_after(run, counts, text.size, is_loose) {
       edges.push(Edge { chars: run.chars.without(prefix.next_bytes), to })
     }
   }
