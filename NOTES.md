@@ -12,3 +12,16 @@
 3. A version that a sending condition excludes is never blamed.
 4. A version's users count once per template, however many ways its link can fail.
 5. A mistake in my file is refused with its line number, and never passes as a clean release.
+
+## Other rules that a user would notice
+- A version with 0 users isn't in use, so it's neither checked nor listed.
+- A link that no version in use is sent is reported as `unsent`, and doesn't fail the release.
+- An app gets one example for each pairing of the pattern that wins and the first pattern that would have been right. It's a shortest such link.
+- If a link repeats a query parameter, any one of its values can satisfy a pattern.
+- A platform's name is read in lower case. Names of links, screens and types keep their case.
+- These are refused, since each could hide a failure or count users twice: a file with no link or no app (the only mistakes with no line number), a link with no `opens`, an app with no version, a `send to` a platform that has no app, a version that's listed twice, and two links with one name. An app with no patterns is allowed, and opens nothing.
+- Reading stops at the first mistake, and no report is printed.
+- Blanks are filled independently, so a template can't use one name twice. Nor can a pattern's path, or one of its query values.
+- Addresses are ASCII, with anything else percent-encoded. A template can't have `*`, and a pattern can't have `#`.
+- A declared type holds only letters, digits and `-._~!$'()+,;:@`. A length that it gives is from 1 to 1,000, and `3..` has no upper limit.
+- A version is numbers and dots, with no suffix such as `-beta`. Each of its numbers, and the total of all users, has to be below 2^63.
