@@ -75,4 +75,4 @@ The checker turns each template, and each app's patterns, into an automaton, and
 
 **Only tested:** reading the file (which includes refusing mistakes, and a version that's listed twice), building the automata from the addresses, the count of users who are sent a link, printing the report, the exit codes, and that the search finishes. Generated releases are compared, from file to report, with a model that tries every link.
 
-**Speed.** 200 templates against 400 different lists of 200 patterns take about 20 seconds. Each pattern with two wildcards in one segment, such as `/*sale*`, can double the work: twelve that compete for one blank take 2 seconds, and twenty would exhaust most machines' memory.
+**Speed.** 200 templates against 400 different lists of 200 patterns take 15 to 30 seconds and 300 MB. Each pattern with two wildcards in one segment, such as `/*sale*`, can double the work: twelve that compete for one blank take 2 seconds, and twenty would exhaust most machines' memory.
