@@ -1,5 +1,6 @@
 // Goes from a generated release file to its report, and compares that with a model. The model
-// lists every link of the template, and tries each on each version, a segment at a time.
+// lists every link of the template, tries each on each version, a segment at a time, and writes out
+// the whole report that should follow.
 import ./release_file
 
 const declarations = "type pick one of a 1\ntype short [ab1] 1..2 except b\n"
@@ -32,7 +33,7 @@ fn Test.accepts(self, value: Str) -> Bool {
   }
 }
 
-type Screen = right | wrong | other
+type Screen = right | wrong | other | also_right
 type Platform = ios | android
 type Digit = Int where 0 <= it <= 3
 
@@ -69,19 +70,14 @@ fn Route.matches(self, link: Link) -> Bool {
   @first.accepts(link.segments[0])
 }
 
-fn Build.screen_for(self, link: Link) -> Screen? {
-  for route in @routes {
-    if route is some(present) and present.matches(link) { return present.screen }
-  }
-
-  none
-}
+fn Route.is_right(self) -> Bool { @screen is :right | :also_right }
 
 fn values_of(slot: Slot?) -> List<Text?> {
   present = slot else return [none]
   present.values.words().map(value => some(Text(value)))
 }
 
+// Shortest first. Among links of one size, letters come before digits, and those before / and ?.
 fn World.links(self) -> List<Link> {
   var links = List<Link>()
   for first in values_of(@first) {
@@ -92,7 +88,9 @@ fn World.links(self) -> List<Link> {
     }
   }
 
-  links
+  links.sorted_by(
+    link => (link.text().size, link.text().bytes.map(c => "ab1/?".bytes.find(c) else 0))
+  )
 }
 
 // The versions of the build at `index` are 0.INDEX and 2.INDEX.
@@ -102,16 +100,18 @@ fn World.is_sent(self, platform: Platform, major: Int) -> Bool {
     or sends.any(send => send.platform == platform and send.from <= major < (send.below else 9))
 }
 
-fn World.file(self) -> Text {
-  template = Link {
+fn World.template(self) -> Text {
+  Link {
     segments: [
       some(@first.text.replace("NAME", "first")),
       @second?.text.replace("NAME", "second"),
     ].filter_map(text => text),
     query: @query?.text.replace("NAME", "q"),
-  }
+  }.text()
+}
 
-  var file = "{declarations}link l {template.text()}\nopens right\n"
+fn World.file(self) -> Text {
+  var file = "{declarations}link l {@template()}\nopens right or also_right\n"
   for send in @sends.filter_map(send => send) {
     upper = send.below.map(below => " and < {below}") else ""
     file.add("send to {send.platform.name} >= {send.from}{upper}\n")
@@ -129,46 +129,104 @@ fn World.file(self) -> Text {
   file + "app ios\nversion 9 has 0 users\napp android\nversion 9 has 0 users\n"
 }
 
-fn failure_line(link: Link, screen: Screen?) -> Text {
-  opened = screen else return "    no screen: {link.text()} matches no pattern"
-  "    wrong screen: {link.text()} opens {opened.name}"
+// A route, and its line in the file.
+data Listed { route: Route, line: Int }
+
+fn World.routes_of(self, index: Size) -> List<Listed> {
+  var line = (@file().lines().find_where(text => text.starts_with("version 2.{index} "))
+      else panic("every build is in the file"))
+    + 1
+  var listed = List<Listed>()
+  for route in @builds[index].routes.filter_map(route => route) {
+    line += 1
+    listed.push(Listed { route, line })
+  }
+
+  listed
 }
 
-test "a report agrees with trying every link on every version" (world: World) {
-  found = report(release_file.read(world.file()), false)
-  lines = found.text.lines()
-  var reached = 0, exposed = 0, headings = List<Text>()
-  for index, build in world.builds {
+// `pairing` has the lines of the first route that matches a link, and of the first right one.
+data Trial { pairing: (Int?, Int?), is_right: Bool, text: Text }
+
+fn try_link(link: Link, routes: [Listed]) -> Trial {
+  matching = routes.filter(listed => listed.route.matches(link))
+  winner = matching.first() else return Trial {
+    pairing: (none, none),
+    is_right: false,
+    text: "    no screen: {link.text()} matches no pattern\n",
+  }
+
+  is_right = winner.route.is_right()
+  label = if is_right { "right" } else { "wrong" }
+  var text = "    {label} screen: {link.text()} opens {winner.route.screen.name}\n"
+  text.add("      captured by line {winner.line}: {winner.route.text()}\n")
+  first_right = matching.first_where(listed => listed.route.is_right())
+  if first_right is some(victim) and not is_right {
+    text.add("      stolen from line {victim.line}: {victim.route.text()}\n")
+  }
+
+  Trial { pairing: (winner.line, first_right?.line), is_right, text }
+}
+
+fn World.expected_report(self, shows_all: Bool) -> Report {
+  links = @links()
+  var reached = 0, exposed = 0, details = ""
+  for index, build in @builds {
     var names = List<Text>(), users = 0
     for i, count in build.users {
-      if count == 0 or not world.is_sent(build.platform, 2 * i) { continue }
+      if count == 0 or not @is_sent(build.platform, 2 * i) { continue }
       names.push("{2 * i}.{index}")
       users += count
     }
 
-    reached += users
-    failing = world.links().filter(link => build.screen_for(link) != :right)
-    if names.is_empty() or failing.is_empty() { continue }
-    exposed += users
-    heading = "  {build.platform.name} {names.join(", ")} ({users.with_noun("user")})"
-    headings.push(heading)
-
-    // Each example is a real failure, and each screen that's opened by mistake has an example.
-    start = (lines.find(heading) else panic("{heading} is missing")) + 1
-    size = lines[start..].find_where(line => not line.starts_with("    ")) else 0
-    examples = lines[start..start + size].filter(line => line.contains(" screen: "))
-    real = failing.map(link => failure_line(link, build.screen_for(link)))
-    expect examples.all(example => real.has(example))
-    for line in real {
-      expect examples.any(example => example.words().last() == line.words().last())
+    routes = @routes_of(index)
+    var shown = List<Trial>()
+    for trial in links.map(link => try_link(link, routes)) {
+      is_new = shown.all(earlier => earlier.pairing != trial.pairing)
+      if is_new and (shows_all or not trial.is_right) { shown.push(trial) }
     }
+
+    reached += users
+    if shown.any(trial => not trial.is_right) { exposed += users }
+    if names.is_empty() or shown.is_empty() { continue }
+    details.add("  {build.platform.name} {names.join(", ")} ({users.with_noun("user")})\n")
+    for trial in shown { details.add(trial.text) }
   }
 
-  expect lines.filter(line => line.ends_with(")")).join("\n") == headings.join("\n")
-  expect found.failed_links == Int(exposed > 0)
-  if exposed > 0 {
-    expect lines[0] == "FAIL l: {exposed} of {reached.with_noun("user")} exposed"
+  var text = if reached == 0 {
+    "unsent l: no version in use is sent this link\n"
+  } else if exposed == 0 {
+    "ok l: sent to {reached.with_noun("user")}\n"
   } else {
-    expect lines[0].starts_with(if reached > 0 { "ok l: sent to {reached} " } else { "unsent l" })
+    "FAIL l: {exposed} of {reached.with_noun("user")} exposed\n"
   }
+
+  if shows_all or exposed > 0 {
+    text.add("  line 3: {@template()} should open right or also_right\n")
+  }
+
+  failed_links = Int(exposed > 0)
+  Report { text: "{text}{details}\nFailing links: {failed_links} of 1\n", failed_links }
+}
+
+test "a report agrees with trying every link on every version" (world: World) {
+  release = release_file.read(world.file())
+  for shows_all in [false, true] {
+    expect report(release, shows_all) == world.expected_report(shows_all)
+  }
+}
+
+// Few generated worlds have a link that's stolen, so this tries each pair of routes after a thief.
+test "a theft names the first later pattern that's right" {
+  route = Route { first: :anything, second: none, has_rest: false, query: none, screen: :wrong }
+  routes: [Route?; 5] = [
+    Route { ..route, first: each(Test.anything, :ends_with_1) },
+    Route { ..route, first: each(Test.all), screen: each(Screen.right, :other) },
+    Route { ..route, first: each(Test.all), screen: :also_right },
+    none,
+    none,
+  ]
+  build = Build { platform: :ios, users: [1, 2], routes }
+  world = World { first: :short, second: none, query: none, sends: [none; 2], builds: [build; 3] }
+  expect report(release_file.read(world.file()), true) == world.expected_report(true)
 }
