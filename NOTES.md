@@ -19,7 +19,7 @@
 - An app gets one example for each pairing of the pattern that wins and the first pattern that would have been right. It's a shortest such link.
 - If a link repeats a query parameter, any one of its values can satisfy a pattern.
 - A platform's name is read in lower case. Names of links, screens and types keep their case.
-- These are refused, since each could hide a failure or count users twice: a file with no link or no app (the only mistakes with no line number), a link with no `opens`, an app with no version, a `send to` a platform that has no app, a version that's listed twice, and two links with one name. An app with no patterns is allowed, and opens nothing.
+- These are refused, since each could hide a failure or count users twice: a file with no link or no app (the only mistakes with no line number), a type whose `except` leaves it no value, a link with no `opens`, an app with no version, a `send to` a platform that has no app, a version that's listed twice, and two links with one name. An app with no patterns is allowed, and opens nothing.
 - Reading stops at the first mistake, and no report is printed.
 - Blanks are filled independently, so a template can't use one name twice. Nor can a pattern's path, or one of its query values.
 - Addresses are ASCII, with anything else percent-encoded. A template can't have `*`, and a pattern can't have `#`.

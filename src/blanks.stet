@@ -1,5 +1,8 @@
 // The types of blanks: the built-in ones, and those that a release file declares.
+import ./compile
+import ./matcher { Matcher }
 import ./mistake { Mistake }
+import ./search
 import ./shapes { Piece, Run, Shape, hex_digits }
 
 // A matcher has a node for each length, so this keeps a slip from using all the memory.
@@ -50,7 +53,18 @@ pub fn Types.declare(edit self, name: Str, definition: [Str]) {
     else => fail Mistake { message: "expected `one of WORD...`, or characters such as [a-z0-9_]" }
   }
 
+  // A template with such a blank would have no links, and so would pass on any app.
+  if not has_value([piece]) {
+    fail Mistake { message: "`except` leaves the type `{name}` with no value" }
+  }
+
   @shapes[name] = [piece]
+}
+
+fn has_value(shape: [Piece]) -> Bool {
+  var matcher = Matcher {}
+  _ = compile.add_shape(edit matcher, shape)
+  not search.examples(matcher, Matcher {}).is_empty()
 }
 
 pub fn check_name(name: Str) {

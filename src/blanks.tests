@@ -49,6 +49,13 @@ test "a mistaken definition is refused" {
   expect refusal(each("one of a/b", "[a-z] except Help")).contains("can't hold")
 }
 
+test "a type has to hold some value" {
+  expect refusal(each("[a] 1 except a", "[ab] 1..2 except a b aa ab ba bb", "[a] 2 except a aa"))
+    == "`except` leaves the type `mine` with no value"
+  expect refusal(each("[a] except a", "[a] 1..2 except a a", "[ab] 2 except a b aa ab ba"))
+    == "accepted"
+}
+
 test "a type's name has to be new, and a blank's type has to be known" {
   var types = Types.built_in()
   expect types.declare("int", ["[0-9]"]) fails Mistake { message: "there's already a type `int`" }

@@ -93,6 +93,14 @@ test "input that can't be used exits with 2, and prints no report" with scenario
   })
 }
 
+test "a type with no value can't make a link pass on an app with no patterns" with scenarios {
+  input = "type x [a] 1 except a\nlink l /\{v:x}\nopens A\napp ios\nversion 1 has 1 user"
+  stderr = "linkcheck: -:1: `except` leaves the type `x` with no value\n"
+  with_tool(() => {
+    expect run_command("-", input: input) == CommandResult { exit_code: 2, stderr }
+  })
+}
+
 test "a reader that goes away ends the tool with 141" with scenarios {
   with_tool(() => {
     process = start_command("chirp")
