@@ -3,7 +3,7 @@ import ./matcher { Goal }
 import ./release { App, Pattern, Template }
 import ./search { Example }
 import ./versions { Condition, Version, is_excluded, is_sent_to }
-import ./rules { can_fail, exposed_users, is_winner, matches, opens_right_screen }
+import ./rules { can_fail, exposed_users, is_winner, matches, opens_right_screen, reached_users }
 
 // One thing that can happen to a template's links in an app, with a link that it happens to.
 pub data Outcome {
@@ -64,6 +64,7 @@ pub spec fn is_right(template: Template, app: App, verdict: AppVerdict) -> Bool 
 pub fn check_template(template: Template, apps: [App]) -> Verdict {
   claim result.apps.size == apps.size
   claim every index, app in apps { is_right(template, app, result.apps[index]) }
+  claim result.reached_users == apps.sum(app => reached_users(template, app))
   claim result.exposed_users == apps.sum(app => exposed_users(template, app))
 
   // Nobody who isn't sent the link is blamed, and no more people are exposed than are sent it.
@@ -72,6 +73,13 @@ pub fn check_template(template: Template, apps: [App]) -> Verdict {
   }
 
   claim 0 <= result.exposed_users <= result.reached_users
+
+  // A link is never written off as reaching nobody while someone is sent it.
+  claim (result.reached_users == 0) == every app in apps {
+    every version in app.versions {
+      version.users == 0 or is_excluded(version, template.conditions)
+    }
+  }
 
   verdicts = apps.map(app => check_app(template, app))
   Verdict {
@@ -83,6 +91,7 @@ pub fn check_template(template: Template, apps: [App]) -> Verdict {
 
 fn check_app(template: Template, app: App) -> AppVerdict {
   claim is_right(template, app, result)
+  claim reached_users(template, app) == result.recipients.sum(version => version.users)
   claim exposed_users(template, app)
     == if result.has_failure() { result.recipients.sum(version => version.users) } else { 0 }
 

@@ -28,11 +28,14 @@ pub spec fn can_fail(template: Template, app: App) -> Bool {
 }
 
 // Each version adds its users once, or not at all.
-pub spec fn exposed_users(template: Template, app: App) -> Int {
-  if not can_fail(template, app) { return 0 }
+pub spec fn reached_users(template: Template, app: App) -> Int {
   app.versions.sum(version => if is_excluded(version, template.conditions) {
     0
   } else {
     version.users
   })
+}
+
+pub spec fn exposed_users(template: Template, app: App) -> Int {
+  if can_fail(template, app) { reached_users(template, app) } else { 0 }
 }
