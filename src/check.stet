@@ -3,7 +3,9 @@ import ./matcher { Goal }
 import ./release { App, Pattern, Template }
 import ./search { Example }
 import ./versions { Condition, Version, is_excluded, is_sent_to }
-import ./rules { can_fail, exposed_users, is_winner, matches, opens_right_screen, reached_users }
+import ./rules {
+  can_fail, exposed_users, is_intended, is_winner, opens_right_screen, reached_users,
+}
 
 // One thing that can happen to a template's links in an app, with a link that it happens to.
 pub data Outcome {
@@ -24,27 +26,36 @@ pub fn AppVerdict.has_failure(self) -> Bool { @outcomes.any(outcome => outcome.i
 
 pub fn AppVerdict.users(self) -> Int { @recipients.sum(version => version.users) }
 
+// `link` has the outcome's winner, and its first right pattern.
+pub spec fn happens_to(template: Template, app: App, outcome: Outcome, link: [u8]) -> Bool {
+  is_winner(app, link, outcome.winner) and is_intended(template, app, link, outcome.intended)
+}
+
 // The link is one of the template's, and all that the outcome says of it is true.
 pub spec fn is_real(template: Template, app: App, outcome: Outcome) -> Bool {
   template.matcher.accepts(outcome.link)
-    and is_winner(app, outcome.link, outcome.winner)
+    and happens_to(template, app, outcome, outcome.link)
     and outcome.is_failure() == not opens_right_screen(template, app, outcome.link)
     and if outcome.intended is some(index) {
-      index < app.patterns.size
-        and matches(app, app.patterns[index], outcome.link)
-        and template.screens.has(app.patterns[index].screen)
-        and outcome.winner is some(winner)
-        and winner <= index
+      outcome.winner is some(winner) and winner <= index
     } else {
       true
     }
 }
 
-// Whichever pattern captures a link of the template, or if none does, an outcome says so.
+// Whatever happens to a link of the template, an outcome says so.
 pub spec fn are_complete(template: Template, app: App, outcomes: [Outcome]) -> Bool {
   every link: [u8] {
     if template.matcher.accepts(link) {
-      any outcome in outcomes { is_winner(app, link, outcome.winner) }
+      any outcome in outcomes { happens_to(template, app, outcome, link) }
+    }
+  }
+}
+
+pub spec fn are_different(outcomes: [Outcome]) -> Bool {
+  every j in 0..outcomes.size {
+    every i in 0..j {
+      outcomes[i].winner != outcomes[j].winner or outcomes[i].intended != outcomes[j].intended
     }
   }
 }
@@ -54,6 +65,7 @@ pub spec fn is_right(template: Template, app: App, verdict: AppVerdict) -> Bool 
     version => version.users > 0 and not is_excluded(version, template.conditions)
   )
     and (every outcome in verdict.outcomes { is_real(template, app, outcome) })
+    and are_different(verdict.outcomes)
     and if verdict.recipients.is_empty() {
       verdict.outcomes.is_empty()
     } else {
@@ -111,13 +123,14 @@ fn is_recipient(version: Version, conditions: [Condition]) -> Bool {
 fn outcomes(template: Template, app: App) -> List<Outcome> {
   claim every outcome in result { is_real(template, app, outcome) }
   claim are_complete(template, app, result)
+  claim are_different(result)
   claim result.any(outcome => outcome.is_failure()) == can_fail(template, app)
 
   var found = List<Outcome>()
   examples = search.examples(template.matcher, app.matcher)
   for done, example in examples {
     invariant every earlier in examples[..done] {
-      any outcome in found { is_winner(app, earlier.link, outcome.winner) }
+      any outcome in found { stands_for(template, app, outcome, earlier.goals) }
     }
 
     outcome = outcome_of(example, template, app)
@@ -131,10 +144,18 @@ fn outcomes(template: Template, app: App) -> List<Outcome> {
   found
 }
 
+// The outcome happens to every link that reaches just these goals.
+spec fn stands_for(template: Template, app: App, outcome: Outcome, goals: [Goal]) -> Bool {
+  every link: [u8] {
+    if app.matcher.are_goals_of(goals, link) { happens_to(template, app, outcome, link) }
+  }
+}
+
 fn outcome_of(example: Example, template: Template, app: App) -> Outcome {
   proved require template.matcher.accepts(example.link),
     app.matcher.are_goals_of(example.goals, example.link)
   claim result.link == example.link and is_real(template, app, result)
+  claim stands_for(template, app, result, example.goals)
 
   Outcome {
     link: example.link,

@@ -14,6 +14,22 @@ pub spec fn is_winner(app: App, link: [u8], winner: Size?) -> Bool {
     and every earlier in 0..index { not matches(app, app.patterns[earlier], link) }
 }
 
+pub spec fn would_be_right(template: Template, app: App, pattern: Pattern, link: [u8]) -> Bool {
+  matches(app, pattern, link) and template.screens.has(pattern.screen)
+}
+
+// `intended` is the index of the first pattern that would be right, or none if no pattern would.
+pub spec fn is_intended(template: Template, app: App, link: [u8], intended: Size?) -> Bool {
+  index = intended
+    else return every pattern in app.patterns { not would_be_right(template, app, pattern, link) }
+
+  index < app.patterns.size
+    and would_be_right(template, app, app.patterns[index], link)
+    and every earlier in 0..index {
+      not would_be_right(template, app, app.patterns[earlier], link)
+    }
+}
+
 pub spec fn opens_right_screen(template: Template, app: App, link: [u8]) -> Bool {
   any index, pattern in app.patterns {
     is_winner(app, link, index) and template.screens.has(pattern.screen)
