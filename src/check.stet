@@ -43,11 +43,13 @@ pub spec fn is_real(template: Template, app: App, outcome: Outcome) -> Bool {
     }
 }
 
-// Whatever happens to a link of the template, an outcome says so.
+// Whatever happens to a link of the template, an outcome says so, with a link that's no longer.
 pub spec fn are_complete(template: Template, app: App, outcomes: [Outcome]) -> Bool {
   every link: [u8] {
     if template.matcher.accepts(link) {
-      any outcome in outcomes { happens_to(template, app, outcome, link) }
+      any outcome in outcomes {
+        happens_to(template, app, outcome, link) and outcome.link.size <= link.size
+      }
     }
   }
 }
@@ -130,7 +132,13 @@ fn outcomes(template: Template, app: App) -> List<Outcome> {
   examples = search.examples(template.matcher, app.matcher)
   for done, example in examples {
     invariant every earlier in examples[..done] {
-      any outcome in found { stands_for(template, app, outcome, earlier.goals) }
+      any outcome in found {
+        stands_for(template, app, outcome, earlier.goals) and outcome.link.size <= earlier.link.size
+      }
+    }
+
+    invariant every outcome in found {
+      every later in done..examples.size { outcome.link.size <= examples[later].link.size }
     }
 
     outcome = outcome_of(example, template, app)

@@ -28,11 +28,17 @@ pub fn examples(template: Matcher, patterns: Matcher) -> List<Example> {
     template.accepts(example.link) and patterns.are_goals_of(example.goals, example.link)
   }
 
-  // Every link of the template fits just the same shapes as one of the examples.
+  // Every link of the template fits just the same shapes as an example that's no longer.
   claim every link: [u8] {
     if template.accepts(link) {
-      any example in result { patterns.are_goals_of(example.goals, link) }
+      any example in result {
+        patterns.are_goals_of(example.goals, link) and example.link.size <= link.size
+      }
     }
+  }
+
+  claim every j in 0..result.size {
+    every i in 0..j { result[i].link.size <= result[j].link.size }
   }
 
   var found = List<Example>()
@@ -44,8 +50,18 @@ pub fn examples(template: Matcher, patterns: Matcher) -> List<Example> {
 
     invariant every link: [u8] {
       if template.accepts(link) and is_visited(template, patterns, visits[..done], link) {
-        any example in found { patterns.are_goals_of(example.goals, link) }
+        any example in found {
+          patterns.are_goals_of(example.goals, link) and example.link.size <= link.size
+        }
       }
+    }
+
+    invariant every j in 0..found.size {
+      every i in 0..j { found[i].link.size <= found[j].link.size }
+    }
+
+    invariant every example in found {
+      every later in done..visits.size { example.link.size <= visits[later].link.size }
     }
 
     if not template.goals_at(visit.pair.template).is_empty() {
@@ -58,7 +74,7 @@ pub fn examples(template: Matcher, patterns: Matcher) -> List<Example> {
 
 // A breadth-first search, whose queue is the visits from `done` on.
 fn visit_all(template: Matcher, patterns: Matcher) -> List<Visit> {
-  claim are_real(template, patterns, result)
+  claim are_real(template, patterns, result) and are_shortest_first(result)
   claim every link: [u8] {
     if template.accepts(link) { is_visited(template, patterns, result, link) }
   }
@@ -66,9 +82,14 @@ fn visit_all(template: Matcher, patterns: Matcher) -> List<Visit> {
   start = Pair { template: template.starts, patterns: patterns.starts }
   var search = Search { visits: [Visit { link: [], pair: start }], seen: Set.of([start]) }, done = 0
   while done < search.visits.size {
+    invariant are_shortest_first(search.visits)
+    invariant every i in done..search.visits.size {
+      are_within(search.visits, search.visits[i].link.size + 1)
+    }
+
     invariant every i in 0..done {
       every byte: u8 {
-        is_followed(template, patterns, search.seen, search.visits[i].pair, byte)
+        is_followed(template, patterns, search.visits, search.visits[i], byte)
       }
     }
 
@@ -77,11 +98,11 @@ fn visit_all(template: Matcher, patterns: Matcher) -> List<Visit> {
   }
 
   // The queue is empty, so no byte leads from a pair that was seen to one that wasn't.
-  prove is_closed(template, patterns, search.seen)
+  prove is_closed(template, patterns, search.visits)
   prove every link: [u8] {
     if template.accepts(link) { is_visited(template, patterns, search.visits, link) }
   } by {
-    closed_set_has_every_link(template, patterns, search.seen, link)
+    closed_set_has_every_link(template, patterns, search.visits, link)
   }
 
   take search.visits
@@ -95,24 +116,22 @@ type Search { visits: List<Visit>, seen: Set<Pair> }
 // Queues each new pair that's one byte on from `from`.
 fn Search.follow(edit self, template: Matcher, patterns: Matcher, from: Visit) {
   proved require is_pair_of(template, patterns, from.pair, from.link),
-    are_real(template, patterns, @visits)
+    are_real(template, patterns, @visits),
+    are_within(@visits, from.link.size + 1)
   claim are_real(template, patterns, @visits)
   claim (old @visits).is_prefix_of(@visits)
-  claim every pair: Pair {
-    if (old @seen).has(pair) { @seen.has(pair) }
-  }
-
-  claim every byte: u8 { is_followed(template, patterns, @seen, from.pair, byte) }
+  claim every i in old @visits.size..@visits.size { @visits[i].link.size == from.link.size + 1 }
+  claim every byte: u8 { is_followed(template, patterns, @visits, from, byte) }
 
   for tried, byte in byte_order {
     invariant are_real(template, patterns, @visits)
     invariant (old @visits).is_prefix_of(@visits)
-    invariant every pair: Pair {
-      if (old @seen).has(pair) { @seen.has(pair) }
+    invariant every i in old @visits.size..@visits.size {
+      @visits[i].link.size == from.link.size + 1
     }
 
     invariant every earlier in byte_order[..tried] {
-      is_followed(template, patterns, @seen, from.pair, earlier)
+      is_followed(template, patterns, @visits, from, earlier)
     }
 
     in_template = template.step(from.pair.template, byte)

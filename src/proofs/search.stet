@@ -1,5 +1,6 @@
 // Why the search misses no link: it starts with the empty link's pair, and it ends only when each
-// pair that's one byte on from one that it has seen has been seen too.
+// pair that's one byte on from one that it has seen has been seen too. It goes in order of size,
+// so it first meets each pair by a shortest link.
 part of search
 
 spec fn is_pair_of(template: Matcher, patterns: Matcher, pair: Pair, link: [u8]) -> Bool {
@@ -11,7 +12,19 @@ spec fn are_real(template: Matcher, patterns: Matcher, visits: [Visit]) -> Bool 
 }
 
 spec fn is_visited(template: Matcher, patterns: Matcher, visits: [Visit], link: [u8]) -> Bool {
-  any visit in visits { is_pair_of(template, patterns, visit.pair, link) }
+  any visit in visits {
+    is_pair_of(template, patterns, visit.pair, link) and visit.link.size <= link.size
+  }
+}
+
+spec fn are_shortest_first(visits: [Visit]) -> Bool {
+  every j in 0..visits.size {
+    every i in 0..j { visits[i].link.size <= visits[j].link.size }
+  }
+}
+
+spec fn are_within(visits: [Visit], size: Int) -> Bool {
+  every visit in visits { visit.link.size <= size }
 }
 
 spec fn is_next(template: Matcher, patterns: Matcher, from: Pair, byte: u8, to: Pair) -> Bool {
@@ -19,53 +32,51 @@ spec fn is_next(template: Matcher, patterns: Matcher, from: Pair, byte: u8, to: 
     and patterns.is_step(from.patterns, byte, to.patterns)
 }
 
-// Either the template can't go on with `byte`, or the pair that it leads to has been seen.
+// Either the template can't go on with `byte`, or the pair that it leads to has been visited, by a
+// link that's no longer than that one.
 spec fn is_followed(
   template: Matcher,
   patterns: Matcher,
-  seen: Set<Pair>,
-  from: Pair,
+  visits: [Visit],
+  from: Visit,
   byte: u8,
 ) -> Bool {
-  template.is_step(from.template, byte, [])
-    or any to: Pair { seen.has(to) and is_next(template, patterns, from, byte, to) }
-}
-
-spec fn is_closed(template: Matcher, patterns: Matcher, seen: Set<Pair>) -> Bool {
-  every pair: Pair {
-    if seen.has(pair) {
-      every byte: u8 { is_followed(template, patterns, seen, pair, byte) }
-    }
+  template.is_step(from.pair.template, byte, []) or any to in visits {
+    is_next(template, patterns, from.pair, byte, to.pair) and to.link.size <= from.link.size + 1
   }
 }
 
-spec fn is_covered(template: Matcher, patterns: Matcher, seen: Set<Pair>, link: [u8]) -> Bool {
-  template.is_position_of([], link) or any pair: Pair {
-    seen.has(pair) and is_pair_of(template, patterns, pair, link)
+spec fn is_closed(template: Matcher, patterns: Matcher, visits: [Visit]) -> Bool {
+  every visit in visits {
+    every byte: u8 { is_followed(template, patterns, visits, visit, byte) }
   }
+}
+
+spec fn is_covered(template: Matcher, patterns: Matcher, visits: [Visit], link: [u8]) -> Bool {
+  template.is_position_of([], link) or is_visited(template, patterns, visits, link)
 }
 
 proof fn closed_set_has_every_link(
   template: Matcher,
   patterns: Matcher,
-  seen: Set<Pair>,
+  visits: [Visit],
   link: [u8],
 ) {
-  require is_closed(template, patterns, seen), is_covered(template, patterns, seen, [])
-  claim is_covered(template, patterns, seen, link)
+  require is_closed(template, patterns, visits), is_covered(template, patterns, visits, [])
+  claim is_covered(template, patterns, visits, link)
 
   if link.last() is some(byte) {
     before = link[..link.size - 1]
-    closed_set_has_every_link(template, patterns, seen, before)
-    prove every pair: Pair {
-      if seen.has(pair) and is_pair_of(template, patterns, pair, before) {
-        is_covered(template, patterns, seen, link)
+    closed_set_has_every_link(template, patterns, visits, before)
+    prove every visit in visits {
+      if is_pair_of(template, patterns, visit.pair, before) and visit.link.size <= before.size {
+        is_covered(template, patterns, visits, link)
       }
     } by {
       // The last byte either leads to a pair that was seen, or takes the link out of the template.
-      prove is_followed(template, patterns, seen, pair, byte)
-      if template.is_step(pair.template, byte, []) {
-        step_extends_link(template, before, pair.template, byte, [])
+      prove is_followed(template, patterns, visits, visit, byte)
+      if template.is_step(visit.pair.template, byte, []) {
+        step_extends_link(template, before, visit.pair.template, byte, [])
       }
     }
   }
