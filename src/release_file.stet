@@ -3,6 +3,7 @@ import ./address
 import ./blanks { Types }
 import ./mistake { Mistake }
 import ./release { App, Release, Template }
+import ./rules { lists_versions_once }
 import ./versions { Condition, Number, Users, Version }
 
 // `line` is none if the fault is in the file as a whole.
@@ -32,8 +33,22 @@ type Reader {
   send_lines: Map<Text, Int> = Map(),  // where each platform is first sent to
   total_users: Users = 0,
 }
+  claim lists_versions_once(@release.apps)
+  claim every app in @release.apps {
+    every version in app.versions { @version_lines.has((version.platform, version.number)) }
+  }
 
 pub fn read(file: [u8]) -> Release {
+  claim if succeeds { lists_versions_once(result.apps) }
+
+  // There's something to check, and something to check it against.
+  claim if succeeds {
+    result.templates.size > 0
+      and result.apps.size > 0
+      and (every template in result.templates { template.screens.size > 0 })
+      and every app in result.apps { app.versions.size > 0 }
+  }
+
   var reader = Reader {}
   for line in (file.strip_prefix("\u{feff}") else file).split('\n') {
     reader.line += 1

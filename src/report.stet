@@ -12,6 +12,7 @@ spec fn exposes_someone(template: Template, apps: [App]) -> Bool {
 
 // With `shows_all`, it also lists the patterns that capture a link and open a right screen.
 pub fn report(release: Release, shows_all: Bool) -> Report {
+  proved require rules.lists_versions_once(release.apps)  // or users would count twice
   claim result.failed_links
     == release.templates.count(template => exposes_someone(template, release.apps))
 

@@ -43,6 +43,24 @@ pub spec fn can_fail(template: Template, app: App) -> Bool {
   }
 }
 
+// No two places in the apps' lists have the same platform and number. A number has no zeros at its
+// end, so 5 and 5.0 can't pass for two versions.
+pub spec fn lists_versions_once(apps: [App]) -> Bool {
+  every a, app in apps {
+    every i, version in app.versions {
+      version.platform == app.platform
+        and version.number.last() != 0
+        and every b, other_app in apps {
+          every j, other in other_app.versions {
+            (a == b and i == j)
+              or version.platform != other.platform
+              or version.number != other.number
+          }
+        }
+    }
+  }
+}
+
 // Each version adds its users once, or not at all.
 pub spec fn reached_users(template: Template, app: App) -> Int {
   app.versions.sum(version => if is_excluded(version, template.conditions) {

@@ -61,6 +61,8 @@ fn Bound.holds_for(self, number: Number) -> Bool {
 }
 
 pub fn read_number(text: Str) -> Number {
+  claim if succeeds { result.last() != 0 }
+
   var number = List<Int>()
   for part in text.split('.') {
     number.push(whole_number(part)
