@@ -4,6 +4,8 @@
 import ./matcher { Edge, Goal, Matcher, Node, NodeId, root }
 import ./shapes { Piece, Run, hex_digits, unreserved }
 
+part proofs/pieces
+
 // Returns the goal that a link reaches if it fits `shape`.
 pub fn add_shape(edit matcher: Matcher, shape: [Piece]) -> Goal {
   goal = matcher.shape_count
@@ -59,14 +61,37 @@ fn add_pieces(edit matcher: Matcher, pieces: [Piece], next: Node) -> Node {
 }
 
 fn add_literal(edit matcher: Matcher, text: [u8], next: Node) -> Node {
+  claim only_adds(old matcher.nodes, matcher.nodes, result, next)
+  claim every nodes: [Node] {
+    if matcher.nodes.is_prefix_of(nodes) { reads_text(nodes, result, text, next) }
+  }
+
   var rest = next
-  for byte in reverse text { rest = add_char(edit matcher, only(byte), rest) }
+  for at, byte in reverse text {
+    invariant only_adds(old matcher.nodes, matcher.nodes, rest, next)
+    invariant every nodes: [Node] {
+      if matcher.nodes.is_prefix_of(nodes) { reads_text(nodes, rest, text[at..], next) }
+    }
+
+    rest = add_char(edit matcher, only(byte), rest)
+  }
+
   rest
 }
 
 fn add_choice(edit matcher: Matcher, words: [Text], next: Node) -> Node {
+  claim only_adds(old matcher.nodes, matcher.nodes, result, next)
+  claim every nodes: [Node] {
+    if matcher.nodes.is_prefix_of(nodes) { reads_choice(nodes, result, words, next) }
+  }
+
   var choice = Node {}
-  for word in words {
+  for done, word in words {
+    invariant only_adds(old matcher.nodes, matcher.nodes, choice, next)
+    invariant every nodes: [Node] {
+      if matcher.nodes.is_prefix_of(nodes) { reads_choice(nodes, choice, words[..done], next) }
+    }
+
     choice = either(choice, add_literal(edit matcher, word, next))
   }
 
@@ -171,11 +196,19 @@ fn add_exceptions(
 type Prefix { next_bytes: List<u8> = [], is_word: Bool = false }
 
 fn add_char(edit matcher: Matcher, chars: AsciiSet, take next: Node) -> Node {
+  claim every nodes: [Node] {
+    if matcher.nodes.is_prefix_of(nodes) { reads_char(nodes, result, chars, next) }
+  }
+
   Node { edges: [Edge { chars, to: store(edit matcher, next) }] }
 }
 
 // Both nodes have to belong to one shape, since the result has only one goal.
 fn either(take a: Node, take b: Node) -> Node {
+  claim if a.goal is none or b.goal is none or a.goal == b.goal {
+    every nodes: [Node] { reads_either(nodes, result, a, b) }
+  }
+
   Node { edges: a.edges + b.edges, goal: a.goal else b.goal }
 }
 
