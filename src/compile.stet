@@ -2,7 +2,7 @@
 // `next`, the node that matches all that follows its piece, and returns a node that matches the
 // piece and then that.
 import ./matcher { Edge, Goal, Matcher, Node, NodeId, root }
-import ./shapes { Piece, Run, hex_digits, unreserved }
+import ./shapes { Piece, Run, hex_digits, unreserved, is_encoded, starts_with_escape }
 
 part proofs/pieces
 
@@ -99,12 +99,25 @@ fn add_choice(edit matcher: Matcher, words: [Text], next: Node) -> Node {
 }
 
 fn add_encoded_text(edit matcher: Matcher, next: Node) -> Node {
+  claim only_adds(old matcher.nodes, matcher.nodes, result, next)
+  claim every nodes: [Node] {
+    if matcher.nodes.is_prefix_of(nodes) { reads_encoded_text(nodes, result, next) }
+  }
+
   again = store(edit matcher, next)
   last_digit = Node { edges: [Edge { chars: hex_digits, to: again }] }
   digits = add_char(edit matcher, hex_digits, last_digit)
   escape = add_char(edit matcher, only('%'), digits)
   first = either(Node { edges: [Edge { chars: unreserved, to: again }] }, escape)
   matcher.nodes[again].edges.extend(first.edges)
+  prove every nodes: [Node] {
+    if matcher.nodes.is_prefix_of(nodes) { reads_encoded_text(nodes, first, next) }
+  } by {
+    edges_read_encoded_char(nodes, first, again)
+    joined_edges_read_either(nodes, nodes[again], next, first)
+    loop_reads_encoded_text(nodes, first, nodes[again], next)
+  }
+
   first
 }
 

@@ -70,3 +70,100 @@ spec fn reads_choice(nodes: [Node], first: Node, words: [Text], next: Node) -> B
     }
   }
 }
+
+spec fn reads_encoded_text(nodes: [Node], first: Node, next: Node) -> Bool {
+  every link: [u8] {
+    every goal: Goal {
+      ends(nodes, first, link, goal) == ends_after_encoded(nodes, next, link, goal, 1)
+    }
+  }
+}
+
+// The link begins with at least `least` bytes of encoded text, and `next` reads the rest.
+spec fn ends_after_encoded(nodes: [Node], next: Node, link: [u8], goal: Goal, least: Size) -> Bool {
+  any cut in least..=link.size {
+    is_encoded(link[..cut]) and ends(nodes, next, link[cut..], goal)
+  }
+}
+
+// `first` reads one unreserved character or one escape, and then whatever `again` does.
+spec fn reads_encoded_char(nodes: [Node], first: Node, again: Node) -> Bool {
+  every link: [u8] {
+    every goal: Goal {
+      ends(nodes, first, link, goal)
+        == ((link.size > 0 and unreserved.has(link[0]) and ends(nodes, again, link[1..], goal))
+          or (starts_with_escape(link) and ends(nodes, again, link[3..], goal)))
+    }
+  }
+}
+
+proof fn edges_read_encoded_char(nodes: [Node], first: Node, again: NodeId) {
+  require again + 2 < nodes.size, first.goal is none, first.edges.size == 2
+  require first.edges[0] == Edge { chars: unreserved, to: again }, first.edges[1].to == again + 2
+  require every byte: u8 { first.edges[1].chars.has(byte) == (byte == '%') }
+  require nodes[again + 2].goal is none,
+    nodes[again + 2].edges == [Edge { chars: hex_digits, to: again + 1 }]
+  require nodes[again + 1].goal is none,
+    nodes[again + 1].edges == [Edge { chars: hex_digits, to: again }]
+  claim reads_encoded_char(nodes, first, nodes[again])
+
+  prove reads_char(nodes, nodes[again + 1], hex_digits, nodes[again])
+  prove reads_char(nodes, nodes[again + 2], hex_digits, nodes[again + 1])
+  prove every byte: u8 {
+    every to: NodeId {
+      goes_to(first, byte, to)
+        == ((unreserved.has(byte) and to == again) or (byte == '%' and to == again + 2))
+    }
+  }
+}
+
+proof fn joined_edges_read_either(nodes: [Node], node: Node, a: Node, b: Node) {
+  require node.edges == a.edges + b.edges, node.goal == a.goal, b.goal is none
+  claim reads_either(nodes, node, a, b)
+}
+
+proof fn loop_reads_encoded_text(nodes: [Node], first: Node, again: Node, next: Node) {
+  require reads_encoded_char(nodes, first, again), reads_either(nodes, again, next, first)
+  claim reads_encoded_text(nodes, first, next)
+
+  prove every link: [u8] {
+    every goal: Goal {
+      ends(nodes, first, link, goal) == ends_after_encoded(nodes, next, link, goal, 1)
+    }
+  } by {
+    loop_reads_link(nodes, first, again, next, link, goal)
+  }
+}
+
+proof fn loop_reads_link(
+  nodes: [Node],
+  first: Node,
+  again: Node,
+  next: Node,
+  link: [u8],
+  goal: Goal,
+) {
+  require reads_encoded_char(nodes, first, again), reads_either(nodes, again, next, first)
+  decreases link.size
+  claim ends(nodes, first, link, goal) == ends_after_encoded(nodes, next, link, goal, 1)
+  claim ends(nodes, again, link, goal) == ends_after_encoded(nodes, next, link, goal, 0)
+
+  if link.is_empty() { return }
+  size = if starts_with_escape(link) { 3 } else { 1 }
+  rest = link[size..]
+  loop_reads_link(nodes, first, again, next, rest, goal)
+  is_valid = starts_with_escape(link) or unreserved.has(link[0])
+  prove every cut in 1..=link.size {
+    is_encoded(link[..cut]) == (is_valid and cut >= size and is_encoded(rest[..cut - size]))
+  }
+
+  prove every cut in size..=link.size { link[cut..] == rest[cut - size..] }
+  prove every cut in 0..=rest.size {
+    if is_valid and is_encoded(rest[..cut]) {
+      is_encoded(link[..cut + size]) and link[cut + size..] == rest[cut..]
+    }
+  }
+
+  prove ends_after_encoded(nodes, next, link, goal, 1)
+    == (is_valid and ends_after_encoded(nodes, next, rest, goal, 0))
+}
