@@ -2,9 +2,11 @@
 // `next`, the node that matches all that follows its piece, and returns a node that matches the
 // piece and then that.
 import ./matcher { Edge, Goal, Matcher, Node, NodeId, root }
-import ./shapes { Piece, Run, hex_digits, unreserved, is_encoded, starts_with_escape }
+import ./shapes {
+  Piece, Run, hex_digits, unreserved, is_encoded, allows_size, is_too_long, starts_with_escape,
+}
 
-part proofs/pieces
+part proofs/pieces, proofs/runs
 
 // Returns the goal that a link reaches if it fits `shape`.
 pub fn add_shape(edit matcher: Matcher, shape: [Piece]) -> Goal {
@@ -132,42 +134,81 @@ fn has_loose_start(run: Run, before: [Piece]) -> Bool {
   false
 }
 
-// There's a node for each count of characters read. A run with no `max` loops at its last one.
 fn add_run(edit matcher: Matcher, run: Run, is_loose: Bool, next: Node) -> Node {
-  top = run.max else run.min
-  var counts = List<NodeId>()
-  for count in 0..=top {
-    counts.push(store(edit matcher, if count >= run.min { next } else { Node {} }))
-  }
-
-  for count, node in counts {
-    // Skipping ahead once is enough, since the higher counts then go up together.
-    for to in nodes_after(run, counts, count, is_loose and count < max(run.min, 1)) {
-      matcher.nodes[node].edges.push(Edge { chars: run.chars, to })
-    }
-  }
-
-  if run.except.is_empty() { return matcher.nodes[counts[0]] }
-  add_exceptions(edit matcher, run, counts, is_loose, next)
+  zero = add_counts(edit matcher, run, is_loose, next)
+  if run.except.is_empty() { return matcher.nodes[zero] }
+  add_exceptions(edit matcher, run, zero, is_loose, next)
 }
 
-// Returns where one more character leads, once a run has `count` of them.
+// Adds a node for each count of characters read, in order, and returns the one for zero. A run with
+// no `max` loops at its last one.
+fn add_counts(edit matcher: Matcher, run: Run, is_loose: Bool, next: Node) -> NodeId {
+  claim result == old matcher.nodes.size and matcher.nodes.size == result + top_count(run) + 1
+  claim only_adds(old matcher.nodes, matcher.nodes, matcher.nodes[result], next)
+  claim every nodes: [Node] {
+    if matcher.nodes.is_prefix_of(nodes) { reads_counts(nodes, run, result, next) }
+  }
+
+  zero = matcher.nodes.size
+  for count in 0..(run.max else run.min) + 1 {
+    invariant matcher.nodes.size == zero + count and (old matcher.nodes).is_prefix_of(matcher.nodes)
+    invariant every done in 0..count {
+      is_count_node(matcher.nodes[zero + done], run, zero, done, next)
+    }
+
+    invariant every done in 0..count {
+      only_leads_to(matcher.nodes[zero + done], next, zero, zero + top_count(run) + 1)
+    }
+
+    // Skipping ahead once is enough, since the higher counts then go up together.
+    edges = count_edges(run, zero, count, run.chars, is_loose and count < max(run.min, 1))
+    matcher.nodes.push(run_node(edges, count >= run.min, next))
+  }
+
+  prove every nodes: [Node] {
+    if matcher.nodes.is_prefix_of(nodes) { reads_counts(nodes, run, zero, next) }
+  } by {
+    count_nodes_read_counts(nodes, run, zero, next)
+  }
+
+  zero
+}
+
+// Returns where one more of `chars` leads, once a run has `count` characters.
 //
 // With `skips_ahead`, a run that's long enough also goes to every higher count, which lets no more
 // links fit. A position then holds a range of the counts and not just any subset, so a search meets
 // about `max` positions and not 2^max.
-fn nodes_after(run: Run, counts: [NodeId], count: Size, skips_ahead: Bool) -> List<NodeId> {
-  if run.max is none { return [counts[min(count + 1, run.min)]] }
-  higher = counts[count + 1..]
-  if skips_ahead and count + 1 >= run.min { higher } else { higher.first_items(1) }
+fn count_edges(
+  run: Run,
+  zero: NodeId,
+  count: Size,
+  chars: AsciiSet,
+  skips_ahead: Bool,
+) -> List<Edge> {
+  claim every edge in result {
+    edge.chars == chars and can_stand_for(run, edge.to - zero, count + 1)
+  }
+
+  claim is_too_long(run, count + 1)
+    or any edge in result { edge.to == zero + min(count + 1, top_count(run)) }
+
+  top = run.max else return [Edge { chars, to: zero + min(count + 1, run.min) }]
+  highest = if skips_ahead and count + 1 >= run.min { top } else { min(count + 1, top) }
+  List.filled_by(max(highest - count, 0), skipped => Edge { chars, to: zero + count + 1 + skipped })
 }
 
-// Adds a node for each prefix of an excepted word. A link leaves those for the plain `counts` at
+// A node that goes on with the run by `edges`. If the run can end there, it goes on as `next` too.
+fn run_node(take edges: List<Edge>, can_end: Bool, next: Node) -> Node {
+  if can_end { Node { edges: next.edges + edges, goal: next.goal } } else { Node { edges } }
+}
+
+// Adds a node for each prefix of an excepted word. A link leaves those for the plain counts at
 // the first character that no such word goes on with.
 fn add_exceptions(
   edit matcher: Matcher,
   run: Run,
-  counts: [NodeId],
+  zero: NodeId,
   is_loose: Bool,
   next: Node,
 ) -> Node {
@@ -198,9 +239,7 @@ fn add_exceptions(
       edges.push(Edge { chars: only(byte), to: ids[copy text + [byte]] })
     }
 
-    for to in nodes_after(run, counts, text.size, is_loose) {
-      edges.push(Edge { chars: run.chars.without(prefix.next_bytes), to })
-    }
+    edges.append(count_edges(run, zero, text.size, run.chars.without(prefix.next_bytes), is_loose))
   }
 
   matcher.nodes[ids[List<u8>()]]

@@ -1,0 +1,187 @@
+// Why a run's nodes read just the lengths that it allows, even where they skip ahead.
+part of compile
+
+spec fn top_count(run: Run) -> Int { run.max else run.min }
+
+// Going to the node for `other` in place of the one for `count` lets no more links fit.
+spec fn can_stand_for(run: Run, other: Int, count: Int) -> Bool {
+  0 <= other <= top_count(run)
+    and (other == count
+      or (run.min <= count and run.min <= other and (count <= other or run.max is none)))
+}
+
+// With `count` characters read before `at`, the run can go on to a length that it allows, and then
+// `next` reads the rest of the link.
+spec fn can_finish(
+  nodes: [Node],
+  run: Run,
+  count: Int,
+  next: Node,
+  link: [u8],
+  at: Size,
+  goal: Goal,
+) -> Bool {
+  any cut in at..=link.size {
+    allows_size(run, count + cut - at)
+      and (every i in at..cut { run.chars.has(link[i]) })
+      and ends(nodes, next, link[cut..], goal)
+  }
+}
+
+spec fn reads_counts(nodes: [Node], run: Run, zero: NodeId, next: Node) -> Bool {
+  zero + top_count(run) < nodes.size and every link: [u8] {
+    every goal: Goal {
+      every at in 0..=link.size { counts_agree(nodes, run, zero, next, link, at, goal) }
+    }
+  }
+}
+
+spec fn counts_agree(
+  nodes: [Node],
+  run: Run,
+  zero: NodeId,
+  next: Node,
+  link: [u8],
+  at: Size,
+  goal: Goal,
+) -> Bool {
+  at <= link.size and zero + top_count(run) < nodes.size and every count in 0..=top_count(run) {
+    ends(nodes, nodes[zero + count], link[at..], goal)
+      == can_finish(nodes, run, count, next, link, at, goal)
+  }
+}
+
+// The node has `next`'s goal and edges if the run can end there, and otherwise has no goal.
+spec fn ends_run_if(node: Node, can_end: Bool, next: Node) -> Bool {
+  if not can_end { return node.goal is none }
+  node.goal == next.goal and every byte: u8 {
+    every to: NodeId { not goes_to(next, byte, to) or goes_to(node, byte, to) }
+  }
+}
+
+// Apart from those edges, `byte` leads to the next count, and only to others that can stand for it.
+spec fn counts_byte(
+  node: Node,
+  run: Run,
+  zero: NodeId,
+  count: Size,
+  byte: u8,
+  can_end: Bool,
+  next: Node,
+) -> Bool {
+  (every to: NodeId {
+    not goes_to(node, byte, to)
+      or (can_end and goes_to(next, byte, to))
+      or (run.chars.has(byte) and can_stand_for(run, to - zero, count + 1))
+  })
+    and (not run.chars.has(byte) or is_too_long(run, count + 1) or any to: NodeId {
+      to == zero + min(count + 1, top_count(run)) and goes_to(node, byte, to)
+    })
+}
+
+spec fn is_count_node(node: Node, run: Run, zero: NodeId, count: Size, next: Node) -> Bool {
+  ends_run_if(node, count >= run.min, next) and every byte: u8 {
+    counts_byte(node, run, zero, count, byte, count >= run.min, next)
+  }
+}
+
+// The node isn't shared, and apart from `next`'s edges it leads only to the nodes in `from..to`.
+spec fn only_leads_to(node: Node, next: Node, from: Int, to: Int) -> Bool {
+  not node.is_shared and every edge in node.edges { next.edges.has(edge) or from <= edge.to < to }
+}
+
+proof fn counted_byte_goes_on(
+  nodes: [Node],
+  node: Node,
+  run: Run,
+  zero: NodeId,
+  count: Size,
+  can_end: Bool,
+  next: Node,
+  link: [u8],
+  at: Size,
+  goal: Goal,
+) {
+  require at < link.size, counts_agree(nodes, run, zero, next, link, at + 1, goal)
+  require ends_run_if(node, can_end, next),
+    counts_byte(node, run, zero, count, link[at], can_end, next)
+  claim ends(nodes, node, link[at..], goal)
+    == ((can_end and ends(nodes, next, link[at..], goal))
+      or (run.chars.has(link[at]) and can_finish(nodes, run, count + 1, next, link, at + 1, goal)))
+
+  prove link[at..][1..] == link[at + 1..]
+
+  goes_on = can_finish(nodes, run, count + 1, next, link, at + 1, goal)
+  prove every to: NodeId {
+    if can_stand_for(run, to - zero, count + 1) and ends(nodes, nodes[to], link[at + 1..], goal) {
+      goes_on
+    }
+  } by {
+    prove can_finish(nodes, run, to - zero, next, link, at + 1, goal)
+  }
+
+  if goes_on {
+    following = min(count + 1, top_count(run))
+    prove not is_too_long(run, count + 1)
+    prove can_finish(nodes, run, following, next, link, at + 1, goal)
+    prove ends(nodes, nodes[zero + following], link[at + 1..], goal)
+  }
+}
+
+spec fn are_count_nodes(nodes: [Node], run: Run, zero: NodeId, next: Node) -> Bool {
+  zero + top_count(run) < nodes.size and every count in 0..=top_count(run) {
+    is_count_node(nodes[zero + count], run, zero, count, next)
+  }
+}
+
+proof fn count_nodes_agree(
+  nodes: [Node],
+  run: Run,
+  zero: NodeId,
+  next: Node,
+  link: [u8],
+  at: Size,
+  goal: Goal,
+) {
+  require are_count_nodes(nodes, run, zero, next), at <= link.size
+  decreases link.size - at
+  claim counts_agree(nodes, run, zero, next, link, at, goal)
+
+  if at == link.size { return }
+  count_nodes_agree(nodes, run, zero, next, link, at + 1, goal)
+  prove every count in 0..=top_count(run) {
+    ends(nodes, nodes[zero + count], link[at..], goal)
+      == can_finish(nodes, run, count, next, link, at, goal)
+  } by {
+    prove is_count_node(nodes[zero + count], run, zero, count, next)
+    counted_byte_goes_on(
+      nodes,
+      nodes[zero + count],
+      run,
+      zero,
+      count,
+      count >= run.min,
+      next,
+      link,
+      at,
+      goal,
+    )
+    prove can_finish(nodes, run, count, next, link, at, goal)
+      == ((count >= run.min and ends(nodes, next, link[at..], goal))
+        or (run.chars.has(link[at])
+          and can_finish(nodes, run, count + 1, next, link, at + 1, goal)))
+  }
+}
+
+proof fn count_nodes_read_counts(nodes: [Node], run: Run, zero: NodeId, next: Node) {
+  require are_count_nodes(nodes, run, zero, next)
+  claim reads_counts(nodes, run, zero, next)
+
+  prove every link: [u8] {
+    every goal: Goal {
+      every at in 0..=link.size { counts_agree(nodes, run, zero, next, link, at, goal) }
+    }
+  } by {
+    count_nodes_agree(nodes, run, zero, next, link, at, goal)
+  }
+}
