@@ -3,10 +3,11 @@
 // piece and then that.
 import ./matcher { Edge, Goal, Matcher, Node, NodeId, root }
 import ./shapes {
-  Piece, Run, hex_digits, unreserved, is_encoded, allows_size, is_too_long, starts_with_escape,
+  Piece, Run, hex_digits, unreserved, is_encoded, is_listed, fits_run, allows_size, is_too_long,
+  starts_with_escape,
 }
 
-part proofs/pieces, proofs/runs
+part proofs/pieces, proofs/runs, proofs/exceptions
 
 // Returns the goal that a link reaches if it fits `shape`.
 pub fn add_shape(edit matcher: Matcher, shape: [Piece]) -> Goal {
@@ -135,7 +136,20 @@ fn has_loose_start(run: Run, before: [Piece]) -> Bool {
 }
 
 fn add_run(edit matcher: Matcher, run: Run, is_loose: Bool, next: Node) -> Node {
+  claim only_adds(old matcher.nodes, matcher.nodes, result, next)
+  claim every nodes: [Node] {
+    if matcher.nodes.is_prefix_of(nodes) { reads_run(nodes, result, run, next) }
+  }
+
   zero = add_counts(edit matcher, run, is_loose, next)
+  prove every nodes: [Node] {
+    if matcher.nodes.is_prefix_of(nodes) and run.except.is_empty() {
+      reads_run(nodes, nodes[zero], run, next)
+    }
+  } by {
+    counts_read_plain_run(nodes, run, zero, next)
+  }
+
   if run.except.is_empty() { return matcher.nodes[zero] }
   add_exceptions(edit matcher, run, zero, is_loose, next)
 }
@@ -200,6 +214,15 @@ fn count_edges(
 
 // A node that goes on with the run by `edges`. If the run can end there, it goes on as `next` too.
 fn run_node(take edges: List<Edge>, can_end: Bool, next: Node) -> Node {
+  claim ends_run_if(result, can_end, next)
+  claim every byte: u8 {
+    every to: NodeId {
+      goes_to(result, byte, to)
+        == ((can_end and goes_to(next, byte, to))
+          or any edge in old edges { edge.chars.has(byte) and edge.to == to })
+    }
+  }
+
   if can_end { Node { edges: next.edges + edges, goal: next.goal } } else { Node { edges } }
 }
 
@@ -212,40 +235,133 @@ fn add_exceptions(
   is_loose: Bool,
   next: Node,
 ) -> Node {
-  var prefixes = Map<List<u8>, Prefix>()
-  prefixes[List<u8>()] = Prefix {}
-  for word in run.except {
-    if not word.bytes.all(byte => run.chars.has(byte)) or word.size > (run.max else word.size) {
-      continue  // The run can't spell this word anyway.
+  claim (old matcher.nodes).is_prefix_of(matcher.nodes)
+    and result == matcher.nodes[old matcher.nodes.size]
+  claim result.goal is none or result.goal == next.goal
+  claim if zero + top_count(run) < old matcher.nodes.size {
+    every id in old matcher.nodes.size..matcher.nodes.size {
+      only_leads_to(matcher.nodes[id], next, zero, matcher.nodes.size)
     }
-
-    for size, byte in word.bytes {
-      prefixes[word.bytes[..size]].next_bytes.push_unique(byte)
-      _ = prefixes.get_or_insert(word.bytes[..=size], Prefix {})
-    }
-
-    prefixes[word.bytes].is_word = true
   }
 
-  var ids = Map<List<u8>, NodeId>()
-  for text, prefix in prefixes {
-    can_end = text.size >= run.min and not prefix.is_word
-    ids[copy text] = store(edit matcher, if can_end { next } else { Node {} })
+  claim every nodes: [Node] {
+    if matcher.nodes.is_prefix_of(nodes) and reads_counts(nodes, run, zero, next) {
+      reads_run(nodes, result, run, next)
+    }
   }
 
-  for text, prefix in prefixes {
-    edit edges = matcher.nodes[ids[text]].edges
-    for byte in prefix.next_bytes {
-      edges.push(Edge { chars: only(byte), to: ids[copy text + [byte]] })
+  trie = Trie { run, zero, first: matcher.nodes.size, prefixes: prefixes_of(run) }
+  for at in 0..trie.prefixes.size {
+    invariant matcher.nodes.size == trie.first + at
+      and (old matcher.nodes).is_prefix_of(matcher.nodes)
+    invariant every done in 0..at {
+      is_prefix_node(matcher.nodes[trie.first + done], trie, done, next)
     }
 
-    edges.append(count_edges(run, zero, text.size, run.chars.without(prefix.next_bytes), is_loose))
+    invariant if zero + top_count(run) < trie.first {
+      every id in trie.first..matcher.nodes.size {
+        only_leads_to(matcher.nodes[id], next, zero, trie.first + trie.prefixes.size)
+      }
+    }
+
+    matcher.nodes.push(trie.node(at, is_loose, next))
   }
 
-  matcher.nodes[ids[List<u8>()]]
+  prove every nodes: [Node] {
+    if matcher.nodes.is_prefix_of(nodes) and reads_counts(nodes, run, zero, next) {
+      reads_run(nodes, nodes[trie.first], run, next)
+    }
+  } by {
+    trie_reads_run(nodes, trie, next)
+  }
+
+  matcher.nodes[trie.first]
 }
 
+// The prefixes' nodes are in order from `first`, and the run's counts from `zero`.
+type Trie { run: Run, zero: NodeId, first: NodeId, prefixes: Prefixes }
+
+type Prefixes = Map<List<u8>, Prefix>
+
 type Prefix { next_bytes: List<u8> = [], is_word: Bool = false }
+
+fn Trie.node(self, at: Size, is_loose: Bool, next: Node) -> Node {
+  proved require at < @prefixes.size, are_prefixes(@prefixes, @run)
+  claim is_prefix_node(result, self, at, next)
+  claim if @zero + top_count(@run) < @first {
+    only_leads_to(result, next, @zero, @first + @prefixes.size)
+  }
+
+  text = @prefixes.key_at(at)
+  prefix = @prefixes.value_at(at)
+  inside = @edges_inside(text, prefix.next_bytes)
+  outside = count_edges(@run, @zero, text.size, @run.chars.without(prefix.next_bytes), is_loose)
+  prove every byte: u8 {
+    @run.chars.without(prefix.next_bytes).has(byte)
+      == (@run.chars.has(byte) and not prefix.next_bytes.has(byte))
+  }
+
+  prove fits_run(@run, text) == (text.size >= @run.min and not prefix.is_word)
+  prove every byte: u8 {
+    goes_on_with(@prefixes, text, byte) == prefix.next_bytes.has(byte)
+  }
+
+  run_node(inside + outside, text.size >= @run.min and not prefix.is_word, next)
+}
+
+fn Trie.edges_inside(self, text: [u8], next_bytes: [u8]) -> List<Edge> {
+  claim result.size == next_bytes.size
+    and every i, edge in result { is_edge_inside(edge, self, text, next_bytes[i]) }
+
+  var edges = List<Edge>()
+  for done, byte in next_bytes {
+    invariant edges.size == done
+      and every i, edge in edges { is_edge_inside(edge, self, text, next_bytes[i]) }
+
+    longer = @prefixes.position(text + [byte]) else panic("each next byte makes a prefix")
+    edges.push(Edge { chars: only(byte), to: @first + longer })
+  }
+
+  edges
+}
+
+// The empty prefix comes first.
+fn prefixes_of(run: Run) -> Prefixes {
+  claim are_prefixes(result, run)
+
+  var prefixes = Prefixes()
+  prefixes[List<u8>()] = Prefix {}
+  for done, word in run.except {
+    invariant are_spelled(prefixes, run)
+    invariant every earlier in run.except[..done] {
+      not can_spell(run, earlier.bytes) or has_word(prefixes, earlier.bytes)
+    }
+
+    if word.bytes.all(byte => run.chars.has(byte)) and word.size <= (run.max else word.size) {
+      add_word(edit prefixes, word, proof_only(run))
+    }
+  }
+
+  prefixes
+}
+
+fn add_word(edit prefixes: Prefixes, word: [u8], run: ProofOnly<Run>) {
+  proved require are_spelled(prefixes, run), can_spell(run, word), is_listed(run.except, word)
+  claim are_spelled(prefixes, run) and has_word(prefixes, word)
+  claim keeps_prefixes(old prefixes, prefixes)
+
+  for size, byte in word {
+    invariant are_spelled(prefixes, run) and keeps_prefixes(old prefixes, prefixes)
+    invariant prefixes.has(word[..size])
+      and every i in 0..size { goes_on_with(prefixes, word[..i], word[i]) }
+
+    prove word[..size] + [byte] == word[..=size]
+    _ = prefixes.get_or_insert(word[..=size], Prefix {})
+    prefixes[word[..size]].next_bytes.push_unique(byte)
+  }
+
+  prefixes[word].is_word = true
+}
 
 fn add_char(edit matcher: Matcher, chars: AsciiSet, take next: Node) -> Node {
   claim every nodes: [Node] {

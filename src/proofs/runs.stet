@@ -185,3 +185,41 @@ proof fn count_nodes_read_counts(nodes: [Node], run: Run, zero: NodeId, next: No
     count_nodes_agree(nodes, run, zero, next, link, at, goal)
   }
 }
+
+spec fn reads_run(nodes: [Node], first: Node, run: Run, next: Node) -> Bool {
+  every link: [u8] {
+    every goal: Goal {
+      ends(nodes, first, link, goal) == ends_after_run(nodes, run, next, link, 0, goal)
+    }
+  }
+}
+
+// The link begins with a value of the run that has at least `least` bytes, and `next` reads the
+// rest.
+spec fn ends_after_run(
+  nodes: [Node],
+  run: Run,
+  next: Node,
+  link: [u8],
+  least: Size,
+  goal: Goal,
+) -> Bool {
+  any cut in least..=link.size {
+    fits_run(run, link[..cut]) and ends(nodes, next, link[cut..], goal)
+  }
+}
+
+proof fn counts_read_plain_run(nodes: [Node], run: Run, zero: NodeId, next: Node) {
+  require reads_counts(nodes, run, zero, next), run.except.is_empty()
+  claim reads_run(nodes, nodes[zero], run, next)
+
+  prove every link: [u8] {
+    every goal: Goal {
+      ends(nodes, nodes[zero], link, goal) == ends_after_run(nodes, run, next, link, 0, goal)
+    }
+  } by {
+    prove counts_agree(nodes, run, zero, next, link, 0, goal)
+    prove ends(nodes, nodes[zero], link[0..], goal)
+      == can_finish(nodes, run, 0, next, link, 0, goal)
+  }
+}
