@@ -3,8 +3,8 @@
 // piece and then that.
 import ./matcher { Edge, Goal, Matcher, Node, NodeId, root }
 import ./shapes {
-  Piece, Run, hex_digits, unreserved, is_encoded, is_listed, fits_run, allows_size, is_too_long,
-  starts_with_escape,
+  Piece, Run, hex_digits, unreserved, is_encoded, fits, fits_piece, is_listed, fits_run,
+  allows_size, is_too_long, starts_with_escape,
 }
 
 part proofs/pieces, proofs/runs, proofs/exceptions
@@ -49,14 +49,32 @@ fn shared_node(edit matcher: Matcher, prefix: [u8]) -> NodeId {
 }
 
 fn add_pieces(edit matcher: Matcher, pieces: [Piece], next: Node) -> Node {
+  claim only_adds(old matcher.nodes, matcher.nodes, result, next)
+  claim every nodes: [Node] {
+    if matcher.nodes.is_prefix_of(nodes) { reads_shape(nodes, result, pieces, next) }
+  }
+
   var rest = next
   for index, piece in reverse pieces {
+    invariant only_adds(old matcher.nodes, matcher.nodes, rest, next)
+    invariant every nodes: [Node] {
+      if matcher.nodes.is_prefix_of(nodes) { reads_shape(nodes, rest, pieces[index..], next) }
+    }
+
+    spec middle = rest
     rest = match piece {
       :literal(text) => add_literal(edit matcher, text, rest)
       :one_of(words) => add_choice(edit matcher, words, rest)
       :run(run) => add_run(edit matcher, run, has_loose_start(run, pieces[..index]), rest)
       :encoded_text => add_encoded_text(edit matcher, rest)
       :optional(inner) => either(add_pieces(edit matcher, inner, rest), rest)
+    }
+
+    prove every nodes: [Node] {
+      if matcher.nodes.is_prefix_of(nodes) { reads_shape(nodes, rest, pieces[index..], next) }
+    } by {
+      each_kind_reads_piece(nodes, rest, piece, middle)
+      piece_extends_shape(nodes, rest, pieces[index..], middle, next)
     }
   }
 

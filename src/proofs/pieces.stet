@@ -167,3 +167,143 @@ proof fn loop_reads_link(
   prove ends_after_encoded(nodes, next, link, goal, 1)
     == (is_valid and ends_after_encoded(nodes, next, rest, goal, 0))
 }
+
+// The link begins with a part that fits `shape`, and `next` reads the rest.
+spec fn ends_after_shape(
+  nodes: [Node],
+  shape: [Piece],
+  next: Node,
+  link: [u8],
+  goal: Goal,
+) -> Bool {
+  any cut in 0..=link.size {
+    fits(shape, link[..cut]) and ends(nodes, next, link[cut..], goal)
+  }
+}
+
+spec fn ends_after_piece(nodes: [Node], piece: Piece, next: Node, link: [u8], goal: Goal) -> Bool {
+  any cut in 0..=link.size {
+    fits_piece(piece, link[..cut]) and ends(nodes, next, link[cut..], goal)
+  }
+}
+
+spec fn reads_shape(nodes: [Node], first: Node, shape: [Piece], next: Node) -> Bool {
+  every link: [u8] {
+    every goal: Goal {
+      ends(nodes, first, link, goal) == ends_after_shape(nodes, shape, next, link, goal)
+    }
+  }
+}
+
+spec fn reads_piece(nodes: [Node], first: Node, piece: Piece, next: Node) -> Bool {
+  every link: [u8] {
+    every goal: Goal {
+      ends(nodes, first, link, goal) == ends_after_piece(nodes, piece, next, link, goal)
+    }
+  }
+}
+
+spec fn reads_optional(nodes: [Node], first: Node, inner: [Piece], next: Node) -> Bool {
+  every link: [u8] {
+    every goal: Goal {
+      ends(nodes, first, link, goal)
+        == (ends(nodes, next, link, goal) or ends_after_shape(nodes, inner, next, link, goal))
+    }
+  }
+}
+
+proof fn each_kind_reads_piece(nodes: [Node], first: Node, piece: Piece, next: Node) {
+  require match piece {
+    :literal(text) => reads_text(nodes, first, text.bytes, next)
+    :one_of(words) => reads_choice(nodes, first, words, next)
+    :run(run) => reads_run(nodes, first, run, next)
+    :encoded_text => reads_encoded_text(nodes, first, next)
+    :optional(inner) => reads_optional(nodes, first, inner, next)
+  }
+
+  claim reads_piece(nodes, first, piece, next)
+
+  prove every link: [u8] {
+    every goal: Goal {
+      ends(nodes, first, link, goal) == ends_after_piece(nodes, piece, next, link, goal)
+    }
+  } by {
+    match piece {
+      :literal(text) => prove if text.bytes.is_prefix_of(link) {
+        fits_piece(piece, link[..text.size])
+      }
+      :one_of(words) => prove every word in words {
+        if word.bytes.is_prefix_of(link) { fits_piece(piece, link[..word.size]) }
+      }
+      :run(run) => prove every cut in 0..=link.size {
+        fits_piece(piece, link[..cut]) == fits_run(run, link[..cut])
+      }
+      :encoded_text => prove every cut in 0..=link.size {
+        fits_piece(piece, link[..cut]) == (cut > 0 and is_encoded(link[..cut]))
+      }
+      :optional(_) => prove fits_piece(piece, link[..0]) and link[0..] == link
+    }
+  }
+}
+
+proof fn piece_extends_shape(nodes: [Node], first: Node, shape: [Piece], middle: Node, next: Node) {
+  require shape.size > 0,
+    reads_piece(nodes, first, shape[0], middle),
+    reads_shape(nodes, middle, shape[1..], next)
+  claim reads_shape(nodes, first, shape, next)
+
+  prove every link: [u8] {
+    every goal: Goal {
+      ends(nodes, first, link, goal) == ends_after_shape(nodes, shape, next, link, goal)
+    }
+  } by {
+    cuts_regroup(nodes, shape, middle, next, link, goal)
+  }
+}
+
+// It makes no difference which of a link's two cuts is chosen first.
+proof fn cuts_regroup(
+  nodes: [Node],
+  shape: [Piece],
+  middle: Node,
+  next: Node,
+  link: [u8],
+  goal: Goal,
+) {
+  require shape.size > 0, reads_shape(nodes, middle, shape[1..], next)
+  claim ends_after_piece(nodes, shape[0], middle, link, goal)
+    == ends_after_shape(nodes, shape, next, link, goal)
+
+  prove every cut in 0..=link.size {
+    every more in 0..=link.size - cut {
+      if fits_piece(shape[0], link[..cut])
+          and fits(shape[1..], link[cut..][..more])
+          and ends(nodes, next, link[cut..][more..], goal) {
+        ends_after_shape(nodes, shape, next, link, goal)
+      }
+    }
+  } by {
+    part = link[..cut + more]
+    prove part[..cut] == link[..cut]
+      and part[cut..] == link[cut..][..more]
+      and link[cut..][more..] == link[cut + more..]
+    prove fits(shape, link[..cut + more])
+  }
+
+  prove every end in 0..=link.size {
+    every cut in 0..=end {
+      if fits_piece(shape[0], link[..end][..cut])
+          and fits(shape[1..], link[..end][cut..])
+          and ends(nodes, next, link[end..], goal) {
+        ends_after_piece(nodes, shape[0], middle, link, goal)
+      }
+    }
+  } by {
+    rest = link[cut..]
+    prove link[..end][..cut] == link[..cut]
+      and rest[..end - cut] == link[..end][cut..]
+      and rest[end - cut..] == link[end..]
+    prove ends_after_shape(nodes, shape[1..], next, rest, goal)
+    prove ends(nodes, middle, link[cut..], goal)
+  }
+}
