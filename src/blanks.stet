@@ -62,7 +62,7 @@ pub fn Types.declare(edit self, name: Str, definition: [Str]) {
 }
 
 fn has_value(shape: [Piece]) -> Bool {
-  var matcher = Matcher {}
+  var matcher = compile.empty_matcher()
   _ = compile.add_shape(edit matcher, shape)
   not search.examples(matcher, Matcher {}).is_empty()
 }

@@ -7,45 +7,168 @@ import ./shapes {
   allows_size, is_too_long, starts_with_escape,
 }
 
-part proofs/pieces, proofs/runs, proofs/exceptions
+part proofs/pieces, proofs/runs, proofs/exceptions, proofs/sharing
+
+// What adding a shape relies on. It's true of a new matcher, and each shape keeps it so.
+pub spec fn is_ready(matcher: Matcher) -> Bool {
+  is_well_formed(matcher) and every link: [u8] {
+    every goal: Goal {
+      not matcher.reaches(link, goal) or goal < matcher.shape_count
+    }
+  }
+}
+
+pub fn empty_matcher() -> Matcher {
+  claim is_ready(result) and result.shape_count == 0
+
+  Matcher {}
+}
 
 // Returns the goal that a link reaches if it fits `shape`.
 pub fn add_shape(edit matcher: Matcher, shape: [Piece]) -> Goal {
-  goal = matcher.shape_count
-  matcher.shape_count += 1
-  if shape is [:literal(prefix), ..] and prefix.bytes.last() is some(last) {
-    rest = add_pieces(edit matcher, shape[1..], Node { goal })
-    branch = add_char(edit matcher, only(last), rest)
-    fork = shared_node(edit matcher, prefix.bytes[..prefix.size - 1])
-    matcher.nodes[fork].edges.extend(branch.edges)
-  } else {
-    first = add_pieces(edit matcher, shape, Node { goal })
-    start = store(edit matcher, first)
-    matcher.starts.push(start)
+  proved require is_ready(matcher)
+  claim is_ready(matcher)
+  claim result == old matcher.shape_count and matcher.shape_count == result + 1
+
+  // Just the links that fit the shape reach its goal, and no other shape gains or loses a link.
+  claim every link: [u8] {
+    every goal: Goal {
+      matcher.reaches(link, goal)
+        == if goal == result { fits(shape, link) } else { (old matcher).reaches(link, goal) }
+    }
   }
 
+  goal = matcher.shape_count
+  if shape is [:literal(prefix), ..] and not prefix.is_empty() {
+    add_at_fork(edit matcher, prefix, shape[1..], goal)
+    prove every link: [u8] {
+      fits(shape, link)
+        == (prefix.bytes.is_prefix_of(link) and fits(shape[1..], link[prefix.size..]))
+    } by {
+      prove if prefix.bytes.is_prefix_of(link) { fits_piece(shape[0], link[..prefix.size]) }
+    }
+  } else {
+    add_at_start(edit matcher, shape, goal)
+  }
+
+  spec built = matcher
+  matcher.shape_count += 1
+  proof new_nodes_change_nothing(built, matcher)
   goal
+}
+
+// Adds the shape that's `prefix` and then `pieces`.
+fn add_at_fork(edit matcher: Matcher, prefix: [u8], pieces: [Piece], goal: Goal) {
+  proved require is_well_formed(matcher), prefix.size > 0
+  claim is_well_formed(matcher)
+  claim every link: [u8] {
+    every reached: Goal {
+      matcher.reaches(link, reached)
+        == ((old matcher).reaches(link, reached)
+          or (reached == goal and prefix.is_prefix_of(link) and fits(pieces, link[prefix.size..])))
+    }
+  }
+
+  last = prefix.size - 1
+  fork = shared_node(edit matcher, prefix[..last])
+  spec forked = matcher
+  rest = add_pieces(edit matcher, pieces, Node { goal })
+  spec tail = rest
+  branch = add_char(edit matcher, only(prefix[last]), rest)
+  spec built = matcher
+  proof new_nodes_change_nothing(forked, built)
+  proof private_nodes_keep_form(forked, built)
+  proof reading_to_goal_is_fitting(built.nodes, tail, pieces, goal)
+  matcher.nodes[fork].edges.extend(branch.edges)
+  proof joined_edges_are_graft(built, matcher, fork, branch)
+  proof private_graft_keeps_form(built, matcher, fork, branch)
+  proof graft_follows_prefix(built, matcher, fork, branch, prefix[..last])
+  prove every link: [u8] {
+    every reached: Goal {
+      (prefix[..last].is_prefix_of(link) and ends(built.nodes, branch, link[last..], reached))
+        == (reached == goal and prefix.is_prefix_of(link) and fits(pieces, link[prefix.size..]))
+    }
+  } by {
+    prove reads_char(built.nodes, branch, only(prefix[last]), tail)
+    prove if link.size > last { link[last..][1..] == link[prefix.size..] }
+  }
+}
+
+fn add_at_start(edit matcher: Matcher, shape: [Piece], goal: Goal) {
+  proved require is_well_formed(matcher)
+  claim is_well_formed(matcher)
+  claim every link: [u8] {
+    every reached: Goal {
+      matcher.reaches(link, reached)
+        == ((old matcher).reaches(link, reached) or (reached == goal and fits(shape, link)))
+    }
+  }
+
+  first = add_pieces(edit matcher, shape, Node { goal })
+  start = store(edit matcher, first)
+  spec built = matcher
+  proof new_nodes_change_nothing(old matcher, built)
+  proof private_nodes_keep_form(old matcher, built)
+  proof reading_to_goal_is_fitting(built.nodes, built.nodes[start], shape, goal)
+  matcher.starts.push(start)
+  proof new_start_adds_links(built, matcher, start)
 }
 
 // Returns the shared node that `prefix` leads to, adding it if it's new. Most of an app's patterns
 // begin with the same scheme and host, and this way a search reads those once for all of them.
 fn shared_node(edit matcher: Matcher, prefix: [u8]) -> NodeId {
+  proved require is_well_formed(matcher)
+  claim is_well_formed(matcher) and reaches_the_same(old matcher, matcher)
+  claim is_shared(matcher, result) and matcher.leads_to(prefix, result)
+
   var node = root
-  for byte in prefix {
+  for done, byte in prefix {
+    invariant is_well_formed(matcher) and reaches_the_same(old matcher, matcher)
+    invariant is_shared(matcher, node) and matcher.leads_to(prefix[..done], node)
+
+    spec before = matcher
+    spec from = node
     known = matcher.nodes[node].edges.first_where(edge => {
       edge.chars.has(byte) and matcher.nodes[edge.to].is_shared
     })
 
-    if known is some(edge) {
-      node = edge.to
-    } else {
-      to = store(edit matcher, Node { is_shared: true })
-      matcher.nodes[node].edges.push(Edge { chars: only(byte), to })
-      node = to
-    }
+    node = known?.to else add_shared_node(edit matcher, node, byte)
+    proof more_edges_keep_paths(before, matcher, prefix[..done])
+    prove matcher.leads_to(prefix[..done], from) and matcher.has_edge(from, byte, node)
+    prove prefix[..done + 1][..done] == prefix[..done]
   }
 
   node
+}
+
+fn add_shared_node(edit matcher: Matcher, from: NodeId, byte: u8) -> NodeId {
+  proved require is_well_formed(matcher), is_shared(matcher, from)
+  claim is_well_formed(matcher)
+    and reaches_the_same(old matcher, matcher)
+    and keeps_edges(old matcher, matcher)
+  claim is_shared(matcher, result) and matcher.has_edge(from, byte, result)
+
+  to = store(edit matcher, Node { is_shared: true })
+  edge = Edge { chars: only(byte), to }
+  spec stored = matcher
+  proof new_nodes_change_nothing(old matcher, stored)
+  matcher.nodes[from].edges.push(edge)
+  proof joined_edges_are_graft(stored, matcher, from, Node { edges: [edge] })
+  proof graft_adds_links(stored, matcher, from, Node { edges: [edge] })
+  prove every link: [u8] {
+    every goal: Goal { not ends(stored.nodes, Node { edges: [edge] }, link, goal) }
+  }
+
+  prove every a: NodeId {
+    every b: u8 {
+      every c: NodeId {
+        matcher.has_edge(a, b, c)
+          == ((old matcher).has_edge(a, b, c) or (a == from and b == byte and c == to))
+      }
+    }
+  }
+
+  to
 }
 
 fn add_pieces(edit matcher: Matcher, pieces: [Piece], next: Node) -> Node {

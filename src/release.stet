@@ -16,21 +16,28 @@ pub data Template {
 }
 
 // Some versions of one platform's app, which all have the same patterns.
-pub data App {
-  platform: Text,
-  line: Int,
-  versions: List<Version> = [],
-  patterns: List<Pattern> = [],   // in the order that the app tries them
-  matcher: Matcher = Matcher {},  // has the shapes of all the patterns
+pub type App {
+  pub platform: Text,
+  pub line: Int,
+  pub versions: List<Version> = [],
+  pub readonly patterns: List<Pattern> = [],  // in the order that the app tries them
+  pub readonly matcher: Matcher,              // has the shapes of all the patterns
 }
+  claim compile.is_ready(@matcher)
+
+App is Equal
 
 // A pattern matches the links that reach all of its goals in its app's matcher.
 pub data Pattern { address: Text, screen: Text, line: Int, goals: List<Goal> }
 
 pub fn Template.new(name: Str, address: Str, line: Int, shape: Shape) -> Template {
-  var matcher = Matcher {}
+  var matcher = compile.empty_matcher()
   _ = compile.add_shape(edit matcher, shape)
   Template { name, address, line, matcher }
+}
+
+pub fn App.new(platform: Str, line: Int) -> App {
+  App { platform, line, matcher: compile.empty_matcher() }
 }
 
 pub fn App.add_pattern(edit self, address: Str, screen: Str, line: Int, shapes: [Shape]) {

@@ -116,7 +116,7 @@ fn Reader.add_condition(edit self, platform: Str, bounds: [Str]) {
 }
 
 fn Reader.start_app(edit self, platform: Str) {
-  @release.apps.push(App { platform, line: @line })
+  @release.apps.push(App(platform, @line))
   @block = :app
 }
 
