@@ -4,7 +4,8 @@ import ./release { App, Pattern, Template }
 import ./search { Example }
 import ./versions { Condition, Version, is_excluded, is_sent_to }
 import ./rules {
-  can_fail, exposed_users, is_intended, is_winner, opens_right_screen, reached_users,
+  can_fail, exposed_users, is_intended, is_winner, matches, opens_right_screen, produces,
+  reached_users,
 }
 
 // One thing that can happen to a template's links in an app, with a link that it happens to.
@@ -33,7 +34,7 @@ pub spec fn happens_to(template: Template, app: App, outcome: Outcome, link: [u8
 
 // The link is one of the template's, and all that the outcome says of it is true.
 pub spec fn is_real(template: Template, app: App, outcome: Outcome) -> Bool {
-  template.matcher.accepts(outcome.link)
+  produces(template, outcome.link)
     and happens_to(template, app, outcome, outcome.link)
     and outcome.is_failure() == not opens_right_screen(template, app, outcome.link)
     and if outcome.intended is some(index) {
@@ -46,7 +47,7 @@ pub spec fn is_real(template: Template, app: App, outcome: Outcome) -> Bool {
 // Whatever happens to a link of the template, an outcome says so, with a link that's no longer.
 pub spec fn are_complete(template: Template, app: App, outcomes: [Outcome]) -> Bool {
   every link: [u8] {
-    if template.matcher.accepts(link) {
+    if produces(template, link) {
       any outcome in outcomes {
         happens_to(template, app, outcome, link) and outcome.link.size <= link.size
       }
@@ -164,6 +165,14 @@ fn outcome_of(example: Example, template: Template, app: App) -> Outcome {
     app.matcher.are_goals_of(example.goals, example.link)
   claim result.link == example.link and is_real(template, app, result)
   claim stands_for(template, app, result, example.goals)
+
+  prove every link: [u8] {
+    every pattern in app.patterns {
+      if app.matcher.are_goals_of(example.goals, link) {
+        matches(pattern, link) == is_met(pattern, example.goals)
+      }
+    }
+  }
 
   Outcome {
     link: example.link,

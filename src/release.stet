@@ -1,19 +1,21 @@
 // What a release file describes. Each `line` is a line number in that file.
 import ./compile
 import ./matcher { Goal, Matcher }
-import ./shapes { Shape }
+import ./shapes { Shape, fits }
 import ./versions { Condition, Version }
 
 pub data Release { templates: List<Template> = [], apps: List<App> = [] }
 
-pub data Template {
-  name: Text,
-  address: Text,
-  line: Int,
-  matcher: Matcher,          // has the template's shape, and no other
-  screens: List<Text> = [],  // any of these is the right one to open
-  conditions: List<Condition> = [],
+pub type Template {
+  pub name: Text,
+  pub address: Text,
+  pub line: Int,
+  pub readonly shape: ProofOnly<Shape>,
+  pub readonly matcher: Matcher,
+  pub screens: List<Text> = [],  // any of these is the right one to open
+  pub conditions: List<Condition> = [],
 }
+  claim every link: [u8] { @matcher.accepts(link) == fits(@shape, link) }
 
 // Some versions of one platform's app, which all have the same patterns.
 pub type App {
@@ -24,16 +26,30 @@ pub type App {
   pub readonly matcher: Matcher,              // has the shapes of all the patterns
 }
   claim compile.is_ready(@matcher)
+  claim every pattern in @patterns { are_goals_for(@matcher, pattern.goals, pattern.shapes) }
 
-App is Equal
+// A pattern matches the links that fit all of its shapes. Each has a goal in its app's matcher.
+pub data Pattern {
+  address: Text,
+  screen: Text,
+  line: Int,
+  shapes: ProofOnly<List<Shape>>,
+  goals: List<Goal>,
+}
 
-// A pattern matches the links that reach all of its goals in its app's matcher.
-pub data Pattern { address: Text, screen: Text, line: Int, goals: List<Goal> }
+pub spec fn are_goals_for(matcher: Matcher, goals: [Goal], shapes: [Shape]) -> Bool {
+  goals.size == shapes.size and every i, goal in goals {
+    goal < matcher.shape_count
+      and every link: [u8] { matcher.reaches(link, goal) == fits(shapes[i], link) }
+  }
+}
 
 pub fn Template.new(name: Str, address: Str, line: Int, shape: Shape) -> Template {
+  claim result.shape == shape
+
   var matcher = compile.empty_matcher()
   _ = compile.add_shape(edit matcher, shape)
-  Template { name, address, line, matcher }
+  Template { name, address, line, shape: proof_only(shape), matcher }
 }
 
 pub fn App.new(platform: Str, line: Int) -> App {
@@ -41,7 +57,15 @@ pub fn App.new(platform: Str, line: Int) -> App {
 }
 
 pub fn App.add_pattern(edit self, address: Str, screen: Str, line: Int, shapes: [Shape]) {
+  claim @patterns.size == old @patterns.size + 1 and @patterns[old @patterns.size].shapes == shapes
+
   var goals = List<Goal>()
-  for shape in shapes { goals.push(compile.add_shape(edit @matcher, shape)) }
-  @patterns.push(Pattern { address, screen, line, goals })
+  for done, shape in shapes {
+    invariant compile.is_ready(@matcher) and are_goals_for(@matcher, goals, shapes[..done])
+    invariant every pattern in @patterns { are_goals_for(@matcher, pattern.goals, pattern.shapes) }
+
+    goals.push(compile.add_shape(edit @matcher, shape))
+  }
+
+  @patterns.push(Pattern { address, screen, line, shapes: proof_only(shapes), goals })
 }

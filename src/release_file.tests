@@ -1,4 +1,5 @@
 import tasks
+import ./matcher { Goal, Matcher }
 
 const sample = """
   # Release 9
@@ -24,6 +25,26 @@ fn refusal(text: [u8]) -> Text {
   "accepted"
 }
 
+// A Release has proof-only fields, so it can't be compared as a whole. This has all of the others.
+data Contents {
+  templates: List<(Text, Text, Int, Matcher, List<Text>, List<Condition>)>,
+  apps: List<(Text, Int, List<Version>, Matcher)>,
+  patterns: List<List<(Text, Text, Int, List<Goal>)>>,
+}
+
+fn contents(file: Str) -> Contents {
+  release = read(file)
+  Contents {
+    templates: release.templates.map(
+      t => (t.name, t.address, t.line, t.matcher, t.screens, t.conditions)
+    ),
+    apps: release.apps.map(app => (app.platform, app.line, app.versions, app.matcher)),
+    patterns: release.apps.map(
+      app => app.patterns.map(p => (p.address, p.screen, p.line, p.goals))
+    ),
+  }
+}
+
 // The sample has 16 lines.
 fn refusal_of_more(lines: Str) -> Text { refusal("{sample}\n{lines}") }
 
@@ -42,11 +63,12 @@ test "reads every kind of line" {
 }
 
 test "a file from Windows reads the same" {
-  expect read("\u{feff}" + sample.replace("\n", "\r\n")) == read(sample)
+  expect contents("\u{feff}" + sample.replace("\n", "\r\n")) == contents(sample)
 }
 
 test "iOS and ios are one platform" {
-  expect read(sample.replace("app ios", "app iOS").replace("to ios", "to IOS")) == read(sample)
+  expect contents(sample.replace("app ios", "app iOS").replace("to ios", "to IOS"))
+    == contents(sample)
 }
 
 test "a malformed line is refused" {

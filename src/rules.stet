@@ -1,33 +1,35 @@
 // The spec's terms, for claims to use. They speak of every possible link, and none of them runs.
+// None mentions a matcher, so a claim in these terms covers the building of matchers too.
 import ./release { App, Pattern, Template }
+import ./shapes { fits }
 import ./versions { is_excluded }
 
-pub spec fn matches(app: App, pattern: Pattern, link: [u8]) -> Bool {
-  every goal in pattern.goals { app.matcher.reaches(link, goal) }
+pub spec fn produces(template: Template, link: [u8]) -> Bool { fits(template.shape, link) }
+
+pub spec fn matches(pattern: Pattern, link: [u8]) -> Bool {
+  every shape in pattern.shapes { fits(shape, link) }
 }
 
 // `winner` is the index of the first pattern that matches, or none if no pattern does.
 pub spec fn is_winner(app: App, link: [u8], winner: Size?) -> Bool {
-  index = winner else return every pattern in app.patterns { not matches(app, pattern, link) }
+  index = winner else return every pattern in app.patterns { not matches(pattern, link) }
   index < app.patterns.size
-    and matches(app, app.patterns[index], link)
-    and every earlier in 0..index { not matches(app, app.patterns[earlier], link) }
+    and matches(app.patterns[index], link)
+    and every earlier in 0..index { not matches(app.patterns[earlier], link) }
 }
 
-pub spec fn would_be_right(template: Template, app: App, pattern: Pattern, link: [u8]) -> Bool {
-  matches(app, pattern, link) and template.screens.has(pattern.screen)
+pub spec fn would_be_right(template: Template, pattern: Pattern, link: [u8]) -> Bool {
+  matches(pattern, link) and template.screens.has(pattern.screen)
 }
 
 // `intended` is the index of the first pattern that would be right, or none if no pattern would.
 pub spec fn is_intended(template: Template, app: App, link: [u8], intended: Size?) -> Bool {
   index = intended
-    else return every pattern in app.patterns { not would_be_right(template, app, pattern, link) }
+    else return every pattern in app.patterns { not would_be_right(template, pattern, link) }
 
   index < app.patterns.size
-    and would_be_right(template, app, app.patterns[index], link)
-    and every earlier in 0..index {
-      not would_be_right(template, app, app.patterns[earlier], link)
-    }
+    and would_be_right(template, app.patterns[index], link)
+    and every earlier in 0..index { not would_be_right(template, app.patterns[earlier], link) }
 }
 
 pub spec fn opens_right_screen(template: Template, app: App, link: [u8]) -> Bool {
@@ -39,7 +41,7 @@ pub spec fn opens_right_screen(template: Template, app: App, link: [u8]) -> Bool
 // Some link of the template opens the wrong screen, or none.
 pub spec fn can_fail(template: Template, app: App) -> Bool {
   any link: [u8] {
-    template.matcher.accepts(link) and not opens_right_screen(template, app, link)
+    produces(template, link) and not opens_right_screen(template, app, link)
   }
 }
 
