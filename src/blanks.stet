@@ -3,7 +3,7 @@ import ./compile
 import ./matcher { Matcher }
 import ./mistake { Mistake }
 import ./search
-import ./shapes { Piece, Run, Shape, hex_digits }
+import ./shapes { Piece, Run, Shape, fits, hex_digits }
 
 // A matcher has a node for each length, so this keeps a slip from using all the memory.
 const max_length = 1000
@@ -45,6 +45,10 @@ pub fn Types.shape_of(self, name: Str) -> Shape {
 
 // `definition` is either `one of WORD...` or `[CHARS] [LENGTH] [except WORD...]`.
 pub fn Types.declare(edit self, name: Str, definition: [Str]) {
+  claim if succeeds {
+    @shapes.get(name) is some(shape) and any value: [u8] { fits(shape, value) }
+  }
+
   check_name(name)
   if @shapes.has(name) { fail Mistake { message: "there's already a type `{name}`" } }
   piece: Piece = match definition {
@@ -62,6 +66,8 @@ pub fn Types.declare(edit self, name: Str, definition: [Str]) {
 }
 
 fn has_value(shape: [Piece]) -> Bool {
+  claim result == any value: [u8] { fits(shape, value) }
+
   var matcher = compile.empty_matcher()
   _ = compile.add_shape(edit matcher, shape)
   not search.examples(matcher, Matcher {}).is_empty()

@@ -72,7 +72,7 @@ pub spec fn is_right(template: Template, app: App, verdict: AppVerdict) -> Bool 
     and if verdict.recipients.is_empty() {
       verdict.outcomes.is_empty()
     } else {
-      are_complete(template, app, verdict.outcomes)
+      verdict.outcomes.size > 0 and are_complete(template, app, verdict.outcomes)
     }
 }
 
@@ -93,6 +93,13 @@ pub fn check_template(template: Template, apps: [App]) -> Verdict {
   claim (result.reached_users == 0) == every app in apps {
     every version in app.versions {
       version.users == 0 or is_excluded(version, template.conditions)
+    }
+  }
+
+  // An app with no patterns never passes a link that it's sent.
+  claim every index, app in apps {
+    if app.patterns.is_empty() and result.apps[index].recipients.size > 0 {
+      result.apps[index].has_failure()
     }
   }
 
@@ -126,7 +133,7 @@ fn is_recipient(version: Version, conditions: [Condition]) -> Bool {
 fn outcomes(template: Template, app: App) -> List<Outcome> {
   claim every outcome in result { is_real(template, app, outcome) }
   claim are_complete(template, app, result)
-  claim are_different(result)
+  claim are_different(result) and result.size > 0
   claim result.any(outcome => outcome.is_failure()) == can_fail(template, app)
 
   var found = List<Outcome>()
@@ -150,6 +157,8 @@ fn outcomes(template: Template, app: App) -> List<Outcome> {
     }
   }
 
+  // With no outcome, the template would pass on any app.
+  if found.is_empty() { panic("every blank has a value, so a template has a link") }
   found
 }
 
