@@ -65,3 +65,99 @@ test "a mistaken pattern is refused" {
   expect pattern_refusal(each("/p?", "/p?a", "/p?=1", "/p?a=1&", "/p?*=1")).contains("parameter")
   expect pattern_refusal("/p?a=**") == "only a pattern's path can have **"
 }
+
+// The rest compares patterns with README.md's rules. This model takes a link apart at its
+// separators, as an app would, and uses no shapes.
+
+table Token | text: Str {
+  a         | "a"
+  one       | "1"
+  slash     | "/"
+  blank     | `{NAME}`
+  int       | `{NAME:int}`
+  star      | "*"
+  any_path  | "**"
+}
+
+// `separator` ends the path segment or the query value that the token is in.
+fn Token.takes(self, part: Str, separator: Ascii) -> Bool {
+  match self {
+    :a | :one | :slash => part == @text
+    :blank => part.size > 0 and not part.has(separator)
+    :int => part.size > 0 and part.bytes.all(c => c.is_digit())
+    :star => not part.has(separator)
+    :any_path => true
+  }
+}
+
+fn take_all(tokens: [Token], text: Str, separator: Ascii) -> Bool {
+  first = tokens.first() else return text.is_empty()
+  for cut in 0..=text.size {
+    if first.takes(text[..cut], separator) and take_all(tokens[1..], text[cut..], separator) {
+      return true
+    }
+  }
+
+  false
+}
+
+fn spelled(tokens: [Token]) -> Text {
+  var text = ""
+  for index, token in tokens { text.add(token.text.replace("NAME", "n{index}")) }
+  text
+}
+
+// Every row of up to `size` tokens, but for those in which two stars would run together.
+fn rows(tokens: [Token], size: Size) -> List<List<Token>> {
+  var all: List<List<Token>> = [[]]
+  if size == 0 { return all }
+  for rest in rows(tokens, size - 1) {
+    for first in tokens {
+      if first.text.ends_with("*") and spelled(rest).starts_with("*") { continue }
+      all.push([first] + rest)
+    }
+  }
+
+  all
+}
+
+data Parameter { name: Text, value: List<Token> }
+
+fn agrees(path: [Token], parameters: [Parameter], links: [Text]) {
+  query = parameters.map(parameter => "{parameter.name}={spelled(parameter.value)}").join("&")
+  pattern = spelled(path) + if query.is_empty() { "" } else { "?{query}" }
+  shapes = read_pattern(pattern, Types.built_in())
+  for link in links {
+    (link_path, link_query) = link.cut('#').0.cut('?')
+    is_match = take_all(path, link_path, '/') and parameters.all(parameter => {
+      (link_query else "").split('&').any(given => {
+        (name, value) = given.cut('=')
+        name == parameter.name and value is some(text) and take_all(parameter.value, text, '&')
+      })
+    })
+
+    expect (pattern, link, shapes.all(shape => model.fits(shape, link)))
+      == (pattern, link, is_match)
+  }
+}
+
+test "every short path pattern matches just the links that the rules say" {
+  links = model.all_texts("a1/?#", 3)
+  for path in rows(Token.all, 3) { agrees(path, [], links) }
+}
+
+test "every short query value matches just the links that the rules say" {
+  links = model.all_texts("a1/?#&=", 2)
+    .flat_map(value => ["/?q={value}", "/?q={value}q=1", "/{value}q=1"])
+  for value in rows(Token.all.filter(token => token != :any_path), 2) {
+    agrees([:slash], [Parameter { name: "q", value }], links)
+  }
+}
+
+test "parameters match in any order, and by any one of their values" {
+  parts = ["", "&q=1", "&q=a", "&r=a", "&qq=1", "&q", "#"]
+  links =
+    parts.flat_map(a => parts.flat_map(b => parts.map(c => "/?{(a + b + c).trim_prefix("&")}")))
+  second = Parameter { name: each("q", "r"), value: [each(Token.a, :star)] }
+  agrees([:slash], [Parameter { name: "q", value: [:int] }, second], links)
+}

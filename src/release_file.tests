@@ -81,6 +81,23 @@ test "a malformed line is refused" {
   expect refusal_of_more(`link a /{a:b}`).starts_with("17: there's no type `b`")
 }
 
+test "a mistake is refused with its own line number, wherever it is" {
+  var lines = sample.lines().map(line => Text(line))
+  at = each(0..=lines.size)
+  lines.insert(
+    at,
+    each(
+      "lnk a /a",
+      "type x [a] 1 except a",
+      "link a /*",
+      "send to ios 5",
+      "version 1 has x users",
+      "pattern /# opens A",
+    ),
+  )
+  expect refusal(lines.join(each("\n", "\r\n"))).starts_with("{at + 1}: ")
+}
+
 test "a line outside its block is refused" {
   expect refusal_of_more(each("opens A", "send to ios"))
     == "17: this line belongs under a `link` line"

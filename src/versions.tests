@@ -22,6 +22,20 @@ test "versions are compared as numbers, part by part" {
   expect let_through("") == "0 4.9 4.10 5 5.0.0 5.0.1 10"
 }
 
+test "every short version is ordered as if it were padded with zeros" {
+  parts = [0, 1, 2, 10]
+  lists = parts.flat_map(
+    a => parts.flat_map(b => parts.flat_map(c => [1, 2, 3].map(size => copy [a, b, c][..size])))
+  )
+  numbers = lists.map(list => read_number(list.map(part => "{part}").join(".")))
+  values = lists.map(list => list + [0, 0]).map(v => v[0] * 10_000 + v[1] * 100 + v[2])
+  for i, a in numbers {
+    for j, b in numbers {
+      expect (a < b, a == b) == (values[i] < values[j], values[i] == values[j])
+    }
+  }
+}
+
 test "any one condition is enough, but only for its own platform" {
   conditions = [condition("ios", "< 2"), condition("ios", "> 8"), condition("android", ">= 5")]
   expect is_sent_to(version("ios", each("1", "9")), conditions)
