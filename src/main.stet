@@ -34,6 +34,12 @@ fn refusal_text(file: Str, refusal: Refusal) -> Text {
 }
 
 fn main() -> u8 {
+  // A refused file or a failing link never exits as a clean release does.
+  claim if release_file.read failed _ { result == 2 and report never called }
+  claim every report(_, _) returned made {
+    result == 3 or result == if made.failed_links > 0 { 1 } else { 0 }
+  }
+
   options = cli.read<Options>("linkcheck") catch e { return cli.report(e) }
   input = io.reader_or_stdin(options.file.path()).read_all() catch e {
     return stop(:bad_input, "{e}")
