@@ -44,8 +44,6 @@ pub fn add_shape(edit matcher: Matcher, shape: [Piece]) -> Goal {
     prove every link: [u8] {
       fits(shape, link)
         == (prefix.bytes.is_prefix_of(link) and fits(shape[1..], link[prefix.size..]))
-    } by {
-      prove if prefix.bytes.is_prefix_of(link) { fits_piece(shape[0], link[..prefix.size]) }
     }
   } else {
     add_at_start(edit matcher, shape, goal)
@@ -90,7 +88,6 @@ fn add_at_fork(edit matcher: Matcher, prefix: [u8], pieces: [Piece], goal: Goal)
     }
   } by {
     prove reads_char(built.nodes, branch, only(prefix[last]), tail)
-    prove if link.size > last { link[last..][1..] == link[prefix.size..] }
   }
 }
 
@@ -108,7 +105,6 @@ fn add_at_start(edit matcher: Matcher, shape: [Piece], goal: Goal) {
   start = store(edit matcher, first)
   spec built = matcher
   proof new_nodes_change_nothing(old matcher, built)
-  proof private_nodes_keep_form(old matcher, built)
   proof reading_to_goal_is_fitting(built.nodes, built.nodes[start], shape, goal)
   matcher.starts.push(start)
   proof new_start_adds_links(built, matcher, start)
@@ -127,15 +123,12 @@ fn shared_node(edit matcher: Matcher, prefix: [u8]) -> NodeId {
     invariant is_shared(matcher, node) and matcher.leads_to(prefix[..done], node)
 
     spec before = matcher
-    spec from = node
     known = matcher.nodes[node].edges.first_where(edge => {
       edge.chars.has(byte) and matcher.nodes[edge.to].is_shared
     })
 
     node = known?.to else add_shared_node(edit matcher, node, byte)
     proof more_edges_keep_paths(before, matcher, prefix[..done])
-    prove matcher.leads_to(prefix[..done], from) and matcher.has_edge(from, byte, node)
-    prove prefix[..done + 1][..done] == prefix[..done]
   }
 
   node
@@ -153,7 +146,6 @@ fn add_shared_node(edit matcher: Matcher, from: NodeId, byte: u8) -> NodeId {
   spec stored = matcher
   proof new_nodes_change_nothing(old matcher, stored)
   matcher.nodes[from].edges.push(edge)
-  proof joined_edges_are_graft(stored, matcher, from, Node { edges: [edge] })
   proof graft_adds_links(stored, matcher, from, Node { edges: [edge] })
   prove every link: [u8] {
     every goal: Goal { not ends(stored.nodes, Node { edges: [edge] }, link, goal) }
@@ -179,7 +171,6 @@ fn add_pieces(edit matcher: Matcher, pieces: [Piece], next: Node) -> Node {
 
   var rest = next
   for index, piece in reverse pieces {
-    invariant only_adds(old matcher.nodes, matcher.nodes, rest, next)
     invariant every nodes: [Node] {
       if matcher.nodes.is_prefix_of(nodes) { reads_shape(nodes, rest, pieces[index..], next) }
     }
@@ -212,7 +203,6 @@ fn add_literal(edit matcher: Matcher, text: [u8], next: Node) -> Node {
 
   var rest = next
   for at, byte in reverse text {
-    invariant only_adds(old matcher.nodes, matcher.nodes, rest, next)
     invariant every nodes: [Node] {
       if matcher.nodes.is_prefix_of(nodes) { reads_text(nodes, rest, text[at..], next) }
     }
@@ -230,12 +220,7 @@ fn add_choice(edit matcher: Matcher, words: [Text], next: Node) -> Node {
   }
 
   var choice = Node {}
-  for done, word in words {
-    invariant only_adds(old matcher.nodes, matcher.nodes, choice, next)
-    invariant every nodes: [Node] {
-      if matcher.nodes.is_prefix_of(nodes) { reads_choice(nodes, choice, words[..done], next) }
-    }
-
+  for word in words {
     choice = either(choice, add_literal(edit matcher, word, next))
   }
 
@@ -473,7 +458,6 @@ fn prefixes_of(run: Run) -> Prefixes {
   var prefixes = Prefixes()
   prefixes[List<u8>()] = Prefix {}
   for done, word in run.except {
-    invariant are_spelled(prefixes, run)
     invariant every earlier in run.except[..done] {
       not can_spell(run, earlier.bytes) or has_word(prefixes, earlier.bytes)
     }

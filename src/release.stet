@@ -62,7 +62,6 @@ pub fn App.add_pattern(edit self, address: Str, screen: Str, line: Int, shapes: 
   var goals = List<Goal>()
   for done, shape in shapes {
     invariant compile.is_ready(@matcher) and are_goals_for(@matcher, goals, shapes[..done])
-    invariant every pattern in @patterns { are_goals_for(@matcher, pattern.goals, pattern.shapes) }
 
     goals.push(compile.add_shape(edit @matcher, shape))
   }

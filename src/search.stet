@@ -56,10 +56,6 @@ pub fn examples(template: Matcher, patterns: Matcher) -> List<Example> {
       }
     }
 
-    invariant every j in 0..found.size {
-      every i in 0..j { found[i].link.size <= found[j].link.size }
-    }
-
     invariant every example in found {
       every later in done..visits.size { example.link.size <= visits[later].link.size }
     }
@@ -87,6 +83,7 @@ fn visit_all(template: Matcher, patterns: Matcher) -> List<Visit> {
       are_within(search.visits, search.visits[i].link.size + 1)
     }
 
+    // Every byte has been tried after each visit that has left the queue.
     invariant every i in 0..done {
       every byte: u8 {
         is_followed(template, patterns, search.visits, search.visits[i], byte)

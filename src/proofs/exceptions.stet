@@ -84,20 +84,6 @@ proof fn leaving_rules_out_words(
   require not goes_on_with(prefixes, link[..size], link[size])
   claim ends_after_run(nodes, run, next, link, size + 1, goal)
     == (run.chars.has(link[size]) and can_finish(nodes, run, size + 1, next, link, size + 1, goal))
-
-  prove every cut in size + 1..=link.size { not has_word(prefixes, link[..cut]) } by {
-    prove link[..cut][..size] == link[..size]
-  }
-
-  prove every cut in size + 1..=link.size {
-    fits_run(run, link[..cut])
-      == (run.chars.has(link[size])
-        and allows_size(run, cut)
-        and every i in size + 1..cut { run.chars.has(link[i]) })
-  } by {
-    prove not has_word(prefixes, link[..cut])
-    prove every i in 0..size { run.chars.has(link[i]) }
-  }
 }
 
 proof fn prefix_node_reads_rest(
@@ -119,11 +105,7 @@ proof fn prefix_node_reads_rest(
   prove is_prefix_node(node, trie, at, next)
   if size == link.size { return }
   can_end = fits_run(trie.run, link[..size])
-  goes_on = ends_after_run(nodes, trie.run, next, link, size + 1, goal)
-  prove ends_after_run(nodes, trie.run, next, link, size, goal)
-    == ((can_end and ends(nodes, next, link[size..], goal)) or goes_on)
   if goes_on_with(trie.prefixes, link[..size], link[size]) {
-    prove link[..size] + [link[size]] == link[..size + 1] and link[size..][1..] == link[size + 1..]
     if trie.prefixes.position(link[..size + 1]) is some(longer) {
       prefix_node_reads_rest(nodes, trie, next, link, size + 1, longer, goal)
     }

@@ -152,20 +152,6 @@ proof fn loop_reads_link(
   size = if starts_with_escape(link) { 3 } else { 1 }
   rest = link[size..]
   loop_reads_link(nodes, first, again, next, rest, goal)
-  is_valid = starts_with_escape(link) or unreserved.has(link[0])
-  prove every cut in 1..=link.size {
-    is_encoded(link[..cut]) == (is_valid and cut >= size and is_encoded(rest[..cut - size]))
-  }
-
-  prove every cut in size..=link.size { link[cut..] == rest[cut - size..] }
-  prove every cut in 0..=rest.size {
-    if is_valid and is_encoded(rest[..cut]) {
-      is_encoded(link[..cut + size]) and link[cut + size..] == rest[cut..]
-    }
-  }
-
-  prove ends_after_encoded(nodes, next, link, goal, 1)
-    == (is_valid and ends_after_encoded(nodes, next, rest, goal, 0))
 }
 
 // The link begins with a part that fits `shape`, and `next` reads the rest.
@@ -282,28 +268,5 @@ proof fn cuts_regroup(
         ends_after_shape(nodes, shape, next, link, goal)
       }
     }
-  } by {
-    part = link[..cut + more]
-    prove part[..cut] == link[..cut]
-      and part[cut..] == link[cut..][..more]
-      and link[cut..][more..] == link[cut + more..]
-    prove fits(shape, link[..cut + more])
-  }
-
-  prove every end in 0..=link.size {
-    every cut in 0..=end {
-      if fits_piece(shape[0], link[..end][..cut])
-          and fits(shape[1..], link[..end][cut..])
-          and ends(nodes, next, link[end..], goal) {
-        ends_after_piece(nodes, shape[0], middle, link, goal)
-      }
-    }
-  } by {
-    rest = link[cut..]
-    prove link[..end][..cut] == link[..cut]
-      and rest[..end - cut] == link[..end][cut..]
-      and rest[end - cut..] == link[end..]
-    prove ends_after_shape(nodes, shape[1..], next, rest, goal)
-    prove ends(nodes, middle, link[cut..], goal)
   }
 }

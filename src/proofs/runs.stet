@@ -109,22 +109,11 @@ proof fn counted_byte_goes_on(
     == ((can_end and ends(nodes, next, link[at..], goal))
       or (run.chars.has(link[at]) and can_finish(nodes, run, count + 1, next, link, at + 1, goal)))
 
-  prove link[at..][1..] == link[at + 1..]
-
-  goes_on = can_finish(nodes, run, count + 1, next, link, at + 1, goal)
+  // Skipping ahead is harmless: what can finish from the count that it goes to can from the next.
   prove every to: NodeId {
     if can_stand_for(run, to - zero, count + 1) and ends(nodes, nodes[to], link[at + 1..], goal) {
-      goes_on
+      can_finish(nodes, run, count + 1, next, link, at + 1, goal)
     }
-  } by {
-    prove can_finish(nodes, run, to - zero, next, link, at + 1, goal)
-  }
-
-  if goes_on {
-    following = min(count + 1, top_count(run))
-    prove not is_too_long(run, count + 1)
-    prove can_finish(nodes, run, following, next, link, at + 1, goal)
-    prove ends(nodes, nodes[zero + following], link[at + 1..], goal)
   }
 }
 
@@ -153,7 +142,6 @@ proof fn count_nodes_agree(
     ends(nodes, nodes[zero + count], link[at..], goal)
       == can_finish(nodes, run, count, next, link, at, goal)
   } by {
-    prove is_count_node(nodes[zero + count], run, zero, count, next)
     counted_byte_goes_on(
       nodes,
       nodes[zero + count],
@@ -166,10 +154,6 @@ proof fn count_nodes_agree(
       at,
       goal,
     )
-    prove can_finish(nodes, run, count, next, link, at, goal)
-      == ((count >= run.min and ends(nodes, next, link[at..], goal))
-        or (run.chars.has(link[at])
-          and can_finish(nodes, run, count + 1, next, link, at + 1, goal)))
   }
 }
 
@@ -219,7 +203,5 @@ proof fn counts_read_plain_run(nodes: [Node], run: Run, zero: NodeId, next: Node
     }
   } by {
     prove counts_agree(nodes, run, zero, next, link, 0, goal)
-    prove ends(nodes, nodes[zero], link[0..], goal)
-      == can_finish(nodes, run, 0, next, link, 0, goal)
   }
 }

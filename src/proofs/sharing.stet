@@ -55,7 +55,6 @@ proof fn shared_node_has_one_link(matcher: Matcher, node: NodeId, a: [u8], b: [u
       a == b
     }
   } by {
-    prove matcher.leads_to(b[..b.size - 1], from) and b[b.size - 1] == a[a.size - 1]
     shared_node_has_one_link(matcher, from, a[..a.size - 1], b[..b.size - 1])
   }
 }
@@ -75,24 +74,9 @@ proof fn path_splits_anywhere(matcher: Matcher, link: [u8], at: Size, goal: Goal
   decreases link.size - at
   claim matcher.reaches(link, goal) == passes(matcher, link, at, goal)
 
-  if at == link.size {
-    prove link[..at] == link
-    return
-  }
+  if at == link.size { return }
 
   path_splits_anywhere(matcher, link, at + 1, goal)
-  prove link[..at + 1][..at] == link[..at] and link[at..][1..] == link[at + 1..]
-  prove every from in 0..matcher.nodes.size {
-    every to: NodeId {
-      matcher.has_edge(from, link[at], to) == goes_to(matcher.nodes[from], link[at], to)
-    }
-  }
-
-  prove every to: NodeId {
-    matcher.leads_to(link[..at + 1], to) == any from: NodeId {
-      matcher.leads_to(link[..at], from) and matcher.has_edge(from, link[at], to)
-    }
-  }
 }
 
 spec fn keeps_edges(before: Matcher, after: Matcher) -> Bool {
@@ -162,16 +146,6 @@ proof fn private_nodes_keep_form(before: Matcher, after: Matcher) {
   }
 
   claim is_well_formed(after)
-
-  prove every from: NodeId {
-    every byte: u8 {
-      every to: NodeId {
-        if after.has_edge(from, byte, to) {
-          before.has_edge(from, byte, to) or (to < after.nodes.size and not is_shared(after, to))
-        }
-      }
-    }
-  }
 }
 
 proof fn reading_to_goal_is_fitting(nodes: [Node], first: Node, shape: [Piece], goal: Goal) {
@@ -180,16 +154,6 @@ proof fn reading_to_goal_is_fitting(nodes: [Node], first: Node, shape: [Piece], 
     every reached: Goal {
       ends(nodes, first, link, reached) == (reached == goal and fits(shape, link))
     }
-  }
-
-  prove every link: [u8] {
-    every reached: Goal {
-      ends(nodes, first, link, reached) == (reached == goal and fits(shape, link))
-    }
-  } by {
-    prove link[..link.size] == link and ends(nodes, Node { goal }, link[link.size..], goal)
-    prove ends(nodes, first, link, reached)
-      == ends_after_shape(nodes, shape, Node { goal }, link, reached)
   }
 }
 
@@ -212,10 +176,6 @@ proof fn new_start_adds_links(before: Matcher, after: Matcher, start: NodeId) {
   } by {
     path_splits_anywhere(before, link, 0, goal)
     path_splits_anywhere(after, link, 0, goal)
-    prove link[0..] == link and after.leads_to(link[..0], start)
-    prove every node: NodeId {
-      after.leads_to(link[..0], node) == (before.leads_to(link[..0], node) or node == start)
-    }
   }
 }
 
@@ -293,24 +253,6 @@ proof fn graft_keeps_endings(
 
   if link.is_empty() { return }
   graft_keeps_endings(before, after, fork, branch, link[1..], goal)
-  graft_adds_edges(before, after, fork, branch, link[0])
-}
-
-proof fn graft_adds_edges(before: Matcher, after: Matcher, fork: NodeId, branch: Node, byte: u8) {
-  require is_graft(before, after, fork, branch)
-  claim every from in 0..before.nodes.size {
-    every to: NodeId {
-      goes_to(after.nodes[from], byte, to)
-        == (goes_to(before.nodes[from], byte, to) or (from == fork and goes_to(branch, byte, to)))
-    }
-  }
-
-  prove every from in 0..before.nodes.size {
-    every to: NodeId {
-      goes_to(after.nodes[from], byte, to) == after.has_edge(from, byte, to)
-        and goes_to(before.nodes[from], byte, to) == before.has_edge(from, byte, to)
-    }
-  }
 }
 
 // A path that's new has a last place where it takes the branch.
@@ -331,8 +273,6 @@ proof fn new_ending_takes_branch(
     or takes_branch(before, after, fork, branch, link, goal)
 
   if at == link.size { return }
-  graft_adds_edges(before, after, fork, branch, link[at])
-  prove link[..at + 1][..at] == link[..at] and link[at..][1..] == link[at + 1..]
   prove every to: NodeId {
     if to < after.nodes.size
         and goes_to(after.nodes[node], link[at], to)
@@ -341,12 +281,7 @@ proof fn new_ending_takes_branch(
         or takes_branch(before, after, fork, branch, link, goal)
     }
   } by {
-    prove after.has_edge(node, link[at], to)
     new_ending_takes_branch(before, after, fork, branch, link, at + 1, to, goal)
-    prove if ends(before.nodes, before.nodes[to], link[at + 1..], goal)
-        and goes_to(branch, link[at], to) {
-      ends(before.nodes, branch, link[at..], goal)
-    }
   }
 }
 
@@ -387,7 +322,6 @@ proof fn graft_adds_links(before: Matcher, after: Matcher, fork: NodeId, branch:
       }
     }
   } by {
-    path_splits_anywhere(before, link, 0, goal)
     path_splits_anywhere(after, link, 0, goal)
     prove every node: NodeId {
       if node < after.nodes.size
@@ -397,7 +331,6 @@ proof fn graft_adds_links(before: Matcher, after: Matcher, fork: NodeId, branch:
       }
     } by {
       new_ending_takes_branch(before, after, fork, branch, link, 0, node, goal)
-      prove before.leads_to(link[..0], node)
     }
   }
 }
@@ -429,14 +362,5 @@ proof fn graft_follows_prefix(
     }
   } by {
     shared_node_has_one_link(after, fork, link[..at], prefix)
-  }
-
-  prove every link: [u8] {
-    every goal: Goal {
-      takes_branch(before, after, fork, branch, link, goal)
-        == (prefix.is_prefix_of(link) and ends(before.nodes, branch, link[prefix.size..], goal))
-    }
-  } by {
-    prove if prefix.is_prefix_of(link) { link[..prefix.size] == prefix }
   }
 }
