@@ -3,8 +3,8 @@
 // piece and then that.
 import ./matcher { Edge, Goal, Matcher, Node, NodeId, root }
 import ./shapes {
-  Piece, Run, hex_digits, unreserved, is_encoded, fits, fits_piece, is_listed, fits_run,
-  allows_size, is_too_long, starts_with_escape,
+  Piece, Run, allows_size, fits, fits_piece, fits_run, hex_digits, is_encoded, is_listed,
+  is_too_long, starts_with_escape, unreserved,
 }
 
 part proofs/pieces, proofs/runs, proofs/exceptions, proofs/sharing
