@@ -5,6 +5,7 @@
 - **What is the right screen?** Each template names the screens that it may open. Only the screen's name is compared, and not the values that the app reads from the link.
 - **What can a sending condition ask?** Only for a platform and a range of versions, since those are all that the file knows about a user.
 - **How do apps match?** The spec only says that the first matching pattern wins. Every version is taken to follow the one set of matching rules in README.md.
+- **Is a condition that no version could meet a mistake?** `send to ios >= 7 and < 5` is accepted and sends the link to nobody, as `send to ios >= 70` does, since it may be what the server really has. The link is `unsent` unless another `send` line holds.
 
 ## Rules that must always hold
 1. Every example is a link that the template can produce, and it really fails as reported when the first matching pattern wins.
@@ -19,7 +20,7 @@
 - An app gets one example for each pairing of the pattern that wins and the first pattern that would have been right. It's a shortest such link.
 - If a link repeats a query parameter, any one of its values can satisfy a pattern.
 - A platform's name is read in lower case. Names of links, screens and types keep their case.
-- These are refused, since each could hide a failure or count users twice: a file with no link or no app (the only mistakes with no line number), a type whose `except` leaves it no value, a link with no `opens`, an app with no version, a `send to` a platform that has no app, a version that's listed twice, and two links with one name. An app with no patterns is allowed, and opens nothing.
+- These are refused, since each could hide a failure or count users twice: a file with no link or no app (the only mistakes with no line number), a type whose `except` leaves it no value (even if nothing uses it), a link with no `opens`, an app with no version, a `send to` a platform that has no app, a version that's listed twice, and two links with one name. An app with no patterns is allowed, and opens nothing.
 - Reading stops at the first mistake, and no report is printed.
 - Blanks are filled independently, so a template can't use one name twice. Nor can a pattern's path, or one of its query values.
 - Addresses are ASCII, with anything else percent-encoded. A template can't have `*`, and a pattern can't have `#`.

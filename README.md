@@ -51,7 +51,7 @@ Indentation is optional, and a word that starts with `#` begins a comment. Repea
 | `uuid` | 8-4-4-4-12 hex digits, in either case |
 | `text` | any percent-encoded text |
 | `type NAME one of WORD...` | one of those words |
-| `type NAME [CHARS] LENGTH except WORD...` | those characters, but not those words. LENGTH is like `8`, `3..15` or `3..`. It and `except` are optional |
+| `type NAME [CHARS] LENGTH except WORD...` | those characters, but not those words. LENGTH is like `8`, `3..15` or `3..`. It and `except` are optional, and `except` has to leave some value |
 
 **Patterns.** The first pattern that matches wins. It has to match all of a link before the `?` or `#`, exactly as it's spelled: case, escapes and a final `/` all matter.
 
@@ -65,14 +65,22 @@ Indentation is optional, and a word that starts with `#` begins a comment. Repea
 
 ## How sure it is
 
-The checker turns each template, and each app's patterns, into an automaton, and searches the two together.
+The checker reads each address as a *shape*: a row of literal text, choices of words and runs of characters. It turns a template's shape, and an app's patterns' shapes, into automata, and searches the two together. `fits` in src/shapes.stet says which links a shape describes, and src/rules.stet has the other terms that the claims use.
 
-**Proved,** for any automata, whenever the check finishes:
-- Every example is a link of its template. The pattern that it blames is the first to match it, or none matches, and it's called a failure just when it doesn't open a right screen. A pattern that it's stolen from does match it, comes later, and opens a right screen.
-- No failure is missed. On a version that's in use and is sent the link, every pattern that can capture the template has an example, and so does matching no pattern, if that can happen.
+**Proved,** for any shapes, whenever the check finishes:
+- An automaton accepts just the links that its shape describes. That includes `except` words, skipping ahead through a blank's lengths, and patterns that share a prefix.
+- Every example is a link of its template. The pattern that it blames is the first to match it, or none matches, and it's called a failure just when it doesn't open a right screen. The pattern that it's stolen from is the first that matches it and opens a right screen, and one is found whenever there is one.
+- No failure is missed. On a version that's in use and is sent the link, each pairing of a winning pattern (or none) and a first right pattern (or none) that can happen has exactly one example, and no link with that pairing is shorter.
 - A version that the sending conditions exclude is never blamed.
-- The number exposed is the sum, once each, of the users of the versions that are sent the link and can fail to open it. A link is counted as failing just when that's above zero.
+- The number who are sent a link is the sum, once each, of the users of the versions that aren't excluded, so it's 0 only if no version in use is sent it. The number exposed is the same sum over those that can fail to open it. A link is counted as failing just when that's above zero.
+- A release that's accepted doesn't list one platform's version number twice. It has a link and an app, each link has a screen, and each app has a version. A type is only declared if it holds some value.
+- A refused file exits with 2, and no report is made. Otherwise the exit code is 1 if a link is counted as failing and 0 if none is, or else it's 3.
 
-**Only tested:** reading the file (which includes refusing mistakes, and a version that's listed twice), building the automata from the addresses, the count of users who are sent a link, printing the report, the exit codes, and that the search finishes. Generated releases are compared, from file to report, with a model that tries every link.
+**Checked on every call:** a template that's sent to someone has at least one link, so it can't pass for want of links. The program would panic if one had none.
 
-**Speed.** 200 templates against 400 different lists of 200 patterns take 15 to 30 seconds and 300 MB. Each pattern with two wildcards in one segment, such as `/*sale*`, can double the work: twelve that compete for one blank take 2 seconds, and twenty would exhaust most machines' memory.
+**Only tested:** the proofs start once the file's words have been read, and stop before the verdicts are put into words.
+- Reading the file: that an address or a type gets the shape that this page describes, that lines go to the right block in the right order, that versions and counts are read as written, that a valid file is accepted, and that other mistakes are refused, each with its line number. Short patterns of every kind are compared with a model that takes links apart as an app would.
+- Printing the report, which includes the choice of `FAIL`, `ok` or `unsent`, and the "captured by" and "stolen from" lines. Generated releases are compared, from the file to every line of the report, with and without `--all`, with a model that tries every link.
+- That 3 means lost output, that a bad command line or an unreadable file exits with 2, and that the search finishes and doesn't panic.
+
+**Speed.** 200 templates against 400 different lists of 200 patterns take 15 to 40 seconds and 300 MB. Each pattern with two wildcards in one segment, such as `/*sale*`, can double the work: twelve that compete for one blank take 2 seconds, and twenty would exhaust most machines' memory.
