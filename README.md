@@ -79,7 +79,7 @@ The checker reads each address as a *shape*: a row of literal text, choices of w
 **Checked on every call:** a template that's sent to someone has at least one link, so it can't pass for want of links. The program would panic if one had none.
 
 **Only tested:** the proofs start once the file's words have been read, and stop before the verdicts are put into words.
-- Reading the file: that an address or a type gets the shape that this page describes, that lines go to the right block in the right order, that versions and counts are read as written, that a valid file is accepted, and that other mistakes are refused, each with its line number. Short patterns of every kind are compared with a model that takes links apart as an app would.
+- Reading the file: that an address or a type gets the shape that this page describes, that lines go to the right block in the right order, that versions and counts are read as written, that a valid file is accepted, and that other mistakes are refused, each with its line number. Short patterns of every kind are compared with a model that takes links apart as an app would, and each set of characters is tried on all of ASCII.
 - Printing the report, which includes the choice of `FAIL`, `ok` or `unsent`, and the "captured by" and "stolen from" lines. Generated releases are compared, from the file to every line of the report, with and without `--all`, with a model that tries every link.
 - That 3 means lost output, that a bad command line or an unreadable file exits with 2, and that the search finishes and doesn't panic.
 

@@ -35,6 +35,19 @@ test "a pattern's blank or * stays in one segment, and ** doesn't" {
   expect not matches("/**/edit", "/a?next=/b/edit")
 }
 
+test "a wildcard stands for every character of a link, but for those that end its part" {
+  rest = "@{model.upper}[]_{model.lower}~"
+  segment = each("/*", `/{name}`)
+  expect model.chars_where(c => matches(segment + "/", "/{c}/"))
+    == "!$%&'()*+,-.{model.digits}:;={rest}"
+  expect model.chars_where(c => matches("/**x", "/{c}x")) == "!$%&'()*+,-./{model.digits}:;={rest}"
+  expect model.chars_where(c => matches("/?q=*x", "/?q={c}x"))
+    == "!$%'()*+,-./{model.digits}:;=?{rest}"
+  expect model.chars_where(c => matches("/?q=1", "/?a={c}&q=1"))
+    == "!$%&'()*+,-./{model.digits}:;=?{rest}"
+  expect model.chars_where(c => matches("/", "/#{c}")) == "!#$%&'()*+,-./{model.digits}:;=?{rest}"
+}
+
 test "a pattern has to match the whole path, as it's spelled" {
   expect not matches("/help", each("/help/", "/helper", "/Help", "/h%65lp", "x/help"))
 }

@@ -24,6 +24,25 @@ test "the built-in types" {
   expect not is_a("uuid", "123e4567-e89b-12d3-a456-42661417400")
 }
 
+// The claims take these sets as given, so only a test can tell that they're the right ones.
+test "each type holds just the characters that README.md and NOTES.md list" {
+  hex = "{model.digits}ABCDEFabcdef"
+  expect model.chars_where(c => is_a("int", c)) == model.digits
+  expect model.chars_where(c => is_a("slug", c)) == "-{model.digits}{model.lower}"
+  expect model.chars_where(c => is_a("text", c)) == "-.{model.digits}{model.upper}_{model.lower}~"
+  expect model.chars_where(c => is_a("text", "%{c}{c}")) == hex
+  expect model.chars_where(c => is_a("uuid", "xx-x-x-x-xxx".replace("x", c.repeat(4)))) == hex
+  definition = each("[C]", "one of C")
+  expect model.chars_where(c => refusal(definition.replace("C", c)) == "accepted")
+    == "!$'()+,-.{model.digits}:;@{model.upper}_{model.lower}~"
+}
+
+test "a uuid's groups can't be longer or shorter" {
+  var sizes = [8, 4, 4, 4, 12]
+  sizes[each(0..5)] += each(-1, 1)
+  expect not is_a("uuid", sizes.map(size => "a".repeat(size)).join("-"))
+}
+
 test "a type can list its values" {
   expect declared("one of posts likes") == [:one_of(["posts", "likes"])]
 }

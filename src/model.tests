@@ -35,6 +35,21 @@ fn is_encoded(part: [u8]) -> Bool {
   }
 }
 
+// Returns the ASCII characters that pass, in order, for a test to spell out.
+pub fn chars_where(passes: fn(Str) -> Bool) -> Text {
+  var chars = ""
+  for byte in 0..128 {
+    text = "{Char(u8(byte))}"
+    if passes(text) { chars.add(text) }
+  }
+
+  chars
+}
+
+pub const digits = "0123456789"
+pub const upper = "ABCDEFGHIJKLMNOPQRSTUVWXYZ"
+pub const lower = "abcdefghijklmnopqrstuvwxyz"
+
 // Returns every text of up to `max_size` of these characters.
 pub fn all_texts(chars: Str, max_size: Size) -> List<Text> {
   if max_size == 0 { return [""] }
