@@ -30,6 +30,9 @@ test "shapes that begin alike share nodes, but not goals" {
 test "encoded text has only whole escapes" {
   expect accepts([:encoded_text], each("a", "%2F", "caf%c3%a9-1"))
   expect not accepts([:encoded_text], each("", "%", "%2", "%2g", "a/b"))
+  expect model.chars_where(c => accepts([:encoded_text], c))
+    == "-.{model.digits}{model.upper}_{model.lower}~"
+  expect model.chars_where(c => accepts([:encoded_text], "%{c}{c}")) == "{model.digits}ABCDEFabcdef"
 }
 
 test "shapes that share a matcher each fit just the links that the model says" (
