@@ -1,3 +1,4 @@
+import tasks
 import ./release_file
 
 fn verdict_of(file: Str) -> Verdict {
@@ -52,6 +53,25 @@ test "long blanks that can hold their own separator don't swamp the search" {
   types = "type name [a-] 1..40 except aaa"
   pair = `/{x:name}-{y:name}`
   expect outcomes_for(pair, ["{pair} opens Right"], types) == ["/a-a 0 0"]
+}
+
+// Fails if the work takes far longer than it should, and doesn't wait for it.
+fn promptly(work: fn() -> List<Text> fails release_file.Refusal) -> List<Text> {
+  tasks.isolated(limits: tasks.Limits { cpu: :total(5s), memory: 1 << 28 }, work)
+}
+
+test "a title can be followed by a long id that holds dashes" {
+  post = `/{title:slug}-{id:nanoid}`
+  expect promptly(() => outcomes_for(post, ["{post} opens Right"], "type nanoid [A-Za-z0-9_-] 21"))
+    == ["/a-{"a".repeat(21)} 0 0"]
+}
+
+test "twenty patterns can each look for a word in one blank" {
+  words = "sale promo gift live event offer deal shop news help".words().list()
+    + "invite bonus quiz poll story reel music game vote club".words().list()
+  patterns = words.map(word => "/*{word}* opens Promo") + ["/* opens Right"]
+  expect promptly(() => outcomes_for(`/{title:slug}`, patterns)).sorted()
+    == (["/a 20 20"] + words.map(word => "/{word} {words.find(word) else 0} 20")).sorted()
 }
 
 test "users count once however many ways a link fails, and only if they're sent it" {
