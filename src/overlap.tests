@@ -1,0 +1,38 @@
+import ./compile
+import ./model
+import ./samples { SampleShape }
+import ./shapes { Shape }
+
+fn matcher_of(shapes: [Shape]) -> Matcher {
+  var matcher = Matcher {}
+  for shape in shapes { _ = compile.add_shape(edit matcher, shape) }
+  matcher
+}
+
+fn accepts(matcher: Matcher, link: Str) -> Bool {
+  var position = matcher.starts
+  for byte in link.bytes { position = matcher.step(position, byte) }
+  not matcher.goals_at(position).is_empty()
+}
+
+test "an overlap has just the goals that some link reaches" {
+  links = matcher_of([[:literal("/"), :one_of(["a", "bc"])]])
+  patterns = matcher_of(["/a", "/b", "/bc", "/bcd"].map(text => [:literal(text)]))
+  expect Overlap(links, patterns).goals() == Set.of([0, 2])
+}
+
+test "narrowing keeps just the links that fit every chosen shape" (
+  sample: SampleShape,
+  samples: [SampleShape; 3],
+  is_chosen: [Bool; 3],
+) {
+  template = sample.shape()
+  shapes = samples.map(each_sample => each_sample.shape())
+  patterns = matcher_of(shapes)
+  goals = [Goal(0), 1, 2].filter(goal => is_chosen[goal])
+  narrowed = Overlap(matcher_of([template]), patterns).narrowed(patterns, goals)
+  for link in model.all_texts("ab%", 5) {
+    expect accepts(narrowed, link)
+      == (model.fits(template, link) and goals.all(goal => model.fits(shapes[goal], link)))
+  }
+}
