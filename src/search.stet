@@ -1,5 +1,6 @@
 // A template has endlessly many links, but they lead to only finitely many positions in two
 // matchers. Visiting each pair of positions once covers every link.
+import ./alphabet
 import ./matcher { Goal, Matcher, NodeId, Position, step_extends_link }
 
 part proofs/search
@@ -9,16 +10,6 @@ pub data Example { link: List<u8>, goals: List<Goal> }
 
 data Pair { template: Position, patterns: Position }
 data Visit { link: List<u8>, pair: Pair }
-
-// The order in which bytes are tried, so that examples have the plainest characters that will do.
-const plain_bytes = "abcdefghijklmnopqrstuvwxyz1234567890ABCDEFGHIJKLMNOPQRSTUVWXYZ_-~"
-const byte_order: List<u8> = plain_bytes_then_others()
-
-fn plain_bytes_then_others() -> List<u8> {
-  var order = copy plain_bytes.bytes
-  for byte in 0..128 { order.push_unique(u8(byte)) }
-  order
-}
 
 // Returns a link for each way in which the template's links can fit the patterns, shortest first.
 // Several may have the same goals.
@@ -120,27 +111,25 @@ fn Search.follow(edit self, template: Matcher, patterns: Matcher, from: Visit) {
   claim every i in old @visits.size..@visits.size { @visits[i].link.size == from.link.size + 1 }
   claim every byte: u8 { is_followed(template, patterns, @visits, from, byte) }
 
-  for tried, byte in byte_order {
+  bytes = alphabet.next_bytes(template, from.pair.template, patterns, from.pair.patterns)
+  for tried, byte in bytes {
     invariant are_real(template, patterns, @visits)
     invariant (old @visits).is_prefix_of(@visits)
     invariant every i in old @visits.size..@visits.size {
       @visits[i].link.size == from.link.size + 1
     }
 
-    invariant every earlier in byte_order[..tried] {
+    invariant every earlier in bytes[..tried] {
       is_followed(template, patterns, @visits, from, earlier)
     }
 
-    in_template = template.step(from.pair.template, byte)
-    if in_template.is_empty() { continue }
-    pair = Pair { template: in_template, patterns: patterns.step(from.pair.patterns, byte) }
+    pair = Pair {
+      template: template.step(from.pair.template, byte),
+      patterns: patterns.step(from.pair.patterns, byte),
+    }
+
     proof step_extends_link(template, from.link, from.pair.template, byte, pair.template)
     proof step_extends_link(patterns, from.link, from.pair.patterns, byte, pair.patterns)
     if @seen.add(pair) { @visits.push(Visit { link: from.link + [byte], pair }) }
-  }
-
-  prove every byte: u8 { byte >= 128 or byte_order.has(byte) }
-  prove every byte: u8 {
-    if byte >= 128 { template.is_step(from.pair.template, byte, []) }
   }
 }
