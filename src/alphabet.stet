@@ -45,3 +45,8 @@ fn chars_from(matcher: Matcher, position: [NodeId]) -> List<AsciiSet> {
 fn are_alike(sets: [AsciiSet], a: u8, b: u8) -> Bool {
   sets.all(chars => chars.has(a) == chars.has(b))
 }
+
+// A key that sorts links in the order that a search meets them.
+pub fn rank(link: [u8]) -> (Size, List<Int>) {
+  (link.size, link.map(byte => byte_order.find(byte) else panic("a matcher only reads ASCII")))
+}

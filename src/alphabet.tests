@@ -1,10 +1,9 @@
-import ./compile
+import ./samples { matcher_of }
 import ./shapes { Piece, Run }
 
 fn first_bytes(template: Piece, patterns: [Piece]) -> Text {
-  var links = Matcher {}, app = Matcher {}
-  _ = compile.add_shape(edit links, [template])
-  for pattern in patterns { _ = compile.add_shape(edit app, [pattern]) }
+  links = matcher_of([[template]])
+  app = matcher_of(patterns.map(pattern => [pattern]))
   next_bytes(links, links.starts, app, app.starts).utf8_lossy()
 }
 

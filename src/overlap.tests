@@ -1,13 +1,5 @@
-import ./compile
 import ./model
-import ./samples { SampleShape }
-import ./shapes { Shape }
-
-fn matcher_of(shapes: [Shape]) -> Matcher {
-  var matcher = Matcher {}
-  for shape in shapes { _ = compile.add_shape(edit matcher, shape) }
-  matcher
-}
+import ./samples { SampleShape, matcher_of }
 
 fn accepts(matcher: Matcher, link: Str) -> Bool {
   var position = matcher.starts

@@ -1,4 +1,6 @@
 // Shapes for tests to generate.
+import ./compile
+import ./matcher { Matcher }
 import ./shapes { Piece, Run, Shape }
 
 // Generated pieces use few characters, so that they often overlap.
@@ -39,3 +41,9 @@ fn Sample.piece(self) -> Piece {
 pub data SampleShape { pieces: [Sample?; 3] }
 
 pub fn SampleShape.shape(self) -> Shape { @pieces.filter_map(sample => sample?.piece()) }
+
+pub fn matcher_of(shapes: [Shape]) -> Matcher {
+  var matcher = Matcher {}
+  for shape in shapes { _ = compile.add_shape(edit matcher, shape) }
+  matcher
+}

@@ -1,13 +1,6 @@
-import ./compile
 import ./model
-import ./samples { SampleShape }
+import ./samples { SampleShape, matcher_of }
 import ./shapes { Run, Shape }
-
-fn matcher_of(shapes: [Shape]) -> Matcher {
-  var matcher = Matcher {}
-  for shape in shapes { _ = compile.add_shape(edit matcher, shape) }
-  matcher
-}
 
 fn goals_by_model(patterns: [Shape], link: [u8]) -> List<Goal> {
   var goals = List<Goal>()
