@@ -1,8 +1,8 @@
 // The types of blanks: the built-in ones, and those that a release file declares.
 import ./compile
+import ./escape
 import ./matcher { Matcher }
 import ./mistake { Mistake }
-import ./search
 import ./shapes { Piece, Run, Shape, fits, hex_digits }
 
 // A matcher has a node for each length, so this keeps a slip from using all the memory.
@@ -70,7 +70,7 @@ fn has_value(shape: [Piece]) -> Bool {
 
   var matcher = compile.empty_matcher()
   _ = compile.add_shape(edit matcher, shape)
-  not search.examples(matcher, Matcher {}).is_empty()
+  escape.escaping_link(matcher, Matcher {}, []) is not none
 }
 
 pub fn check_name(name: Str) {

@@ -1,5 +1,6 @@
 // Works out where a template's links end up on each version, and who is exposed to a failure.
 import ./matcher { Goal }
+import ./pairings
 import ./release { App, Pattern, Template }
 import ./search { Example }
 import ./versions { Condition, Version, is_excluded, is_sent_to }
@@ -136,8 +137,29 @@ fn outcomes(template: Template, app: App) -> List<Outcome> {
   claim are_different(result) and result.size > 0
   claim result.any(outcome => outcome.is_failure()) == can_fail(template, app)
 
+  found =
+    outcomes_at_once(template, app, visit_limit(template)) else pairings.outcomes(template, app)
+
+  // With no outcome, the template would pass on any app.
+  if found.is_empty() { panic("every blank has a value, so a template has a link") }
+  found
+}
+
+// One search for all outcomes is much the quickest, unless its visits multiply. Two long blanks can
+// need a visit for each two of their lengths, so it's given up after that many, or before it takes
+// too much memory. This only affects speed.
+fn visit_limit(template: Template) -> Int { min(template.matcher.nodes.size, 400).pow(2) }
+
+// Returns none if that would take more than `max_visits`.
+pub fn outcomes_at_once(template: Template, app: App, max_visits: Int) -> List<Outcome>? {
+  claim if result is some(found) {
+    (every outcome in found { is_real(template, app, outcome) })
+      and are_complete(template, app, found)
+      and are_different(found)
+  }
+
   var found = List<Outcome>()
-  examples = search.examples(template.matcher, app.matcher)
+  examples = try search.examples(template.matcher, app.matcher, max_visits)
   for done, example in examples {
     invariant every earlier in examples[..done] {
       any outcome in found {
@@ -157,8 +179,6 @@ fn outcomes(template: Template, app: App) -> List<Outcome> {
     }
   }
 
-  // With no outcome, the template would pass on any app.
-  if found.is_empty() { panic("every blank has a value, so a template has a link") }
   found
 }
 

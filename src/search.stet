@@ -12,28 +12,34 @@ data Pair { template: Position, patterns: Position }
 data Visit { link: List<u8>, pair: Pair }
 
 // Returns a link for each way in which the template's links can fit the patterns, shortest first.
-// Several may have the same goals.
-pub fn examples(template: Matcher, patterns: Matcher) -> List<Example> {
+// Several may have the same goals. Returns none if that would take more than `max_visits`.
+pub fn examples(template: Matcher, patterns: Matcher, max_visits: Int) -> List<Example>? {
   // Every example is real.
-  claim every example in result {
-    template.accepts(example.link) and patterns.are_goals_of(example.goals, example.link)
+  claim if result is some(found) {
+    every example in found {
+      template.accepts(example.link) and patterns.are_goals_of(example.goals, example.link)
+    }
   }
 
   // Every link of the template fits just the same shapes as an example that's no longer.
-  claim every link: [u8] {
-    if template.accepts(link) {
-      any example in result {
-        patterns.are_goals_of(example.goals, link) and example.link.size <= link.size
+  claim if result is some(found) {
+    every link: [u8] {
+      if template.accepts(link) {
+        any example in found {
+          patterns.are_goals_of(example.goals, link) and example.link.size <= link.size
+        }
       }
     }
   }
 
-  claim every j in 0..result.size {
-    every i in 0..j { result[i].link.size <= result[j].link.size }
+  claim if result is some(found) {
+    every j in 0..found.size {
+      every i in 0..j { found[i].link.size <= found[j].link.size }
+    }
   }
 
   var found = List<Example>()
-  visits = visit_all(template, patterns)
+  visits = try visit_all(template, patterns, max_visits)
   for done, visit in visits {
     invariant every example in found {
       template.accepts(example.link) and patterns.are_goals_of(example.goals, example.link)
@@ -60,10 +66,11 @@ pub fn examples(template: Matcher, patterns: Matcher) -> List<Example> {
 }
 
 // A breadth-first search, whose queue is the visits from `done` on.
-fn visit_all(template: Matcher, patterns: Matcher) -> List<Visit> {
-  claim are_real(template, patterns, result) and are_shortest_first(result)
-  claim every link: [u8] {
-    if template.accepts(link) { is_visited(template, patterns, result, link) }
+fn visit_all(template: Matcher, patterns: Matcher, max_visits: Int) -> List<Visit>? {
+  claim if result is some(visits) {
+    are_real(template, patterns, visits) and are_shortest_first(visits) and every link: [u8] {
+      if template.accepts(link) { is_visited(template, patterns, visits, link) }
+    }
   }
 
   start = Pair { template: template.starts, patterns: patterns.starts }
@@ -81,6 +88,7 @@ fn visit_all(template: Matcher, patterns: Matcher) -> List<Visit> {
       }
     }
 
+    if search.visits.size > max_visits { return none }
     search.follow(template, patterns, search.visits[done])
     done += 1
   }

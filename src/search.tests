@@ -14,10 +14,17 @@ fn goals_by_model(patterns: [Shape], link: [u8]) -> List<Goal> {
 test "finds the one link in a billion that a pattern fits" {
   template: Shape = [:run(Run { chars: ascii_set("0123456789"), min: 1 })]
   pattern: Shape = [:literal("314159265")]
-  found = examples(matcher_of([template]), matcher_of([pattern]))
+  found =
+    examples(matcher_of([template]), matcher_of([pattern]), 100) else panic("it's a small search")
   expect found[0] == Example { link: "1".bytes, goals: [] }
   expect found.filter(example => example.goals == [0]).map(example => example.link)
     == [copy "314159265".bytes]
+}
+
+test "gives up when it has too many visits" {
+  template = matcher_of([[:literal("abc")]])
+  expect examples(template, Matcher {}, 4) is some([_])
+  expect examples(template, Matcher {}, 3) is none
 }
 
 test "every example is real, and every short link has an example like it" (
@@ -26,7 +33,8 @@ test "every example is real, and every short link has an example like it" (
 ) {
   template = sample.shape()
   patterns = samples.map(each_sample => each_sample.shape())
-  found = examples(matcher_of([template]), matcher_of(patterns))
+  found = examples(matcher_of([template]), matcher_of(patterns), 1 << 20)
+    else panic("it's a small search")
   for example in found {
     expect model.fits(template, example.link)
     expect example.goals == goals_by_model(patterns, example.link)

@@ -1,0 +1,18 @@
+import ./check
+import ./samples { SampleShape }
+
+data Route { shape: SampleShape, second_shape: SampleShape?, is_right: Bool }
+
+test "finds the same outcomes and examples as one search for all of them" (
+  sample: SampleShape,
+  routes: [Route?; 5],
+) {
+  var template = Template("l", "", 1, sample.shape()), app = App("ios", 2)
+  template.screens.push("Right")
+  for route in routes.filter_map(route => route) {
+    shapes = [some(route.shape), route.second_shape].filter_map(shape => shape?.shape())
+    app.add_pattern("", if route.is_right { "Right" } else { "Wrong" }, 3, shapes)
+  }
+
+  expect check.outcomes_at_once(template, app, 1 << 20) == outcomes(template, app)
+}
