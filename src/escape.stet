@@ -2,25 +2,66 @@
 // of the patterns' matcher: a link that's at all of an earlier link's nodes, and more, can't go on
 // to escape anything that the earlier one can't.
 import ./alphabet
-import ./matcher { Goal, Matcher, NodeId, Position }
+import ./matcher { Goal, Matcher, NodeId, Position, step_extends_link }
 
-// Returns a shortest of `links` that none of `rivals` matches. A rival matches the links that reach
-// all of its goals in `patterns`.
+part proofs/escape
+
+// `link` is one of `links`, and no rival matches it. A rival matches the links that reach all of
+// its goals in `patterns`.
+pub spec fn escapes(links: Matcher, patterns: Matcher, rivals: [List<Goal>], link: [u8]) -> Bool {
+  links.accepts(link) and every goals in rivals { not patterns.reaches_all(link, goals) }
+}
+
+// Returns a shortest link that escapes, or none if no link does.
 pub fn escaping_link(links: Matcher, patterns: Matcher, rivals: [List<Goal>]) -> List<u8>? {
+  claim if result is some(found) { escapes(links, patterns, rivals, found) }
+  claim every link: [u8] {
+    if escapes(links, patterns, rivals, link) { result is some(found) and found.size <= link.size }
+  }
+
   var search = Search {}, done = 0
   search.offer([], links.starts, patterns.starts)
   while done < search.visits.size {
+    invariant are_real(links, patterns, search.visits) and are_shortest_first(search.visits)
+    invariant is_covered(links, patterns, search.visits, [])
+    invariant every i in done..search.visits.size {
+      are_within(search.visits, search.visits[i].link.size + 1)
+    }
+
+    invariant every i in 0..done {
+      is_finished(links, patterns, rivals, search.visits, search.visits[i])
+    }
+
     visit = search.visits[done]
-    if not links.goals_at(visit.nodes).is_empty() {
-      reached = patterns.goals_at(visit.position)
-      if not rivals.any(goals => goals.all(goal => reached.has(goal))) { return visit.link }
+    if is_escape(links, patterns, rivals, visit) {
+      prove every link: [u8] {
+        if link.size < visit.link.size { not escapes(links, patterns, rivals, link) }
+      } by {
+        finished_search_misses_nothing(links, patterns, rivals, search.visits, link)
+      }
+
+      return visit.link
     }
 
     search.follow(links, patterns, visit)
     done += 1
   }
 
+  prove every link: [u8] { not escapes(links, patterns, rivals, link) } by {
+    finished_search_misses_nothing(links, patterns, rivals, search.visits, link)
+  }
+
   none
+}
+
+fn is_escape(links: Matcher, patterns: Matcher, rivals: [List<Goal>], visit: Visit) -> Bool {
+  proved require is_real(links, patterns, visit)
+  claim result == escapes_at(links, patterns, rivals, visit)
+  claim if result { escapes(links, patterns, rivals, visit.link) }
+
+  if links.goals_at(visit.nodes).is_empty() { return false }
+  reached = patterns.goals_at(visit.position)
+  not rivals.any(goals => goals.all(goal => reached.has(goal)))
 }
 
 // `link` leads to `position` in the patterns, and to `nodes`, among others, in the links' matcher.
@@ -28,36 +69,73 @@ data Visit { link: List<u8>, nodes: List<NodeId>, position: Position }
 
 // A breadth-first search. `visits_at` has the indexes of the visits that have each node.
 type Search { visits: List<Visit> = [], visits_at: Map<NodeId, List<Size>> = Map() }
+  claim every node, indexes in @visits_at {
+    every index in indexes { index < @visits.size and @visits[index].nodes.has(node) }
+  }
 
 // Queues the links that are one byte on from `from`.
 fn Search.follow(edit self, links: Matcher, patterns: Matcher, from: Visit) {
-  for byte in alphabet.next_bytes(links, from.nodes, patterns, from.position) {
-    @offer(
-      copy from.link + [byte],
-      links.step(from.nodes, byte),
-      patterns.step(from.position, byte),
-    )
+  proved require is_real(links, patterns, from),
+    are_real(links, patterns, @visits),
+    are_within(@visits, from.link.size + 1)
+  claim are_real(links, patterns, @visits) and only_adds(old @visits, @visits, from.link.size + 1)
+  claim every byte: u8 { is_followed(links, patterns, @visits, from, byte) }
+
+  bytes = alphabet.next_bytes(links, from.nodes, patterns, from.position)
+  for tried, byte in bytes {
+    invariant are_real(links, patterns, @visits)
+      and only_adds(old @visits, @visits, from.link.size + 1)
+    invariant every earlier in bytes[..tried] {
+      is_followed(links, patterns, @visits, from, earlier)
+    }
+
+    nodes = links.step(from.nodes, byte)
+    position = patterns.step(from.position, byte)
+    proof step_extends_link(patterns, from.link, from.position, byte, position)
+    prove every node in nodes { links.leads_to(from.link + [byte], node) }
+    @offer(copy from.link + [byte], nodes, position)
   }
 }
 
 // Queues `link` with those of its nodes that no earlier visit stands in for.
 fn Search.offer(edit self, take link: List<u8>, nodes: [NodeId], take position: Position) {
+  claim only_adds(old @visits, @visits, (old link).size)
+  claim every i in old @visits.size..@visits.size {
+    @visits[i].link == old link
+      and @visits[i].position == old position
+      and every node in @visits[i].nodes { nodes.has(node) }
+  }
+
+  claim every node in nodes {
+    any visit in @visits { stands_in(visit, node, old position) }
+  }
+
   new_nodes = nodes.filter(node => not @has_stand_in(node, position))
   if new_nodes.is_empty() { return }
   index = @visits.size
-  for node in new_nodes { @visits_at.get_or_insert(node, []).push(index) }
   @visits.push(Visit { link, nodes: new_nodes, position })
+  for node in @visits[index].nodes { @visits_at.get_or_insert(node, []).push(index) }
 }
 
 fn Search.has_stand_in(self, node: NodeId, position: [NodeId]) -> Bool {
+  claim if result {
+    any visit in @visits { stands_in(visit, node, position) }
+  }
+
   earlier = @visits_at.get(node) else return false
   earlier.any(index => is_subset(@visits[index].position, position))
 }
 
-// Both are sorted.
+// It may miss a subset unless both are sorted, which would only cost time.
 fn is_subset(part: [NodeId], whole: [NodeId]) -> Bool {
+  claim if result {
+    every node in part { whole.has(node) }
+  }
+
   var found = 0
   for node in whole {
+    invariant 0 <= found <= part.size and every i in 0..found { whole.has(part[i]) }
+
     if found == part.size or part[found] < node { break }
     if part[found] == node { found += 1 }
   }

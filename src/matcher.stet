@@ -48,6 +48,10 @@ pub spec fn Matcher.reaches(self, link: [u8], goal: Goal) -> Bool {
   any node: NodeId { @leads_to(link, node) and @has_goal(node, goal) }
 }
 
+pub spec fn Matcher.reaches_all(self, link: [u8], goals: [Goal]) -> Bool {
+  every goal in goals { @reaches(link, goal) }
+}
+
 pub spec fn Matcher.accepts(self, link: [u8]) -> Bool {
   any goal: Goal { @reaches(link, goal) }
 }
@@ -63,6 +67,12 @@ pub spec fn Matcher.are_goals_of(self, goals: [Goal], link: [u8]) -> Bool {
 pub spec fn Matcher.is_step(self, before: [NodeId], byte: u8, after: [NodeId]) -> Bool {
   every to: NodeId {
     after.has(to) == any from in before { @has_edge(from, byte, to) }
+  }
+}
+
+pub spec fn Matcher.treats_alike(self, position: [NodeId], a: u8, b: u8) -> Bool {
+  every from in position {
+    every to: NodeId { @has_edge(from, a, to) == @has_edge(from, b, to) }
   }
 }
 

@@ -2,23 +2,49 @@
 // that accepts just those.
 import ./matcher { Edge, Goal, Matcher, Node, NodeId }
 
+part proofs/overlap
+
 // `paired` follows `links` and the patterns together. It's kept because it's costly to build, and
 // each pattern that can capture the links needs it.
-pub type Overlap { links: Matcher, paired: Matcher }
+pub type Overlap { pub readonly links: Matcher, paired: Matcher }
+
+pub spec fn Overlap.is_with(self, patterns: Matcher) -> Bool {
+  follows_both(@paired, @links, patterns)
+}
 
 pub fn Overlap.new(take links: Matcher, patterns: Matcher) -> Overlap {
+  claim result.links == old links and result.is_with(patterns)
+
   paired = pair_up(links, patterns)
   Overlap { links, paired }
 }
 
 // Returns the goals that any of the links reach.
-pub fn Overlap.goals(self) -> Set<Goal> { Set.of(@paired.nodes.filter_map(node => node.goal)) }
+pub fn Overlap.goals(self) -> Set<Goal> {
+  claim every link: [u8] {
+    every goal: Goal { not @paired.reaches(link, goal) or result.has(goal) }
+  }
+
+  Set.of(@paired.nodes.filter_map(node => node.goal))
+}
 
 // Returns the links that reach all of `goals`.
 pub fn Overlap.narrowed(self, patterns: Matcher, goals: [Goal]) -> Matcher {
+  proved require @is_with(patterns)
+  claim every link: [u8] {
+    result.accepts(link) == (@links.accepts(link) and patterns.reaches_all(link, goals))
+  }
+
   first = goals.first() else return @links
   var links = reaching(@paired, first)
-  for goal in goals[1..] { links = reaching(pair_up(links, patterns), goal) }
+  for done in 1..goals.size {
+    invariant every link: [u8] {
+      links.accepts(link) == (@links.accepts(link) and patterns.reaches_all(link, goals[..done]))
+    }
+
+    links = reaching(pair_up(links, patterns), goals[done])
+  }
+
   links
 }
 
@@ -26,8 +52,11 @@ data Pair { links: NodeId, patterns: NodeId }
 
 // Numbers pairs in the order that they're met.
 type Numbering { pairs: List<Pair> = [], ids: Map<Pair, NodeId> = Map() }
+  claim every pair, id in @ids { id < @pairs.size and @pairs[id] == pair }
 
 fn Numbering.id_of(edit self, pair: Pair) -> NodeId {
+  claim (old @pairs).is_prefix_of(@pairs) and result < @pairs.size and @pairs[result] == pair
+
   if @ids.get(pair) is some(id) { return id }
   @ids[pair] = @pairs.size
   @pairs.push(pair)
@@ -36,22 +65,62 @@ fn Numbering.id_of(edit self, pair: Pair) -> NodeId {
 
 // Returns a matcher with a node for each pair of nodes that one link leads to.
 fn pair_up(links: Matcher, patterns: Matcher) -> Matcher {
-  var numbering = Numbering {}, starts = List<NodeId>(), nodes = List<Node>()
-  for a in links.starts {
-    for b in patterns.starts { starts.push(numbering.id_of(Pair { links: a, patterns: b })) }
-  }
+  claim follows_both(result, links, patterns)
 
+  var numbering = Numbering {}, nodes = List<Node>()
+  starts = paired_starts(links.starts, patterns.starts, edit numbering)
   while numbering.pairs.get(nodes.size) is some(pair) {
+    invariant nodes.size <= numbering.pairs.size
+    invariant pairs_starts(numbering.pairs, starts, links.starts, patterns.starts)
+    invariant every id, node in nodes { is_node_for(links, patterns, numbering.pairs, id, node) }
+
     nodes.push(paired_node(links.nodes[pair.links], patterns.nodes[pair.patterns], edit numbering))
   }
 
-  Matcher { nodes, starts, shape_count: patterns.shape_count }
+  paired = Matcher { nodes, starts, shape_count: patterns.shape_count }
+  proof pairing_follows_both(paired, links, patterns, numbering.pairs)
+  paired
+}
+
+fn paired_starts(
+  in_links: [NodeId],
+  in_patterns: [NodeId],
+  edit numbering: Numbering,
+) -> List<NodeId> {
+  claim pairs_starts(numbering.pairs, result, in_links, in_patterns)
+
+  var starts = List<NodeId>()
+  for i, a in in_links {
+    invariant pairs_starts(numbering.pairs, starts, in_links[..i], in_patterns)
+
+    for j, b in in_patterns {
+      invariant are_start_pairs(numbering.pairs, starts, in_links[..=i], in_patterns)
+      invariant has_start_pairs(numbering.pairs, starts, in_links[..i], in_patterns)
+      invariant has_start_pairs(numbering.pairs, starts, [a], in_patterns[..j])
+
+      starts.push(numbering.id_of(Pair { links: a, patterns: b }))
+    }
+  }
+
+  starts
 }
 
 fn paired_node(in_links: Node, in_patterns: Node, edit numbering: Numbering) -> Node {
+  claim (old numbering.pairs).is_prefix_of(numbering.pairs)
+  claim pairs_nodes(numbering.pairs, result, in_links, in_patterns)
+
   var edges = List<Edge>()
-  for a in in_links.edges {
-    for b in in_patterns.edges {
+  for i, a in in_links.edges {
+    invariant (old numbering.pairs).is_prefix_of(numbering.pairs)
+    invariant are_edge_pairs(numbering.pairs, edges, in_links.edges, in_patterns.edges)
+    invariant has_edge_pairs(numbering.pairs, edges, in_links.edges[..i], in_patterns.edges)
+
+    for j, b in in_patterns.edges {
+      invariant (old numbering.pairs).is_prefix_of(numbering.pairs)
+      invariant are_edge_pairs(numbering.pairs, edges, in_links.edges, in_patterns.edges)
+      invariant has_edge_pairs(numbering.pairs, edges, in_links.edges[..i], in_patterns.edges)
+      invariant has_edge_pairs(numbering.pairs, edges, [a], in_patterns.edges[..j])
+
       chars = common_chars(a.chars, b.chars) else continue
       edges.push(Edge { chars, to: numbering.id_of(Pair { links: a.to, patterns: b.to }) })
     }
@@ -63,6 +132,10 @@ fn paired_node(in_links: Node, in_patterns: Node, edit numbering: Numbering) -> 
 const no_chars = ascii_set("")
 
 fn common_chars(a: AsciiSet, b: AsciiSet) -> AsciiSet? {
+  claim every byte: u8 {
+    (result is some(chars) and chars.has(byte)) == (a.has(byte) and b.has(byte))
+  }
+
   common = ascii_set_where(c => a.has(c) and b.has(c))
   if common == no_chars { none } else { common }
 }
@@ -70,17 +143,28 @@ fn common_chars(a: AsciiSet, b: AsciiSet) -> AsciiSet? {
 // Returns the links that reach `goal`. Dead ends are cut off, or else each further pairing would
 // multiply them.
 fn reaching(matcher: Matcher, goal: Goal) -> Matcher {
+  claim every link: [u8] { result.accepts(link) == matcher.reaches(link, goal) }
+
   is_live = can_reach(matcher, goal)
   nodes = matcher.nodes.map(node => Node {
     edges: node.edges.filter(edge => is_live[edge.to]),
     goal: if node.goal == goal { goal } else { none },
   })
 
-  Matcher { nodes, starts: matcher.starts.filter(start => is_live[start]), shape_count: goal + 1 }
+  starts = matcher.starts.filter(start => is_live[start])
+  trimmed = Matcher { nodes, starts, shape_count: matcher.shape_count }
+  prove every link: [u8] { trimmed.accepts(link) == matcher.reaches(link, goal) } by {
+    trimming_keeps_live_paths(matcher, trimmed, is_live, link)
+  }
+
+  trimmed
 }
 
 // Says for each node whether a path goes on from it to `goal`.
 fn can_reach(matcher: Matcher, goal: Goal) -> List<Bool> {
+  claim result.size == matcher.nodes.size and spreads_backwards(matcher, result)
+  claim every id, node in matcher.nodes { node.goal != goal or result[id] }
+
   var is_live = matcher.nodes.map(node => node.goal == goal)
   loop {
     // Most edges lead to a later node, so going backwards takes few rounds.
