@@ -2,55 +2,79 @@
 // That's more work than one search for all of them, but it doesn't double with each competing
 // pattern, or with each character of an id that could start in several places.
 import ./alphabet
-import ./check { Outcome }
-import ./escape
+import ./check { Outcome, are_complete, are_different, happens_to, is_real }
+import ./escape { escapes }
 import ./matcher { Goal, Matcher }
 import ./overlap { Overlap }
 import ./release { App, Pattern, Template }
+import ./rules { is_intended, is_winner, matches, produces, would_be_right }
+
+part proofs/pairings
 
 // Returns each different outcome once, with its shortest link, shortest first.
 pub fn outcomes(template: Template, app: App) -> List<Outcome> {
+  claim every outcome in result { is_real(template, app, outcome) }
+  claim are_complete(template, app, result) and are_different(result)
+
   overlap = Overlap(template.matcher, app.matcher)
+  reached = overlap.goals()
   var found = outcome_among(template.matcher, template, app, none, none)
-  for winner in capturing(overlap, app) {
-    captured = overlap.narrowed(app.matcher, app.patterns[winner].goals)
+  for winner, pattern in app.patterns {
+    invariant are_sound(template, app, found) and has_pairing(template, app, found, none, none)
+    invariant every outcome in found { is_below(outcome.winner, winner) }
+    invariant every earlier in 0..winner { has_winner(template, app, found, earlier) }
+
+    if not pattern.goals.all(goal => reached.has(goal)) { continue }
+    captured = overlap.narrowed(app.matcher, pattern.goals)
+    proof goals_say_what_matches(app, winner)
     found.append(outcomes_won_by(winner, captured, template, app))
   }
+
+  proof every_pairing_is_complete(template, app, found)
+  in_order(found)
+}
+
+fn in_order(found: [Outcome]) -> List<Outcome> {
+  claim every outcome in result { found.has(outcome) }
+  claim every outcome in found { result.has(outcome) }
+  claim if are_different(found) { are_different(result) }
 
   found.sorted_by(outcome => alphabet.rank(outcome.link))
 }
 
-// Returns the indexes of the patterns that may match some of the links.
-fn capturing(overlap: Overlap, app: App) -> List<Size> {
-  reached = overlap.goals()
-  var indexes = List<Size>()
-  for index, pattern in app.patterns {
-    if pattern.goals.all(goal => reached.has(goal)) { indexes.push(index) }
-  }
-
-  indexes
-}
-
 // `captured` has the template's links that the pattern at `winner` matches.
 fn outcomes_won_by(winner: Size, captured: Matcher, template: Template, app: App) -> List<Outcome> {
+  proved require winner < app.patterns.size, has_matches_of(captured, template, app, winner, none)
+  claim are_sound(template, app, result) and has_winner(template, app, result, winner)
+  claim every outcome in result { outcome.winner == winner }
+
   if is_right_pattern(template, app.patterns[winner]) {
     return outcome_among(captured, template, app, winner, winner)
   }
 
   overlap = Overlap(captured, app.matcher)
+  reached = overlap.goals()
   var found = outcome_among(captured, template, app, winner, none)
-  for intended in capturing(overlap, app) {
-    if intended > winner and is_right_pattern(template, app.patterns[intended]) {
-      stolen = overlap.narrowed(app.matcher, app.patterns[intended].goals)
-      found.append(outcome_among(stolen, template, app, winner, intended))
+  for intended, pattern in app.patterns {
+    invariant are_sound(template, app, found) and has_pairing(template, app, found, winner, none)
+    invariant every outcome in found {
+      outcome.winner == winner and is_below(outcome.intended, intended)
     }
+
+    invariant every earlier in 0..intended { has_pairing(template, app, found, winner, earlier) }
+
+    if intended <= winner or not is_right_pattern(template, pattern) { continue }
+    if not pattern.goals.all(goal => reached.has(goal)) { continue }
+    stolen = overlap.narrowed(app.matcher, pattern.goals)
+    proof goals_say_what_matches(app, intended)
+    found.append(outcome_among(stolen, template, app, winner, intended))
   }
 
   found
 }
 
-// `links` has the template's links that both patterns match. The outcome happens to those of them
-// that escape every pattern before the winner, and every right one before the intended one.
+// Returns the pairing's outcome, or an empty list if it happens to no link. `links` has the
+// template's links that both of its patterns match.
 fn outcome_among(
   links: Matcher,
   template: Template,
@@ -58,16 +82,53 @@ fn outcome_among(
   winner: Size?,
   intended: Size?,
 ) -> List<Outcome> {
-  var rivals = List<List<Goal>>()
-  for index, pattern in app.patterns {
-    if comes_before(index, winner)
-        or (comes_before(index, intended) and is_right_pattern(template, pattern)) {
-      rivals.push(pattern.goals)
-    }
+  proved require can_pair(template, app, winner, intended),
+    has_matches_of(links, template, app, winner, intended)
+  claim are_sound(template, app, result) and has_pairing(template, app, result, winner, intended)
+  claim every outcome in result { outcome.winner == winner and outcome.intended == intended }
+
+  rivals = rivals_of(template, app, winner, intended)
+  prove every link: [u8] {
+    escapes(links, app.matcher, rivals, link)
+      == has_this_pairing(template, app, link, winner, intended)
+  } by {
+    pairing_is_escaping_rivals(template, app, link, winner, intended)
   }
 
   link = escape.escaping_link(links, app.matcher, rivals) else return []
   [Outcome { link, winner, intended }]
+}
+
+// Returns the goals of each pattern that would spoil the pairing if it matched.
+fn rivals_of(template: Template, app: App, winner: Size?, intended: Size?) -> List<List<Goal>> {
+  claim every link: [u8] {
+    (every goals in result { not app.matcher.reaches_all(link, goals) })
+      == escapes_first(template, app, link, winner, intended, app.patterns.size)
+  }
+
+  var rivals = List<List<Goal>>()
+  for index, pattern in app.patterns {
+    invariant every link: [u8] {
+      (every goals in rivals { not app.matcher.reaches_all(link, goals) })
+        == escapes_first(template, app, link, winner, intended, index)
+    }
+
+    proof goals_say_what_matches(app, index)
+    if is_rival(template, pattern, index, winner, intended) { rivals.push(pattern.goals) }
+  }
+
+  rivals
+}
+
+fn is_rival(
+  template: Template,
+  pattern: Pattern,
+  index: Size,
+  winner: Size?,
+  intended: Size?,
+) -> Bool {
+  comes_before(index, winner)
+    or (comes_before(index, intended) and is_right_pattern(template, pattern))
 }
 
 fn comes_before(index: Size, other: Size?) -> Bool {
