@@ -37,14 +37,7 @@ pub fn Overlap.narrowed(self, patterns: Matcher, goals: [Goal]) -> Matcher {
 
   first = goals.first() else return @links
   var links = reaching(@paired, first)
-  for done in 1..goals.size {
-    invariant every link: [u8] {
-      links.accepts(link) == (@links.accepts(link) and patterns.reaches_all(link, goals[..done]))
-    }
-
-    links = reaching(pair_up(links, patterns), goals[done])
-  }
-
+  for goal in goals[1..] { links = reaching(pair_up(links, patterns), goal) }
   links
 }
 
@@ -70,8 +63,6 @@ fn pair_up(links: Matcher, patterns: Matcher) -> Matcher {
   var numbering = Numbering {}, nodes = List<Node>()
   starts = paired_starts(links.starts, patterns.starts, edit numbering)
   while numbering.pairs.get(nodes.size) is some(pair) {
-    invariant nodes.size <= numbering.pairs.size
-    invariant pairs_starts(numbering.pairs, starts, links.starts, patterns.starts)
     invariant every id, node in nodes { is_node_for(links, patterns, numbering.pairs, id, node) }
 
     nodes.push(paired_node(links.nodes[pair.links], patterns.nodes[pair.patterns], edit numbering))
@@ -91,8 +82,6 @@ fn paired_starts(
 
   var starts = List<NodeId>()
   for i, a in in_links {
-    invariant pairs_starts(numbering.pairs, starts, in_links[..i], in_patterns)
-
     for j, b in in_patterns {
       invariant are_start_pairs(numbering.pairs, starts, in_links[..=i], in_patterns)
       invariant has_start_pairs(numbering.pairs, starts, in_links[..i], in_patterns)
@@ -111,13 +100,10 @@ fn paired_node(in_links: Node, in_patterns: Node, edit numbering: Numbering) -> 
 
   var edges = List<Edge>()
   for i, a in in_links.edges {
-    invariant (old numbering.pairs).is_prefix_of(numbering.pairs)
     invariant are_edge_pairs(numbering.pairs, edges, in_links.edges, in_patterns.edges)
     invariant has_edge_pairs(numbering.pairs, edges, in_links.edges[..i], in_patterns.edges)
 
     for j, b in in_patterns.edges {
-      invariant (old numbering.pairs).is_prefix_of(numbering.pairs)
-      invariant are_edge_pairs(numbering.pairs, edges, in_links.edges, in_patterns.edges)
       invariant has_edge_pairs(numbering.pairs, edges, in_links.edges[..i], in_patterns.edges)
       invariant has_edge_pairs(numbering.pairs, edges, [a], in_patterns.edges[..j])
 

@@ -88,11 +88,11 @@ fn outcome_among(
   claim every outcome in result { outcome.winner == winner and outcome.intended == intended }
 
   rivals = rivals_of(template, app, winner, intended)
+
+  // Of these links, just those that escape the rivals have the pairing.
   prove every link: [u8] {
     escapes(links, app.matcher, rivals, link)
       == has_this_pairing(template, app, link, winner, intended)
-  } by {
-    pairing_is_escaping_rivals(template, app, link, winner, intended)
   }
 
   link = escape.escaping_link(links, app.matcher, rivals) else return []
@@ -113,7 +113,6 @@ fn rivals_of(template: Template, app: App, winner: Size?, intended: Size?) -> Li
         == escapes_first(template, app, link, winner, intended, index)
     }
 
-    proof goals_say_what_matches(app, index)
     if is_rival(template, pattern, index, winner, intended) { rivals.push(pattern.goals) }
   }
 

@@ -138,19 +138,4 @@ proof fn finished_search_misses_nothing(
   claim not escapes(links, patterns, rivals, link)
 
   finished_search_covers(links, patterns, rivals, visits, link)
-  prove every visit in visits {
-    every node: NodeId {
-      every goal: Goal {
-        if covers(patterns, visit, link, node) and links.has_goal(node, goal) {
-          not escapes(links, patterns, rivals, link)
-        }
-      }
-    }
-  } by {
-    prove is_at_goal(links, visit.nodes, goal)
-    prove not escapes_at(links, patterns, rivals, visit)
-    prove every reached: Goal {
-      if is_at_goal(patterns, visit.position, reached) { patterns.reaches(link, reached) }
-    }
-  }
 }

@@ -139,7 +139,6 @@ proof fn path_in_both_is_paired(
       }
     }
   } by {
-    prove is_node_for(links, patterns, pairs, from, paired.nodes[from])
     prove any id: NodeId {
       paired.has_edge(from, byte, id) and stands_for(pairs, id, a, b)
     }

@@ -96,20 +96,6 @@ proof fn goals_say_what_matches(app: App, index: Size) {
   }
 }
 
-proof fn pairing_is_escaping_rivals(
-  template: Template,
-  app: App,
-  link: [u8],
-  winner: Size?,
-  intended: Size?,
-) {
-  require can_pair(template, app, winner, intended)
-  claim (is_winner(app, link, winner) and is_intended(template, app, link, intended))
-    == (matches_at(app, winner, link)
-      and matches_at(app, intended, link)
-      and escapes_first(template, app, link, winner, intended, app.patterns.size))
-}
-
 proof fn link_has_an_outcome(template: Template, app: App, found: [Outcome], link: [u8]) {
   require produces(template, link), has_pairing(template, app, found, none, none)
   require every winner in 0..app.patterns.size { has_winner(template, app, found, winner) }
@@ -119,7 +105,6 @@ proof fn link_has_an_outcome(template: Template, app: App, found: [Outcome], lin
 
   winner = app.patterns.find_where(pattern => matches(pattern, link))
   intended = app.patterns.find_where(pattern => would_be_right(template, pattern, link))
-  prove has_this_pairing(template, app, link, winner, intended)
   prove has_pairing(template, app, found, winner, intended)
 }
 
