@@ -66,6 +66,13 @@ test "a title can be followed by a long id that holds dashes" {
     == ["/a-{"a".repeat(21)} 0 0"]
 }
 
+test "two blanks that hold dashes can come before such an id" {
+  types = "type name [a-z-] 1..30\ntype nanoid [A-Za-z0-9_-] 21"
+  post = `/{author:name}-{title:name}-{id:nanoid}`
+  expect promptly(() => outcomes_for(post, ["{post} opens Right"], types))
+    == ["/a-a-{"a".repeat(21)} 0 0"]
+}
+
 test "twenty patterns can each look for a word in one blank" {
   words = "sale promo gift live event offer deal shop news help".words().list()
     + "invite bonus quiz poll story reel music game vote club".words().list()

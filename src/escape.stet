@@ -67,7 +67,7 @@ fn is_escape(links: Matcher, patterns: Matcher, rivals: [List<Goal>], visit: Vis
 // `link` leads to `position` in the patterns, and to `nodes`, among others, in the links' matcher.
 data Visit { link: List<u8>, nodes: List<NodeId>, position: Position }
 
-// A breadth-first search. `visits_at` has the indexes of the visits that have each node.
+// A breadth-first search. `visits_at` has the indexes of the visits that may stand in at each node.
 type Search { visits: List<Visit> = [], visits_at: Map<NodeId, List<Size>> = Map() }
   claim every node, indexes in @visits_at {
     every index in indexes { index < @visits.size and @visits[index].nodes.has(node) }
@@ -114,7 +114,12 @@ fn Search.offer(edit self, take link: List<u8>, nodes: [NodeId], take position: 
   if new_nodes.is_empty() { return }
   index = @visits.size
   @visits.push(Visit { link, nodes: new_nodes, position })
-  for node in @visits[index].nodes { @visits_at.get_or_insert(node, []).push(index) }
+  for node in @visits[index].nodes {
+    // The new visit stands in for all that one with a larger position would.
+    edit stand_ins = @visits_at.get_or_insert(node, [])
+    stand_ins.retain(other => not is_subset(@visits[index].position, @visits[other].position))
+    stand_ins.push(index)
+  }
 }
 
 fn Search.has_stand_in(self, node: NodeId, position: [NodeId]) -> Bool {
@@ -126,19 +131,21 @@ fn Search.has_stand_in(self, node: NodeId, position: [NodeId]) -> Bool {
   earlier.any(index => is_subset(@visits[index].position, position))
 }
 
-// It may miss a subset unless both are sorted, which would only cost time.
+// It may miss a subset unless both are sorted, which would only cost time. Positions mostly differ
+// in their last nodes, which belong to the starts of patterns, so it looks at those first.
 fn is_subset(part: [NodeId], whole: [NodeId]) -> Bool {
   claim if result {
     every node in part { whole.has(node) }
   }
 
-  var found = 0
-  for node in whole {
-    invariant 0 <= found <= part.size and every i in 0..found { whole.has(part[i]) }
+  if part.size >= whole.size { return part == whole }
+  var left = part.size
+  for node in reverse whole {
+    invariant 0 <= left <= part.size and every i in left..part.size { whole.has(part[i]) }
 
-    if found == part.size or part[found] < node { break }
-    if part[found] == node { found += 1 }
+    if left == 0 or part[left - 1] > node { break }
+    if part[left - 1] == node { left -= 1 }
   }
 
-  found == part.size
+  left == 0
 }
