@@ -34,8 +34,9 @@ fn refusal_text(file: Str, refusal: Refusal) -> Text {
 }
 
 fn main() -> u8 {
-  // A refused file or a failing link never exits as a clean release does.
+  // A refused file, an unchecked one or a failing link never exits as a clean release does.
   claim if release_file.read failed _ { result == 2 and report never called }
+  claim after release_file.read(_) returned _ { report returned _ }
   claim every report(_, _) returned made {
     result == 3 or result == if made.failed_links > 0 { 1 } else { 0 }
   }
