@@ -56,7 +56,7 @@ fn Rival.patterns(self, first_letter: Str, count: Int) -> List<Text> {
   })
 }
 
-test "no mix of loose blanks and competing patterns swamps the check" (crowd: Crowd) {
+fn check_promptly(crowd: Crowd) {
   wrong = crowd.wrong.patterns("w", crowd.words)
   right = (crowd.right?.patterns("r", 2) else []) + ["/*"]
   var file = "type id {crowd.id_type()}\nlink l {crowd.template()}\nopens Right\n"
@@ -77,4 +77,20 @@ test "no mix of loose blanks and competing patterns swamps the check" (crowd: Cr
     intended = matches[wrong.size..].find(true).map(index => wrong.size + index)
     expect outcome == Outcome { ..outcome, winner: matches.find(true), intended }
   }
+}
+
+test "no mix of loose blanks and competing patterns swamps the check" (crowd: Crowd) {
+  set_time_limit(120s)
+  check_promptly(crowd)
+}
+
+test "many thieves can come before a pattern with many parameters" {
+  check_promptly(Crowd {
+    ending: :title_id,
+    shortest_id: 24,
+    has_longer_ids: true,
+    words: 16,
+    wrong: :word_in_path,
+    right: :all_parameters,
+  })
 }

@@ -60,12 +60,14 @@ fn Numbering.id_of(edit self, pair: Pair) -> NodeId {
 fn pair_up(links: Matcher, patterns: Matcher) -> Matcher {
   claim follows_both(result, links, patterns)
 
-  var numbering = Numbering {}, nodes = List<Node>()
+  var numbering = Numbering {}, common = CommonChars {}, nodes = List<Node>()
   starts = paired_starts(links.starts, patterns.starts, edit numbering)
   while numbering.pairs.get(nodes.size) is some(pair) {
     invariant every id, node in nodes { is_node_for(links, patterns, numbering.pairs, id, node) }
 
-    nodes.push(paired_node(links.nodes[pair.links], patterns.nodes[pair.patterns], edit numbering))
+    in_links = links.nodes[pair.links]
+    in_patterns = patterns.nodes[pair.patterns]
+    nodes.push(paired_node(in_links, in_patterns, edit numbering, edit common))
   }
 
   paired = Matcher { nodes, starts, shape_count: patterns.shape_count }
@@ -94,7 +96,12 @@ fn paired_starts(
   starts
 }
 
-fn paired_node(in_links: Node, in_patterns: Node, edit numbering: Numbering) -> Node {
+fn paired_node(
+  in_links: Node,
+  in_patterns: Node,
+  edit numbering: Numbering,
+  edit common: CommonChars,
+) -> Node {
   claim (old numbering.pairs).is_prefix_of(numbering.pairs)
   claim pairs_nodes(numbering.pairs, result, in_links, in_patterns)
 
@@ -107,7 +114,8 @@ fn paired_node(in_links: Node, in_patterns: Node, edit numbering: Numbering) -> 
       invariant has_edge_pairs(numbering.pairs, edges, in_links.edges[..i], in_patterns.edges)
       invariant has_edge_pairs(numbering.pairs, edges, [a], in_patterns.edges[..j])
 
-      chars = common_chars(a.chars, b.chars) else continue
+      chars = common.between(a.chars, b.chars)
+      if chars == no_chars { continue }
       edges.push(Edge { chars, to: numbering.id_of(Pair { links: a.to, patterns: b.to }) })
     }
   }
@@ -117,13 +125,16 @@ fn paired_node(in_links: Node, in_patterns: Node, edit numbering: Numbering) -> 
 
 const no_chars = ascii_set("")
 
-fn common_chars(a: AsciiSet, b: AsciiSet) -> AsciiSet? {
-  claim every byte: u8 {
-    (result is some(chars) and chars.has(byte)) == (a.has(byte) and b.has(byte))
+// Finding what two sets have in common takes a step for each character, and few sets differ.
+type CommonChars { known: Map<(AsciiSet, AsciiSet), AsciiSet> = Map() }
+  claim every sets, common in @known {
+    every byte: u8 { common.has(byte) == (sets.0.has(byte) and sets.1.has(byte)) }
   }
 
-  common = ascii_set_where(c => a.has(c) and b.has(c))
-  if common == no_chars { none } else { common }
+fn CommonChars.between(edit self, a: AsciiSet, b: AsciiSet) -> AsciiSet {
+  claim every byte: u8 { result.has(byte) == (a.has(byte) and b.has(byte)) }
+
+  @known.get_or_insert_by((a, b), () => ascii_set_where(c => a.has(c) and b.has(c)))
 }
 
 // Returns the links that reach `goal`. Dead ends are cut off, or else each further pairing would
