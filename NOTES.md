@@ -5,7 +5,9 @@
 - **What is the right screen?** Each template names the screens that it may open. Only the screen's name is compared, and not the values that the app reads from the link.
 - **What can a sending condition ask?** Only for a platform and a range of versions, since those are all that the file knows about a user.
 - **How do apps match?** The spec only says that the first matching pattern wins. Every version is taken to follow the one set of matching rules in README.md.
-- **Is a condition that no version could meet a mistake?** `send to ios >= 7 and < 5` is accepted and sends the link to nobody, as `send to ios >= 70` does, since it may be what the server really has. The link is `unsent` unless another `send` line holds.
+- **Is a condition that no version could meet a mistake?** `send to ios >= 7 and < 5` is accepted and sends the link to nobody, as `send to ios >= 70` does, since it may be what the server really has. The link is `unsent` unless another `send` line holds. If one does, the link can be `ok`, with no word of the versions that were left out.
+- **Should these slips be refused, or warned of?** Each is a valid file, and can pass a release that ought to fail. `app iso` is a platform of its own, so a link with `send to ios` is never checked on it. `one of settings, search` has the word `settings,` with its comma, and an `or` or an `except` there is a word too. `send to ios <= 6` leaves out 6.1.
+- **Should `text` be narrower?** It holds any escape, so an example may have `%aa`, which isn't UTF-8. It also holds `.` and `..`, which a browser would take out of a path.
 
 ## Rules that must always hold
 1. Every example is a link that the template can produce, and it really fails as reported when the first matching pattern wins.

@@ -16,7 +16,7 @@ The report begins:
       android 3.9 (25,000 users)
         no screen: https://chirp.example/post/1111111111?from=push matches no pattern
 
-`--all` also lists the patterns that capture a link and open the right screen. Give `-` as the file to read standard input. The exit code is 0 if no link fails, 1 if one does, 2 if the input can't be used, and 3 if the report couldn't be written.
+`--all` also lists the patterns that capture a link and open the right screen. Give `-` as the file to read standard input. The exit code is 0 if no link fails, 1 if one does, 2 if the input can't be used, and 3 if the report couldn't be written. A closed pipe, as with `| head`, ends it with 141.
 
 ## The release file
 
@@ -49,7 +49,7 @@ Indentation is optional, and a word that starts with `#` begins a comment. Repea
 | `int` | digits, any number of them |
 | `slug` | lower-case letters, digits and `-` |
 | `uuid` | 8-4-4-4-12 hex digits, in either case |
-| `text` | any percent-encoded text |
+| `text` | letters, digits, `-._~` and escapes such as `%20`. So it has no bare `+`, `@` or `'` |
 | `type NAME one of WORD...` | one of those words |
 | `type NAME [CHARS] LENGTH except WORD...` | those characters, but not those words. LENGTH is like `8`, `3..15` or `3..`. It and `except` are optional, and `except` has to leave some value |
 
@@ -65,7 +65,7 @@ Indentation is optional, and a word that starts with `#` begins a comment. Repea
 
 ## How sure it is
 
-The checker reads each address as a *shape*: a row of literal text, choices of words and runs of characters. It turns a template's shape, and an app's patterns' shapes, into automata, and searches the two together. `fits` in src/shapes.stet says which links a shape describes, and src/rules.stet has the other terms that the claims use.
+The checker reads each address as a *shape*: a row of literal text, choices of words and runs of characters. It turns a template's shape, and an app's patterns' shapes, into automata, and searches the two together. If that search grows too large, it makes one for each pairing of patterns instead, with the same results. `fits` in src/shapes.stet says which links a shape describes, and src/rules.stet has the other terms that the claims use.
 
 **Proved,** for any shapes, whenever the check finishes:
 - An automaton accepts just the links that its shape describes. That includes `except` words, skipping ahead through a blank's lengths, and patterns that share a prefix.
@@ -74,13 +74,15 @@ The checker reads each address as a *shape*: a row of literal text, choices of w
 - A version that the sending conditions exclude is never blamed.
 - The number who are sent a link is the sum, once each, of the users of the versions that aren't excluded, so it's 0 only if no version in use is sent it. The number exposed is the same sum over those that can fail to open it. A link is counted as failing just when that's above zero.
 - A release that's accepted doesn't list one platform's version number twice. It has a link and an app, each link has a screen, and each app has a version. A type is only declared if it holds some value.
-- A refused file exits with 2, and no report is made. Otherwise the exit code is 1 if a link is counted as failing and 0 if none is, or else it's 3.
+- A refused file exits with 2, and no report is made. Any other file is checked, and the exit code is 1 if a link is counted as failing and 0 if none is, unless the report can't be written.
 
 **Checked on every call:** a template that's sent to someone has at least one link, so it can't pass for want of links. The program would panic if one had none.
 
 **Only tested:** the proofs start once the file's words have been read, and stop before the verdicts are put into words.
 - Reading the file: that an address or a type gets the shape that this page describes, that lines go to the right block in the right order, that versions and counts are read as written, that a valid file is accepted, and that other mistakes are refused, each with its line number. Short patterns of every kind are compared with a model that takes links apart as an app would, and each set of characters is tried on all of ASCII.
 - Printing the report, which includes the choice of `FAIL`, `ok` or `unsent`, and the "captured by" and "stolen from" lines. Generated releases are compared, from the file to every line of the report, with and without `--all`, with a model that tries every link.
-- That 3 means lost output, that a bad command line or an unreadable file exits with 2, and that the search finishes and doesn't panic.
+- That 3 means lost output, that a bad command line or an unreadable file exits with 2, and that the search finishes and doesn't panic. Generated releases with long ids and many competing patterns have to finish within a fixed amount of work.
 
-**Speed.** 200 templates against 400 different lists of 200 patterns take 15 to 40 seconds and 300 MB. Each pattern with two wildcards in one segment, such as `/*sale*`, can double the work: twelve that compete for one blank take 2 seconds, and twenty would exhaust most machines' memory.
+**Speed.** 200 templates against 400 different lists of 200 patterns take about 15 seconds and 300 MB. A hundred patterns like `/*sale*` that compete for one blank take a second. Two things can still be slow, for each list of patterns:
+- Blanks with a longest length that can hold the separator between them, as in `{a:name}-{b:name}`. Two of `1..255` take 2 seconds and 500 MB, and two of `1..1000` take gigabytes. A `slug`, or a length like `1..`, costs nothing extra.
+- Several `one of` query parameters whose values have patterns of their own. Five with six values each take 7 seconds, and six take minutes.
