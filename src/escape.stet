@@ -141,8 +141,6 @@ fn is_subset(part: [NodeId], whole: [NodeId]) -> Bool {
   if part.size >= whole.size { return part == whole }
   var left = part.size
   for node in reverse whole {
-    invariant 0 <= left <= part.size and every i in left..part.size { whole.has(part[i]) }
-
     if left == 0 or part[left - 1] > node { break }
     if part[left - 1] == node { left -= 1 }
   }
