@@ -1,13 +1,7 @@
 # Notes
 
 ## Open questions about the spec
-- **Who is "exposed"?** The spec gives no traffic figures, so all of a version's users count as soon as one link of the template fails there, however rare that link is.
-- **What is the right screen?** Each template names the screens that it may open. Only the screen's name is compared, and not the values that the app reads from the link.
-- **What can a sending condition ask?** Only for a platform and a range of versions, since those are all that the file knows about a user.
-- **How do apps match?** The spec only says that the first matching pattern wins. Every version is taken to follow the one set of matching rules in README.md.
-- **Is a condition that no version could meet a mistake?** `send to ios >= 7 and < 5` is accepted and sends the link to nobody, as `send to ios >= 70` does, since it may be what the server really has. The link is `unsent` unless another `send` line holds. If one does, the link can be `ok`, with no word of the versions that were left out.
-- **Should these slips be refused, or warned of?** Each is a valid file, and can pass a release that ought to fail. `app iso` is a platform of its own, so a link with `send to ios` is never checked on it. `one of settings, search` has the word `settings,` with its comma, and an `or` or an `except` there is a word too. `send to ios <= 6` leaves out 6.1.
-- **Should `text` be narrower?** It holds any escape, so an example may have `%aa`, which isn't UTF-8. It also holds `.` and `..`, which a browser would take out of a path.
+None.
 
 ## Rules that must always hold
 1. Every example is a link that the template can produce, and it really fails as reported when the first matching pattern wins.
@@ -15,8 +9,14 @@
 3. A version that a sending condition excludes is never blamed.
 4. A version's users count once per template, however many ways its link can fail.
 5. A mistake in my file is refused with its line number, and never passes as a clean release.
+6. With `--all`, each version in use appears exactly once under each link, either as sent it or as not sent it.
 
 ## Other rules that a user would notice
+- All of a version's users count as exposed as soon as one link of the template fails there, however rare that link is.
+- The right screen goes by its name, and not by the values that the app reads from the link.
+- A sending condition asks only for a platform and versions, and every version follows the one set of matching rules in README.md.
+- `text` holds every escape, even one like `%aa` that isn't UTF-8, and it holds `.` and `..`. Narrowing it could miss a failure.
+- With `--all`, a link's part of the report ends with a `not sent to` line for each `app` block that has versions in use that aren't sent it. Blocks and versions are in the file's order. These lines change no count and no exit code.
 - A version with 0 users isn't in use, so it's neither checked nor listed.
 - A link that no version in use is sent is reported as `unsent`, and doesn't fail the release.
 - An app gets one example for each pairing of the pattern that wins and the first pattern that would have been right. It's a shortest such link.
