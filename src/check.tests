@@ -81,6 +81,32 @@ test "twenty patterns can each look for a word in one blank" {
     == (["/a 20 20"] + words.map(word => "/{word} {words.find(word) else 0} 20")).sorted()
 }
 
+test "a link can have six filters, with a pattern for each of their values" {
+  set_time_limit(120s)
+  filters = [
+    ("sort", "new top hot old best rising"),
+    ("time", "hour day week month year all"),
+    ("kind", "text photo video poll link audio"),
+    ("from", "friends follows groups pages nearby anyone"),
+    ("lang", "en fr de es pt ja"),
+    ("view", "list grid card full mini map"),
+  ]
+  feed = "https://chirp.example/feed?"
+  types = filters.map(((name, values)) => "type {name} one of {values}").join("\n")
+  template = feed + filters.map(((name, _)) => "{name}=\{{name}:{name}}").join("&")
+  patterns = filters.flat_map(((name, values)) => {
+    values.words().map(value => "{feed}{name}={value} opens Right")
+  })
+
+  // Tests aren't optimized, so the built program does this much in a few seconds.
+  limits = tasks.Limits { cpu: :total(15s), memory: 1 << 30 }
+  rest = "time=all&kind=link&from=pages&lang=de&view=map"
+  expect tasks.isolated(limits: limits, () => outcomes_for(template, patterns, types))
+    == [("hot", 2), ("new", 0), ("old", 3), ("top", 1), ("best", 4), ("rising", 5)].map(
+      ((sort, winner)) => "{feed}sort={sort}&{rest} {winner} {winner}"
+    )
+}
+
 test "users count once however many ways a link fails, and only if they're sent it" {
   verdict = verdict_of("""
     link a /\{name:slug}
