@@ -1,0 +1,82 @@
+#!/usr/bin/env python3
+"""Draws links with many `one of` query parameters, and apps whose patterns ask for their values.
+Such a link has few enough forms to try them all, so however the patterns are ordered or combined,
+and whichever screens they open, the built program has to report the same within a few seconds."""
+import itertools
+import os
+import random
+import re
+import resource
+import subprocess
+
+CPU_SECONDS = 15  # Each takes a second or two. The rest is for a slow machine.
+SIZES = [[6] * 6, [6] * 6, [4] * 8, [14] * 4, [2, 20, 3, 12, 5, 6]]
+
+
+def draw_release(rng, sizes, has_pairs):
+    """Returns each filter's values, and for each pattern, the values it needs and its screen."""
+    filters = [
+        [f"f{n}={chr(ord('a') + i)}{'x' * rng.randrange(5)}" for i in range(size)]
+        for n, size in enumerate(sizes)
+    ]
+    needs = [[value] for values in filters for value in values]
+    if has_pairs:
+        for need in rng.sample(needs, len(needs) // 2):
+            need.append(rng.choice(rng.choice([f for f in filters if need[0] not in f])))
+    if rng.random() < 0.5:
+        rng.shuffle(needs)
+    right_share = rng.choice([0, 0.2, 0.5, 1])
+    return filters, [(need, "Feed" if rng.random() < right_share else "Other") for need in needs]
+
+
+def file_text(filters, patterns):
+    """The patterns start on line 3."""
+    lines = ["app ios", "version 1 has 1 user"]
+    lines += [f"pattern /feed?{'&'.join(need)} opens {screen}" for need, screen in patterns]
+    for n, values in enumerate(filters):
+        lines.append(f"type f{n} one of {' '.join(value.split('=')[1] for value in values)}")
+    query = "&".join(f"f{n}={{f{n}:f{n}}}" for n in range(len(filters)))
+    return "\n".join(lines + [f"link feed /feed?{query}", "opens Feed"])
+
+
+def expected_outcomes(filters, patterns):
+    """Tries every link, shortest first, and keeps the first for each winner and victim."""
+    numbered = [(str(3 + i), set(need), screen) for i, (need, screen) in enumerate(patterns)]
+    outcomes = {}
+    for values in sorted(itertools.product(*filters), key=lambda v: (len("".join(v)), rank(v))):
+        given = set(values)
+        matching = [(line, screen) for line, need, screen in numbered if need <= given]
+        winner = matching[0][0] if matching else ""
+        right = next((line for line, screen in matching if screen == "Feed"), "")
+        outcomes.setdefault((winner, "" if right == winner else right), "&".join(values))
+    return [(query, winner, victim) for (winner, victim), query in outcomes.items()]
+
+
+def rank(values):
+    """Letters come before &, as they do before |."""
+    return "|".join(values)
+
+
+OUTCOME = re.compile(
+    r"screen: /feed\?(\S+) .*(?:\n +captured by line (\d+).*)?(?:\n +stolen from line (\d+))?"
+)
+
+
+def limit_cpu():
+    resource.setrlimit(resource.RLIMIT_CPU, (CPU_SECONDS, CPU_SECONDS))
+
+
+rng = random.Random(1)
+for sizes, has_pairs in itertools.product(SIZES, [False, True]):
+    filters, patterns = draw_release(rng, sizes, has_pairs)
+    text = file_text(filters, patterns)
+    run = subprocess.run(
+        [os.environ["PROGRAM"], "--all", "-"],
+        input=text,
+        capture_output=True,
+        text=True,
+        preexec_fn=limit_cpu,
+    )
+    assert run.returncode >= 0, f"{text}\nno report within {CPU_SECONDS} s for filters of {sizes}"
+    assert OUTCOME.findall(run.stdout) == expected_outcomes(filters, patterns), text + run.stderr
+    assert run.returncode == int("wrong screen" in run.stdout or "no screen" in run.stdout), text
