@@ -2,7 +2,7 @@
 import ./matcher { Goal }
 import ./pairings
 import ./release { App, Pattern, Template }
-import ./search { Example }
+import ./search { Example, Search }
 import ./versions { Condition, Version, is_excluded, is_sent_to }
 import ./rules {
   can_fail, exposed_users, is_intended, is_winner, matches, opens_right_screen, produces,
@@ -137,8 +137,13 @@ fn outcomes(template: Template, app: App) -> List<Outcome> {
   claim are_different(result) and result.size > 0
   claim result.any(outcome => outcome.is_failure()) == can_fail(template, app)
 
-  found =
-    outcomes_at_once(template, app, visit_limit(template)) else pairings.outcomes(template, app)
+  var search = Search(template.matcher, app.matcher)
+  while not search.is_finished() and search.visit_count() <= visit_limit(template) { search.step() }
+  found = if search.is_finished() {
+    outcomes_from(search, template, app)
+  } else {
+    pairings.outcomes(template, app)
+  }
 
   // With no outcome, the template would pass on any app.
   if found.is_empty() { panic("every blank has a value, so a template has a link") }
@@ -150,16 +155,15 @@ fn outcomes(template: Template, app: App) -> List<Outcome> {
 // too much memory. This only affects speed.
 fn visit_limit(template: Template) -> Int { min(template.matcher.nodes.size, 400).pow(2) }
 
-// Returns none if that would take more than `max_visits`.
-pub fn outcomes_at_once(template: Template, app: App, max_visits: Int) -> List<Outcome>? {
-  claim if result is some(found) {
-    (every outcome in found { is_real(template, app, outcome) })
-      and are_complete(template, app, found)
-      and are_different(found)
-  }
+pub fn outcomes_from(search: Search, template: Template, app: App) -> List<Outcome> {
+  proved require search.is_finished(),
+    search.template == template.matcher,
+    search.patterns == app.matcher
+  claim every outcome in result { is_real(template, app, outcome) }
+  claim are_complete(template, app, result) and are_different(result)
 
   var found = List<Outcome>()
-  examples = try search.examples(template.matcher, app.matcher, max_visits)
+  examples = search.examples()
   for done, example in examples {
     invariant every earlier in examples[..done] {
       any outcome in found {

@@ -1,4 +1,5 @@
 import ./check
+import ./search { Search }
 import ./samples { SampleShape }
 
 data Route { shape: SampleShape, second_shape: SampleShape?, is_right: Bool }
@@ -14,5 +15,7 @@ test "finds the same outcomes and examples as one search for all of them" (
     app.add_pattern("", if route.is_right { "Right" } else { "Wrong" }, 3, shapes)
   }
 
-  expect check.outcomes_at_once(template, app, 1 << 20) == outcomes(template, app)
+  var search = Search(template.matcher, app.matcher)
+  while not search.is_finished() { search.step() }
+  expect check.outcomes_from(search, template, app) == outcomes(template, app)
 }

@@ -11,44 +11,79 @@ pub data Example { link: List<u8>, goals: List<Goal> }
 data Pair { template: Position, patterns: Position }
 data Visit { link: List<u8>, pair: Pair }
 
+// A breadth-first search that can be left and taken up again. Its queue is the visits from `done`
+// on.
+pub type Search {
+  pub readonly template: read Matcher,
+  pub readonly patterns: read Matcher,
+  visited: Visited,
+  done: Size = 0,
+}
+  claim is_on_course(@template, @patterns, @visited.visits, @done)
+
+pub fn Search.new(template: Matcher, patterns: Matcher) -> Search {
+  claim result.template == template and result.patterns == patterns
+
+  start = Pair { template: template.starts, patterns: patterns.starts }
+  visited = Visited { visits: [Visit { link: [], pair: start }], seen: Set.of([start]) }
+  Search { template, patterns, visited }
+}
+
+pub fn Search.visit_count(self) -> Size { @visited.visits.size }
+
+pub fn Search.is_finished(self) -> Bool { @done == @visited.visits.size }
+
+// Follows the visit at the front of the queue.
+pub fn Search.step(edit self) {
+  require not @is_finished()
+  claim @template == old @template and @patterns == old @patterns
+
+  @visited.follow(@template, @patterns, @visited.visits[@done])
+  @done += 1
+}
+
 // Returns a link for each way in which the template's links can fit the patterns, shortest first.
-// Several may have the same goals. Returns none if that would take more than `max_visits`.
-pub fn examples(template: Matcher, patterns: Matcher, max_visits: Int) -> List<Example>? {
+// Several may have the same goals.
+pub fn Search.examples(self) -> List<Example> {
+  require @is_finished()
+
   // Every example is real.
-  claim if result is some(found) {
-    every example in found {
-      template.accepts(example.link) and patterns.are_goals_of(example.goals, example.link)
-    }
+  claim every example in result {
+    @template.accepts(example.link) and @patterns.are_goals_of(example.goals, example.link)
   }
 
   // Every link of the template fits just the same shapes as an example that's no longer.
-  claim if result is some(found) {
-    every link: [u8] {
-      if template.accepts(link) {
-        any example in found {
-          patterns.are_goals_of(example.goals, link) and example.link.size <= link.size
-        }
+  claim every link: [u8] {
+    if @template.accepts(link) {
+      any example in result {
+        @patterns.are_goals_of(example.goals, link) and example.link.size <= link.size
       }
     }
   }
 
-  claim if result is some(found) {
-    every j in 0..found.size {
-      every i in 0..j { found[i].link.size <= found[j].link.size }
-    }
+  claim every j in 0..result.size {
+    every i in 0..j { result[i].link.size <= result[j].link.size }
+  }
+
+  // The queue is empty, so no byte leads from a pair that was seen to one that wasn't.
+  visits = @visited.visits
+  prove is_closed(@template, @patterns, visits)
+  prove every link: [u8] {
+    if @template.accepts(link) { is_visited(@template, @patterns, visits, link) }
+  } by {
+    closed_set_has_every_link(@template, @patterns, visits, link)
   }
 
   var found = List<Example>()
-  visits = try visit_all(template, patterns, max_visits)
   for done, visit in visits {
     invariant every example in found {
-      template.accepts(example.link) and patterns.are_goals_of(example.goals, example.link)
+      @template.accepts(example.link) and @patterns.are_goals_of(example.goals, example.link)
     }
 
     invariant every link: [u8] {
-      if template.accepts(link) and is_visited(template, patterns, visits[..done], link) {
+      if @template.accepts(link) and is_visited(@template, @patterns, visits[..done], link) {
         any example in found {
-          patterns.are_goals_of(example.goals, link) and example.link.size <= link.size
+          @patterns.are_goals_of(example.goals, link) and example.link.size <= link.size
         }
       }
     }
@@ -57,60 +92,21 @@ pub fn examples(template: Matcher, patterns: Matcher, max_visits: Int) -> List<E
       every later in done..visits.size { example.link.size <= visits[later].link.size }
     }
 
-    if not template.goals_at(visit.pair.template).is_empty() {
-      found.push(Example { link: visit.link, goals: patterns.goals_at(visit.pair.patterns) })
+    if not @template.goals_at(visit.pair.template).is_empty() {
+      found.push(Example { link: visit.link, goals: @patterns.goals_at(visit.pair.patterns) })
     }
   }
 
   found
 }
 
-// A breadth-first search, whose queue is the visits from `done` on.
-fn visit_all(template: Matcher, patterns: Matcher, max_visits: Int) -> List<Visit>? {
-  claim if result is some(visits) {
-    are_real(template, patterns, visits) and are_shortest_first(visits) and every link: [u8] {
-      if template.accepts(link) { is_visited(template, patterns, visits, link) }
-    }
-  }
-
-  start = Pair { template: template.starts, patterns: patterns.starts }
-  var search = Search { visits: [Visit { link: [], pair: start }], seen: Set.of([start]) }, done = 0
-  while done < search.visits.size {
-    invariant are_shortest_first(search.visits)
-    invariant every i in done..search.visits.size {
-      are_within(search.visits, search.visits[i].link.size + 1)
-    }
-
-    // Every byte has been tried after each visit that has left the queue.
-    invariant every i in 0..done {
-      every byte: u8 {
-        is_followed(template, patterns, search.visits, search.visits[i], byte)
-      }
-    }
-
-    if search.visits.size > max_visits { return none }
-    search.follow(template, patterns, search.visits[done])
-    done += 1
-  }
-
-  // The queue is empty, so no byte leads from a pair that was seen to one that wasn't.
-  prove is_closed(template, patterns, search.visits)
-  prove every link: [u8] {
-    if template.accepts(link) { is_visited(template, patterns, search.visits, link) }
-  } by {
-    closed_set_has_every_link(template, patterns, search.visits, link)
-  }
-
-  take search.visits
-}
-
-type Search { visits: List<Visit>, seen: Set<Pair> }
+type Visited { visits: List<Visit>, seen: Set<Pair> }
   claim every pair: Pair {
     @seen.has(pair) == any visit in @visits { visit.pair == pair }
   }
 
 // Queues each new pair that's one byte on from `from`.
-fn Search.follow(edit self, template: Matcher, patterns: Matcher, from: Visit) {
+fn Visited.follow(edit self, template: Matcher, patterns: Matcher, from: Visit) {
   proved require is_pair_of(template, patterns, from.pair, from.link),
     are_real(template, patterns, @visits),
     are_within(@visits, from.link.size + 1)

@@ -2,6 +2,16 @@ import ./model
 import ./samples { SampleShape, matcher_of }
 import ./shapes { Run, Shape }
 
+fn examples(template: Matcher, patterns: Matcher, max_visits: Int) -> List<Example> {
+  var search = Search(template, patterns)
+  while not search.is_finished() {
+    if search.visit_count() > max_visits { panic("it's a small search") }
+    search.step()
+  }
+
+  search.examples()
+}
+
 fn goals_by_model(patterns: [Shape], link: [u8]) -> List<Goal> {
   var goals = List<Goal>()
   for goal, pattern in patterns {
@@ -14,17 +24,20 @@ fn goals_by_model(patterns: [Shape], link: [u8]) -> List<Goal> {
 test "finds the one link in a billion that a pattern fits" {
   template: Shape = [:run(Run { chars: ascii_set("0123456789"), min: 1 })]
   pattern: Shape = [:literal("314159265")]
-  found =
-    examples(matcher_of([template]), matcher_of([pattern]), 100) else panic("it's a small search")
+  found = examples(matcher_of([template]), matcher_of([pattern]), 100)
   expect found[0] == Example { link: "1".bytes, goals: [] }
   expect found.filter(example => example.goals == [0]).map(example => example.link)
     == [copy "314159265".bytes]
 }
 
-test "gives up when it has too many visits" {
+test "takes a step for each visit" {
   template = matcher_of([[:literal("abc")]])
-  expect examples(template, Matcher {}, 4) is some([_])
-  expect examples(template, Matcher {}, 3) is none
+  patterns = Matcher {}
+  var search = Search(template, patterns)
+  for _ in 0..3 { search.step() }
+  expect search.visit_count() == 4 and not search.is_finished()
+  search.step()
+  expect search.examples() == [Example { link: "abc".bytes, goals: [] }]
 }
 
 test "every example is real, and every short link has an example like it" (
@@ -34,7 +47,6 @@ test "every example is real, and every short link has an example like it" (
   template = sample.shape()
   patterns = samples.map(each_sample => each_sample.shape())
   found = examples(matcher_of([template]), matcher_of(patterns), 1 << 20)
-    else panic("it's a small search")
   for example in found {
     expect model.fits(template, example.link)
     expect example.goals == goals_by_model(patterns, example.link)

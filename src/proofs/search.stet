@@ -56,6 +56,18 @@ spec fn is_covered(template: Matcher, patterns: Matcher, visits: [Visit], link: 
   template.is_position_of([], link) or is_visited(template, patterns, visits, link)
 }
 
+// What's true of a search whose first `done` visits have left the queue.
+spec fn is_on_course(template: Matcher, patterns: Matcher, visits: [Visit], done: Size) -> Bool {
+  done <= visits.size
+    and are_real(template, patterns, visits)
+    and are_shortest_first(visits)
+    and is_visited(template, patterns, visits, [])
+    and (every i in done..visits.size { are_within(visits, visits[i].link.size + 1) })
+    and every i in 0..done {
+      every byte: u8 { is_followed(template, patterns, visits, visits[i], byte) }
+    }
+}
+
 proof fn closed_set_has_every_link(
   template: Matcher,
   patterns: Matcher,
