@@ -65,7 +65,7 @@ Indentation is optional, and a word that starts with `#` begins a comment. Repea
 
 ## How sure it is
 
-The checker reads each address as a *shape*: a row of literal text, choices of words and runs of characters. It turns a template's shape, and an app's patterns' shapes, into automata, and searches the two together. If that search grows too large, it makes one for each pairing of patterns instead, with the same results. `fits` in src/shapes.stet says which links a shape describes, and src/rules.stet has the other terms that the claims use.
+The checker reads each address as a *shape*: a row of literal text, choices of words and runs of characters. It turns a template's shape, and an app's patterns' shapes, into automata, and searches the two together. If that search grows large, it takes turns with a search for each pairing of patterns, which has the same results, until either finishes. `fits` in src/shapes.stet says which links a shape describes, and src/rules.stet has the other terms that the claims use.
 
 **Proved,** for any shapes, whenever the check finishes:
 - An automaton accepts just the links that its shape describes. That includes `except` words, skipping ahead through a blank's lengths, and patterns that share a prefix.
@@ -81,8 +81,8 @@ The checker reads each address as a *shape*: a row of literal text, choices of w
 **Only tested:** the proofs start once the file's words have been read, and stop before the verdicts are put into words.
 - Reading the file: that an address or a type gets the shape that this page describes, that lines go to the right block in the right order, that versions and counts are read as written, that a valid file is accepted, and that other mistakes are refused, each with its line number. Short patterns of every kind are compared with a model that takes links apart as an app would, and each set of characters is tried on all of ASCII.
 - Printing the report, which includes the choice of `FAIL`, `ok` or `unsent`, and the "captured by" and "stolen from" lines. Generated releases are compared, from the file to every line of the report, with and without `--all`, with a model that tries every link.
-- That 3 means lost output, that a bad command line or an unreadable file exits with 2, and that the search finishes and doesn't panic. Generated releases with long ids and many competing patterns have to finish within a fixed amount of work.
+- That 3 means lost output, that a bad command line or an unreadable file exits with 2, and that the search finishes and doesn't panic. Generated releases with long ids and many competing patterns have to finish within a fixed amount of work, and those with many `one of` query parameters within a fixed time.
 
 **Speed.** 200 templates against 400 different lists of 200 patterns take about 15 seconds and 300 MB. A hundred patterns like `/*sale*` that compete for one blank take a second. Two things can still be slow, for each list of patterns:
-- Blanks with a longest length that can hold the separator between them, as in `{a:name}-{b:name}`. Two of `1..255` take 2 seconds and 500 MB, and two of `1..1000` take gigabytes. A `slug`, or a length like `1..`, costs nothing extra.
-- Several `one of` query parameters whose values have patterns of their own. Five with six values each take 7 seconds, and six take minutes.
+- Blanks with a longest length that can hold the separator between them, as in `{a:name}-{b:name}`. Two of `1..255` take 2 seconds and 600 MB, and two of `1..1000` take gigabytes. A `slug`, or a length like `1..`, costs nothing extra.
+- Many `one of` query parameters whose values have patterns of their own, since each combination of values is tried. Six with six values each take a second and 350 MB, whichever screens the patterns open, and seven take 5 seconds and 1.5 GB. Eight can take hours, and so can six in a link that also has a title and a long id. Those use up to 3 GB.

@@ -70,7 +70,7 @@ fn has_value(shape: [Piece]) -> Bool {
 
   var matcher = compile.empty_matcher()
   _ = compile.add_shape(edit matcher, shape)
-  escape.escaping_link(matcher, Matcher {}, []) is not none
+  escape.escaping_link(matcher, Matcher {}, [], _ => {}) is not none
 }
 
 pub fn check_name(name: Str) {

@@ -138,12 +138,9 @@ fn outcomes(template: Template, app: App) -> List<Outcome> {
   claim result.any(outcome => outcome.is_failure()) == can_fail(template, app)
 
   var search = Search(template.matcher, app.matcher)
-  while not search.is_finished() and search.visit_count() <= visit_limit(template) { search.step() }
-  found = if search.is_finished() {
-    outcomes_from(search, template, app)
-  } else {
-    pairings.outcomes(template, app)
-  }
+  while not search.is_finished() and search.visit_count() <= head_start(template) { search.step() }
+  found =
+    race(edit search, template, app, max_search_memory) else outcomes_from(search, template, app)
 
   // With no outcome, the template would pass on any app.
   if found.is_empty() { panic("every blank has a value, so a template has a link") }
@@ -151,9 +148,40 @@ fn outcomes(template: Template, app: App) -> List<Outcome> {
 }
 
 // One search for all outcomes is much the quickest, unless its visits multiply. Two long blanks can
-// need a visit for each two of their lengths, so it's given up after that many, or before it takes
-// too much memory. This only affects speed.
-fn visit_limit(template: Template) -> Int { min(template.matcher.nodes.size, 400).pow(2) }
+// need a visit for each two of their lengths, so it makes that many before it has to share its
+// time. This only affects speed.
+fn head_start(template: Template) -> Int { min(template.matcher.nodes.size, 400).pow(2) }
+
+// Past this, the search for all outcomes stops, so that it can't starve the other way of memory.
+const max_search_memory = 2 << 30
+
+type Overtaken {}
+
+// Either way of searching can take a second where the other takes hours, and nothing tells which
+// beforehand. So this searches for each pairing, and in turns lets `search` do as much work.
+// Returns none if `search` finishes first.
+pub fn race(edit search: Search, template: Template, app: App, max_memory: Int) -> List<Outcome>? {
+  claim search.template == old search.template and search.patterns == old search.patterns
+  claim if result is some(found) {
+    (every outcome in found { is_real(template, app, outcome) })
+      and are_complete(template, app, found)
+      and are_different(found)
+  } else {
+    search.is_finished()
+  }
+
+  if search.is_finished() { return none }
+  var allowed_work = search.work
+  pairings.outcomes(template, app, work => {
+    allowed_work += work
+    while search.work < allowed_work and search.memory < max_memory {
+      search.step()
+      if search.is_finished() { fail Overtaken {} }
+    }
+  }) catch Overtaken(_) {
+    return none
+  }
+}
 
 pub fn outcomes_from(search: Search, template: Template, app: App) -> List<Outcome> {
   proved require search.is_finished(),

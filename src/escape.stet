@@ -12,11 +12,22 @@ pub spec fn escapes(links: Matcher, patterns: Matcher, rivals: [List<Goal>], lin
   links.accepts(link) and every goals in rivals { not patterns.reaches_all(link, goals) }
 }
 
-// Returns a shortest link that escapes, or none if no link does.
-pub fn escaping_link(links: Matcher, patterns: Matcher, rivals: [List<Goal>]) -> List<u8>? {
-  claim if result is some(found) { escapes(links, patterns, rivals, found) }
+// Comparing two positions counts as looking at this many nodes. This only affects speed.
+const work_per_comparison = 4
+
+// Returns a shortest link that escapes, or none if no link does. As it goes, it tells `spend` about
+// how many nodes it has looked at, and stops if that fails.
+pub fn escaping_link<E>(
+  links: Matcher,
+  patterns: Matcher,
+  rivals: [List<Goal>],
+  spend: fn(Int) fails E,
+) -> List<u8>? {
+  claim if succeeds and result is some(found) { escapes(links, patterns, rivals, found) }
   claim every link: [u8] {
-    if escapes(links, patterns, rivals, link) { result is some(found) and found.size <= link.size }
+    if succeeds and escapes(links, patterns, rivals, link) {
+      result is some(found) and found.size <= link.size
+    }
   }
 
   var search = Search {}, done = 0
@@ -44,6 +55,7 @@ pub fn escaping_link(links: Matcher, patterns: Matcher, rivals: [List<Goal>]) ->
     }
 
     search.follow(links, patterns, visit)
+    spend(work_per_comparison * replace(edit search.comparisons, 0))
     done += 1
   }
 
@@ -68,7 +80,11 @@ fn is_escape(links: Matcher, patterns: Matcher, rivals: [List<Goal>], visit: Vis
 data Visit { link: List<u8>, nodes: List<NodeId>, position: Position }
 
 // A breadth-first search. `visits_at` has the indexes of the visits that may stand in at each node.
-type Search { visits: List<Visit> = [], visits_at: Map<NodeId, List<Size>> = Map() }
+type Search {
+  visits: List<Visit> = [],
+  visits_at: Map<NodeId, List<Size>> = Map(),
+  comparisons: Int = 0,  // since `spend` was last told
+}
   claim every node, indexes in @visits_at {
     every index in indexes { index < @visits.size and @visits[index].nodes.has(node) }
   }
@@ -112,6 +128,10 @@ fn Search.offer(edit self, take link: List<u8>, nodes: [NodeId], take position: 
 
   new_nodes = nodes.filter(node => not @has_stand_in(node, position))
   if new_nodes.is_empty() { return }
+
+  // What multiplies is the stand-ins that a new visit is compared with. Its nodes mostly have the
+  // same ones, so they count once.
+  @comparisons += 1 + (new_nodes.map(node => @visits_at.get(node)?.size else 0).max() else 0)
   index = @visits.size
   @visits.push(Visit { link, nodes: new_nodes, position })
   for node in @visits[index].nodes {

@@ -10,9 +10,9 @@ test "finds the one link in a billion that escapes" {
   digits = Run { chars: ascii_set("0123456789"), min: 1 }
   links = matcher_of([[:run(digits)]])
   patterns = matcher_of([[:run(Run { ..digits, except: ["314159265"] })], [:literal("314159265")]])
-  expect escaping_link(links, patterns, []) == copy "1".bytes
-  expect escaping_link(links, patterns, [[0]]) == copy "314159265".bytes
-  expect escaping_link(links, patterns, [[0], [1]]) is none
+  expect escaping_link(links, patterns, [], _ => {}) == copy "1".bytes
+  expect escaping_link(links, patterns, [[0]], _ => {}) == copy "314159265".bytes
+  expect escaping_link(links, patterns, [[0], [1]], _ => {}) is none
 }
 
 test "the link that's found escapes, and no short link that escapes comes before it" (
@@ -24,7 +24,7 @@ test "the link that's found escapes, and no short link that escapes comes before
   choices: List<List<List<Goal>>> = [[], [[0]], [[0], [1], [2]], [[0, 1], [2]], [[0, 1, 2]]]
   short_links = model.all_texts("ab%", 5).filter(link => model.fits(template, link))
   for rivals in choices {
-    found = escaping_link(matcher_of([template]), matcher_of(patterns), rivals)
+    found = escaping_link(matcher_of([template]), matcher_of(patterns), rivals, _ => {})
     if found is some(link) {
       expect model.fits(template, link) and escapes_by_model(patterns, rivals, link)
     }

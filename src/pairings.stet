@@ -11,14 +11,18 @@ import ./rules { is_intended, is_winner, matches, produces, would_be_right }
 
 part proofs/pairings
 
-// Returns each different outcome once, with its shortest link, shortest first.
-pub fn outcomes(template: Template, app: App) -> List<Outcome> {
-  claim every outcome in result { is_real(template, app, outcome) }
-  claim are_complete(template, app, result) and are_different(result)
+// Returns each different outcome once, with its shortest link, shortest first. As it goes, it tells
+// `spend` about how many nodes it has looked at, and stops if that fails.
+pub fn outcomes<E>(template: Template, app: App, spend: fn(Int) fails E) -> List<Outcome> {
+  claim if succeeds {
+    (every outcome in result { is_real(template, app, outcome) })
+      and are_complete(template, app, result)
+      and are_different(result)
+  }
 
   overlap = Overlap(template.matcher, app.matcher)
   reached = overlap.goals()
-  var found = outcome_among(template.matcher, template, app, none, none)
+  var found = outcome_among(template.matcher, template, app, none, none, spend)
   for winner, pattern in app.patterns {
     invariant are_sound(template, app, found) and has_pairing(template, app, found, none, none)
     invariant every outcome in found { is_below(outcome.winner, winner) }
@@ -27,7 +31,7 @@ pub fn outcomes(template: Template, app: App) -> List<Outcome> {
     if not pattern.goals.all(goal => reached.has(goal)) { continue }
     captured = overlap.narrowed(app.matcher, pattern.goals)
     proof goals_say_what_matches(app, winner)
-    found.append(outcomes_won_by(winner, captured, template, app))
+    found.append(outcomes_won_by(winner, captured, template, app, spend))
   }
 
   proof every_pairing_is_complete(template, app, found)
@@ -43,18 +47,27 @@ fn in_order(found: [Outcome]) -> List<Outcome> {
 }
 
 // `captured` has the template's links that the pattern at `winner` matches.
-fn outcomes_won_by(winner: Size, captured: Matcher, template: Template, app: App) -> List<Outcome> {
+fn outcomes_won_by<E>(
+  winner: Size,
+  captured: Matcher,
+  template: Template,
+  app: App,
+  spend: fn(Int) fails E,
+) -> List<Outcome> {
   proved require winner < app.patterns.size, has_matches_of(captured, template, app, winner, none)
-  claim are_sound(template, app, result) and has_winner(template, app, result, winner)
-  claim every outcome in result { outcome.winner == winner }
+  claim if succeeds {
+    are_sound(template, app, result)
+      and has_winner(template, app, result, winner)
+      and every outcome in result { outcome.winner == winner }
+  }
 
   if is_right_pattern(template, app.patterns[winner]) {
-    return outcome_among(captured, template, app, winner, winner)
+    return outcome_among(captured, template, app, winner, winner, spend)
   }
 
   overlap = Overlap(captured, app.matcher)
   reached = overlap.goals()
-  var found = outcome_among(captured, template, app, winner, none)
+  var found = outcome_among(captured, template, app, winner, none, spend)
   for intended, pattern in app.patterns {
     invariant are_sound(template, app, found) and has_pairing(template, app, found, winner, none)
     invariant every outcome in found {
@@ -67,7 +80,7 @@ fn outcomes_won_by(winner: Size, captured: Matcher, template: Template, app: App
     if not pattern.goals.all(goal => reached.has(goal)) { continue }
     stolen = overlap.narrowed(app.matcher, pattern.goals)
     proof goals_say_what_matches(app, intended)
-    found.append(outcome_among(stolen, template, app, winner, intended))
+    found.append(outcome_among(stolen, template, app, winner, intended, spend))
   }
 
   found
@@ -75,17 +88,21 @@ fn outcomes_won_by(winner: Size, captured: Matcher, template: Template, app: App
 
 // Returns the pairing's outcome, or an empty list if it happens to no link. `links` has the
 // template's links that both of its patterns match.
-fn outcome_among(
+fn outcome_among<E>(
   links: Matcher,
   template: Template,
   app: App,
   winner: Size?,
   intended: Size?,
+  spend: fn(Int) fails E,
 ) -> List<Outcome> {
   proved require can_pair(template, app, winner, intended),
     has_matches_of(links, template, app, winner, intended)
-  claim are_sound(template, app, result) and has_pairing(template, app, result, winner, intended)
-  claim every outcome in result { outcome.winner == winner and outcome.intended == intended }
+  claim if succeeds {
+    are_sound(template, app, result)
+      and has_pairing(template, app, result, winner, intended)
+      and every outcome in result { outcome.winner == winner and outcome.intended == intended }
+  }
 
   rivals = rivals_of(template, app, winner, intended)
 
@@ -95,7 +112,8 @@ fn outcome_among(
       == has_this_pairing(template, app, link, winner, intended)
   }
 
-  link = escape.escaping_link(links, app.matcher, rivals) else return []
+  spend(links.nodes.size)  // for narrowing the links
+  link = escape.escaping_link(links, app.matcher, rivals, spend) else return []
   [Outcome { link, winner, intended }]
 }
 

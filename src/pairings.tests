@@ -17,5 +17,11 @@ test "finds the same outcomes and examples as one search for all of them" (
 
   var search = Search(template.matcher, app.matcher)
   while not search.is_finished() { search.step() }
-  expect check.outcomes_from(search, template, app) == outcomes(template, app)
+  at_once = check.outcomes_from(search, template, app)
+  expect outcomes(template, app, _ => {}) == at_once
+
+  // So it doesn't matter which of them wins a race.
+  var racer = Search(template.matcher, app.matcher)
+  raced = check.race(edit racer, template, app, 1 << 30)
+  expect (raced else check.outcomes_from(racer, template, app)) == at_once
 }

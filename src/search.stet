@@ -11,6 +11,9 @@ pub data Example { link: List<u8>, goals: List<Goal> }
 data Pair { template: Position, patterns: Position }
 data Visit { link: List<u8>, pair: Pair }
 
+// Its nodes, and a few more for what any visit costs. Each is stored twice, in 8 bytes.
+fn Visit.weight(self) -> Int { @pair.template.size + @pair.patterns.size + 16 }
+
 // A breadth-first search that can be left and taken up again. Its queue is the visits from `done`
 // on.
 pub type Search {
@@ -18,6 +21,8 @@ pub type Search {
   pub readonly patterns: read Matcher,
   visited: Visited,
   done: Size = 0,
+  pub readonly work: Int = 0,    // about how many nodes it has looked at
+  pub readonly memory: Int = 0,  // about how many bytes its visits take
 }
   claim is_on_course(@template, @patterns, @visited.visits, @done)
 
@@ -38,7 +43,10 @@ pub fn Search.step(edit self) {
   require not @is_finished()
   claim @template == old @template and @patterns == old @patterns
 
-  @visited.follow(@template, @patterns, @visited.visits[@done])
+  known = @visited.visits.size
+  bytes_tried = @visited.follow(@template, @patterns, @visited.visits[@done])
+  @work += (bytes_tried + 1) * @visited.visits[@done].weight()
+  @memory += @visited.visits[known..].sum(visit => 16 * visit.weight() + visit.link.size)
   @done += 1
 }
 
@@ -105,8 +113,8 @@ type Visited { visits: List<Visit>, seen: Set<Pair> }
     @seen.has(pair) == any visit in @visits { visit.pair == pair }
   }
 
-// Queues each new pair that's one byte on from `from`.
-fn Visited.follow(edit self, template: Matcher, patterns: Matcher, from: Visit) {
+// Queues each new pair that's one byte on from `from`. Returns how many bytes it tried.
+fn Visited.follow(edit self, template: Matcher, patterns: Matcher, from: Visit) -> Size {
   proved require is_pair_of(template, patterns, from.pair, from.link),
     are_real(template, patterns, @visits),
     are_within(@visits, from.link.size + 1)
@@ -136,4 +144,6 @@ fn Visited.follow(edit self, template: Matcher, patterns: Matcher, from: Visit) 
     proof step_extends_link(patterns, from.link, from.pair.patterns, byte, pair.patterns)
     if @seen.add(pair) { @visits.push(Visit { link: from.link + [byte], pair }) }
   }
+
+  bytes.size
 }
