@@ -127,6 +127,27 @@ test "a gap that would let a release pass unchecked is refused" {
   expect refusal_of_more("link a /a\nopens A\nsend to iso") == "19: there's no `app iso`"
 }
 
+test "a condition that no version could meet is refused, even beside one that holds" {
+  bounds = each(">= 7 and < 5", "= 5 and = 6", "< 0", ">= 5 and <= 5.0 and != 5")
+  expect refusal_of_more("link a /a\nopens A\nsend to ios {bounds}\nsend to web")
+    == "19: no version could meet `{bounds}`"
+  expect refusal_of_more("link a /a\nopens A\nsend to ios >= 6\nsend to ios {bounds}")
+    == "20: no version could meet `{bounds}`"
+}
+
+test "a condition needn't be met by any version in the file" {
+  most = Int.max_value()
+  bounds = each(
+    ">= 70",
+    "> 5 and < 5.0.1",
+    ">= 5 and <= 5.0 and != 6",
+    "<= 0",
+    "> 0 and < 0.0.0.1 and != 0.0.0.0.1",
+    "> {most}.{most}",
+  )
+  expect refusal_of_more("link a /a\nopens A\nsend to ios {bounds}") == "accepted"
+}
+
 test "a damaged file is read or refused, without a panic or a hang" (position: u16, new_byte: u8?) {
   var input = copy sample.bytes
   index = Int(position) % input.size
