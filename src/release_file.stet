@@ -110,7 +110,7 @@ fn Reader.add_screens(edit self, words: [Str]) {
 }
 
 fn Reader.add_condition(edit self, platform: Str, bounds: [Str]) {
-  @open_link().conditions.push(Condition { platform, bounds: versions.read_bounds(bounds) })
+  @open_link().conditions.push(Condition(platform, versions.read_bounds(bounds)))
   line = @line
   _ = @send_lines.get_or_insert(platform, line)
 }

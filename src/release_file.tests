@@ -1,5 +1,6 @@
 import tasks
 import ./matcher { Goal, Matcher }
+import ./versions { Relation }
 
 const sample = """
   # Release 9
@@ -146,6 +147,34 @@ test "a condition needn't be met by any version in the file" {
     "> {most}.{most}",
   )
   expect refusal_of_more("link a /a\nopens A\nsend to ios {bounds}") == "accepted"
+}
+
+// Version numbers in order, with a rank that leaves room for the many that lie between any two.
+table Mark | text: Str | rank: Int {
+  zero     | "0"       | 0
+  zeros    | "0.0"     | 0
+  tiny     | "0.0.1"   | 2
+  five     | "5"       | 4
+  five_oh  | "5.0"     | 4
+  hotfix   | "5.0.0.1" | 6
+  patch    | "5.0.1"   | 8
+  six      | "6"       | 10
+}
+
+fn is_within(rank: Int, relation: Relation, mark: Mark) -> Bool {
+  side = if rank < mark.rank { "<" } else if rank > mark.rank { ">" } else { "=" }
+  if relation.symbol == "!=" { side != "=" } else { relation.symbol.contains(side) }
+}
+
+test "a `send` line is refused just when no version could meet it" (drawn: [(Relation, Mark)?; 4]) {
+  bounds = drawn.filter_map(bound => bound)
+  text = bounds.map(((relation, mark)) => "{relation.symbol} {mark.text}").join(" and ")
+  is_possible = List.filled_by(12, rank => rank).any(rank => {
+    bounds.all(((relation, mark)) => is_within(rank, relation, mark))
+  })
+
+  expect refusal_of_more("link a /a\nopens A\nsend to ios {text}")
+    == if is_possible { "accepted" } else { "19: no version could meet `{text}`" }
 }
 
 test "a damaged file is read or refused, without a panic or a hang" (position: u16, new_byte: u8?) {

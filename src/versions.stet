@@ -3,7 +3,7 @@ import ./mistake { Mistake }
 
 // The parts of a number such as 5.10.2, without zeros at the end. So 5 equals 5.0, and the
 // ordinary order of lists is the order of versions.
-pub type Number = List<Int>
+pub type Number = List<Int> where it.last() != 0 and it.all(part => part >= 0)
 
 pub type Users = Int where it >= 0
 
@@ -22,7 +22,24 @@ pub table Relation | symbol: Str {
 pub data Bound { relation: Relation, number: Number }
 
 // The versions of one platform that meet all of the bounds.
-pub data Condition { platform: Text, bounds: List<Bound> }
+pub type Condition { pub readonly platform: Text, pub readonly bounds: List<Bound> }
+  // One that never holds would keep the link from being checked, and so could hide a failure.
+  claim can_be_met(@bounds)
+
+pub fn Condition.new(platform: Str, bounds: [Bound]) -> Condition {
+  claim fails == not can_be_met(bounds)
+  claim if succeeds { result.platform == platform and result.bounds == bounds }
+
+  Condition { platform, bounds }
+}
+
+spec fn can_be_met(bounds: [Bound]) -> Bool {
+  any number: Number { meets(number, bounds) }
+}
+
+spec fn meets(number: Number, bounds: [Bound]) -> Bool {
+  every bound in bounds { not breaks(number, bound) }
+}
 
 // A link with no conditions goes to every version. Otherwise, one of them has to hold.
 pub fn is_sent_to(version: Version, conditions: [Condition]) -> Bool {
@@ -61,8 +78,6 @@ fn Bound.holds_for(self, number: Number) -> Bool {
 }
 
 pub fn read_number(text: Str) -> Number {
-  claim if succeeds { result.last() != 0 }
-
   var number = List<Int>()
   for part in text.split('.') {
     number.push(whole_number(part)

@@ -3,7 +3,7 @@ fn version(platform: Str, name: Str) -> Version {
 }
 
 fn condition(platform: Str, bounds: Str) -> Condition {
-  Condition { platform, bounds: read_bounds(bounds.words().list()) }
+  Condition(platform, read_bounds(bounds.words().list()))
 }
 
 fn let_through(bounds: Str) -> Text {
