@@ -10,6 +10,7 @@ None.
 4. A version's users count once per template, however many ways its link can fail.
 5. A mistake in my file is refused with its line number, and never passes as a clean release.
 6. With `--all`, each version in use appears exactly once under each link, either as sent it or as not sent it.
+7. A `send` line that no version could ever meet is refused, and one that some version could meet is never refused for its bounds.
 
 ## Other rules that a user would notice
 - All of a version's users count as exposed as soon as one link of the template fails there, however rare that link is.

@@ -40,7 +40,7 @@ The report begins:
 
 Indentation is optional, and a word that starts with `#` begins a comment. Repeat `app ios` for each different list of patterns.
 
-**Sending.** A link with no `send` line goes to every version. A link with any goes only to the platforms that they name. Bounds use `<`, `<=`, `=`, `!=`, `>=` and `>`. Versions compare as numbers, so 4.10 is after 4.9, and 5 is 5.0.
+**Sending.** A link with no `send` line goes to every version. A link with any goes only to the platforms that they name. Bounds use `<`, `<=`, `=`, `!=`, `>=` and `>`. Versions compare as numbers, so 4.10 is after 4.9, and 5 is 5.0. A `send` line is refused if no version number at all could meet its bounds, as with `>= 7 and < 5`. The versions in the file play no part, so `>= 70` is accepted.
 
 **Blanks.** Each blank in a template has a type, and is never empty. Declare your own types above the lines that use them.
 

@@ -109,8 +109,13 @@ fn Reader.add_screens(edit self, words: [Str]) {
   }
 }
 
-fn Reader.add_condition(edit self, platform: Str, bounds: [Str]) {
-  @open_link().conditions.push(Condition(platform, versions.read_bounds(bounds)))
+fn Reader.add_condition(edit self, platform: Str, words: [Str]) {
+  edit template = @open_link()
+  bounds = versions.read_bounds(words)
+  template.conditions.push(Condition(platform, bounds) catch _ {
+    fail Mistake { message: "no version could meet `{words.join(" ")}`" }
+  })
+
   line = @line
   _ = @send_lines.get_or_insert(platform, line)
 }

@@ -209,7 +209,24 @@ fn World.expected_report(self, shows_all: Bool) -> Report {
   Report { text: "{text}{details}\nFailing links: {failed_links} of 1\n", failed_links }
 }
 
-test "a report agrees with trying every link on every version" (world: World) {
+// Expects the first `send` line that can never hold to be refused, and then mends it to one that
+// only the versions in the file can't meet, until there are no more.
+fn World.mend_sends(edit self) {
+  var line = 4
+  for index in 0..@sends.size {
+    send = @sends[index] else continue
+    line += 1
+    if send.below is some(below) and below <= send.from {
+      message = "no version could meet `>= {send.from} and < {below}`"
+      expect release_file.read(@file()) fails release_file.Refusal { line, message }
+      @sends[index] = Send { ..send, from: 3, below: none }
+    }
+  }
+}
+
+test "a report agrees with trying every link on every version" (drawn: World) {
+  var world = copy drawn
+  world.mend_sends()
   release = release_file.read(world.file())
   for shows_all in [false, true] {
     expect report(release, shows_all) == world.expected_report(shows_all)

@@ -30,7 +30,26 @@ pub fn Condition.new(platform: Str, bounds: [Bound]) -> Condition {
   claim fails == not can_be_met(bounds)
   claim if succeeds { result.platform == platform and result.bounds == bounds }
 
+  if not have_a_version(bounds) { fail Impossible {} }
   Condition { platform, bounds }
+}
+
+// No version could meet all of some bounds.
+pub data Impossible {}
+
+// No number below the highest lower bound will do. If any above it will, then so will one that's
+// nearer to it than any bound is.
+fn have_a_version(bounds: [Bound]) -> Bool {
+  claim result == can_be_met(bounds)
+
+  lowest: Number = bounds
+      .filter(bound => bound.relation is :exactly | :at_least | :above)
+      .map(bound => bound.number)
+      .max()
+    else []
+  longest = bounds.map(bound => bound.number.size).max() else 0
+  just_above: Number = lowest + List.filled(longest, 0) + [1]
+  bounds.all(bound => bound.holds_for(lowest)) or bounds.all(bound => bound.holds_for(just_above))
 }
 
 spec fn can_be_met(bounds: [Bound]) -> Bool {
