@@ -68,6 +68,28 @@ test "a mistaken definition is refused" {
   expect refusal(each("one of a/b", "[a-z] except Help")).contains("can't hold")
 }
 
+test "a word in a list can't end in a comma" {
+  definition = each(
+    "one of posts, likes",
+    "one of likes posts,",
+    "[a-z,] except posts, likes",
+    "[a-z] 5 except posts, likes",
+  )
+  expect refusal(definition) == "`posts,` ends in a comma; separate words with spaces alone"
+  expect refusal("one of posts , likes").starts_with("`,` ends in a comma")
+}
+
+test "`one of` can't have `except`" {
+  expect refusal(each("one of posts likes except likes", "one of except", "one of a except"))
+    == "`one of` can't have `except`; list only the words that the type holds"
+}
+
+test "`or` is an ordinary word, and a comma inside a word is part of it" {
+  expect declared("one of en or posts,likes") == [:one_of(["en", "or", "posts,likes"])]
+  expect declared("[a-z,] except or a,b except") is [:run(run)]
+    and run.except == ["or", "a,b", "except"]
+}
+
 test "a type has to hold some value" {
   expect refusal(each("[a] 1 except a", "[ab] 1..2 except a b aa ab ba bb", "[a] 2 except a aa"))
     == "`except` leaves the type `mine` with no value"
