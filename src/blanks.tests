@@ -90,6 +90,49 @@ test "`or` is an ordinary word, and a comma inside a word is part of it" {
     and run.except == ["or", "a,b", "except"]
 }
 
+// What someone might write after a word of a list.
+table Gap      | text: Str {
+  space        | " "
+  comma        | ", "
+  spaced_comma | " , "
+  commas       | ",, "
+}
+
+table Item | text: Str {
+  posts    | "posts"
+  likes    | "likes"
+  oregon   | "or"
+  both     | "posts,likes"
+}
+
+fn written(items: [(Item, Gap)]) -> Text {
+  items.map(((item, gap)) => item.text + gap.text).join("")
+}
+
+test "a type holds just the words that its author meant, or else it's refused" (
+  first: (Item, Gap),
+  others: [(Item, Gap)?; 2],
+  exceptions: [(Item, Gap)?; 2],
+  is_listed: Bool,
+) {
+  listed = if is_listed { [first] + others.filter_map(item => item) } else { [] }
+  left_out = exceptions.filter_map(item => item)
+  definition = (if is_listed { "one of {written(listed)}" } else { "[a-z,] " })
+    + if left_out.is_empty() { "" } else { "except {written(left_out)}" }
+
+  shape = declared(definition) catch _ {
+    // A list as README.md gives it is never refused.
+    expect (listed + left_out).any(((_, gap)) => gap != :space) or (is_listed and left_out.size > 0)
+    return
+  }
+
+  for value in Item.all.map(item => item.text) + ["posts,", ",", "except"] {
+    is_meant = (not is_listed or listed.any(((item, _)) => item.text == value))
+      and not left_out.any(((item, _)) => item.text == value)
+    expect model.fits(shape, value) == is_meant
+  }
+}
+
 test "a type has to hold some value" {
   expect refusal(each("[a] 1 except a", "[ab] 1..2 except a b aa ab ba bb", "[a] 2 except a aa"))
     == "`except` leaves the type `mine` with no value"
