@@ -53,6 +53,8 @@ Indentation is optional, and a word that starts with `#` begins a comment. Repea
 | `type NAME one of WORD...` | one of those words |
 | `type NAME [CHARS] LENGTH except WORD...` | those characters, but not those words. LENGTH is like `8`, `3..15` or `3..`. It and `except` are optional, and `except` has to leave some value |
 
+Separate a type's words with spaces alone. A word that ends in a comma is refused, and so is `except` after `one of`. A comma inside a word, as in `posts,likes`, is part of it, and `or` is an ordinary word.
+
 **Patterns.** The first pattern that matches wins. It has to match all of a link before the `?` or `#`, exactly as it's spelled: case, escapes and a final `/` all matter.
 
 | In a pattern | Matches |

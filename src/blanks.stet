@@ -52,7 +52,7 @@ pub fn Types.declare(edit self, name: Str, definition: [Str]) {
   check_name(name)
   if @shapes.has(name) { fail Mistake { message: "there's already a type `{name}`" } }
   piece: Piece = match definition {
-    ["one", "of", _, ..] => :one_of(definition[2..].map(word => read_word(word, blank_chars)))
+    ["one", "of", _, ..] => :one_of(read_choices(definition[2..]))
     [chars, ..] if chars.starts_with("[") => :run(read_run(chars, definition[1..]))
     else => fail Mistake { message: "expected `one of WORD...`, or characters such as [a-z0-9_]" }
   }
@@ -77,6 +77,16 @@ pub fn check_name(name: Str) {
   if name.is_empty() or not name.bytes.all(c => name_chars.has(c)) {
     fail Mistake { message: "expected a name of letters, digits, _ and -, but found `{name}`" }
   }
+}
+
+fn read_choices(words: [Str]) -> List<Text> {
+  if words.has("except") {
+    fail Mistake {
+      message: "`one of` can't have `except`; list only the words that the type holds",
+    }
+  }
+
+  words.map(word => read_word(word, blank_chars))
 }
 
 fn read_run(set: Str, details: [Str]) -> Run {
@@ -142,6 +152,11 @@ fn read_length(number: Str, whole: Str) -> Size {
 }
 
 fn read_word(word: Str, chars: AsciiSet) -> Text {
+  // In `posts, likes`, the word that was meant would never be checked.
+  if word.ends_with(",") {
+    fail Mistake { message: "`{word}` ends in a comma; separate words with spaces alone" }
+  }
+
   if not word.bytes.all(c => chars.has(c)) {
     fail Mistake { message: "`{word}` has a character that this type can't hold" }
   }

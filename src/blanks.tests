@@ -32,9 +32,12 @@ test "each type holds just the characters that README.md and NOTES.md list" {
   expect model.chars_where(c => is_a("text", c)) == "-.{model.digits}{model.upper}_{model.lower}~"
   expect model.chars_where(c => is_a("text", "%{c}{c}")) == hex
   expect model.chars_where(c => is_a("uuid", "xx-x-x-x-xxx".replace("x", c.repeat(4)))) == hex
-  definition = each("[C]", "one of C")
-  expect model.chars_where(c => refusal(definition.replace("C", c)) == "accepted")
-    == "!$'()+,-.{model.digits}:;@{model.upper}_{model.lower}~"
+  allowed = "!$'()+,-.{model.digits}:;@{model.upper}_{model.lower}~"
+  expect model.chars_where(c => refusal("[{c}]") == "accepted") == allowed
+
+  // A word can hold a comma, but can't end in one.
+  expect model.chars_where(c => refusal("one of {c}") == "accepted") == allowed.replace(",", "")
+  expect refusal("one of ,a") == "accepted"
 }
 
 test "a uuid's groups can't be longer or shorter" {

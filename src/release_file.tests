@@ -90,6 +90,8 @@ test "a mistake is refused with its own line number, wherever it is" {
     each(
       "lnk a /a",
       "type x [a] 1 except a",
+      "type x one of a, b",
+      "type x one of a b except b",
       "link a /*",
       "send to ios 5",
       "version 1 has x users",
