@@ -16,7 +16,7 @@ The report begins:
       android 3.9 (25,000 users)
         no screen: https://chirp.example/post/1111111111?from=push matches no pattern
 
-`--all` also lists the patterns that capture a link and open the right screen. Give `-` as the file to read standard input. The exit code is 0 if no link fails, 1 if one does, 2 if the input can't be used, and 3 if the report couldn't be written. A closed pipe, as with `| head`, ends it with 141.
+`--all` also lists the patterns that capture a link and open the right screen, and who isn't sent it. Give `-` as the file to read standard input. The exit code is 0 if no link fails, 1 if one does, 2 if the input can't be used, and 3 if the report couldn't be written. A closed pipe, as with `| head`, ends it with 141.
 
 ## The release file
 
@@ -41,6 +41,11 @@ The report begins:
 Indentation is optional, and a word that starts with `#` begins a comment. Repeat `app ios` for each different list of patterns.
 
 **Sending.** A link with no `send` line goes to every version. A link with any goes only to the platforms that they name. Bounds use `<`, `<=`, `=`, `!=`, `>=` and `>`. Versions compare as numbers, so 4.10 is after 4.9, and 5 is 5.0. A `send` line is refused if no version number at all could meet its bounds, as with `>= 7 and < 5`. The versions in the file play no part, so `>= 70` is accepted.
+
+**Who is left out.** A version that isn't sent a link isn't checked, and two slips can leave one out in a valid file. A misspelled `app iso` is a platform of its own, so `send to ios` skips it. And `<= 6` leaves out 6.1, which is after 6. `--all` shows both: each link's part of the report ends with a line for each `app` block that has versions in use that aren't sent the link.
+
+      not sent to ios 6.1, 6.2 (700 users)
+      not sent to iso 5 (1 user)
 
 **Blanks.** Each blank in a template has a type, and is never empty. Declare your own types above the lines that use them.
 

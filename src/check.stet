@@ -16,8 +16,9 @@ pub data Outcome {
   intended: Size?,  // and of the first one that matches and opens a right screen
 }
 
-// `outcomes` is empty if there are no recipients.
-pub data AppVerdict { recipients: List<Version>, outcomes: List<Outcome> }
+// `left_out` has the other versions that are in use. `outcomes` is empty if there are no
+// recipients.
+pub data AppVerdict { recipients: List<Version>, left_out: List<Version>, outcomes: List<Outcome> }
 
 // `apps` has an item for each of the release's apps, in order.
 pub data Verdict { apps: List<AppVerdict>, reached_users: Int, exposed_users: Int }
@@ -68,6 +69,9 @@ pub spec fn is_right(template: Template, app: App, verdict: AppVerdict) -> Bool 
   verdict.recipients == app.versions.filter(
     version => version.users > 0 and not is_excluded(version, template.conditions)
   )
+    and verdict.left_out == app.versions.filter(
+      version => version.users > 0 and is_excluded(version, template.conditions)
+    )
     and (every outcome in verdict.outcomes { is_real(template, app, outcome) })
     and are_different(verdict.outcomes)
     and if verdict.recipients.is_empty() {
@@ -97,6 +101,15 @@ pub fn check_template(template: Template, apps: [App]) -> Verdict {
     }
   }
 
+  // No version in use goes unmentioned, or is said both to get the link and not to.
+  claim every index, app in apps {
+    every version in app.versions {
+      Int(result.apps[index].recipients.has(version))
+          + Int(result.apps[index].left_out.has(version))
+        == Int(version.users > 0)
+    }
+  }
+
   // An app with no patterns never passes a link that it's sent.
   claim every index, app in apps {
     if app.patterns.is_empty() and result.apps[index].recipients.size > 0 {
@@ -121,6 +134,7 @@ fn check_app(template: Template, app: App) -> AppVerdict {
   recipients = app.versions.filter(version => is_recipient(version, template.conditions))
   AppVerdict {
     recipients,
+    left_out: app.versions.filter(version => is_left_out(version, template.conditions)),
     outcomes: if recipients.is_empty() { [] } else { outcomes(template, app) },
   }
 }
@@ -128,6 +142,10 @@ fn check_app(template: Template, app: App) -> AppVerdict {
 // A version with no users is no longer in use.
 fn is_recipient(version: Version, conditions: [Condition]) -> Bool {
   version.users > 0 and is_sent_to(version, conditions)
+}
+
+fn is_left_out(version: Version, conditions: [Condition]) -> Bool {
+  version.users > 0 and not is_sent_to(version, conditions)
 }
 
 // Returns each different outcome once, with its shortest link.

@@ -11,7 +11,7 @@ import ./report { report }
 // wrong screen or none.
 data Options {
   file: cli.FileOrDash,  // the release file, or - for standard input
-  all: Bool,             // also list the patterns that open the right screen
+  all: Bool,  // also list the patterns that open the right screen, and who isn't sent a link
 }
 
 Options is cli.Cli { file as "FILE" }

@@ -72,6 +72,56 @@ test "--all lists every pattern that can capture a template" with scenarios {
   })
 }
 
+test "--all ends each link's part with the versions in use that aren't sent it" with scenarios {
+  input = """
+    link inbox /inbox
+      opens Inbox
+      send to ios <= 6
+    link live /live
+      opens Live
+      send to ios >= 7
+    link shop /shop
+      opens Shop
+      send to iso
+    app ios
+      version 6.2 has 200 users
+      version 6.0 has 9,000 users
+      version 6.1 has 1,500 users
+      version 6.3 has 0 users
+      pattern /inbox opens Inbox
+    app iso
+      version 5 has 1 user
+    app ios
+      version 3 has 0 users
+    """
+  stdout = """
+    ok inbox: sent to 9,000 users
+      line 1: /inbox should open Inbox
+      ios 6.0 (9,000 users)
+        right screen: /inbox opens Inbox
+          captured by line 15: /inbox
+      not sent to ios 6.2, 6.1 (1,700 users)
+      not sent to iso 5 (1 user)
+
+    unsent live: no version in use is sent this link
+      line 4: /live should open Live
+      not sent to ios 6.2, 6.0, 6.1 (10,700 users)
+      not sent to iso 5 (1 user)
+
+    FAIL shop: 1 of 1 user exposed
+      line 7: /shop should open Shop
+      iso 5 (1 user)
+        no screen: /shop matches no pattern
+      not sent to ios 6.2, 6.0, 6.1 (10,700 users)
+
+    Failing links: 1 of 3
+
+    """
+  with_tool(() => {
+    expect run_command("--all -", input: input) == CommandResult { exit_code: 1, stdout }
+  })
+}
+
 test "a name can't send control characters to the terminal" with scenarios {
   with_tool(() => {
     expect run_command("-", input: one_app + "link \u{1b}[2J /a\nopens A").stdout

@@ -1,8 +1,9 @@
 // Checks every template of a release, and puts the verdicts into words.
 import printf
-import ./check { AppVerdict, Outcome, Verdict }
+import ./check { Outcome, Verdict }
 import ./release { App, Release, Template }
 import ./rules
+import ./versions { Version }
 
 pub data Report { text: Text, failed_links: Size }
 
@@ -10,7 +11,8 @@ spec fn exposes_someone(template: Template, apps: [App]) -> Bool {
   apps.sum(app => rules.exposed_users(template, app)) > 0
 }
 
-// With `shows_all`, it also lists the patterns that capture a link and open a right screen.
+// With `shows_all`, it also lists the patterns that capture a link and open a right screen, and the
+// versions that aren't sent it.
 pub fn report(release: Release, shows_all: Bool) -> Report {
   proved require rules.lists_versions_once(release.apps)  // or users would count twice
   claim result.failed_links
@@ -48,8 +50,14 @@ fn template_lines(
   for index, app_verdict in verdict.apps {
     shown = app_verdict.outcomes.filter(outcome => shows_all or outcome.is_failure())
     if shown.is_empty() { continue }
-    lines.push("  {recipients_text(apps[index], app_verdict)}")
+    lines.push("  {versions_text(apps[index], app_verdict.recipients)}")
     for outcome in shown { lines.append(outcome_lines(outcome, apps[index])) }
+  }
+
+  for index, app_verdict in verdict.apps {
+    if shows_all and not app_verdict.left_out.is_empty() {
+      lines.push("  not sent to {versions_text(apps[index], app_verdict.left_out)}")
+    }
   }
 
   lines.push("")
@@ -67,9 +75,10 @@ fn headline(template: Template, verdict: Verdict) -> Text {
   }
 }
 
-fn recipients_text(app: App, verdict: AppVerdict) -> Text {
-  names = verdict.recipients.map(version => version.name).join(", ")
-  "{app.platform} {names} ({verdict.users().with_noun("user")})"
+fn versions_text(app: App, listed: [Version]) -> Text {
+  names = listed.map(version => version.name).join(", ")
+  users = listed.sum(version => version.users)
+  "{app.platform} {names} ({users.with_noun("user")})"
 }
 
 fn outcome_lines(outcome: Outcome, app: App) -> List<Text> {

@@ -168,6 +168,19 @@ fn try_link(link: Link, routes: [Listed]) -> Trial {
   Trial { pairing: (winner.line, first_right?.line), is_right, text }
 }
 
+fn World.unsent_lines(self) -> Text {
+  var lines = ""
+  for index, build in @builds {
+    unsent = [0, 1].filter(i => build.users[i] > 0 and not @is_sent(build.platform, 2 * i))
+    if unsent.is_empty() { continue }
+    names = unsent.map(i => "{2 * i}.{index}").join(", ")
+    users = unsent.sum(i => Int(build.users[i]))
+    lines.add("  not sent to {build.platform.name} {names} ({users.with_noun("user")})\n")
+  }
+
+  lines
+}
+
 fn World.expected_report(self, shows_all: Bool) -> Report {
   links = @links()
   var reached = 0, exposed = 0, details = ""
@@ -201,6 +214,7 @@ fn World.expected_report(self, shows_all: Bool) -> Report {
     "FAIL l: {exposed} of {reached.with_noun("user")} exposed\n"
   }
 
+  if shows_all { details.add(@unsent_lines()) }
   if shows_all or exposed > 0 {
     text.add("  line 3: {@template()} should open right or also_right\n")
   }
