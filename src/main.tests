@@ -151,6 +151,57 @@ test "a type with no value can't make a link pass on an app with no patterns" wi
   })
 }
 
+test "a condition that only other versions could meet isn't a mistake" with scenarios {
+  input = """
+    link post /p/\{id:int}
+      opens Post
+      send to ios >= 70
+      send to ios > 5 and < 5.0.1
+    link room /r/\{id:int}
+      opens Room
+      send to ios >= 5 and <= 5.0 and != 6
+    app ios
+      version 5.0 has 10 users
+      version 5.0.1 has 20 users
+      pattern /r/* opens Room
+    """
+  stdout = """
+    unsent post: no version in use is sent this link
+
+    ok room: sent to 10 users
+
+    Failing links: 0 of 2
+
+    """
+  with_tool(() => {
+    expect run_command("-", input: input) == CommandResult { stdout }
+  })
+}
+
+test "`or` and a word with a comma inside it are checked as values" with scenarios {
+  input = """
+    type language one of en or
+    type fields one of posts,likes
+    link help /help/\{language:language}?show=\{show:fields}
+      opens Help
+    app ios
+      version 6 has 10 users
+      pattern /help/en?show=posts,likes opens Help
+    """
+  stdout = """
+    FAIL help: 10 of 10 users exposed
+      line 3: /help/\{language:language}?show=\{show:fields} should open Help
+      ios 6 (10 users)
+        no screen: /help/or?show=posts,likes matches no pattern
+
+    Failing links: 1 of 1
+
+    """
+  with_tool(() => {
+    expect run_command("-", input: input) == CommandResult { exit_code: 1, stdout }
+  })
+}
+
 test "a reader that goes away ends the tool with 141" with scenarios {
   with_tool(() => {
     process = start_command("chirp")
