@@ -131,6 +131,8 @@ fn check_app(template: Template, app: App) -> AppVerdict {
   claim exposed_users(template, app)
     == if result.has_failure() { result.recipients.sum(version => version.users) } else { 0 }
 
+  claim if app.patterns.is_empty() and result.recipients.size > 0 { result.has_failure() }
+
   recipients = app.versions.filter(version => is_recipient(version, template.conditions))
   AppVerdict {
     recipients,
@@ -191,6 +193,9 @@ pub fn race(edit search: Search, template: Template, app: App, max_memory: Int) 
   if search.is_finished() { return none }
   var allowed_work = search.work
   pairings.outcomes(template, app, work => {
+    invariant not search.is_finished()
+    invariant search.template == old search.template and search.patterns == old search.patterns
+
     allowed_work += work
     while search.work < allowed_work and search.memory < max_memory {
       search.step()
