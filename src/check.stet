@@ -131,7 +131,10 @@ fn check_app(template: Template, app: App) -> AppVerdict {
   claim exposed_users(template, app)
     == if result.has_failure() { result.recipients.sum(version => version.users) } else { 0 }
 
-  claim if app.patterns.is_empty() and result.recipients.size > 0 { result.has_failure() }
+  claim if app.patterns.is_empty() and result.recipients.size > 0 { result.has_failure() } by {
+    // With no pattern to win, any outcome is a failure.
+    prove result.outcomes.size > 0 and result.outcomes[0].winner is none
+  }
 
   recipients = app.versions.filter(version => is_recipient(version, template.conditions))
   AppVerdict {

@@ -1,8 +1,6 @@
 // App versions, and the conditions that decide which of them are sent a link.
 import ./mistake { Mistake }
 
-part proofs/versions
-
 // The parts of a number such as 5.10.2, without zeros at the end. So 5 equals 5.0, and the
 // ordinary order of lists is the order of versions.
 pub type Number = List<Int> where it.last() != 0 and it.all(part => part >= 0)
@@ -51,11 +49,11 @@ fn have_a_version(bounds: [Bound]) -> Bool {
     else []
   longest = bounds.map(bound => bound.number.size).max() else 0
   just_above: Number = lowest + List.filled(longest, 0) + [1]
+
+  // No bound lies between the two.
   prove lowest < just_above
   prove every bound in bounds {
     if lowest < bound.number { just_above < bound.number }
-  } by {
-    just_above_is_nearest(lowest, longest, bound.number)
   }
 
   prove every number: Number {
