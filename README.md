@@ -79,7 +79,7 @@ The checker reads each address as a *shape*: a row of literal text, choices of w
 - Every example is a link of its template. The pattern that it blames is the first to match it, or none matches, and it's called a failure just when it doesn't open a right screen. The pattern that it's stolen from is the first that matches it and opens a right screen, and one is found whenever there is one.
 - No failure is missed. On a version that's in use and is sent the link, each pairing of a winning pattern (or none) and a first right pattern (or none) that can happen has exactly one example, and no link with that pairing is shorter.
 - A version that the sending conditions exclude is never blamed. For each link, each version in use is put either with those that are sent it or with those that aren't, never both, and one with 0 users is put with neither.
-- Once a `send` line's bounds have been read, they're refused just when no version number could meet them all.
+- Each condition in an accepted release is one that some version number could meet, and the check on a `send` line's bounds rejects them just when none could. That the file is then refused, on that line, is only tested.
 - The number who are sent a link is the sum, once each, of the users of the versions that aren't excluded, so it's 0 only if no version in use is sent it. The number exposed is the same sum over those that can fail to open it. A link is counted as failing just when that's above zero.
 - A release that's accepted doesn't list one platform's version number twice. It has a link and an app, each link has a screen, and each app has a version. A type is only declared if it holds some value.
 - A refused file exits with 2, and no report is made. Any other file is checked, and the exit code is 1 if a link is counted as failing and 0 if none is, unless the report can't be written.
@@ -87,7 +87,7 @@ The checker reads each address as a *shape*: a row of literal text, choices of w
 **Checked on every call:** a template that's sent to someone has at least one link, so it can't pass for want of links. The program would panic if one had none.
 
 **Only tested:** the proofs start once the file's words have been read, and stop before the verdicts are put into words.
-- Reading the file: that an address or a type gets the shape that this page describes, that lines go to the right block in the right order, that versions and counts are read as written, that a valid file is accepted, and that other mistakes, such as a comma after a listed word, are refused. So is the line number that each refusal gives. Short patterns of every kind are compared with a model that takes links apart as an app would, and each set of characters is tried on all of ASCII.
+- Reading the file: that an address or a type gets the shape that this page describes, that lines go to the right block in the right order, that versions and counts are read as written, that a valid file is accepted, and that other mistakes, such as a comma after a listed word, are refused, each with its line number. Short patterns of every kind are compared with a model that takes links apart as an app would, and each set of characters is tried on all of ASCII.
 - Printing the report, which includes the choice of `FAIL`, `ok` or `unsent`, and the "captured by", "stolen from" and "not sent to" lines. Generated releases are compared, from the file to every line of the report, with and without `--all`, with a model that tries every link.
 - That 3 means lost output, that a bad command line or an unreadable file exits with 2, and that the search finishes and doesn't panic. Generated releases with long ids and many competing patterns have to finish within a fixed amount of work, and those with many `one of` query parameters within a fixed time.
 
