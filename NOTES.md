@@ -1,7 +1,7 @@
 # Notes
 
 ## Open questions about the spec
-None.
+- Should a plan keep a version that isn't in use to one address? Each `send` line is narrowed by itself, as the ticket says, so two that overlap can give it two. With `send to ios` and `send to ios >= 9`, where only 5 is in use and it needs the fallback, a coming 9 meets the fallback's `ios` and the link's own `ios >= 9`. A version in use never gets two.
 
 ## Rules that must always hold
 1. Every example is a link that the template can produce, and it really fails as reported when the first matching pattern wins.
@@ -11,6 +11,10 @@ None.
 5. A mistake in my file is refused with its line number, and never passes as a clean release.
 6. With `--all`, each version in use appears exactly once under each link, either as sent it or as not sent it.
 7. A `send` line that no version could ever meet is refused, and one that some version could meet is never refused for its bounds.
+8. A plan is safe. If each address that has `send` lines becomes a link with those lines and its screens, that release passes, unless that leaves it with no link at all.
+9. In a plan, each version in use that was sent the link meets the lines of exactly one address, the first that works there, or else meets none and is listed under `nothing works`.
+10. No version number that my own lines exclude, listed or not, meets a planned line.
+11. Without `--plan`, valid fallbacks aren't searched, and change no verdict or count. With it, the headlines, the last line and the exit code are the same as without.
 
 ## Other rules that a user would notice
 - All of a version's users count as exposed as soon as one link of the template fails there, however rare that link is.
@@ -22,7 +26,10 @@ None.
 - A link that no version in use is sent is reported as `unsent`, and doesn't fail the release.
 - An app gets one example for each pairing of the pattern that wins and the first pattern that would have been right. It's a shortest such link.
 - If a link repeats a query parameter, any one of its values can satisfy a pattern.
-- A platform's name is read in lower case. Names of links, screens and types keep their case.
+- A plan has a line for each run of each of my `send` lines, even if two come out the same. An address's users still count once.
+- A fallback is only searched on an `app` block that's sent the link, and where every address before it fails.
+- A fallback may repeat an earlier address, with the same screens or others.
+- A platform's name is read in lower case, and a plan prints it that way. Names of links, screens and types keep their case.
 - These are refused, since each could hide a failure or count users twice: a file with no link or no app (the only mistakes with no line number), a type whose `except` leaves it no value (even if nothing uses it), a link with no `opens`, an app with no version, a `send to` a platform that has no app, a version that's listed twice, and two links with one name. An app with no patterns is allowed, and opens nothing.
 - Reading stops at the first mistake, and no report is printed.
 - Blanks are filled independently, so a template can't use one name twice. Nor can a pattern's path, or one of its query values.
