@@ -1,7 +1,7 @@
 // Works out where a template's links end up on each version, and who is exposed to a failure.
 import ./matcher { Goal }
 import ./pairings
-import ./release { App, Pattern, Template }
+import ./release { App, Link, Pattern, Template }
 import ./search { Example, Search }
 import ./versions { Condition, Version, is_excluded, is_sent_to }
 import ./rules {
@@ -65,40 +65,37 @@ pub spec fn are_different(outcomes: [Outcome]) -> Bool {
   }
 }
 
-pub spec fn is_right(template: Template, app: App, verdict: AppVerdict) -> Bool {
+pub spec fn is_right(link: Link, app: App, verdict: AppVerdict) -> Bool {
   verdict.recipients == app.versions.filter(
-    version => version.users > 0 and not is_excluded(version, template.conditions)
+    version => version.users > 0 and not is_excluded(version, link.conditions)
   )
-    and verdict.left_out == app.versions.filter(
-      version => version.users > 0 and is_excluded(version, template.conditions)
-    )
-    and (every outcome in verdict.outcomes { is_real(template, app, outcome) })
+    and verdict.left_out
+      == app.versions.filter(version => version.users > 0 and is_excluded(version, link.conditions))
+    and (every outcome in verdict.outcomes { is_real(link.template, app, outcome) })
     and are_different(verdict.outcomes)
     and if verdict.recipients.is_empty() {
       verdict.outcomes.is_empty()
     } else {
-      verdict.outcomes.size > 0 and are_complete(template, app, verdict.outcomes)
+      verdict.outcomes.size > 0 and are_complete(link.template, app, verdict.outcomes)
     }
 }
 
-pub fn check_template(template: Template, apps: [App]) -> Verdict {
+pub fn check_link(link: Link, apps: [App]) -> Verdict {
   claim result.apps.size == apps.size
-  claim every index, app in apps { is_right(template, app, result.apps[index]) }
-  claim result.reached_users == apps.sum(app => reached_users(template, app))
-  claim result.exposed_users == apps.sum(app => exposed_users(template, app))
+  claim every index, app in apps { is_right(link, app, result.apps[index]) }
+  claim result.reached_users == apps.sum(app => reached_users(link, app))
+  claim result.exposed_users == apps.sum(app => exposed_users(link, app))
 
   // Nobody who isn't sent the link is blamed, and no more people are exposed than are sent it.
   claim every verdict in result.apps {
-    every version in verdict.recipients { not is_excluded(version, template.conditions) }
+    every version in verdict.recipients { not is_excluded(version, link.conditions) }
   }
 
   claim 0 <= result.exposed_users <= result.reached_users
 
   // A link is never written off as reaching nobody while someone is sent it.
   claim (result.reached_users == 0) == every app in apps {
-    every version in app.versions {
-      version.users == 0 or is_excluded(version, template.conditions)
-    }
+    every version in app.versions { version.users == 0 or is_excluded(version, link.conditions) }
   }
 
   // No version in use goes unmentioned, or is said both to get the link and not to.
@@ -117,7 +114,7 @@ pub fn check_template(template: Template, apps: [App]) -> Verdict {
     }
   }
 
-  verdicts = apps.map(app => check_app(template, app))
+  verdicts = apps.map(app => check_app(link, app))
   Verdict {
     apps: verdicts,
     reached_users: verdicts.sum(verdict => verdict.users()),
@@ -125,10 +122,10 @@ pub fn check_template(template: Template, apps: [App]) -> Verdict {
   }
 }
 
-fn check_app(template: Template, app: App) -> AppVerdict {
-  claim is_right(template, app, result)
-  claim reached_users(template, app) == result.recipients.sum(version => version.users)
-  claim exposed_users(template, app)
+fn check_app(link: Link, app: App) -> AppVerdict {
+  claim is_right(link, app, result)
+  claim reached_users(link, app) == result.recipients.sum(version => version.users)
+  claim exposed_users(link, app)
     == if result.has_failure() { result.recipients.sum(version => version.users) } else { 0 }
 
   claim if app.patterns.is_empty() and result.recipients.size > 0 { result.has_failure() } by {
@@ -136,11 +133,11 @@ fn check_app(template: Template, app: App) -> AppVerdict {
     prove result.outcomes.size > 0 and result.outcomes[0].winner is none
   }
 
-  recipients = app.versions.filter(version => is_recipient(version, template.conditions))
+  recipients = app.versions.filter(version => is_recipient(version, link.conditions))
   AppVerdict {
     recipients,
-    left_out: app.versions.filter(version => is_left_out(version, template.conditions)),
-    outcomes: if recipients.is_empty() { [] } else { outcomes(template, app) },
+    left_out: app.versions.filter(version => is_left_out(version, link.conditions)),
+    outcomes: if recipients.is_empty() { [] } else { outcomes(link.template, app) },
   }
 }
 

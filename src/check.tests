@@ -3,7 +3,7 @@ import ./release_file
 
 fn verdict_of(file: Str) -> Verdict {
   release = release_file.read(file)
-  check_template(release.templates[0], release.apps)
+  check_link(release.links[0], release.apps)
 }
 
 // Checks a template that should open Right. Each outcome is shown as `link winner intended`.
@@ -109,7 +109,7 @@ test "a link can have six filters, with a pattern for each of their values" {
 
 test "a search that's out of memory leaves the race to the other" {
   release = release_file.read("link a /\{n:int}\nopens A\napp ios\nversion 1 has 1 user")
-  (template, app) = (release.templates[0], release.apps[0])
+  (template, app) = (release.links[0].template, release.apps[0])
   var search = Search(template.matcher, app.matcher)
   expect race(edit search, template, app, 1)
     == [Outcome { link: "/1".bytes, winner: none, intended: none }]

@@ -4,16 +4,17 @@ import ./matcher { Goal, Matcher }
 import ./shapes { Shape, fits }
 import ./versions { Condition, Version }
 
-pub data Release { templates: List<Template> = [], apps: List<App> = [] }
+pub data Release { links: List<Link> = [], apps: List<App> = [] }
+
+// A `link` line, and the lines under it.
+pub data Link { name: Text, template: Template, conditions: List<Condition> = [] }
 
 pub type Template {
-  pub name: Text,
   pub address: Text,
   pub line: Int,
   pub readonly shape: ProofOnly<Shape>,
   pub readonly matcher: Matcher,
   pub screens: List<Text> = [],  // any of these is the right one to open
-  pub conditions: List<Condition> = [],
 }
   claim every link: [u8] { @matcher.accepts(link) == fits(@shape, link) }
 
@@ -44,12 +45,12 @@ pub spec fn are_goals_for(matcher: Matcher, goals: [Goal], shapes: [Shape]) -> B
   }
 }
 
-pub fn Template.new(name: Str, address: Str, line: Int, shape: Shape) -> Template {
+pub fn Template.new(address: Str, line: Int, shape: Shape) -> Template {
   claim result.shape == shape
 
   var matcher = compile.empty_matcher()
   _ = compile.add_shape(edit matcher, shape)
-  Template { name, address, line, shape: proof_only(shape), matcher }
+  Template { address, line, shape: proof_only(shape), matcher }
 }
 
 pub fn App.new(platform: Str, line: Int) -> App {

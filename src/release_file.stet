@@ -2,7 +2,7 @@
 import ./address
 import ./blanks { Types }
 import ./mistake { Mistake }
-import ./release { App, Release, Template }
+import ./release { App, Link, Release, Template }
 import ./rules { lists_versions_once }
 import ./versions { Condition, Number, Users, Version }
 
@@ -43,9 +43,9 @@ pub fn read(file: [u8]) -> Release {
 
   // There's something to check, and something to check it against.
   claim if succeeds {
-    result.templates.size > 0
+    result.links.size > 0
       and result.apps.size > 0
-      and (every template in result.templates { template.screens.size > 0 })
+      and (every link in result.links { link.template.screens.size > 0 })
       and every app in result.apps { app.versions.size > 0 }
   }
 
@@ -97,12 +97,12 @@ fn Reader.start_link(edit self, name: Str, template: Str) {
 
   shape = address.read_template(template, @types)
   @link_lines[name] = @line
-  @release.templates.push(Template(name, template, @line, shape))
+  @release.links.push(Link { name, template: Template(template, @line, shape) })
   @block = :link
 }
 
 fn Reader.add_screens(edit self, words: [Str]) {
-  edit template = @open_link()
+  edit template = @open_link().template
   for choice in words.split_where(word => word == "or") {
     [screen] = choice else fail malformed(:opens)
     template.screens.push_unique(screen)
@@ -110,9 +110,9 @@ fn Reader.add_screens(edit self, words: [Str]) {
 }
 
 fn Reader.add_condition(edit self, platform: Str, words: [Str]) {
-  edit template = @open_link()
+  edit link = @open_link()
   bounds = versions.read_bounds(words)
-  template.conditions.push(Condition(platform, bounds) catch _ {
+  link.conditions.push(Condition(platform, bounds) catch _ {
     fail Mistake { message: "no version could meet `{words.join(" ")}`" }
   })
 
@@ -147,12 +147,12 @@ fn Reader.add_pattern(edit self, pattern: Str, screen: Str) {
   @open_app().add_pattern(pattern, screen, line, shapes)
 }
 
-fn Reader.open_link(self) -> edit Template fails Mistake {
+fn Reader.open_link(self) -> edit Link fails Mistake {
   if @block != :link {
     fail Mistake { message: "this line belongs under a `link` line" }
   }
 
-  @release.templates[@release.templates.size - 1]
+  @release.links[@release.links.size - 1]
 }
 
 fn Reader.open_app(self) -> edit App fails Mistake {
@@ -165,7 +165,7 @@ fn Reader.open_app(self) -> edit App fails Mistake {
 
 // Refuses the gaps that would otherwise let a release pass without being checked.
 fn Reader.check_complete(self) {
-  if @release.templates.is_empty() {
+  if @release.links.is_empty() {
     fail Refusal { line: none, message: "there's no `link` line" }
   }
 
@@ -173,8 +173,8 @@ fn Reader.check_complete(self) {
     fail Refusal { line: none, message: "there's no `app` line" }
   }
 
-  if @release.templates.first_where(template => template.screens.is_empty()) is some(template) {
-    fail Refusal { line: template.line, message: "this link has no `opens` line" }
+  if @release.links.first_where(link => link.template.screens.is_empty()) is some(link) {
+    fail Refusal { line: link.template.line, message: "this link has no `opens` line" }
   }
 
   if @release.apps.first_where(app => app.versions.is_empty()) is some(app) {

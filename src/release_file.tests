@@ -28,7 +28,8 @@ fn refusal(text: [u8]) -> Text {
 
 // A Release has proof-only fields, so it can't be compared as a whole. This has all of the others.
 data Contents {
-  templates: List<(Text, Text, Int, Matcher, List<Text>, List<Condition>)>,
+  links: List<(Text, List<Condition>)>,
+  templates: List<(Text, Int, Matcher, List<Text>)>,
   apps: List<(Text, Int, List<Version>, Matcher)>,
   patterns: List<List<(Text, Text, Int, List<Goal>)>>,
 }
@@ -36,9 +37,10 @@ data Contents {
 fn contents(file: Str) -> Contents {
   release = read(file)
   Contents {
-    templates: release.templates.map(
-      t => (t.name, t.address, t.line, t.matcher, t.screens, t.conditions)
-    ),
+    links: release.links.map(link => (link.name, link.conditions)),
+    templates: release.links
+      .map(link => link.template)
+      .map(t => (t.address, t.line, t.matcher, t.screens)),
     apps: release.apps.map(app => (app.platform, app.line, app.versions, app.matcher)),
     patterns: release.apps.map(
       app => app.patterns.map(p => (p.address, p.screen, p.line, p.goals))
@@ -51,11 +53,11 @@ fn refusal_of_more(lines: Str) -> Text { refusal("{sample}\n{lines}") }
 
 test "reads every kind of line" {
   release = read(sample)
-  expect release.templates.size == 1
-  template = release.templates[0]
-  expect (template.name, template.address) == ("profile", `/u/{name:slug}/{tab:tab}#top`)
-  expect template.screens == ["Profile", "Person"]
-  expect template.conditions.map(c => "{c.platform} {c.bounds.size}") == ["ios 2", "web 0"]
+  expect release.links.size == 1
+  link = release.links[0]
+  expect (link.name, link.template.address) == ("profile", `/u/{name:slug}/{tab:tab}#top`)
+  expect link.template.screens == ["Profile", "Person"]
+  expect link.conditions.map(c => "{c.platform} {c.bounds.size}") == ["ios 2", "web 0"]
   expect release.apps.map(
     app => app.versions.map(v => "{v.platform} {v.name} {v.users}").join(", ")
   ) == ["ios 5.0 1200, ios 5.1 1", "web 1 0"]

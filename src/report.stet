@@ -1,47 +1,40 @@
-// Checks every template of a release, and puts the verdicts into words.
+// Checks every link of a release, and puts the verdicts into words.
 import printf
 import ./check { Outcome, Verdict }
-import ./release { App, Release, Template }
+import ./release { App, Link, Release }
 import ./rules
 import ./versions { Version }
 
 pub data Report { text: Text, failed_links: Size }
 
-spec fn exposes_someone(template: Template, apps: [App]) -> Bool {
-  apps.sum(app => rules.exposed_users(template, app)) > 0
+spec fn exposes_someone(link: Link, apps: [App]) -> Bool {
+  apps.sum(app => rules.exposed_users(link, app)) > 0
 }
 
 // With `shows_all`, it also lists the patterns that capture a link and open a right screen, and the
 // versions that aren't sent it.
 pub fn report(release: Release, shows_all: Bool) -> Report {
   proved require rules.lists_versions_once(release.apps)  // or users would count twice
-  claim result.failed_links
-    == release.templates.count(template => exposes_someone(template, release.apps))
+  claim result.failed_links == release.links.count(link => exposes_someone(link, release.apps))
 
   var lines = List<Text>(), failed_links = 0
-  for template in release.templates {
-    verdict = check.check_template(template, release.apps)
+  for link in release.links {
+    verdict = check.check_link(link, release.apps)
     if verdict.exposed_users > 0 { failed_links += 1 }
-    lines.append(template_lines(template, verdict, release.apps, shows_all))
+    lines.append(link_lines(link, verdict, release.apps, shows_all))
   }
 
-  lines.push(
-    "Failing links: {failed_links.with_commas()} of {release.templates.size.with_commas()}"
-  )
+  lines.push("Failing links: {failed_links.with_commas()} of {release.links.size.with_commas()}")
 
   // Names come from the file, and may hold anything but spaces.
   text = lines.map(line => printf.replace_control_chars(line) + "\n").join("")
   Report { text, failed_links }
 }
 
-fn template_lines(
-  template: Template,
-  verdict: Verdict,
-  apps: [App],
-  shows_all: Bool,
-) -> List<Text> {
-  var lines: List<Text> = [headline(template, verdict)]
+fn link_lines(link: Link, verdict: Verdict, apps: [App], shows_all: Bool) -> List<Text> {
+  var lines: List<Text> = [headline(link, verdict)]
   if shows_all or verdict.exposed_users > 0 {
+    template = link.template
     lines.push(
       "  line {template.line}: {template.address} should open {template.screens.join(" or ")}"
     )
@@ -64,14 +57,14 @@ fn template_lines(
   lines
 }
 
-fn headline(template: Template, verdict: Verdict) -> Text {
+fn headline(link: Link, verdict: Verdict) -> Text {
   reached = verdict.reached_users.with_noun("user")
   if verdict.exposed_users > 0 {
-    "FAIL {template.name}: {verdict.exposed_users.with_commas()} of {reached} exposed"
+    "FAIL {link.name}: {verdict.exposed_users.with_commas()} of {reached} exposed"
   } else if verdict.reached_users > 0 {
-    "ok {template.name}: sent to {reached}"
+    "ok {link.name}: sent to {reached}"
   } else {
-    "unsent {template.name}: no version in use is sent this link"
+    "unsent {link.name}: no version in use is sent this link"
   }
 }
 

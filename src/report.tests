@@ -42,9 +42,9 @@ data Build { platform: Platform, users: [Digit; 2], routes: [Route?; 5] }
 data Send { platform: Platform, from: Digit, below: Digit? }
 data World { first: Slot, second: Slot?, query: Slot?, sends: [Send?; 2], builds: [Build; 3] }
 
-data Link { segments: List<Text>, query: Text? }
+data Url { segments: List<Text>, query: Text? }
 
-fn Link.text(self) -> Text {
+fn Url.text(self) -> Text {
   "/" + @segments.join("/") + (@query.map(value => "?x=0&q={value}") else "")
 }
 
@@ -56,7 +56,7 @@ fn Route.text(self) -> Text {
     + (@query.map(test => "?q=" + test.text.replace("NAME", "q")) else "")
 }
 
-fn Route.matches(self, link: Link) -> Bool {
+fn Route.matches(self, link: Url) -> Bool {
   size = if @second is none { 1 } else { 2 }
   if (if @has_rest { link.segments.size <= size } else { link.segments.size != size }) {
     return false
@@ -78,12 +78,12 @@ fn values_of(slot: Slot?) -> List<Text?> {
 }
 
 // Shortest first. Among links of one size, letters come before digits, and those before / and ?.
-fn World.links(self) -> List<Link> {
-  var links = List<Link>()
+fn World.links(self) -> List<Url> {
+  var links = List<Url>()
   for first in values_of(@first) {
     for second in values_of(@second) {
       for query in values_of(@query) {
-        links.push(Link { segments: [first, second].filter_map(value => value), query })
+        links.push(Url { segments: [first, second].filter_map(value => value), query })
       }
     }
   }
@@ -101,7 +101,7 @@ fn World.is_sent(self, platform: Platform, major: Int) -> Bool {
 }
 
 fn World.template(self) -> Text {
-  Link {
+  Url {
     segments: [
       some(@first.text.replace("NAME", "first")),
       @second?.text.replace("NAME", "second"),
@@ -148,7 +148,7 @@ fn World.routes_of(self, index: Size) -> List<Listed> {
 // `pairing` has the lines of the first route that matches a link, and of the first right one.
 data Trial { pairing: (Int?, Int?), is_right: Bool, text: Text }
 
-fn try_link(link: Link, routes: [Listed]) -> Trial {
+fn try_link(link: Url, routes: [Listed]) -> Trial {
   matching = routes.filter(listed => listed.route.matches(link))
   winner = matching.first() else return Trial {
     pairing: (none, none),

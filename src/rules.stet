@@ -1,6 +1,6 @@
 // The spec's terms, for claims to use. They speak of every possible link, and none of them runs.
 // None mentions a matcher, so a claim in these terms covers the building of matchers too.
-import ./release { App, Pattern, Template }
+import ./release { App, Link, Pattern, Template }
 import ./shapes { fits }
 import ./versions { is_excluded }
 
@@ -64,14 +64,10 @@ pub spec fn lists_versions_once(apps: [App]) -> Bool {
 }
 
 // Each version adds its users once, or not at all.
-pub spec fn reached_users(template: Template, app: App) -> Int {
-  app.versions.sum(version => if is_excluded(version, template.conditions) {
-    0
-  } else {
-    version.users
-  })
+pub spec fn reached_users(link: Link, app: App) -> Int {
+  app.versions.sum(version => if is_excluded(version, link.conditions) { 0 } else { version.users })
 }
 
-pub spec fn exposed_users(template: Template, app: App) -> Int {
-  if can_fail(template, app) { reached_users(template, app) } else { 0 }
+pub spec fn exposed_users(link: Link, app: App) -> Int {
+  if can_fail(link.template, app) { reached_users(link, app) } else { 0 }
 }
