@@ -6,6 +6,26 @@ const chirp_report: Str = embed "../examples/chirp.report"
 
 const one_app = "app ios\nversion 1 has 1 user\npattern /a opens A\n"
 
+const story = """
+  link story https://c.example/story/\{id:int}
+    opens Story
+    fallback https://c.example/s/\{id:int}
+    fallback https://c.example/ opens Home or Feed
+
+  app ios
+    version 3.0 has 40 users
+
+  app ios
+    version 4.2 has 500 users
+    pattern https://c.example/s/\{id:int} opens Story
+    pattern https://c.example/ opens Home
+
+  app ios
+    version 5.0 has 9,000 users
+    pattern https://c.example/story/\{id:int} opens Story
+    pattern https://c.example/s/\{id:int} opens Story
+  """
+
 fn with_tool(scene: fn()) {
   scenarios.run(main, autostart: false, files: [("chirp", chirp), ("bad", "\nlnk a /a")], scene)
 }
@@ -199,6 +219,38 @@ test "`or` and a word with a comma inside it are checked as values" with scenari
     """
   with_tool(() => {
     expect run_command("-", input: input) == CommandResult { exit_code: 1, stdout }
+  })
+}
+
+test "fallbacks don't change the report" with scenarios {
+  stdout = """
+    FAIL story: 540 of 9,540 users exposed
+      line 1: https://c.example/story/\{id:int} should open Story
+      ios 3.0 (40 users)
+        no screen: https://c.example/story/1 matches no pattern
+      ios 4.2 (500 users)
+        no screen: https://c.example/story/1 matches no pattern
+
+    Failing links: 1 of 1
+
+    """
+  with_tool(() => {
+    expect run_command("-", input: story) == CommandResult { exit_code: 1, stdout }
+  })
+}
+
+test "a slip in or after a fallback is refused with any options" with scenarios {
+  app = "\napp ios\nversion 1 has 10 users\npattern /** opens Home"
+  late_opens = "link story /story/\{id:int}\nopens Story\nfallback /\nopens Home"
+  untyped = "link home /\nopens Home\nfallback /s/\{id}"
+  with_tool(() => {
+    for arguments in ["-", "--all -"] {
+      for (link, line) in [(late_opens, 4), (untyped, 3)] {
+        run = run_command(arguments, input: link + app)
+        expect (run.exit_code, run.stdout) == (2, "")
+        expect run.stderr.starts_with("linkcheck: -:{line}: ")
+      }
+    }
   })
 }
 

@@ -7,7 +7,12 @@ import ./versions { Condition, Version }
 pub data Release { links: List<Link> = [], apps: List<App> = [] }
 
 // A `link` line, and the lines under it.
-pub data Link { name: Text, template: Template, conditions: List<Condition> = [] }
+pub data Link {
+  name: Text,
+  template: Template,
+  conditions: List<Condition> = [],
+  fallbacks: List<Template> = [],  // best first
+}
 
 pub type Template {
   pub address: Text,

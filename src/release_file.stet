@@ -15,6 +15,7 @@ table Keyword | form: Str {
   link        | "link NAME TEMPLATE"
   opens       | "opens SCREEN [or SCREEN]..."
   send        | "send to PLATFORM [BOUNDS]"
+  fallback    | "fallback TEMPLATE [opens SCREEN [or SCREEN]...]"
   app         | "app PLATFORM"
   version     | "version NUMBER has COUNT users"
   pattern     | "pattern PATTERN opens SCREEN"
@@ -76,6 +77,9 @@ fn Reader.read_words(edit self, words: [Str]) {
     ["link", name, template] => @start_link(name, template)
     ["opens", _, ..] => @add_screens(words[1..])
     ["send", "to", platform, ..] => @add_condition(platform.lower_ascii(), words[3..])
+    ["fallback", template] => @add_fallback(template, none)
+    ["fallback", template, "opens", _, ..] =>
+      @add_fallback(template, read_screens(words[3..], :fallback))
     ["app", platform] => @start_app(platform.lower_ascii())
     ["version", number, "has", count, "users" | "user"] => @add_version(number, count)
     ["pattern", pattern, "opens", screen] => @add_pattern(pattern, screen)
@@ -102,15 +106,23 @@ fn Reader.start_link(edit self, name: Str, template: Str) {
 }
 
 fn Reader.add_screens(edit self, words: [Str]) {
-  edit template = @open_link().template
+  edit link = @link_before_fallbacks(:opens)
+  for screen in read_screens(words, :opens) { link.template.screens.push_unique(screen) }
+}
+
+// Reads words such as `Home or Feed`, on a line that starts with `keyword`.
+fn read_screens(words: [Str], keyword: Keyword) -> List<Text> {
+  var screens = List<Text>()
   for choice in words.split_where(word => word == "or") {
-    [screen] = choice else fail malformed(:opens)
-    template.screens.push_unique(screen)
+    [screen] = choice else fail malformed(keyword)
+    screens.push_unique(screen)
   }
+
+  screens
 }
 
 fn Reader.add_condition(edit self, platform: Str, words: [Str]) {
-  edit link = @open_link()
+  edit link = @link_before_fallbacks(:send)
   bounds = versions.read_bounds(words)
   link.conditions.push(Condition(platform, bounds) catch _ {
     fail Mistake { message: "no version could meet `{words.join(" ")}`" }
@@ -118,6 +130,14 @@ fn Reader.add_condition(edit self, platform: Str, words: [Str]) {
 
   line = @line
   _ = @send_lines.get_or_insert(platform, line)
+}
+
+// With no screens of its own, it gets the link's. No later line can add to those.
+fn Reader.add_fallback(edit self, template: Str, screens: List<Text>?) {
+  var fallback = Template(template, @line, address.read_template(template, @types))
+  edit link = @open_link()
+  fallback.screens = screens else link.template.screens
+  link.fallbacks.push(fallback)
 }
 
 fn Reader.start_app(edit self, platform: Str) {
@@ -153,6 +173,16 @@ fn Reader.open_link(self) -> edit Link fails Mistake {
   }
 
   @release.links[@release.links.size - 1]
+}
+
+fn Reader.link_before_fallbacks(self, keyword: Keyword) -> edit Link fails Mistake {
+  if @open_link().fallbacks.first() is some(fallback) {
+    fail Mistake {
+      message: "the link's `{keyword.name}` lines belong above its fallback on line {fallback.line}",
+    }
+  }
+
+  @open_link()
 }
 
 fn Reader.open_app(self) -> edit App fails Mistake {

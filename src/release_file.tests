@@ -96,6 +96,7 @@ test "a mistake is refused with its own line number, wherever it is" {
       "type x one of a b except b",
       "link a /*",
       "send to ios 5",
+      "fallback /*",
       "version 1 has x users",
       "pattern /# opens A",
     ),
@@ -104,11 +105,50 @@ test "a mistake is refused with its own line number, wherever it is" {
 }
 
 test "a line outside its block is refused" {
-  expect refusal_of_more(each("opens A", "send to ios"))
+  expect refusal_of_more(each("opens A", "send to ios", "fallback /a"))
     == "17: this line belongs under a `link` line"
   expect refusal_of_more(each("link a /a", "type a [a]") + "\npattern /a opens A")
     == "18: this line belongs under an `app` line"
   expect refusal("version 1 has 1 user") == "1: this line belongs under an `app` line"
+}
+
+test "a fallback opens the link's screens, unless it names its own" {
+  release = read(
+    sample + "\n" + """
+      link a /a/\{id:int}
+        opens A or B
+        opens C
+        fallback /b/\{id:tab}  # opens D
+        fallback / opens Home or Feed
+        fallback /c
+      link b /b
+        opens B
+      """
+  )
+  expect release.links.map(link => link.fallbacks.size) == [0, 3, 0]
+  expect release.links[1].template.screens == ["A", "B", "C"]
+  expect release.links[1].fallbacks.map(f => "{f.line} {f.address} {f.screens.join(" ")}")
+    == [`20 /b/{id:tab} A B C`, "21 / Home Feed", "22 /c A B C"]
+}
+
+test "a mistaken fallback is refused" {
+  start = "link a /a\nopens A\nfallback"
+  rest = each("", "/b B", "/b opens", "/b opens B C", "/b opens B or", "opens B", "/b send to ios")
+  expect refusal_of_more("{start} {rest}")
+    == "19: expected `fallback TEMPLATE [opens SCREEN [or SCREEN]...]`"
+  expect refusal_of_more(start + ` /s/{id}`)
+    == `19: a template's blank needs a type, as in {id:int}`
+  expect refusal_of_more(start + ` /{id:int}/{id:int} opens B`) == "19: two blanks are named `id`"
+  expect refusal_of_more("link a /a\nfallback /b opens B") == "17: this link has no `opens` line"
+}
+
+test "a link's own lines can't follow its fallback" {
+  start = "link a /a\nopens A\nfallback {each("/b", "/b opens B")}\n\n"
+  expect refusal_of_more(start + "opens B")
+    == "21: the link's `opens` lines belong above its fallback on line 19"
+  expect refusal_of_more(start + "send to ios")
+    == "21: the link's `send` lines belong above its fallback on line 19"
+  expect refusal_of_more(start + "link b /b\nopens B\nsend to ios") == "accepted"
 }
 
 test "a version or a link can only be listed once" {
