@@ -19,7 +19,8 @@ pub table Relation | symbol: Str {
   above            | ">"
 }
 
-pub data Bound { relation: Relation, number: Number }
+// `name` is the number as the file spells it.
+pub data Bound { relation: Relation, name: Text, number: Number }
 
 // The versions of one platform that meet all of the bounds.
 pub type Condition { pub readonly platform: Text, pub readonly bounds: List<Bound> }
@@ -32,6 +33,41 @@ pub fn Condition.new(platform: Str, bounds: [Bound]) -> Condition {
 
   if not have_a_version(bounds) { fail Impossible {} }
   Condition { platform, bounds }
+}
+
+// Leaves out the versions before `first`. The new bound replaces the lower bounds that it implies.
+pub fn Condition.starting_at(self, first: Version) -> Condition {
+  proved require meets(first.number, @bounds)
+  claim result.platform == @platform
+  claim every number: Number {
+    meets(number, result.bounds) == (meets(number, @bounds) and first.number <= number)
+  }
+
+  added = Bound { relation: :at_least, name: first.name, number: first.number }
+  kept = @bounds.filter(bound => bound.relation is not :above | :at_least)
+  Condition { platform: @platform, bounds: [added] + kept }
+}
+
+// Leaves out `next` and the versions after it. The new bound replaces the upper bounds that it
+// implies.
+pub fn Condition.ending_before(self, next: Version) -> Condition {
+  proved require meets(next.number, @bounds),
+    any number: Number { meets(number, @bounds) and number < next.number }
+  claim result.platform == @platform
+  claim every number: Number {
+    meets(number, result.bounds) == (meets(number, @bounds) and number < next.number)
+  }
+
+  added = Bound { relation: :below, name: next.name, number: next.number }
+  kept = @bounds.filter(bound => bound.relation is not :below | :at_most)
+  Condition { platform: @platform, bounds: kept + [added] }
+}
+
+// Returns the line that a release file would have for it.
+pub fn Condition.send_line(self) -> Text {
+  if @bounds.is_empty() { return "send to {@platform}" }
+  bounds = @bounds.map(bound => "{bound.relation.symbol} {bound.name}")
+  "send to {@platform} {bounds.join(" and ")}"
 }
 
 // No version could meet all of some bounds.
@@ -96,7 +132,7 @@ spec fn breaks(number: Number, bound: Bound) -> Bool {
   bound.relation is :below | :at_most | :exactly
 }
 
-fn Condition.holds_for(self, version: Version) -> Bool {
+pub fn Condition.holds_for(self, version: Version) -> Bool {
   @platform == version.platform and @bounds.all(bound => bound.holds_for(version.number))
 }
 
@@ -142,7 +178,7 @@ pub fn read_bounds(words: [Str]) -> List<Bound> {
 fn read_bound(words: [Str]) -> Bound {
   if words is [symbol, number]
       and Relation.all.first_where(r => r.symbol == symbol) is some(relation) {
-    return Bound { relation, number: read_number(number) }
+    return Bound { relation, name: number, number: read_number(number) }
   }
 
   fail Mistake {

@@ -46,6 +46,22 @@ test "any one condition is enough, but only for its own platform" {
 
 test "a link with no conditions goes to everyone" { expect is_sent_to(version("web", "1"), []) }
 
+test "a condition is written back as it was spelled" {
+  expect condition("ios", "").send_line() == "send to ios"
+  bounds = "<= 07 and > 3.00 and != 5.1 and = 4 and >= 1 and < 9.0"
+  expect condition("ios", bounds).send_line() == "send to ios {bounds}"
+}
+
+test "a narrowed condition loses the bounds on that side, and keeps the rest in order" {
+  whole = condition("ios", "< 9 and > 3.00 and != 5.1 and >= 2 and <= 7")
+  (first, next) = (version("ios", "5.0"), version("ios", "6.20"))
+  expect whole.starting_at(first).send_line() == "send to ios >= 5.0 and < 9 and != 5.1 and <= 7"
+  expect whole.ending_before(next).send_line()
+    == "send to ios > 3.00 and != 5.1 and >= 2 and < 6.20"
+  expect whole.starting_at(first).ending_before(next).send_line()
+    == "send to ios >= 5.0 and != 5.1 and < 6.20"
+}
+
 test "a mistaken version or bound is refused" {
   expect read_number(each("", "5.", "v5", "5-beta", "-1", "9223372036854775808")) fails Mistake {
     ..,
