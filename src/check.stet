@@ -151,7 +151,7 @@ fn is_left_out(version: Version, conditions: [Condition]) -> Bool {
 }
 
 // Returns each different outcome once, with its shortest link.
-fn outcomes(template: Template, app: App) -> List<Outcome> {
+pub fn outcomes(template: Template, app: App) -> List<Outcome> {
   claim every outcome in result { is_real(template, app, outcome) }
   claim are_complete(template, app, result)
   claim are_different(result) and result.size > 0

@@ -35,6 +35,8 @@ pub fn Condition.new(platform: Str, bounds: [Bound]) -> Condition {
   Condition { platform, bounds }
 }
 
+pub fn Condition.whole_platform(platform: Str) -> Condition { Condition { platform, bounds: [] } }
+
 // Leaves out the versions before `first`. The new bound replaces the lower bounds that it implies.
 pub fn Condition.starting_at(self, first: Version) -> Condition {
   proved require meets(first.number, @bounds)
