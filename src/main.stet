@@ -1,20 +1,25 @@
-// linkcheck [--all] FILE
+// linkcheck [--all | --plan] FILE
 //
 // Reads a release file and prints its report. This is the only module that uses ports.
 import cli
 import io
 import system
 import ./release_file { Refusal }
-import ./report { report }
+import ./report { Details, report }
 
 // Tests a release's links against every app version in use. Exits with 1 if any link can open the
 // wrong screen or none.
 data Options {
   file: cli.FileOrDash,  // the release file, or - for standard input
   all: Bool,  // also list the patterns that open the right screen, and who isn't sent a link
-}
+  plan: Bool,  // for each link that fails, say which address each version should get
+} where not (all and plan), "--plan can't be used with --all"
 
 Options is cli.Cli { file as "FILE" }
+
+fn Options.details(self) -> Details {
+  if @plan { :plan } else if @all { :all } else { :failures }
+}
 
 table Exit    | code: u8 {
   passed      | 0
@@ -50,7 +55,7 @@ fn main() -> u8 {
     return stop(:bad_input, refusal_text(options.file.text(), refusal))
   }
 
-  found = report(release, options.all)
+  found = report(release, options.details())
   io.with_stdout(print => print(found.text)) catch e {
     return stop(:output_lost, "the report is incomplete: {e}")
   }

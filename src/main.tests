@@ -244,13 +244,188 @@ test "a slip in or after a fallback is refused with any options" with scenarios 
   late_opens = "link story /story/\{id:int}\nopens Story\nfallback /\nopens Home"
   untyped = "link home /\nopens Home\nfallback /s/\{id}"
   with_tool(() => {
-    for arguments in ["-", "--all -"] {
+    for arguments in ["-", "--all -", "--plan -"] {
       for (link, line) in [(late_opens, 4), (untyped, 3)] {
         run = run_command(arguments, input: link + app)
         expect (run.exit_code, run.stdout) == (2, "")
         expect run.stderr.starts_with("linkcheck: -:{line}: ")
       }
     }
+  })
+}
+
+test "--plan gives each version the first address that works there" with scenarios {
+  stdout = """
+    FAIL story: 540 of 9,540 users exposed
+      line 1: https://c.example/story/\{id:int} (9,000 users)
+        send to ios >= 5.0
+      line 3: https://c.example/s/\{id:int} (500 users)
+        send to ios >= 4.2 and < 5.0
+      line 4: https://c.example/ (0 users)
+        don't send
+      nothing works on ios 3.0 (40 users)
+        no screen: https://c.example/story/1 matches no pattern
+        no screen: https://c.example/s/1 matches no pattern
+        no screen: https://c.example/ matches no pattern
+
+    Failing links: 1 of 1
+
+    """
+  with_tool(() => {
+    expect run_command("- --plan", input: story) == CommandResult { exit_code: 1, stdout }
+  })
+}
+
+test "--plan holds a link back where nothing works, and only plans links that fail" with scenarios {
+  input = """
+    link room /live/\{id:int}
+      opens Room
+    link home /
+      opens Home
+      fallback /nowhere
+    link later /later
+      opens Later
+      send to ios >= 9
+
+    app android
+      version 2 has 700 users
+      pattern /live/\{id:int} opens Room
+      pattern / opens Home
+
+    app ios
+      version 5 has 4,000 users
+      version 4.9 has 300 users
+      version 6.0 has 1 user
+      pattern /live/\{id:int} opens Room
+      pattern / opens Home
+
+    app ios
+      version 4.11 has 20 users
+      version 5.5 has 0 users
+      version 4.10 has 60 users
+      pattern /\{user}/* opens Album
+      pattern /live/\{id:int} opens Room
+      pattern / opens Home
+    """
+  stdout = """
+    FAIL room: 80 of 5,081 users exposed
+      line 1: /live/\{id:int} (5,001 users)
+        send to android
+        send to ios < 4.10
+        send to ios >= 5
+      nothing works on ios 4.11, 4.10 (80 users)
+        wrong screen: /live/1 opens Album
+          captured by line 26: /\{user}/*
+          stolen from line 27: /live/\{id:int}
+
+    ok home: sent to 5,081 users
+
+    unsent later: no version in use is sent this link
+
+    Failing links: 1 of 3
+
+    """
+  with_tool(() => {
+    expect run_command("- --plan", input: input) == CommandResult { exit_code: 1, stdout }
+  })
+}
+
+test "--plan narrows each `send` line, and keeps one that no version in use meets" with scenarios {
+  input = """
+    link invite /invite/\{code:int}
+      opens Invite
+      send to android >= 70
+      send to iOS > 3.00 and != 5.1 and <= 7
+      fallback /i/\{code:int}
+
+    app ios
+      version 3 has 10 users
+      version 5.1 has 20 users
+
+    app ios
+      version 4.0 has 100 users
+      version 6.2 has 200 users
+      pattern /i/* opens Invite
+
+    app ios
+      version 5.0 has 1,000 users
+      version 6 has 2,000 users
+      version 8 has 4,000 users
+      pattern /invite/* opens Invite
+
+    app android
+      version 9 has 50 users
+    """
+  stdout = """
+    FAIL invite: 300 of 3,300 users exposed
+      line 1: /invite/\{code:int} (3,000 users)
+        send to android >= 70
+        send to ios >= 5.0 and != 5.1 and < 6.2
+      line 5: /i/\{code:int} (300 users)
+        send to ios > 3.00 and != 5.1 and < 5.0
+        send to ios >= 6.2 and != 5.1 and <= 7
+
+    Failing links: 1 of 1
+
+    """
+  with_tool(() => {
+    expect run_command("- --plan", input: input) == CommandResult { exit_code: 1, stdout }
+  })
+}
+
+test "--plan passes over an address that only works for some of its links" with scenarios {
+  input = """
+    type old_id [0-9] 1..3
+    type handle [a-z] 3..8
+    link clip /clip/\{id:int}
+      opens Clip
+      opens Post
+      fallback /post/\{id:int}
+      fallback /u/\{author:handle}
+      fallback /u/\{author:handle} opens Feed or Profile
+
+    app android
+      version 1 has 1 user
+      pattern /post/\{id:old_id} opens Post
+      pattern /u/\{name} opens Profile
+
+    app android
+      version 2 has 30 users
+      pattern /post/\{id:int} opens Post
+      pattern /u/\{name} opens Profile
+
+    app ios
+      version 1 has 500 users
+      pattern /post/* opens Post
+    """
+  stdout = """
+    FAIL clip: 531 of 531 users exposed
+      line 3: /clip/\{id:int} (0 users)
+        don't send
+      line 6: /post/\{id:int} (530 users)
+        send to android >= 2
+        send to ios
+      line 7: /u/\{author:handle} (0 users)
+        don't send
+      line 8: /u/\{author:handle} (1 user)
+        send to android < 2
+
+    Failing links: 1 of 1
+
+    """
+  with_tool(() => {
+    expect run_command("- --plan", input: input) == CommandResult { exit_code: 1, stdout }
+  })
+}
+
+test "--plan on a clean release exits with 0, but can't be used with --all" with scenarios {
+  input = "link home /\nopens Home\napp ios\nversion 1 has 10 users\npattern /** opens Home"
+  with_tool(() => {
+    expect run_command("- --plan", input: input)
+      == CommandResult { stdout: "ok home: sent to 10 users\n\nFailing links: 0 of 1\n" }
+    both = run_command("- --plan --all", input: input)
+    expect (both.exit_code, both.stdout) == (2, "")
+    expect both.stderr.contains("--plan can't be used with --all")
   })
 }
 

@@ -14,6 +14,8 @@ pub data Link {
   fallbacks: List<Template> = [],  // best first
 }
 
+pub fn Link.addresses(self) -> List<Template> { [@template] + @fallbacks }
+
 pub type Template {
   pub address: Text,
   pub line: Int,

@@ -1,19 +1,24 @@
 // Checks every link of a release, and puts the verdicts into words.
 import printf
 import ./check { Outcome, Verdict }
+import ./plan { plan_link }
 import ./release { App, Link, Release }
 import ./rules
 import ./versions { Version }
 
 pub data Report { text: Text, failed_links: Size }
 
+// What goes under a link's headline.
+pub type Details =
+  | failures
+  | all   // also the patterns that open a right screen, and the versions that aren't sent the link
+  | plan  // in place of a link's failures, which address each version should get
+
 spec fn exposes_someone(link: Link, apps: [App]) -> Bool {
   apps.sum(app => rules.exposed_users(link, app)) > 0
 }
 
-// With `shows_all`, it also lists the patterns that capture a link and open a right screen, and the
-// versions that aren't sent it.
-pub fn report(release: Release, shows_all: Bool) -> Report {
+pub fn report(release: Release, details: Details) -> Report {
   proved require rules.lists_versions_once(release.apps)  // or users would count twice
   claim result.failed_links == release.links.count(link => exposes_someone(link, release.apps))
 
@@ -21,7 +26,13 @@ pub fn report(release: Release, shows_all: Bool) -> Report {
   for link in release.links {
     verdict = check.check_link(link, release.apps)
     if verdict.exposed_users > 0 { failed_links += 1 }
-    lines.append(link_lines(link, verdict, release.apps, shows_all))
+    lines.push(headline(link, verdict))
+    lines.append(match details {
+      :failures | :all => verdict_lines(link, verdict, release.apps, details is :all)
+      :plan => plan_lines(link, verdict, release.apps)
+    })
+
+    lines.push("")
   }
 
   lines.push("Failing links: {failed_links.with_commas()} of {release.links.size.with_commas()}")
@@ -31,8 +42,8 @@ pub fn report(release: Release, shows_all: Bool) -> Report {
   Report { text, failed_links }
 }
 
-fn link_lines(link: Link, verdict: Verdict, apps: [App], shows_all: Bool) -> List<Text> {
-  var lines: List<Text> = [headline(link, verdict)]
+fn verdict_lines(link: Link, verdict: Verdict, apps: [App], shows_all: Bool) -> List<Text> {
+  var lines = List<Text>()
   if shows_all or verdict.exposed_users > 0 {
     template = link.template
     lines.push(
@@ -53,7 +64,26 @@ fn link_lines(link: Link, verdict: Verdict, apps: [App], shows_all: Bool) -> Lis
     }
   }
 
-  lines.push("")
+  lines
+}
+
+fn plan_lines(link: Link, verdict: Verdict, apps: [App]) -> List<Text> {
+  if verdict.exposed_users == 0 { return [] }
+  planned = plan_link(link, apps, verdict)
+  var lines = List<Text>()
+  for index, template in link.addresses() {
+    share = planned.shares[index]
+    lines.push("  line {template.line}: {template.address} ({share.users.with_noun("user")})")
+    if share.conditions.is_empty() { lines.push("    don't send") }
+    for condition in share.conditions { lines.push("    {condition.send_line()}") }
+  }
+
+  for index, choice in planned.choices {
+    :nothing(failures) = choice else continue
+    lines.push("  nothing works on {versions_text(apps[index], verdict.apps[index].recipients)}")
+    for outcome in failures { lines.append(outcome_lines(outcome, apps[index])) }
+  }
+
   lines
 }
 

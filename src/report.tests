@@ -242,9 +242,8 @@ test "a report agrees with trying every link on every version" (drawn: World) {
   var world = copy drawn
   world.mend_sends()
   release = release_file.read(world.file())
-  for shows_all in [false, true] {
-    expect report(release, shows_all) == world.expected_report(shows_all)
-  }
+  expect report(release, :failures) == world.expected_report(false)
+  expect report(release, :all) == world.expected_report(true)
 }
 
 // Few generated worlds have a link that's stolen, so this tries each pair of routes after a thief.
@@ -259,5 +258,5 @@ test "a theft names the first later pattern that's right" {
   ]
   build = Build { platform: :ios, users: [1, 2], routes }
   world = World { first: :short, second: none, query: none, sends: [none; 2], builds: [build; 3] }
-  expect report(release_file.read(world.file()), true) == world.expected_report(true)
+  expect report(release_file.read(world.file()), :all) == world.expected_report(true)
 }
