@@ -1,6 +1,7 @@
 // Goes from a generated release file to its report, and compares that with a model. The model
 // lists every link of the template, tries each on each version, a segment at a time, and writes out
 // the whole report that should follow.
+import tasks
 import ./release_file
 
 const declarations = "type pick one of a 1\ntype short [ab1] 1..2 except b\n"
@@ -259,4 +260,41 @@ test "a theft names the first later pattern that's right" {
   build = Build { platform: :ios, users: [1, 2], routes }
   world = World { first: :short, second: none, query: none, sends: [none; 2], builds: [build; 3] }
   expect report(release_file.read(world.file()), :all) == world.expected_report(true)
+}
+
+test "a fallback is only searched when a plan needs it" {
+  // With ten filters, and a pattern for each of their values, a search would take hours.
+  filters = List.filled_by(10, n => "f{n}")
+  feed = "/feed?" + filters.map(name => "{name}=\{{name}:value}").join("&")
+  patterns = filters
+    .flat_map(name => {
+      "abcdef".chars.map(value => "pattern /feed?{name}={value} opens A")
+    })
+    .join("\n")
+
+  release = release_file.read("""
+    type value one of a b c d e f
+    link a /a
+      opens A
+      send to ios
+      fallback /b
+      fallback {feed}
+    link b /b
+      opens A
+      send to ios
+      fallback {feed}
+    link c /c
+      opens A
+      send to web
+      fallback {feed}
+    app ios
+      version 1 has 1 user
+      pattern /b opens A
+      {patterns}
+    app web
+      version 1 has 1 user
+    """)
+  limits = tasks.Limits { cpu: :total(5s), memory: 1 << 28 }
+  details = each(Details.failures, :all, :plan)
+  expect tasks.isolated(limits: limits, () => report(release, details)).failed_links == 2
 }

@@ -1,6 +1,7 @@
 #!/usr/bin/env python3
 """Runs a large release through the built program: 200 templates, and 400 versions that each have
-their own list of about 200 patterns. The counts that it has to print follow from how it's made."""
+their own list of about 200 patterns. The counts that it has to print follow from how it's made.
+Each link has a fallback, which only `--plan` searches."""
 import os
 import random
 import re
@@ -16,13 +17,14 @@ lines = ["type handle [a-zA-Z0-9_] 1..30"]
 exposed = {}
 
 for name, address in addresses.items():
-    lines += [f"link {name} {address}", f"opens {name}"]
+    lines += [f"link {name} {address}", f"opens {name}", f"fallback {HOST}/{{id:int}} opens Profile"]
     exposed[name] = 0
 
 # These are the costly ones, since a handle can begin like any section's name.
 profiles = [f"profile{n}" for n in range(5)]
 for name in profiles:
     lines += [f"link {name} {HOST}/{{user:handle}}?from={name}", "opens Profile"]
+    lines.append(f"fallback {HOST}/{{id:int}}")
     exposed[name] = 0
 
 for number in range(400):
@@ -42,9 +44,15 @@ for number in range(400):
 with open("large.links", "w") as file:
     file.write("\n".join(lines))
 
-started = time.monotonic()
-run = subprocess.run([os.environ["PROGRAM"], "large.links"], capture_output=True, text=True)
-print(f"checked in {time.monotonic() - started:.1f} s")
-assert run.returncode == 1, run.stderr
-printed = re.findall(r"^FAIL (\S+): ([\d,]+) of", run.stdout, re.MULTILINE)
-assert printed == [(name, f"{count:,}") for name, count in exposed.items() if count > 0]
+failing = [(name, f"{count:,}") for name, count in exposed.items() if count > 0]
+for options in [[], ["--plan"]]:
+    started = time.monotonic()
+    command = [os.environ["PROGRAM"], "large.links", *options]
+    run = subprocess.run(command, capture_output=True, text=True)
+    print(f"checked with {options} in {time.monotonic() - started:.1f} s")
+    assert run.returncode == 1, run.stderr
+    assert re.findall(r"^FAIL (\S+): ([\d,]+) of", run.stdout, re.MULTILINE) == failing
+
+# The fallback works everywhere, so the plan gives it to just those who are exposed.
+planned = re.findall(r"example/{id:int} \(([\d,]+) users\)", run.stdout)
+assert planned == [count for _, count in failing] and "nothing works" not in run.stdout
