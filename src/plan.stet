@@ -1,8 +1,9 @@
 // Works out which of a link's addresses each version should get.
-import ./check { AppVerdict, Outcome, Verdict }
-import ./narrowing { Assignment }
-import ./release { App, Link }
-import ./versions { Condition }
+import ./check { AppVerdict, Outcome, Verdict, is_real, is_right }
+import ./narrowing { Assignment, PlannedLine, are_consistent, is_served, is_sound }
+import ./release { App, Link, Template }
+import ./rules { can_fail, lists_versions_once, reached_users }
+import ./versions { Condition, Version, admits, is_excluded }
 
 // `shares` has an item for each of the link's addresses, and `choices` for each app, in order.
 pub data Plan { shares: List<Share>, choices: List<Choice> }
@@ -17,25 +18,147 @@ fn Choice.index(self) -> Size? {
   if self is :address(index) { index } else { none }
 }
 
+spec fn template_at(link: Link, address: Size) -> Template {
+  if 0 < address <= link.fallbacks.size { link.fallbacks[address - 1] } else { link.template }
+}
+
+spec fn fail_before(link: Link, app: App, address: Int) -> Bool {
+  every earlier in 0..address { can_fail(template_at(link, earlier), app) }
+}
+
+// Each is a failure that really happens to a link of one of the addresses.
+spec fn are_failures(link: Link, app: App, outcomes: [Outcome]) -> Bool {
+  every outcome in outcomes {
+    outcome.is_failure() and any address in 0..=link.fallbacks.size {
+      is_real(template_at(link, address), app, outcome)
+    }
+  }
+}
+
+spec fn is_first_that_works(link: Link, app: App, choice: Choice) -> Bool {
+  match choice {
+    :address(address) => address <= link.fallbacks.size
+      and fail_before(link, app, address)
+      and not can_fail(template_at(link, address), app)
+    :nothing(failures) =>
+      fail_before(link, app, link.fallbacks.size + 1) and are_failures(link, app, failures)
+  }
+}
+
+spec fn gets(version: Version, share: Share) -> Bool {
+  any condition in share.conditions { admits(condition, version) }
+}
+
 // `verdict` is the link's, so its own template needn't be searched again.
 pub fn plan_link(link: Link, apps: [App], verdict: Verdict) -> Plan {
+  proved require lists_versions_once(apps),
+    verdict.apps.size == apps.size,
+    every index, app in apps { is_right(link, app, verdict.apps[index]) }
+  claim result.shares.size == link.fallbacks.size + 1 and result.choices.size == apps.size
+  claim every index, app in apps {
+    if verdict.apps[index].recipients.is_empty() {
+      result.choices[index] is :address(_)
+    } else {
+      is_first_that_works(link, app, result.choices[index])
+    }
+  }
+
+  // A version that was sent the link meets the lines of the address that's chosen, and no other's.
+  claim every index, app in apps {
+    every version in app.versions {
+      version.users == 0
+        or is_excluded(version, link.conditions)
+        or every address, share in result.shares {
+          gets(version, share) == (result.choices[index].index() == address)
+        }
+    }
+  }
+
+  // Each version's users count once, however many lines it meets.
+  claim every address, share in result.shares {
+    share.users
+      == range_list(0, apps.size).sum(index => if result.choices[index].index() == address {
+        reached_users(link, apps[index])
+      } else {
+        0
+      })
+  }
+
+  // No version in use is given an address that can fail there.
+  claim every address, share in result.shares {
+    every app in apps {
+      every version in app.versions {
+        if version.users > 0 and gets(version, share) {
+          not can_fail(template_at(link, address), app)
+        }
+      }
+    }
+  }
+
+  // Nor is any version that was excluded, listed or not, given an address at all.
+  claim every version: Version {
+    every share in result.shares {
+      not (is_excluded(version, link.conditions) and gets(version, share))
+    }
+  }
+
   choices = List.filled_by(apps.size, index => choose(link, apps[index], verdict.apps[index]))
   assignments = assign(verdict.apps, choices)
-  lines = own_conditions(link, apps).flat_map(own => narrowing.narrow(own, assignments))
+  prove every index, app in apps {
+    reached_users(link, app) == verdict.apps[index].recipients.sum(version => version.users)
+  }
+
+  lines = planned_lines(link, apps, assignments)
   shares = List.filled_by(link.fallbacks.size + 1, address => Share {
-    users: assignments.sum(given => if given.address == address { given.version.users } else { 0 }),
-    conditions: lines.filter(line => line.address == address).map(line => line.condition),
+    users: users_who_get(address, verdict.apps, choices),
+    conditions: conditions_for(address, lines),
   })
+
+  prove every address, share in shares { share.conditions == conditions_for(address, lines) }
+  prove every version: Version {
+    every address, share in shares {
+      gets(version, share)
+        == any line in lines { line.address == address and admits(line.condition, version) }
+    }
+  }
+
+  prove every index, app in apps {
+    every version in app.versions {
+      version.users == 0
+        or is_excluded(version, link.conditions)
+        or (verdict.apps[index].recipients.has(version) and version.platform == app.platform)
+    }
+  }
 
   Plan { shares, choices }
 }
 
 // An app that isn't sent the link has no failure, so no fallback is searched for it.
 fn choose(link: Link, app: App, verdict: AppVerdict) -> Choice {
+  proved require is_right(link, app, verdict)
+  claim if verdict.recipients.is_empty() {
+    result is :address(_)
+  } else {
+    is_first_that_works(link, app, result)
+  }
+
   if not verdict.has_failure() { return :address(0) }
   var failures = verdict.outcomes.filter(outcome => outcome.is_failure())
+  prove every outcome in failures {
+    outcome.is_failure() and is_real(template_at(link, 0), app, outcome)
+  }
+
   for index, fallback in link.fallbacks {
+    invariant fail_before(link, app, index + 1)
+    invariant are_failures(link, app, failures)
+
     found = check.outcomes(fallback, app).filter(outcome => outcome.is_failure())
+    prove identical(template_at(link, index + 1), fallback)
+    prove every outcome in found {
+      outcome.is_failure() and is_real(template_at(link, index + 1), app, outcome)
+    }
+
+    prove are_failures(link, app, found)
     if found.is_empty() { return :address(index + 1) }
     failures.append(found)
   }
@@ -44,6 +167,21 @@ fn choose(link: Link, app: App, verdict: AppVerdict) -> Choice {
 }
 
 fn assign(verdicts: [AppVerdict], choices: [Choice]) -> List<Assignment> {
+  proved require choices.size == verdicts.size
+  claim every given in result {
+    any index, verdict in verdicts {
+      verdict.recipients.has(given.version) and given.address == choices[index].index()
+    }
+  }
+
+  claim every index, verdict in verdicts {
+    every version in verdict.recipients {
+      any given in result {
+        given.version == version and given.address == choices[index].index()
+      }
+    }
+  }
+
   var assignments = List<Assignment>()
   for index, verdict in verdicts {
     address = choices[index].index()
@@ -53,8 +191,79 @@ fn assign(verdicts: [AppVerdict], choices: [Choice]) -> List<Assignment> {
   assignments
 }
 
+fn planned_lines(link: Link, apps: [App], assignments: [Assignment]) -> List<PlannedLine> {
+  proved require are_consistent(assignments),
+    every given in assignments {
+      not is_excluded(given.version, link.conditions)
+        and any app in apps { app.platform == given.version.platform }
+    }
+
+  claim every line in result { is_sound(line, assignments) }
+  claim every given in assignments { is_served(given, result) }
+  claim every version: Version {
+    every line in result {
+      not (is_excluded(version, link.conditions) and admits(line.condition, version))
+    }
+  }
+
+  owns = own_conditions(link, apps)
+  prove every given in assignments {
+    any own in owns { admits(own, given.version) }
+  }
+
+  var lines = List<PlannedLine>()
+  for done, own in owns {
+    invariant every line in lines { is_sound(line, assignments) }
+    invariant every line in lines {
+      any other in owns { narrowing.is_within(line.condition, other) }
+    }
+
+    invariant every given in assignments {
+      every earlier in owns[..done] {
+        not admits(earlier, given.version) or is_served(given, lines)
+      }
+    }
+
+    lines.append(narrowing.narrow(own, assignments))
+  }
+
+  lines
+}
+
+fn conditions_for(address: Size, lines: [PlannedLine]) -> List<Condition> {
+  claim every version: Version {
+    (any condition in result { admits(condition, version) })
+      == any line in lines { line.address == address and admits(line.condition, version) }
+  }
+
+  lines.filter(line => line.address == address).map(line => line.condition)
+}
+
+fn users_who_get(address: Size, verdicts: [AppVerdict], choices: [Choice]) -> Int {
+  proved require choices.size == verdicts.size
+  claim result == range_list(0, verdicts.size).sum(index => if choices[index].index() == address {
+    verdicts[index].recipients.sum(version => version.users)
+  } else {
+    0
+  })
+
+  var users = 0
+  for index, verdict in verdicts {
+    if choices[index].index() == address { users += verdict.users() }
+  }
+
+  users
+}
+
 // A link with no `send` line counts as having a bare one for each platform.
 fn own_conditions(link: Link, apps: [App]) -> List<Condition> {
+  claim if link.conditions.size > 0 { result == link.conditions }
+  claim if link.conditions.is_empty() {
+    every app in apps {
+      any own in result { own.platform == app.platform and own.bounds.is_empty() }
+    }
+  }
+
   if not link.conditions.is_empty() { return link.conditions }
   var conditions = List<Condition>()
   for app in apps {

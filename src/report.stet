@@ -68,6 +68,10 @@ fn verdict_lines(link: Link, verdict: Verdict, apps: [App], shows_all: Bool) -> 
 }
 
 fn plan_lines(link: Link, verdict: Verdict, apps: [App]) -> List<Text> {
+  proved require rules.lists_versions_once(apps),
+    verdict.apps.size == apps.size,
+    every index, app in apps { check.is_right(link, app, verdict.apps[index]) }
+
   if verdict.exposed_users == 0 { return [] }
   planned = plan_link(link, apps, verdict)
   var lines = List<Text>()

@@ -128,6 +128,10 @@ pub spec fn is_excluded(version: Version, conditions: [Condition]) -> Bool {
   }
 }
 
+pub spec fn admits(condition: Condition, version: Version) -> Bool {
+  condition.platform == version.platform and meets(version.number, condition.bounds)
+}
+
 spec fn breaks(number: Number, bound: Bound) -> Bool {
   if number == bound.number { return bound.relation is :below | :other_than | :above }
   if number < bound.number { return bound.relation is :exactly | :at_least | :above }
@@ -135,6 +139,8 @@ spec fn breaks(number: Number, bound: Bound) -> Bool {
 }
 
 pub fn Condition.holds_for(self, version: Version) -> Bool {
+  claim result == admits(self, version)
+
   @platform == version.platform and @bounds.all(bound => bound.holds_for(version.number))
 }
 
