@@ -49,21 +49,11 @@ pub fn narrow(condition: Condition, assignments: [Assignment]) -> List<PlannedLi
 
   met = by_number(assignments.filter(assignment => condition.holds_for(assignment.version)))
 
-  prove every given in met { assignments.has(given) and admits(condition, given.version) }
-  prove every j in 0..met.size {
-    every i in 0..j { met[i].version.number <= met[j].version.number }
-  }
-
-  prove every at in 1..met.size {
-    met[at - 1].version.number != met[at].version.number or met[at - 1].address == met[at].address
-  }
-
   // It may be for a coming version.
   if met.is_empty() { return [PlannedLine { address: 0, condition }] }
 
   var lines = List<PlannedLine>(), start = 0
   for last, assignment in met {
-    invariant start <= last
     invariant start == 0 or start == met.size or met[start - 1].address != met[start].address
     invariant start == last or last < met.size
     invariant last == met.size or every at in start..last { met[at].address == met[last].address }

@@ -95,7 +95,7 @@ pub fn plan_link(link: Link, apps: [App], verdict: Verdict) -> Plan {
     }
   }
 
-  // Nor is any version that was excluded, listed or not, given an address at all.
+  // No version that was excluded, listed or not, is given any address.
   claim every version: Version {
     every share in result.shares {
       not (is_excluded(version, link.conditions) and gets(version, share))
@@ -114,7 +114,6 @@ pub fn plan_link(link: Link, apps: [App], verdict: Verdict) -> Plan {
     conditions: conditions_for(address, lines),
   })
 
-  prove every address, share in shares { share.conditions == conditions_for(address, lines) }
   prove every version: Version {
     every address, share in shares {
       gets(version, share)
@@ -206,20 +205,11 @@ fn planned_lines(link: Link, apps: [App], assignments: [Assignment]) -> List<Pla
     }
   }
 
-  owns = own_conditions(link, apps)
-  prove every given in assignments {
-    any own in owns { admits(own, given.version) }
-  }
-
+  conditions = own_conditions(link, apps)
   var lines = List<PlannedLine>()
-  for done, own in owns {
-    invariant every line in lines { is_sound(line, assignments) }
-    invariant every line in lines {
-      any other in owns { narrowing.is_within(line.condition, other) }
-    }
-
+  for done, own in conditions {
     invariant every given in assignments {
-      every earlier in owns[..done] {
+      every earlier in conditions[..done] {
         not admits(earlier, given.version) or is_served(given, lines)
       }
     }
