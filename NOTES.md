@@ -1,7 +1,7 @@
 # Notes
 
 ## Open questions about the spec
-- Should a plan keep a version that isn't in use to one address? Each `send` line is narrowed by itself, as the ticket says, so two that overlap can give it two. With `send to ios` and `send to ios >= 9`, where only 5 is in use and it needs the fallback, a coming 9 meets the fallback's `ios` and the link's own `ios >= 9`. A version in use never gets two.
+- What should an example show when a sample would make it untrue? The ticket says that examples show samples, but `/post/48213` isn't a link that fails on an app that only rejects ids of ten digits. Rule 1 outranks the ticket, so there that blank is filled as if it had no sample, and the link's other blanks still show theirs. The report doesn't mark such a blank.
 
 ## Rules that must always hold
 1. Every example is a link that the template can produce, and it really fails as reported when the first matching pattern wins.
@@ -15,6 +15,7 @@
 9. In a plan, each version in use that was sent the link meets the lines of exactly one address, the first that works there, or else meets none and is listed under `nothing works`.
 10. No version number that my own lines exclude, listed or not, meets a planned line.
 11. Without `--plan`, valid fallbacks aren't searched, and change no verdict or count. With it, the headlines, the last line and the exit code are the same as without.
+12. Valid samples change no verdict, count, planned `send` line or exit code. A file with no `sample` line has a shortest link for every example.
 
 ## Other rules that a user would notice
 - All of a version's users count as exposed as soon as one link of the template fails there, however rare that link is.
@@ -24,9 +25,13 @@
 - With `--all`, a link's part of the report ends with a `not sent to` line for each `app` block that has versions in use that aren't sent it. Blocks and versions are in the file's order. These lines change no count and no exit code.
 - A version with 0 users isn't in use, so it's neither checked nor listed.
 - A link that no version in use is sent is reported as `unsent`, and doesn't fail the release.
-- An app gets one example for each pairing of the pattern that wins and the first pattern that would have been right. It's a shortest such link.
+- An app gets one example for each pairing of the pattern that wins and the first pattern that would have been right. Samples change only the example's link, and not which examples there are or their order.
+- From left to right, a blank shows its type's sample if some link with the example's pairing has that sample and those already shown. So if either of two samples can be shown, but not both, the first is.
+- The other blanks are filled to make the shortest link with that pairing and those samples. So one can get a different value than it would with no samples, if the pairing then needs that or allows a shorter one.
+- A sample goes by its type's name, so another type with the same definition doesn't get it.
 - If a link repeats a query parameter, any one of its values can satisfy a pattern.
 - A plan has a line for each run of each of my `send` lines, even if two come out the same. An address's users still count once.
+- A version that isn't in use may get an address from each of two overlapping `send` lines. A version in use never gets two.
 - A fallback is only searched on an `app` block that's sent the link, and where every address before it fails.
 - A fallback may repeat an earlier address, with the same screens or others.
 - A platform's name is read in lower case, and a plan prints it that way. Names of links, screens and types keep their case.
