@@ -73,6 +73,35 @@ fn has_value(shape: [Piece]) -> Bool {
   escape.escaping_link(matcher, Matcher {}, [], _ => {}) is not none
 }
 
+// A value for example links to show in a type's blanks. `shape` is that type's.
+pub type Sample { pub readonly shape: Shape, pub readonly value: Text, pub line: Int }
+  claim fits(@shape, @value.bytes)
+
+// Each is under its type's name.
+pub type Samples = Map<Text, Sample>
+
+pub fn Types.sample(self, name: Str, value: Str, line: Int) -> Sample {
+  claim succeeds == (@shapes.get(name) is some(shape) and fits(shape, value.bytes))
+  claim if succeeds { result.value == value }
+
+  shape = @shape_of(name)
+  if not holds(shape, value) {
+    fail Mistake { message: "the type `{name}` can't hold `{value}`" }
+  }
+
+  Sample { shape, value, line }
+}
+
+fn holds(shape: [Piece], value: [u8]) -> Bool {
+  claim result == fits(shape, value)
+
+  var matcher = compile.empty_matcher()
+  _ = compile.add_shape(edit matcher, shape)
+  var position = matcher.starts
+  for byte in value { position = matcher.step(position, byte) }
+  not matcher.goals_at(position).is_empty()
+}
+
 pub fn check_name(name: Str) {
   if name.is_empty() or not name.bytes.all(c => name_chars.has(c)) {
     fail Mistake { message: "expected a name of letters, digits, _ and -, but found `{name}`" }

@@ -429,6 +429,23 @@ test "--plan on a clean release exits with 0, but can't be used with --all" with
   })
 }
 
+test "a slip in or after a sample is refused" with scenarios {
+  handle = "type handle [a-z0-9_] 3..15"
+  profile = "\n\nlink profile https://c.example/\{user:handle}\n  opens Profile"
+  post = "link post https://c.example/post/\{id:int}\n  opens Post"
+  (start, line) = each(
+    ("{handle} except settings\nsample handle settings{profile}", 2),
+    ("{handle}\nsample handle maria_k\nsample handle maria_k{profile}", 3),
+    ("sample int 48213\nsample handle maria_k\n{handle}{profile}", 2),
+    ("{post}\nsample int 48213\n  send to ios", 4),
+  )
+  with_tool(() => {
+    refused = run_command("-", input: "{start}\n\n{one_app}")
+    expect (refused.exit_code, refused.stdout) == (2, "")
+    expect refused.stderr.starts_with("linkcheck: -:{line}: ")
+  })
+}
+
 test "a reader that goes away ends the tool with 141" with scenarios {
   with_tool(() => {
     process = start_command("chirp")

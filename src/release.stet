@@ -1,10 +1,11 @@
 // What a release file describes. Each `line` is a line number in that file.
+import ./blanks { Samples }
 import ./compile
 import ./matcher { Goal, Matcher }
 import ./shapes { Shape, fits }
 import ./versions { Condition, Version }
 
-pub data Release { links: List<Link> = [], apps: List<App> = [] }
+pub data Release { links: List<Link> = [], apps: List<App> = [], samples: Samples = Map() }
 
 // A `link` line, and the lines under it.
 pub data Link {

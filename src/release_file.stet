@@ -12,6 +12,7 @@ pub data Refusal { line: Int?, message: Text }
 // What each kind of line looks like.
 table Keyword | form: Str {
   type        | "type NAME DEFINITION"
+  sample      | "sample TYPE VALUE"
   link        | "link NAME TEMPLATE"
   opens       | "opens SCREEN [or SCREEN]..."
   send        | "send to PLATFORM [BOUNDS]"
@@ -74,6 +75,7 @@ fn Reader.read_words(edit self, words: [Str]) {
       @types.declare(name, words[2..])
       @block = none
     }
+    ["sample", type_name, value] => @add_sample(type_name, value)
     ["link", name, template] => @start_link(name, template)
     ["opens", _, ..] => @add_screens(words[1..])
     ["send", "to", platform, ..] => @add_condition(platform.lower_ascii(), words[3..])
@@ -92,6 +94,15 @@ fn malformed(keyword: Keyword) -> Mistake { Mistake { message: "expected `{keywo
 fn unknown_keyword(word: Str) -> Mistake {
   known = Keyword.all.map(keyword => keyword.name).join(", ")
   Mistake { message: "a line can't start with `{word}`, but only with one of {known}" }
+}
+
+fn Reader.add_sample(edit self, type_name: Str, value: Str) {
+  if @release.samples.get(type_name) is some(first) {
+    fail Mistake { message: "line {first.line} already has a sample for `{type_name}`" }
+  }
+
+  @release.samples[type_name] = @types.sample(type_name, value, @line)
+  @block = none
 }
 
 fn Reader.start_link(edit self, name: Str, template: Str) {

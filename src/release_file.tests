@@ -94,6 +94,7 @@ test "a mistake is refused with its own line number, wherever it is" {
       "type x [a] 1 except a",
       "type x one of a, b",
       "type x one of a b except b",
+      "sample int x",
       "link a /*",
       "send to ios 5",
       "fallback /*",
@@ -149,6 +150,44 @@ test "a link's own lines can't follow its fallback" {
   expect refusal_of_more(start + "send to ios")
     == "21: the link's `send` lines belong above its fallback on line 19"
   expect refusal_of_more(start + "link b /b\nopens B\nsend to ios") == "accepted"
+}
+
+test "a sample is kept as it's spelled, and needn't be used" {
+  release = read("sample int 007  # a post\n{sample}\nsample tab likes\nsample text a%2Fb")
+  expect release.samples.map((name, given) => "{given.line} {name} {given.value}")
+    == ["1 int 007", "18 tab likes", "19 text a%2Fb"]
+}
+
+test "a mistaken sample is refused" {
+  expect refusal_of_more("sample " + each("", "int", "int #1", "int 1 2"))
+    == "17: expected `sample TYPE VALUE`"
+  expect refusal_of_more("sample id 1\ntype id [0-9]").starts_with("17: there's no type `id`")
+  expect refusal_of_more("sample Int 1").starts_with("17: there's no type `Int`")
+  expect refusal_of_more("sample int 1\n\nsample int {each(1, 2)}")
+    == "19: line 17 already has a sample for `int`"
+}
+
+test "a sample has to be a value of its type" {
+  (name, value) = each(
+    ("int", "48,213"),
+    ("slug", "Trip"),
+    ("uuid", "3f2b8c1e-77aa-4d10-9c55"),
+    ("text", "100%"),
+    ("text", "café"),
+    ("tab", "post"),
+    ("handle", "ab"),
+    ("handle", "abcdef"),
+    ("handle", "help"),
+  )
+  expect refusal_of_more("type handle [a-z] 3..5 except help\nsample {name} {value}")
+    == "18: the type `{name}` can't hold `{value}`"
+}
+
+test "a sample ends the block above it" {
+  expect refusal_of_more("sample int 1\n" + each("pattern /a opens A", "version 2 has 1 user"))
+    == "18: this line belongs under an `app` line"
+  expect refusal_of_more("link a /a\nsample int 1\n" + each("opens A", "send to ios", "fallback /"))
+    == "19: this line belongs under a `link` line"
 }
 
 test "a version or a link can only be listed once" {
