@@ -2,7 +2,7 @@
 import scan
 import ./blanks { Types }
 import ./mistake { Mistake }
-import ./shapes { Piece, Run, Shape, hex_digits }
+import ./shapes { Piece, Run, Shape, Span, hex_digits, joined }
 
 const link_chars =
   ascii_set_where(c => c.is_letter() or c.is_digit() or "-._~:/?#[]@!$&'()*+,;=%".bytes.has(c))
@@ -16,8 +16,8 @@ const value_chars = query_chars.without("&")
 // What is being read, which decides what a wildcard may stand for.
 type Part = template | pattern_path | pattern_value
 
-// Returns the shape of the links that a template can produce.
-pub fn read_template(text: Str, types: Types) -> Shape { read_part(text, :template, types) }
+// The spans join into the shape of the links that the template can produce.
+pub fn read_template(text: Str, types: Types) -> List<Span> { read_part(text, :template, types) }
 
 // Returns the shapes that a link has to fit, all of them, for a pattern to match it. There's one
 // for each query parameter that the pattern asks for, since those may come in any order.
@@ -27,7 +27,7 @@ pub fn read_pattern(text: Str, types: Types) -> List<Shape> {
   }
 
   (before_query, after_mark) = text.cut('?')
-  path = read_part(before_query, :pattern_path, types)
+  path = joined(read_part(before_query, :pattern_path, types))
   query = after_mark else return [path + [rest_after("?#")]]
 
   other_parameters: Piece = :optional([any_run(query_chars), :literal("&")])
@@ -39,7 +39,7 @@ pub fn read_pattern(text: Str, types: Types) -> List<Shape> {
 fn read_parameter(text: Str, types: Types) -> Shape {
   (name, value) = text.cut('=')
   if value is some(written) and not name.is_empty() and name.bytes.all(c => literal_chars.has(c)) {
-    return [read_literal("{name}=")] + read_part(written, :pattern_value, types)
+    return [read_literal("{name}=")] + joined(read_part(written, :pattern_value, types))
   }
 
   fail Mistake { message: "expected a query parameter such as id=\{id}, but found `{text}`" }
@@ -52,8 +52,8 @@ fn rest_after(separators: [Ascii]) -> Piece {
 
 fn any_run(chars: AsciiSet) -> Piece { :run(Run { chars, min: 0 }) }
 
-fn read_part(text: Str, part: Part, types: Types) -> Shape {
-  var scanner = scan.new(text), shape = List<Piece>(), names = Set<Text>()
+fn read_part(text: Str, part: Part, types: Types) -> List<Span> {
+  var scanner = scan.new(text), spans = List<Span>(), names = Set<Text>()
   while scanner.peek() is some(next) {
     if scanner.eat("\{") {
       blank = scanner.eat_until('}')
@@ -66,27 +66,27 @@ fn read_part(text: Str, part: Part, types: Types) -> Shape {
 
       // Blanks are filled independently, so an example could give one name two values.
       if not names.add(name) { fail Mistake { message: "two blanks are named `{name}`" } }
-      shape.extend(blank_shape(name, type_name, part, types))
+      spans.push(Span { shape: blank_shape(name, type_name, part, types), type_name })
     } else if scanner.eat("**") {
       if part is not :pattern_path {
         fail Mistake { message: "only a pattern's path can have **" }
       }
 
-      shape.push(any_run(path_chars))
+      spans.push(Span { shape: [any_run(path_chars)] })
     } else if scanner.eat("*") {
       chars = wildcard_chars(part) else fail Mistake { message: "only a pattern can have *" }
-      shape.push(any_run(chars))
+      spans.push(Span { shape: [any_run(chars)] })
     } else {
       literal = scanner.eat_while(literal_chars)
       if literal.is_empty() {
         fail Mistake { message: "a link can't have `{next}` unless it's percent-encoded" }
       }
 
-      shape.push(read_literal(literal))
+      spans.push(Span { shape: [read_literal(literal)] })
     }
   }
 
-  shape
+  spans
 }
 
 fn blank_shape(name: Str, type_name: Str?, part: Part, types: Types) -> Shape {

@@ -1,7 +1,7 @@
 import ./model
 
 fn produces(template: Str, link: Str) -> Bool {
-  model.fits(read_template(template, Types.built_in()), link)
+  model.fits(joined(read_template(template, Types.built_in())), link)
 }
 
 fn matches(pattern: Str, link: Str) -> Bool {
@@ -23,6 +23,12 @@ test "a template's blanks can be anywhere" {
   expect produces(template, "app://@ann/p-12.html?q=a%20b#c3")
   expect not produces(template, "app://@ann/p-x.html?q=a#c3")
   expect not produces(template, "app://@/p-12.html?q=a#c3")
+}
+
+test "each of a template's blanks is one span, which names its type" {
+  spans = read_template(`/p/{room:uuid}{n:int}#top`, Types.built_in())
+  expect spans.map(span => (span.type_name else "", span.shape.size))
+    == [("", 1), ("uuid", 9), ("int", 1), ("", 1)]
 }
 
 test "a pattern's blank or * stays in one segment, and ** doesn't" {

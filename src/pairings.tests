@@ -1,5 +1,6 @@
 import ./check
 import ./search { Search }
+import ./shapes { Span }
 import ./samples { SampleShape }
 
 data Route { shape: SampleShape, second_shape: SampleShape?, is_right: Bool }
@@ -8,7 +9,7 @@ test "finds the same outcomes and examples as one search for all of them" (
   sample: SampleShape,
   routes: [Route?; 5],
 ) {
-  var template = Template("", 1, sample.shape()), app = App("ios", 2)
+  var template = Template("", 1, [Span { shape: sample.shape() }]), app = App("ios", 2)
   template.screens.push("Right")
   for route in routes.filter_map(route => route) {
     shapes = [some(route.shape), route.second_shape].filter_map(shape => shape?.shape())

@@ -2,7 +2,7 @@
 import ./blanks { Samples }
 import ./compile
 import ./matcher { Goal, Matcher }
-import ./shapes { Shape, fits }
+import ./shapes { Shape, Span, fits, joined }
 import ./versions { Condition, Version }
 
 pub data Release { links: List<Link> = [], apps: List<App> = [], samples: Samples = Map() }
@@ -20,10 +20,12 @@ pub fn Link.addresses(self) -> List<Template> { [@template] + @fallbacks }
 pub type Template {
   pub address: Text,
   pub line: Int,
+  pub readonly spans: List<Span>,
   pub readonly shape: ProofOnly<Shape>,
   pub readonly matcher: Matcher,
   pub screens: List<Text> = [],  // any of these is the right one to open
 }
+  claim @shape == joined(@spans)
   claim every link: [u8] { @matcher.accepts(link) == fits(@shape, link) }
 
 // Some versions of one platform's app, which all have the same patterns.
@@ -53,12 +55,13 @@ pub spec fn are_goals_for(matcher: Matcher, goals: [Goal], shapes: [Shape]) -> B
   }
 }
 
-pub fn Template.new(address: Str, line: Int, shape: Shape) -> Template {
-  claim result.shape == shape
+pub fn Template.new(address: Str, line: Int, spans: [Span]) -> Template {
+  claim result.spans == spans and result.shape == joined(spans)
 
+  shape = joined(spans)
   var matcher = compile.empty_matcher()
   _ = compile.add_shape(edit matcher, shape)
-  Template { address, line, shape: proof_only(shape), matcher }
+  Template { address, line, spans, shape: proof_only(shape), matcher }
 }
 
 pub fn App.new(platform: Str, line: Int) -> App {

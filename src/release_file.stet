@@ -110,9 +110,9 @@ fn Reader.start_link(edit self, name: Str, template: Str) {
     fail Mistake { message: "line {first} already has a link named `{name}`" }
   }
 
-  shape = address.read_template(template, @types)
+  spans = address.read_template(template, @types)
   @link_lines[name] = @line
-  @release.links.push(Link { name, template: Template(template, @line, shape) })
+  @release.links.push(Link { name, template: Template(template, @line, spans) })
   @block = :link
 }
 

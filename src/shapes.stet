@@ -12,6 +12,11 @@ pub type Piece =
 // From `min` to `max` characters of a set, unless they spell one of the words in `except`.
 pub data Run { chars: AsciiSet, min: Size, max: Size? = none, except: List<Text> = [] }
 
+// A stretch of an address, such as a blank or some literal text. Only a blank can have a type.
+pub data Span { shape: Shape, type_name: Text? = none }
+
+pub fn joined(spans: [Span]) -> Shape { spans.flat_map(span => span.shape) }
+
 pub const hex_digits = ascii_set("0123456789abcdefABCDEF")
 
 // The characters that percent-encoding leaves alone.
