@@ -25,6 +25,8 @@ pub data Verdict { apps: List<AppVerdict>, reached_users: Int, exposed_users: In
 
 pub fn Outcome.is_failure(self) -> Bool { @winner is none or @winner != @intended }
 
+pub fn Outcome.pairing(self) -> (Size?, Size?) { (@winner, @intended) }
+
 pub fn AppVerdict.has_failure(self) -> Bool { @outcomes.any(outcome => outcome.is_failure()) }
 
 pub fn AppVerdict.users(self) -> Int { @recipients.sum(version => version.users) }

@@ -429,6 +429,147 @@ test "--plan on a clean release exits with 0, but can't be used with --all" with
   })
 }
 
+test "an example shows samples, and templates and patterns are printed as written" with scenarios {
+  input = """
+    type handle [a-z0-9_] 3..15
+    sample int 48213
+    sample handle maria_k
+
+    link reply https://c.example/\{user:handle}/post/\{id:int}?from=push
+      opens Post
+
+    app ios
+      version 4.2 has 1,200 users
+      pattern https://c.example/\{user}/** opens Profile
+      pattern https://c.example/\{user}/post/\{id:int} opens Post
+
+    app android
+      version 3.9 has 300 users
+      pattern https://c.example/\{user} opens Profile
+    """
+  stdout = """
+    FAIL reply: 1,500 of 1,500 users exposed
+      line 5: https://c.example/\{user:handle}/post/\{id:int}?from=push should open Post
+      ios 4.2 (1,200 users)
+        wrong screen: https://c.example/maria_k/post/48213?from=push opens Profile
+          captured by line 10: https://c.example/\{user}/**
+          stolen from line 11: https://c.example/\{user}/post/\{id:int}
+      android 3.9 (300 users)
+        no screen: https://c.example/maria_k/post/48213?from=push matches no pattern
+
+    Failing links: 1 of 1
+
+    """
+  with_tool(() => {
+    expect run_command("-", input: input) == CommandResult { exit_code: 1, stdout }
+  })
+}
+
+test "a sample is shown as it's spelled, and a blank with none is filled as before" with scenarios {
+  input = """
+    type code [0-9] 2..6
+    sample int 007
+    sample uuid 3F2b8c1e-77aa-4d10-9c55-0e6b1a2d4f90
+    sample text red%20panda   # as the server encodes it
+
+    link thread https://c.example/\{group:slug}/\{post:int}/\{reply:int}?code=\{c:code}
+      opens Thread
+
+    link room https://c.example/live/\{room:uuid}?title=\{title:text}
+      opens Room
+
+    app ios
+      version 5.0 has 10 users
+    """
+  stdout = """
+    FAIL thread: 10 of 10 users exposed
+      line 6: https://c.example/\{group:slug}/\{post:int}/\{reply:int}?code=\{c:code} should open Thread
+      ios 5.0 (10 users)
+        no screen: https://c.example/a/007/007?code=11 matches no pattern
+
+    FAIL room: 10 of 10 users exposed
+      line 9: https://c.example/live/\{room:uuid}?title=\{title:text} should open Room
+      ios 5.0 (10 users)
+        no screen: https://c.example/live/3F2b8c1e-77aa-4d10-9c55-0e6b1a2d4f90?title=red%20panda matches no pattern
+
+    Failing links: 2 of 2
+
+    """
+  with_tool(() => {
+    expect run_command("-", input: input) == CommandResult { exit_code: 1, stdout }
+  })
+}
+
+test "--all shows samples in links that open the right screen" with scenarios {
+  input = """
+    type tab one of posts likes
+    sample tab posts
+    sample int 48213
+    sample slug unused-here
+
+    link profile https://c.example/u/\{id:int}?tab=\{tab:tab}
+      opens Profile
+      send to ios >= 5
+
+    app ios
+      version 4.2 has 70 users
+      version 5.0 has 9,000 users
+      pattern https://c.example/u/\{id:int} opens Profile
+    """
+  stdout = """
+    ok profile: sent to 9,000 users
+      line 6: https://c.example/u/\{id:int}?tab=\{tab:tab} should open Profile
+      ios 5.0 (9,000 users)
+        right screen: https://c.example/u/48213?tab=posts opens Profile
+          captured by line 13: https://c.example/u/\{id:int}
+      not sent to ios 4.2 (70 users)
+
+    Failing links: 0 of 1
+
+    """
+  with_tool(() => {
+    expect run_command("- --all", input: input) == CommandResult { stdout }
+  })
+}
+
+test "--plan shows samples in fallbacks, even from the end of the file" with scenarios {
+  input = """
+    link story https://c.example/story/\{id:int}
+      opens Story
+      fallback https://c.example/s/\{name:slug}
+
+    app ios
+      version 3.0 has 40 users
+
+    app ios
+      version 4.2 has 500 users
+      pattern https://c.example/s/* opens Story
+
+    app ios
+      version 5.0 has 9,000 users
+      pattern https://c.example/story/\{id:int} opens Story
+
+    sample int 48213
+    sample slug summer-trip
+    """
+  stdout = """
+    FAIL story: 540 of 9,540 users exposed
+      line 1: https://c.example/story/\{id:int} (9,000 users)
+        send to ios >= 5.0
+      line 3: https://c.example/s/\{name:slug} (500 users)
+        send to ios >= 4.2 and < 5.0
+      nothing works on ios 3.0 (40 users)
+        no screen: https://c.example/story/48213 matches no pattern
+        no screen: https://c.example/s/summer-trip matches no pattern
+
+    Failing links: 1 of 1
+
+    """
+  with_tool(() => {
+    expect run_command("- --plan", input: input) == CommandResult { exit_code: 1, stdout }
+  })
+}
+
 test "a slip in or after a sample is refused" with scenarios {
   handle = "type handle [a-z0-9_] 3..15"
   profile = "\n\nlink profile https://c.example/\{user:handle}\n  opens Profile"

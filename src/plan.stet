@@ -11,8 +11,8 @@ pub data Plan { shares: List<Share>, choices: List<Choice> }
 // Who gets an address, and the `send` lines that give it to them.
 pub data Share { users: Int, conditions: List<Condition> }
 
-// What an app's recipients get. `nothing` holds each address's failures in turn.
-pub type Choice = address(Size) | nothing(List<Outcome>)
+// What an app's recipients get. `nothing` holds a list of failures for each address.
+pub type Choice = address(Size) | nothing(List<List<Outcome>>)
 
 fn Choice.index(self) -> Size? {
   if self is :address(index) { index } else { none }
@@ -26,11 +26,11 @@ spec fn fail_before(link: Link, app: App, address: Int) -> Bool {
   every earlier in 0..address { can_fail(template_at(link, earlier), app) }
 }
 
-// Each is a failure that really happens to a link of one of the addresses.
-spec fn are_failures(link: Link, app: App, outcomes: [Outcome]) -> Bool {
-  every outcome in outcomes {
-    outcome.is_failure() and any address in 0..=link.fallbacks.size {
-      is_real(template_at(link, address), app, outcome)
+// Each is a failure that really happens to a link of the address that it's listed for.
+spec fn are_failures(link: Link, app: App, failures: [List<Outcome>]) -> Bool {
+  every address, outcomes in failures {
+    every outcome in outcomes {
+      outcome.is_failure() and is_real(template_at(link, address), app, outcome)
     }
   }
 }
@@ -40,8 +40,9 @@ spec fn is_first_that_works(link: Link, app: App, choice: Choice) -> Bool {
     :address(address) => address <= link.fallbacks.size
       and fail_before(link, app, address)
       and not can_fail(template_at(link, address), app)
-    :nothing(failures) =>
-      fail_before(link, app, link.fallbacks.size + 1) and are_failures(link, app, failures)
+    :nothing(failures) => failures.size == link.fallbacks.size + 1
+      and fail_before(link, app, failures.size)
+      and are_failures(link, app, failures)
   }
 }
 
@@ -142,14 +143,14 @@ fn choose(link: Link, app: App, verdict: AppVerdict) -> Choice {
   }
 
   if not verdict.has_failure() { return :address(0) }
-  var failures = verdict.outcomes.filter(outcome => outcome.is_failure())
-  prove every outcome in failures {
+  var failures: List<List<Outcome>> = [verdict.outcomes.filter(outcome => outcome.is_failure())]
+  prove every outcome in failures[0] {
     outcome.is_failure() and is_real(template_at(link, 0), app, outcome)
   }
 
   for index, fallback in link.fallbacks {
     invariant fail_before(link, app, index + 1)
-    invariant are_failures(link, app, failures)
+    invariant failures.size == index + 1 and are_failures(link, app, failures)
 
     found = check.outcomes(fallback, app).filter(outcome => outcome.is_failure())
     prove identical(template_at(link, index + 1), fallback)
@@ -157,9 +158,8 @@ fn choose(link: Link, app: App, verdict: AppVerdict) -> Choice {
       outcome.is_failure() and is_real(template_at(link, index + 1), app, outcome)
     }
 
-    prove are_failures(link, app, found)
     if found.is_empty() { return :address(index + 1) }
-    failures.append(found)
+    failures.push(found)
   }
 
   :nothing(failures)

@@ -89,8 +89,8 @@ test "where nothing works, each address's failures are kept in turn" {
     """
   expect plan_of(file).choices == [
     :nothing([
-      Outcome { link: "/a/2".bytes, winner: none, intended: none },
-      Outcome { link: "/b".bytes, winner: 1, intended: 2 },
+      [Outcome { link: "/a/2".bytes, winner: none, intended: none }],
+      [Outcome { link: "/b".bytes, winner: 1, intended: 2 }],
     ]),
   ]
   expect shares_of(file) == ["0: ", "0: "]

@@ -1,8 +1,10 @@
 // Checks every link of a release, and puts the verdicts into words.
 import printf
+import ./blanks { Samples }
 import ./check { Outcome, Verdict }
+import ./examples { with_samples }
 import ./plan { plan_link }
-import ./release { App, Link, Release }
+import ./release { App, Link, Release, Template }
 import ./rules
 import ./versions { Version }
 
@@ -28,8 +30,9 @@ pub fn report(release: Release, details: Details) -> Report {
     if verdict.exposed_users > 0 { failed_links += 1 }
     lines.push(headline(link, verdict))
     lines.append(match details {
-      :failures | :all => verdict_lines(link, verdict, release.apps, details is :all)
-      :plan => plan_lines(link, verdict, release.apps)
+      :failures | :all =>
+        verdict_lines(link, verdict, release.apps, release.samples, details is :all)
+      :plan => plan_lines(link, verdict, release.apps, release.samples)
     })
 
     lines.push("")
@@ -42,7 +45,13 @@ pub fn report(release: Release, details: Details) -> Report {
   Report { text, failed_links }
 }
 
-fn verdict_lines(link: Link, verdict: Verdict, apps: [App], shows_all: Bool) -> List<Text> {
+fn verdict_lines(
+  link: Link,
+  verdict: Verdict,
+  apps: [App],
+  samples: Samples,
+  shows_all: Bool,
+) -> List<Text> {
   var lines = List<Text>()
   if shows_all or verdict.exposed_users > 0 {
     template = link.template
@@ -55,7 +64,7 @@ fn verdict_lines(link: Link, verdict: Verdict, apps: [App], shows_all: Bool) -> 
     shown = app_verdict.outcomes.filter(outcome => shows_all or outcome.is_failure())
     if shown.is_empty() { continue }
     lines.push("  {versions_text(apps[index], app_verdict.recipients)}")
-    for outcome in shown { lines.append(outcome_lines(outcome, apps[index])) }
+    lines.append(example_lines(shown, link.template, apps[index], samples))
   }
 
   for index, app_verdict in verdict.apps {
@@ -67,15 +76,16 @@ fn verdict_lines(link: Link, verdict: Verdict, apps: [App], shows_all: Bool) -> 
   lines
 }
 
-fn plan_lines(link: Link, verdict: Verdict, apps: [App]) -> List<Text> {
+fn plan_lines(link: Link, verdict: Verdict, apps: [App], samples: Samples) -> List<Text> {
   proved require rules.lists_versions_once(apps),
     verdict.apps.size == apps.size,
     every index, app in apps { check.is_right(link, app, verdict.apps[index]) }
 
   if verdict.exposed_users == 0 { return [] }
   planned = plan_link(link, apps, verdict)
+  addresses = link.addresses()
   var lines = List<Text>()
-  for index, template in link.addresses() {
+  for index, template in addresses {
     share = planned.shares[index]
     lines.push("  line {template.line}: {template.address} ({share.users.with_noun("user")})")
     if share.conditions.is_empty() { lines.push("    don't send") }
@@ -85,7 +95,9 @@ fn plan_lines(link: Link, verdict: Verdict, apps: [App]) -> List<Text> {
   for index, choice in planned.choices {
     :nothing(failures) = choice else continue
     lines.push("  nothing works on {versions_text(apps[index], verdict.apps[index].recipients)}")
-    for outcome in failures { lines.append(outcome_lines(outcome, apps[index])) }
+    for address, outcomes in failures {
+      lines.append(example_lines(outcomes, addresses[address], apps[index], samples))
+    }
   }
 
   lines
@@ -106,6 +118,15 @@ fn versions_text(app: App, listed: [Version]) -> Text {
   names = listed.map(version => version.name).join(", ")
   users = listed.sum(version => version.users)
   "{app.platform} {names} ({users.with_noun("user")})"
+}
+
+fn example_lines(
+  outcomes: [Outcome],
+  template: Template,
+  app: App,
+  samples: Samples,
+) -> List<Text> {
+  with_samples(outcomes, template, app, samples).flat_map(example => outcome_lines(example, app))
 }
 
 fn outcome_lines(outcome: Outcome, app: App) -> List<Text> {
