@@ -43,11 +43,16 @@ data Build { platform: Platform, users: [Digit; 2], routes: [Route?; 5] }
 data Send { platform: Platform, from: Digit, below: Digit? }
 data World { first: Slot, second: Slot?, query: Slot?, sends: [Send?; 2], builds: [Build; 3] }
 
+// The sample of a slot's type.
+data Given { slot: Slot, value: Text }
+
 data Url { segments: List<Text>, query: Text? }
 
 fn Url.text(self) -> Text {
   "/" + @segments.join("/") + (@query.map(value => "?x=0&q={value}") else "")
 }
+
+fn Url.values(self) -> List<Text> { @segments + [@query].filter_map(value => value) }
 
 fn Route.text(self) -> Text {
   "/"
@@ -147,11 +152,12 @@ fn World.routes_of(self, index: Size) -> List<Listed> {
 }
 
 // `pairing` has the lines of the first route that matches a link, and of the first right one.
-data Trial { pairing: (Int?, Int?), is_right: Bool, text: Text }
+data Trial { link: Url, pairing: (Int?, Int?), is_right: Bool, text: Text }
 
 fn try_link(link: Url, routes: [Listed]) -> Trial {
   matching = routes.filter(listed => listed.route.matches(link))
   winner = matching.first() else return Trial {
+    link,
     pairing: (none, none),
     is_right: false,
     text: "    no screen: {link.text()} matches no pattern\n",
@@ -166,7 +172,19 @@ fn try_link(link: Url, routes: [Listed]) -> Trial {
     text.add("      stolen from line {victim.line}: {victim.route.text()}\n")
   }
 
-  Trial { pairing: (winner.line, first_right?.line), is_right, text }
+  Trial { link, pairing: (winner.line, first_right?.line), is_right, text }
+}
+
+// Of the links with one pairing, keeps those with each blank's sample in turn, unless none has it.
+fn World.example_among(self, trials: [Trial], samples: [Given]) -> Trial {
+  var left = copy trials
+  for at, slot in [some(@first), @second, @query].filter_map(slot => slot) {
+    sample = samples.first_where(given => given.slot == slot) else continue
+    showing = left.filter(trial => trial.link.values()[at] == sample.value)
+    if not showing.is_empty() { left = showing }
+  }
+
+  left[0]
 }
 
 fn World.unsent_lines(self) -> Text {
@@ -182,7 +200,7 @@ fn World.unsent_lines(self) -> Text {
   lines
 }
 
-fn World.expected_report(self, shows_all: Bool) -> Report {
+fn World.expected_report(self, shows_all: Bool, samples: [Given] = []) -> Report {
   links = @links()
   var reached = 0, exposed = 0, details = ""
   for index, build in @builds {
@@ -195,7 +213,8 @@ fn World.expected_report(self, shows_all: Bool) -> Report {
 
     routes = @routes_of(index)
     var shown = List<Trial>()
-    for trial in links.map(link => try_link(link, routes)) {
+    trials = links.map(link => try_link(link, routes))
+    for trial in trials {
       is_new = shown.all(earlier => earlier.pairing != trial.pairing)
       if is_new and (shows_all or not trial.is_right) { shown.push(trial) }
     }
@@ -204,7 +223,10 @@ fn World.expected_report(self, shows_all: Bool) -> Report {
     if shown.any(trial => not trial.is_right) { exposed += users }
     if names.is_empty() or shown.is_empty() { continue }
     details.add("  {build.platform.name} {names.join(", ")} ({users.with_noun("user")})\n")
-    for trial in shown { details.add(trial.text) }
+    for trial in shown {
+      alike = trials.filter(other => other.pairing == trial.pairing)
+      details.add(@example_among(alike, samples).text)
+    }
   }
 
   var text = if reached == 0 {
@@ -245,6 +267,48 @@ test "a report agrees with trying every link on every version" (drawn: World) {
   release = release_file.read(world.file())
   expect report(release, :failures) == world.expected_report(false)
   expect report(release, :all) == world.expected_report(true)
+}
+
+fn World.agrees_with_samples(self, samples: [Given]) {
+  lines = samples.map(given => "sample {given.slot.name} {given.value}\n")
+  release = release_file.read(@file() + lines.join(""))
+  expect report(release, :failures) == @expected_report(false, samples)
+  expect report(release, :all) == @expected_report(true, samples)
+}
+
+test "so does a report with samples" (drawn: World, pick: u8?, short: u8?) {
+  var world = copy drawn, samples = List<Given>()
+  world.mend_sends()
+  for (slot, choice) in [(Slot.pick, pick), (Slot.short, short)] {
+    values = slot.values.words().list()
+    if choice is some(n) {
+      samples.push(Given { slot, value: values[Int(n) % values.size] })
+    }
+  }
+
+  world.agrees_with_samples(samples)
+}
+
+// Few generated worlds have samples that clash, so this tries each route that tests two blanks.
+test "samples give way to the outcome, from right to left" {
+  route = Route {
+    first: each(Test.all),
+    second: each(Test.all),
+    has_rest: false,
+    query: :a,
+    screen: :right,
+  }
+
+  build = Build { platform: :ios, users: [1, 2], routes: [route, none, none, none, none] }
+  world = World {
+    first: :short,
+    second: :short,
+    query: :pick,
+    sends: [none; 2],
+    builds: [build; 3],
+  }
+
+  world.agrees_with_samples([Given { slot: :short, value: each("ab", "11") }])
 }
 
 // Few generated worlds have a link that's stolen, so this tries each pair of routes after a thief.

@@ -79,19 +79,21 @@ def draw_link(rng, platforms, lines):
     return addresses, sends or [Send(platform, []) for platform in platforms]
 
 
-def failures(address, app):
-    """Returns the report's lines for the first link that fails in each way."""
+def failures(address, app, sample=None):
+    """Returns the report's lines for the first link that fails in each way, or else for the one
+    with the sample, if that fails in the same way."""
     found = {}
     for link in TEMPLATES[address.text]:
+        keep = found.__setitem__ if link == f"/{sample}" else found.setdefault
         matching = [pattern for pattern in app.patterns if pattern.text in (link, "/*")]
         right = [pattern for pattern in matching if pattern.screen in address.screens][:1]
         if not matching:
-            found.setdefault(None, [f"    no screen: {link} matches no pattern"])
+            keep(None, [f"    no screen: {link} matches no pattern"])
         elif matching[:1] != right:
             lines = [f"    wrong screen: {link} opens {matching[0].screen}"]
             lines += [f"      captured by line {matching[0].line}: {matching[0].text}"]
             lines += [f"      stolen from line {victim.line}: {victim.text}" for victim in right]
-            found.setdefault((matching[0], *right), lines)
+            keep((matching[0], *right), lines)
     return sum(found.values(), [])
 
 
@@ -105,7 +107,7 @@ def first_that_works(addresses, sends, apps):
     }
 
 
-def expected_plan(addresses, sends, apps, gets):
+def expected_plan(addresses, sends, apps, gets, sample=None):
     planned = collections.defaultdict(list)
     for send in sends:
         met = [version for version in gets if meets(version.platform, version.name, [send])]
@@ -129,7 +131,7 @@ def expected_plan(addresses, sends, apps, gets):
         if stuck:
             names = ", ".join(version.name for version in stuck)
             lines.append(f"  nothing works on {stuck[0].platform} {names} ({users_text(stuck)})")
-            lines += [line for address in addresses for line in failures(address, app)]
+            lines += [line for address in addresses for line in failures(address, app, sample)]
     return lines
 
 
@@ -178,6 +180,8 @@ def check_release(rng):
         assert printed == (code, report[:1] + plan + report[-2:]), (printed, plan)
         if fails:
             check_harm(printed[1], app_lines, addresses, sends, gets)
+        plan = expected_plan(addresses, sends, apps, gets, "c") if fails else []
+        assert run(lines + ["sample pick c"], "--plan") == (code, report[:1] + plan + report[-2:])
     except AssertionError:
         print("\n".join(lines))
         raise
