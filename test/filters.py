@@ -39,8 +39,9 @@ def file_text(filters, patterns):
     return "\n".join(lines + [f"link feed /feed?{query}", "opens Feed"])
 
 
-def expected_outcomes(filters, patterns):
-    """Tries every link, shortest first, and keeps the first for each winner and victim."""
+def expected_outcomes(filters, patterns, samples):
+    """Tries every link, shortest first. For each winner and victim, it keeps the first of those
+    that have the leftmost samples."""
     numbered = [(str(3 + i), set(need), screen) for i, (need, screen) in enumerate(patterns)]
     outcomes = {}
     for values in sorted(itertools.product(*filters), key=lambda v: (len("".join(v)), rank(v))):
@@ -48,8 +49,11 @@ def expected_outcomes(filters, patterns):
         matching = [(line, screen) for line, need, screen in numbered if need <= given]
         winner = matching[0][0] if matching else ""
         right = next((line for line, screen in matching if screen == "Feed"), "")
-        outcomes.setdefault((winner, "" if right == winner else right), "&".join(values))
-    return [(query, winner, victim) for (winner, victim), query in outcomes.items()]
+        outcomes.setdefault((winner, "" if right == winner else right), []).append(values)
+    return [
+        ("&".join(max(links, key=lambda link: [value in samples for value in link])), *pairing)
+        for pairing, links in outcomes.items()
+    ]
 
 
 def rank(values):
@@ -66,10 +70,9 @@ def limit_cpu():
     resource.setrlimit(resource.RLIMIT_CPU, (CPU_SECONDS, CPU_SECONDS))
 
 
-rng = random.Random(1)
-for sizes, has_pairs in itertools.product(SIZES, [False, True]):
-    filters, patterns = draw_release(rng, sizes, has_pairs)
+def check(filters, patterns, samples=()):
     text = file_text(filters, patterns)
+    text += "".join(f"\nsample {sample.replace('=', ' ')}" for sample in samples)
     run = subprocess.run(
         [os.environ["PROGRAM"], "--all", "-"],
         input=text,
@@ -77,6 +80,17 @@ for sizes, has_pairs in itertools.product(SIZES, [False, True]):
         text=True,
         preexec_fn=limit_cpu,
     )
-    assert run.returncode >= 0, f"{text}\nno report within {CPU_SECONDS} s for filters of {sizes}"
-    assert OUTCOME.findall(run.stdout) == expected_outcomes(filters, patterns), text + run.stderr
+    assert run.returncode >= 0, f"{text}\nno report within {CPU_SECONDS} s"
+    expected = expected_outcomes(filters, patterns, samples)
+    assert OUTCOME.findall(run.stdout) == expected, text + run.stderr
     assert run.returncode == int("wrong screen" in run.stdout or "no screen" in run.stdout), text
+
+
+rng = random.Random(1)
+for sizes, has_pairs in itertools.product(SIZES, [False, True]):
+    check(*draw_release(rng, sizes, has_pairs))
+
+# Most examples need a filter or two to differ from its sample.
+for sizes, sampled in [([6] * 6, 6), ([6] * 6, 3)] + [([4] * 5, count) for count in range(1, 6)]:
+    filters, patterns = draw_release(rng, sizes, has_pairs=True)
+    check(filters, patterns, [rng.choice(values) for values in rng.sample(filters, sampled)])

@@ -56,3 +56,18 @@ for options in [[], ["--plan"]]:
 # The fallback works everywhere, so the plan gives it to just those who are exposed.
 planned = re.findall(r"example/{id:int} \(([\d,]+) users\)", run.stdout)
 assert planned == [count for _, count in failing] and "nothing works" not in run.stdout
+
+# Every example shows the samples, except where it takes `settings` to fail.
+with open("large.links", "a") as file:
+    file.write("\nsample int 48213\nsample handle maria_k")
+run = subprocess.run([os.environ["PROGRAM"], "large.links"], capture_output=True, text=True)
+assert run.returncode == 1, run.stderr
+assert re.findall(r"^FAIL (\S+): ([\d,]+) of", run.stdout, re.MULTILINE) == failing
+examples = re.findall(r"screen: \S+example/\w+(\S+)", run.stdout)
+assert set(examples) == {f"?from={name}" for name in profiles} | {
+    "/48213",
+    "/aaaaaaaa-aaaa-aaaa-aaaa-aaaaaaaaaaaa",
+    "/maria_k/posts/48213",
+    "/a?tab=a",
+}
+assert "example/maria_k?" not in run.stdout
