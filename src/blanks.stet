@@ -1,7 +1,7 @@
 // The types of blanks: the built-in ones, and those that a release file declares.
 import ./compile
 import ./escape
-import ./matcher { Matcher }
+import ./matcher { Matcher, step_extends_link }
 import ./mistake { Mistake }
 import ./shapes { Piece, Run, Shape, fits, hex_digits }
 
@@ -98,7 +98,14 @@ fn holds(shape: [Piece], value: [u8]) -> Bool {
   var matcher = compile.empty_matcher()
   _ = compile.add_shape(edit matcher, shape)
   var position = matcher.starts
-  for byte in value { position = matcher.step(position, byte) }
+  for done, byte in value {
+    invariant matcher.is_position_of(position, value[..done])
+
+    spec before = position
+    position = matcher.step(position, byte)
+    proof step_extends_link(matcher, value[..done], before, byte, position)
+  }
+
   not matcher.goals_at(position).is_empty()
 }
 

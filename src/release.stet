@@ -25,7 +25,7 @@ pub type Template {
   pub readonly matcher: Matcher,
   pub screens: List<Text> = [],  // any of these is the right one to open
 }
-  claim @shape == joined(@spans)
+  claim @shape == @spans.flat_map(span => span.shape)
   claim every link: [u8] { @matcher.accepts(link) == fits(@shape, link) }
 
 // Some versions of one platform's app, which all have the same patterns.
@@ -56,7 +56,7 @@ pub spec fn are_goals_for(matcher: Matcher, goals: [Goal], shapes: [Shape]) -> B
 }
 
 pub fn Template.new(address: Str, line: Int, spans: [Span]) -> Template {
-  claim result.spans == spans and result.shape == joined(spans)
+  claim result.spans == spans
 
   shape = joined(spans)
   var matcher = compile.empty_matcher()

@@ -52,6 +52,9 @@ fn verdict_lines(
   samples: Samples,
   shows_all: Bool,
 ) -> List<Text> {
+  proved require verdict.apps.size == apps.size,
+    every index, app in apps { check.is_right(link, app, verdict.apps[index]) }
+
   var lines = List<Text>()
   if shows_all or verdict.exposed_users > 0 {
     template = link.template
@@ -126,6 +129,8 @@ fn example_lines(
   app: App,
   samples: Samples,
 ) -> List<Text> {
+  proved require every outcome in outcomes { check.is_real(template, app, outcome) }
+
   with_samples(outcomes, template, app, samples).flat_map(example => outcome_lines(example, app))
 }
 
