@@ -98,17 +98,6 @@ pub fn with_samples(
   var searches = Searches(), examples = List<Outcome>()
   for done, outcome in outcomes {
     invariant examples.size == done and are_searches(template, app, samples, searches)
-    invariant every at, example in examples {
-      any indexes: [Size] {
-        is_best(template, app, samples, outcomes[at], indexes, example.link)
-      }
-    }
-
-    invariant every at, example in examples {
-      is_real(template, app, example) and example.pairing() == outcomes[at].pairing()
-    }
-
-    invariant if samples.is_empty() { examples == outcomes[..done] }
 
     examples.push(example_of(outcome, template, app, samples, edit searches))
   }

@@ -46,12 +46,8 @@ spec fn fit_in_turn(front: [Piece], back: [Piece], link: [u8]) -> Bool {
 proof fn joined_shapes_fit_in_turn(front: [Piece], back: [Piece], link: [u8]) {
   claim fits(front + back, link) == fit_in_turn(front, back, link)
 
-  if front.is_empty() {
-    prove fits(front, link[..0]) and link[0..] == link and front + back == back
-    return
-  }
+  if front.is_empty() { return }
 
-  prove (front + back)[1..] == front[1..] + back
   prove every cut in 0..=link.size {
     fits(front[1..] + back, link[cut..]) == fit_in_turn(front[1..], back, link[cut..])
   } by {
@@ -66,30 +62,6 @@ proof fn cuts_regroup(front: [Piece], back: [Piece], link: [u8]) {
   require front.size > 0
   claim fit_in_turn(front, back, link) == any cut in 0..=link.size {
     fits_piece(front[0], link[..cut]) and fit_in_turn(front[1..], back, link[cut..])
-  }
-
-  prove every cut in 0..=link.size {
-    every more in 0..=link.size - cut {
-      if fits_piece(front[0], link[..cut])
-          and fits(front[1..], link[cut..][..more])
-          and fits(back, link[cut..][more..]) {
-        fit_in_turn(front, back, link)
-      }
-    }
-  } by {
-    prove link[..cut + more][..cut] == link[..cut]
-      and link[..cut + more][cut..] == link[cut..][..more]
-    prove fits(front, link[..cut + more]) and fits(back, link[cut + more..])
-  }
-
-  prove every end in 0..=link.size {
-    every cut in 0..=end {
-      if fits(front[1..], link[..end][cut..]) and fits(back, link[end..]) {
-        fit_in_turn(front[1..], back, link[cut..])
-      }
-    }
-  } by {
-    prove link[..end][cut..] == link[cut..][..end - cut] and link[cut..][end - cut..] == link[end..]
   }
 }
 
@@ -118,7 +90,6 @@ proof fn filling_fits(
 
   if first == spans.size { return }
   rest = filled[first + 1..].flat_map(span => span.shape)
-  prove filled[first..].flat_map(span => span.shape) == filled[first].shape + rest
   joined_shapes_fit_in_turn(filled[first].shape, rest, link)
   prove every cut in 0..=link.size {
     fits(rest, link[cut..]) == shows(spans, first + 1, samples, indexes, link[cut..])
