@@ -1,6 +1,6 @@
 # Links Old Apps Can't Open
 
-`linkcheck` tests a release's notification and sharing links against every app version still in use. For each link that can open the wrong screen or none, it prints an example and the number of users exposed. It covers every way to fill a template's blanks, and not just a sample.
+`linkcheck` tests a release's notification and sharing links against every app version still in use. For each link that can open the wrong screen or none, it prints an example and the number of users exposed. It covers every way to fill a template's blanks, and not just a few.
 
     stet release -o out/linkcheck
     out/linkcheck examples/chirp.links
@@ -22,6 +22,7 @@ The report begins:
 
     type handle [a-z0-9_] 3..15 except settings search
     type tab one of posts likes
+    sample handle maria_k             # for example links to show
 
     link shared-profile https://chirp.example/{user:handle}?tab={tab:tab}
       opens Profile or Person         # either screen is right
@@ -64,6 +65,10 @@ Indentation is optional, and a word that starts with `#` begins a comment. Repea
 
 Separate a type's words with spaces alone. A word that ends in a comma is refused, and so is `except` after `one of`. A comma inside a word, as in `posts,likes`, is part of it, and `or` is an ordinary word.
 
+**Samples.** `sample TYPE VALUE` gives a type a value for example links to show in its blanks, so `/aaa/post/1` becomes `/maria_k/post/48213`. The type has to be built in or declared above, has to hold the value, and can have only one sample. The line ends the block above it, and applies to the whole file. Samples change nothing in a report but its example links.
+
+An example always does what the report says of it, so a blank leaves out its sample where that would change the pattern that wins, or the one that it's stolen from. On an app that only rejects ids of ten digits, you get `/maria_k/post/1111111111`. If either of two samples can be shown, but not both, the first is. The other blanks are filled to make the link as short as it can be.
+
 **Patterns.** The first pattern that matches wins. It has to match all of a link before the `?` or `#`, exactly as it's spelled: case, escapes and a final `/` all matter.
 
 | In a pattern | Matches |
@@ -103,23 +108,24 @@ The checker reads each address as a *shape*: a row of literal text, choices of w
 **Proved,** for any shapes, whenever the check finishes:
 - An automaton accepts just the links that its shape describes. That includes `except` words, skipping ahead through a blank's lengths, and patterns that share a prefix.
 - Every example is a link of its template. The pattern that it blames is the first to match it, or none matches, and it's called a failure just when it doesn't open a right screen. The pattern that it's stolen from is the first that matches it and opens a right screen, and one is found whenever there is one.
-- No failure is missed. On a version that's in use and is sent the link, each pairing of a winning pattern (or none) and a first right pattern (or none) that can happen has exactly one example, and no link with that pairing is shorter.
+- No failure is missed. On a version that's in use and is sent the link, each pairing of a winning pattern (or none) and a first right pattern (or none) that can happen has exactly one example. Unless it shows a sample, no link with that pairing is shorter.
+- With samples, each example is still a link of its template, with the same pairing. A blank leaves out its sample only if no link with that pairing has it along with the samples that are shown, and no shorter link with that pairing shows those. With no samples, the examples are left as they were found. That the first of two clashing samples is the one shown is only tested.
 - A version that the sending conditions exclude is never blamed. For each link, each version in use is put either with those that are sent it or with those that aren't, never both, and one with 0 users is put with neither.
 - Each condition in an accepted release is one that some version number could meet, and the check on a `send` line's bounds rejects them just when none could. That the file is then refused, on that line, is only tested.
 - The number who are sent a link is the sum, once each, of the users of the versions that aren't excluded, so it's 0 only if no version in use is sent it. The number exposed is the same sum over those that can fail to open it. A link is counted as failing just when that's above zero.
 - In a plan, each version in use that's sent the link meets the lines of the first address that works there and of no other, or meets none if no address works. So no version in use is given an address that can fail there. No version that your own lines exclude, listed or not, meets a planned line, and some version number could meet each one.
-- An address's users are the sum, once each, of those of the versions that get it. Each failure kept for `nothing works` really happens to a link of one of the addresses. That they're all there, in order, is only tested.
-- A release that's accepted doesn't list one platform's version number twice. It has a link and an app, each link has a screen, and each app has a version. A type is only declared if it holds some value.
+- An address's users are the sum, once each, of those of the versions that get it. Each failure kept for `nothing works` really happens to a link of the address that it's kept for. That they're all there, in order, is only tested.
+- A release that's accepted doesn't list one platform's version number twice. It has a link and an app, each link has a screen, and each app has a version. A type is only declared if it holds some value, and the check on a sample's value passes just when its type holds it.
 - A refused file exits with 2, and no report is made. Any other file is checked, and the exit code is 1 if a link is counted as failing and 0 if none is, unless the report can't be written.
 
-**Checked on every call:** a template that's sent to someone has at least one link, so it can't pass for want of links. The program would panic if one had none.
+**Checked on every call:** a template that's sent to someone has at least one link, so it can't pass for want of links. The program would panic if one had none. It would also panic if a sample were put in a blank with a different shape from the one that it was checked against.
 
 **Only tested:** the proofs start once the file's words have been read, and stop before the verdicts are put into words.
-- Reading the file: that an address or a type gets the shape that this page describes, that lines go to the right block in the right order, that versions and counts are read as written, that a valid file is accepted, and that other mistakes, such as a comma after a listed word, are refused, each with its line number. Short patterns of every kind are compared with a model that takes links apart as an app would, and each set of characters is tried on all of ASCII.
-- Printing the report, which includes the choice of `FAIL`, `ok` or `unsent`, and the "captured by", "stolen from" and "not sent to" lines. Generated releases are compared, from the file to every line of the report, with and without `--all`, with a model that tries every link.
-- Printing a plan, and the order and spelling of its `send` lines. Generated releases are compared with a model, line by line, and each printed plan is made into a release, which has to pass. They also have to get the same report without their fallbacks, when there's no `--plan`.
+- Reading the file: that an address or a type gets the shape that this page describes, that lines go to the right block in the right order, that versions and counts are read as written, that a valid file is accepted, and that other mistakes, such as a comma after a listed word or a second sample, are refused, each with its line number. Short patterns of every kind are compared with a model that takes links apart as an app would, and each set of characters is tried on all of ASCII.
+- Printing the report, which includes the choice of `FAIL`, `ok` or `unsent`, and the "captured by", "stolen from" and "not sent to" lines. Generated releases are compared, from the file to every line of the report, with and without `--all` and samples, with a model that tries every link.
+- Printing a plan, and the order and spelling of its `send` lines. Generated releases are compared with a model, line by line, with and without a sample, and each printed plan is made into a release, which has to pass. They also have to get the same report without their fallbacks, when there's no `--plan`.
 - That 3 means lost output, that a bad command line or an unreadable file exits with 2, and that the search finishes and doesn't panic. Generated releases with long ids and many competing patterns have to finish within a fixed amount of work, and those with many `one of` query parameters within a fixed time.
 
-**Speed.** 200 templates against 400 different lists of 200 patterns take about 15 seconds and 300 MB. A hundred patterns like `/*sale*` that compete for one blank take a second. `--plan` also searches a fallback, on each list of patterns where the addresses before it fail. Two things can still be slow, for each list of patterns:
+**Speed.** 200 templates against 400 different lists of 200 patterns take about 15 seconds and 300 MB. A hundred patterns like `/*sale*` that compete for one blank take a second. `--plan` also searches a fallback, on each list of patterns where the addresses before it fail. Examples that show samples take further, narrower searches. Those add little to a usual report, but can double the time of `--all`, and make a link with many blanks, or one of the slow ones below, take several times as long. Two things can still be slow, for each list of patterns:
 - Blanks with a longest length that can hold the separator between them, as in `{a:name}-{b:name}`. Two of `1..255` take 2 seconds and 600 MB, and two of `1..1000` take gigabytes. A `slug`, or a length like `1..`, costs nothing extra.
 - Many `one of` query parameters whose values have patterns of their own, since each combination of values is tried. Six with six values each take a second and 350 MB, whichever screens the patterns open, and seven take 5 seconds and 1.5 GB. Eight can take hours, and so can six in a link that also has a title and a long id. Those use up to 3 GB.
