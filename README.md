@@ -103,27 +103,45 @@ The planned lines narrow your own, and a link with none counts as having a bare 
 
 ## How sure it is
 
-The checker reads each address as a *shape*: a row of literal text, choices of words and runs of characters. It turns a template's shape, and an app's patterns' shapes, into automata, and searches the two together. If that search grows large, it takes turns with a search for each pairing of patterns, which has the same results, until either finishes. `fits` in src/shapes.stet says which links a shape describes, and src/rules.stet has the other terms that the claims use.
+The proofs start once the file's words have been read, and stop before the results are put into words. They hold whenever the check finishes. They're about the types and patterns in your file, so they can't tell whether your server and apps really follow those.
 
-**Proved,** for any shapes, whenever the check finishes:
-- An automaton accepts just the links that its shape describes. That includes `except` words, skipping ahead through a blank's lengths, and patterns that share a prefix.
-- Every example is a link of its template. The pattern that it blames is the first to match it, or none matches, and it's called a failure just when it doesn't open a right screen. The pattern that it's stolen from is the first that matches it and opens a right screen, and one is found whenever there is one.
-- No failure is missed. On a version that's in use and is sent the link, each pairing of a winning pattern (or none) and a first right pattern (or none) that can happen has exactly one example. Unless it shows a sample, no link with that pairing is shorter.
-- With samples, each example is still a link of its template, with the same pairing. A blank leaves out its sample only if no link with that pairing has it along with the samples that are shown, and no shorter link with that pairing shows those. With no samples, the examples are left as they were found. That the first of two clashing samples is the one shown is only tested.
-- A version that the sending conditions exclude is never blamed. For each link, each version in use is put either with those that are sent it or with those that aren't, never both, and one with 0 users is put with neither.
-- Each condition in an accepted release is one that some version number could meet, and the check on a `send` line's bounds rejects them just when none could. That the file is then refused, on that line, is only tested.
-- The number who are sent a link is the sum, once each, of the users of the versions that aren't excluded, so it's 0 only if no version in use is sent it. The number exposed is the same sum over those that can fail to open it. A link is counted as failing just when that's above zero.
-- In a plan, each version in use that's sent the link meets the lines of the first address that works there and of no other, or meets none if no address works. So no version in use is given an address that can fail there. No version that your own lines exclude, listed or not, meets a planned line, and some version number could meet each one.
-- An address's users are the sum, once each, of those of the versions that get it. Each failure kept for `nothing works` really happens to a link of the address that it's kept for. That they're all there, in order, is only tested.
-- A release that's accepted doesn't list one platform's version number twice. It has a link and an app, each link has a screen, and each app has a version. A type is only declared if it holds some value, and the check on a sample's value passes just when its type holds it.
-- A refused file exits with 2, and no report is made. Any other file is checked, and the exit code is 1 if a link is counted as failing and 0 if none is, unless the report can't be written.
+An *outcome* is what happens to a link on an app: which pattern wins, if any, and which is the first that matches and opens a right screen, if any.
 
-**Checked on every call:** a template that's sent to someone has at least one link, so it can't pass for want of links. The program would panic if one had none. It would also panic if a sample were put in a blank with a different shape from the one that it was checked against.
+**Proved**
 
-**Only tested:** the proofs start once the file's words have been read, and stop before the verdicts are put into words.
-- Reading the file: that an address or a type gets the shape that this page describes, that lines go to the right block in the right order, that versions and counts are read as written, that a valid file is accepted, and that other mistakes, such as a comma after a listed word or a second sample, are refused, each with its line number. Short patterns of every kind are compared with a model that takes links apart as an app would, and each set of characters is tried on all of ASCII.
+Examples and failures:
+- Every example is a link that its template can produce, and it has the outcome that's given for it. It counts as a failure just when it doesn't open a right screen.
+- No failure is missed. On each version that's in use and is sent the link, every outcome that can happen has exactly one example.
+- An example is a shortest link that has its outcome and the samples that it shows.
+- A blank leaves out its sample only if no link with that outcome could show it along with the example's other samples. With no samples, the examples are unchanged.
+
+Versions and counts:
+- A version that your `send` lines exclude is never blamed.
+- For each link, each version in use is classed as sent it or as not sent it, never both. One with 0 users is neither.
+- The users who are sent a link are those of every version that isn't excluded. The users exposed are those of them whose version can fail to open it. Each version counts once.
+- A link counts as failing just when someone is exposed.
+
+Plans:
+- Each version in use that's sent the link gets the first address that works there and no other, or none if nothing works. So no version in use gets an address that can fail there.
+- No version that your own `send` lines exclude, listed or not, gets an address.
+- Each planned line is one that some version number could meet.
+- An address's users are those of the versions that get it, counted once each.
+- Each failure under `nothing works` really happens to a link of its address.
+
+Your file, and the exit code:
+- An accepted file has a link and an app, each link has a screen, each app has a version, and each declared type holds some value. No platform has the same version number twice.
+- A `send` line's bounds pass their check just when some version number could meet them, and a sample's value passes just when its type holds it.
+- A refused file exits with 2, and gets no report. Any other file is checked, and exits with 1 if a link fails and 0 if none does, unless the report can't be written.
+
+To read the claims, start with src/shapes.stet and src/rules.stet, which define their terms. The checker reads each address as a *shape*: a row of literal text, choices of words and runs of characters. It turns shapes into automata, each proved to accept just the links that its shape describes, and searches a template's and an app's together. If that search grows large, it takes turns with a separate search for each outcome, until either finishes.
+
+**Checked on every call:** a template that's sent to someone can produce at least one link, so it can't pass for want of links. And a sample only goes in a blank that holds the same values as the sample's type. The program would panic if either were false.
+
+**Only tested**
+- Reading the file: that templates, patterns and types mean what this page says, that each blank is tied to its type's sample, that lines go to the right block in the right order, and that versions and counts are read as written. Also that a valid file is accepted, and that a mistake, such as impossible bounds or a second sample, is refused with its line number. Short patterns of every kind are compared with a model that takes links apart as an app would, and each set of characters is tried on all of ASCII.
+- That if either of two samples can be shown, but not both, the first is.
 - Printing the report, which includes the choice of `FAIL`, `ok` or `unsent`, and the "captured by", "stolen from" and "not sent to" lines. Generated releases are compared, from the file to every line of the report, with and without `--all` and samples, with a model that tries every link.
-- Printing a plan, and the order and spelling of its `send` lines. Generated releases are compared with a model, line by line, with and without a sample, and each printed plan is made into a release, which has to pass. They also have to get the same report without their fallbacks, when there's no `--plan`.
+- Printing a plan: the order and spelling of its `send` lines, and that `nothing works` lists every failure, in order. Generated releases are compared with a model, line by line, with and without a sample, and each printed plan is made into a release, which has to pass. They also have to get the same report without their fallbacks, when there's no `--plan`.
 - That 3 means lost output, that a bad command line or an unreadable file exits with 2, and that the search finishes and doesn't panic. Generated releases with long ids and many competing patterns have to finish within a fixed amount of work, and those with many `one of` query parameters within a fixed time.
 
 **Speed.** 200 templates against 400 different lists of 200 patterns take about 15 seconds and 300 MB. A hundred patterns like `/*sale*` that compete for one blank take a second. `--plan` also searches a fallback, on each list of patterns where the addresses before it fail. Examples that show samples take further, narrower searches. Those add little to a usual report, but can double the time of `--all`, and make a link with many blanks, or one of the slow ones below, take several times as long. Two things can still be slow, for each list of patterns:
