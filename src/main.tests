@@ -587,6 +587,31 @@ test "a slip in or after a sample is refused" with scenarios {
   })
 }
 
+// With any options, the file gets this refusal and no report.
+fn expect_refusal(input: Str, line: Int, message: Str) {
+  with_tool(() => {
+    for arguments in ["-", "--all -", "--plan -"] {
+      expect run_command(arguments, input: input)
+        == CommandResult { exit_code: 2, stderr: "linkcheck: -:{line}: {message}\n" }
+    }
+  })
+}
+
+test "an old version can't pass on a newer one's patterns" with scenarios {
+  input = """
+    link post /post/\{id:int}
+      opens Post
+    app ios
+      version 5.0 has 9,000 users
+        pattern /post/\{id:int} opens Post
+      version 4.2 has 500 users
+        pattern /p/\{id:int} opens Post
+    """
+  message = "an app's versions share all of its patterns; move this line above line 5, "
+    + "or write `app ios` above it to give it patterns of its own"
+  expect_refusal(input, 6, message)
+}
+
 test "a reader that goes away ends the tool with 141" with scenarios {
   with_tool(() => {
     process = start_command("chirp")
