@@ -1,5 +1,6 @@
 import tasks
 import ./matcher { Goal, Matcher }
+import ./model
 import ./versions { Relation }
 
 const sample = """
@@ -111,6 +112,31 @@ test "a line outside its block is refused" {
   expect refusal_of_more(each("link a /a", "type a [a]") + "\npattern /a opens A")
     == "18: this line belongs under an `app` line"
   expect refusal("version 1 has 1 user") == "1: this line belongs under an `app` line"
+}
+
+test "in any order of lines, the first version that's below a pattern of its app is refused" {
+  // Each letter is a line: an app, a version, a pattern or a comment.
+  for kinds in model.all_texts("avp#", 6).map(rest => "a{rest}") {
+    var file = "link a /a\nopens A", has_pattern = false, late = List<Int>()
+    for index, kind in kinds.bytes {
+      file.add(match kind {
+        'a' => "\napp ios"
+        'v' => "\nversion {index} has {index % 2} users"
+        'p' => "\npattern /a opens A"
+        else => "\n# pattern /a opens A"
+      })
+
+      has_pattern = kind == 'p' or (has_pattern and kind != 'a')
+      if kind == 'v' and has_pattern { late.push(index + 3) }
+    }
+
+    if late.first() is some(line) {
+      expect refusal(file).starts_with("{line}: an app's versions share all of its patterns")
+    } else {
+      has_versions = kinds[1..].split('a').all(block => block.has('v'))
+      expect (kinds, refusal(file) == "accepted") == (kinds, has_versions)
+    }
+  }
 }
 
 test "a fallback opens the link's screens, unless it names its own" {
