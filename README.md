@@ -41,7 +41,7 @@ The report begins:
       version 3.9 has 25,000 users
       pattern https://chirp.example/*?tab=posts  opens Person
 
-Indentation is optional, and a word that starts with `#` begins a comment. Repeat `app ios` for each different list of patterns.
+Indentation is optional, and a word that starts with `#` begins a comment. The versions in an `app` block share all of its patterns, so a `version` line that comes after one of them is refused. Repeat `app ios` for each different list of patterns.
 
 **Sending.** A link with no `send` line goes to every version. A link with any goes only to the platforms that they name. Bounds use `<`, `<=`, `=`, `!=`, `>=` and `>`. Versions compare as numbers, so 4.10 is after 4.9, and 5 is 5.0. A `send` line is refused if no version number at all could meet its bounds, as with `>= 7 and < 5`. The versions in the file play no part, so `>= 70` is accepted.
 

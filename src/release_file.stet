@@ -158,6 +158,15 @@ fn Reader.start_app(edit self, platform: Str) {
 
 fn Reader.add_version(edit self, name: Str, count: Str) {
   platform = @open_app().platform
+
+  // It would look as if the patterns above weren't its own, and yet it would pass on them.
+  if @open_app().patterns.first() is some(pattern) {
+    fail Mistake {
+      message: "an app's versions share all of its patterns; move this line above line "
+        + "{pattern.line}, or write `app {platform}` above it to give it patterns of its own",
+    }
+  }
+
   number = versions.read_number(name)
   users = versions.read_users(count)
 
