@@ -612,6 +612,44 @@ test "an old version can't pass on a newer one's patterns" with scenarios {
   expect_refusal(input, 6, message)
 }
 
+test "a pattern or a fallback that's copied from a router is refused" with scenarios {
+  input = """
+    link post /p/\{id:int}
+      opens Post
+    app ios
+      version 5 has 10 users
+      pattern /p/:id opens Album
+      pattern /p/* opens Post
+    """
+  if each(true, false) {
+    expect_refusal(input, 5, "`/:` looks like a router's syntax; write \{id}, \{id:int}, * or **")
+  } else {
+    expect_refusal(
+      "link home /\nopens Home\nfallback https://c.example/u/[name]/posts\n" + one_app,
+      3,
+      "`/[` looks like a router's syntax; write a blank with a type, such as \{id:int}",
+    )
+  }
+}
+
+test "a router's characters are valid where they don't begin a path segment" with scenarios {
+  input = """
+    link wiki https://c.example:8443/.well-known/Help:Mercury_(planet).html?next=/:home&ids=[1]#/(top)
+      opens Wiki
+      send to Android-TV_2.x
+    app android-tv_2.x   # télé
+      version 5 has 10 users
+      version 6 has 5 users
+      pattern https://c.example:8443/.well-known/Help:*_(planet).*?next=/:home opens Wiki
+    app ios
+      version 4 has 500 users
+    """
+  stdout = "ok wiki: sent to 15 users\n\nFailing links: 0 of 1\n"
+  with_tool(() => {
+    expect run_command("-", input: input) == CommandResult { stdout }
+  })
+}
+
 test "a reader that goes away ends the tool with 141" with scenarios {
   with_tool(() => {
     process = start_command("chirp")
