@@ -85,6 +85,16 @@ test "a mistaken pattern is refused" {
   expect pattern_refusal("/p?a=**") == "only a pattern's path can have **"
 }
 
+test "an address is refused as a router's just when a path segment begins like one" {
+  for text in model.all_texts("a/:[(.*?#", 5) {
+    segments = text.cut('#').0.cut('?').0.split('/').list()[1..]
+    is_routers = segments.any(segment => segment.bytes is [':' | '[' | '(', ..] | ['.', '*', ..])
+    for refusal in [template_refusal(text), pattern_refusal(text)] {
+      expect (text, refusal.contains("router's syntax")) == (text, is_routers)
+    }
+  }
+}
+
 // The rest compares patterns with README.md's rules. This model takes a link apart at its
 // separators, as an app would, and uses no shapes.
 
