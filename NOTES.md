@@ -38,6 +38,6 @@
 - These are refused, since each could hide a failure or count users twice: a file with no link or no app (the only mistakes with no line number), a type whose `except` leaves it no value (even if nothing uses it), a link with no `opens`, an app with no version, a `send to` a platform that has no app, a version that's listed twice, and two links with one name. An app with no patterns is allowed, and opens nothing.
 - Reading stops at the first mistake, and no report is printed.
 - Blanks are filled independently, so a template can't use one name twice. Nor can a pattern's path, or one of its query values.
-- Addresses are ASCII, with anything else percent-encoded. A template can't have `*`, and a pattern can't have `#`.
+- Addresses are ASCII, with anything else percent-encoded. A template can't have `*`, and a pattern can't have `#`. A host such as `https://[::1]` is refused as router syntax.
 - A declared type holds only letters, digits and `-._~!$'()+,;:@`. A length that it gives is from 1 to 1,000, and `3..` has no upper limit.
 - A version is numbers and dots, with no suffix such as `-beta`. Each of its numbers, and the total of all users, has to be below 2^63.

@@ -79,6 +79,8 @@ An example always does what the report says of it, so a blank leaves out its sam
 | `**` | any part of the path, slashes included. `/help/**` doesn't match `/help` |
 | `?a=1&b={b}` | a link that has those parameters, in any order. Other parameters and the fragment are ignored |
 
+A pattern that's copied from a router has to be rewritten in these terms. A template, fallback or pattern is refused if it has a `/` directly followed by `:`, `[`, `(` or `.*` before any `?` or `#`, as `/p/:id`, `/p/[id]`, `/p/(.*)` and `/p/.*` do. Those characters are valid elsewhere. **Any other router syntax is read as literal text,** so `/p/$id` and `/p/post-:id` match only themselves, and are never seen to steal a link.
+
 ## Planning
 
 A link's *addresses* are its own template and then its fallbacks. With `--plan`, each version in use that's sent a link gets the first address that works there, which means that every link of it opens one of its screens. The plan replaces the details under each `FAIL`. It isn't carried out yet, so the headlines, the last line and the exit code don't change.

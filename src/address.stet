@@ -13,15 +13,22 @@ const segment_chars = path_chars.without("/")
 const query_chars = link_chars.without("#")
 const value_chars = query_chars.without("&")
 
+// How other routers begin a blank or a wildcard.
+const router_marks = ["/:", "/[", "/(", "/.*"]
+
 // What is being read, which decides what a wildcard may stand for.
 type Part = template | pattern_path | pattern_value
 
 // The spans join into the shape of the links that the template can produce.
-pub fn read_template(text: Str, types: Types) -> List<Span> { read_part(text, :template, types) }
+pub fn read_template(text: Str, types: Types) -> List<Span> {
+  refuse_router_syntax(text, `a blank with a type, such as {id:int}`)
+  read_part(text, :template, types)
+}
 
 // Returns the shapes that a link has to fit, all of them, for a pattern to match it. There's one
 // for each query parameter that the pattern asks for, since those may come in any order.
 pub fn read_pattern(text: Str, types: Types) -> List<Shape> {
+  refuse_router_syntax(text, `{id}, {id:int}, * or **`)
   if text.has('#') {
     fail Mistake { message: "a pattern can't look at a link's #fragment" }
   }
@@ -87,6 +94,13 @@ fn read_part(text: Str, part: Part, types: Types) -> List<Span> {
   }
 
   spans
+}
+
+// As literal text, /p/:id would never be seen to steal the links that it takes in the real app.
+fn refuse_router_syntax(text: Str, instead: Str) {
+  path = text.cut('#').0.cut('?').0
+  mark = router_marks.first_where(known => path.contains(known)) else return
+  fail Mistake { message: "`{mark}` looks like a router's syntax; write {instead}" }
 }
 
 fn blank_shape(name: Str, type_name: Str?, part: Part, types: Types) -> Shape {
