@@ -650,6 +650,29 @@ test "a router's characters are valid where they don't begin a path segment" wit
   })
 }
 
+test "a pasted space can't hide an app, and the message shows it" with scenarios {
+  (name, shown) = each(
+    ("ios\u{a0}", "ios<U+00A0>"),
+    ("iOS\u{200b}", "iOS<U+200B>"),
+    ("ios,android", "ios,android"),
+  )
+  input = """
+    link post /p
+      opens Post
+      send to ios
+    app ios
+      version 5 has 10 users
+      pattern /p opens Post
+    app {name}
+      version 4 has 500 users
+    """
+  expect_refusal(
+    input,
+    7,
+    "`{shown}` isn't a platform's name; write one name, of ASCII letters, digits, `-`, `_` and `.`",
+  )
+}
+
 test "a reader that goes away ends the tool with 141" with scenarios {
   with_tool(() => {
     process = start_command("chirp")
