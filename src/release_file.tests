@@ -75,6 +75,37 @@ test "iOS and ios are one platform" {
     == contents(sample)
 }
 
+test "a platform's name holds just the allowed characters, and a refusal shows any other" {
+  allowed = "-._{model.digits}{model.upper}{model.lower}"
+  codes = List.filled_by(0x500, code => Int(code))
+    + List.filled_by(0x70, code => 0x2000 + code)
+    + [0x3000, 0x3164, 0xfe0f, 0xfeff, 0xe0020]
+  for code in codes {
+    c = Char.of(u32(code)) else panic("none of these is a surrogate")
+    if c is ' ' | '\t'..='\r' | '#' { continue }  // These end a word, or begin a comment.
+    for name in ["{c}ios", "i{c}os", "ios{c}"] {
+      app = "app {name}\nversion 9 has 1 user"
+      link = "link a /a\nsend to {name} >= 5\nopens A"
+      for (lines, line) in [("{app}\n{link}", 17), ("{link}\n{app}", 18)] {
+        answer = refusal_of_more(lines)
+        if allowed.contains("{c}") {
+          expect answer == "accepted"
+        } else {
+          expect answer.starts_with("{line}: ") and answer.contains("isn't a platform's name")
+          expect answer.bytes.all(byte => byte is ' '..='~')
+          expect answer.contains(name) or answer.lower_ascii().contains(code.hex(4))
+        }
+      }
+    }
+  }
+}
+
+test "a pasted space is shown even if it runs into the next word" {
+  expect refusal_of_more("app ios\u{a0}# old").starts_with("17: `ios<U+00A0>#` isn't")
+  expect refusal_of_more("link a /a\nsend to ios\u{a0}> 5").starts_with("18: `ios<U+00A0>>` isn't")
+  expect refusal_of_more("app\u{a0}ios").starts_with("17: a line can't start with `app<U+00A0>ios`")
+}
+
 test "a malformed line is refused" {
   expect refusal(['\n', 0xff]) == "2: this line isn't UTF-8"
   expect refusal_of_more("route /a").starts_with("17: a line can't start with `route`")
