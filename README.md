@@ -43,6 +43,8 @@ The report begins:
 
 Indentation is optional, and a word that starts with `#` begins a comment. The versions in an `app` block share all of its patterns, so a `version` line that comes after one of them is refused. Repeat `app ios` for each different list of patterns.
 
+A platform's name may hold only ASCII letters, digits, `-`, `_` and `.`. Any other is refused, and the message spells out what may be invisible, as in `ios<U+00A0>` for a pasted no-break space.
+
 **Sending.** A link with no `send` line goes to every version. A link with any goes only to the platforms that they name. Bounds use `<`, `<=`, `=`, `!=`, `>=` and `>`. Versions compare as numbers, so 4.10 is after 4.9, and 5 is 5.0. A `send` line is refused if no version number at all could meet its bounds, as with `>= 7 and < 5`. The versions in the file play no part, so `>= 70` is accepted.
 
 **Who is left out.** A version that isn't sent a link isn't checked, and two slips can leave one out in a valid file. A misspelled `app iso` is a platform of its own, so `send to ios` skips it. And `<= 6` leaves out 6.1, which is after 6. `--all` shows both: each link's part of the report ends with a line for each `app` block that has versions in use that aren't sent the link.

@@ -78,11 +78,15 @@ fn Reader.read_words(edit self, words: [Str]) {
     ["sample", type_name, value] => @add_sample(type_name, value)
     ["link", name, template] => @start_link(name, template)
     ["opens", _, ..] => @add_screens(words[1..])
-    ["send", "to", platform, ..] => @add_condition(platform.lower_ascii(), words[3..])
+    ["send", "to", platform, ..] => @add_condition(read_platform(platform), words[3..])
     ["fallback", template] => @add_fallback(template, none)
     ["fallback", template, "opens", _, ..] =>
       @add_fallback(template, read_screens(words[3..], :fallback))
-    ["app", platform] => @start_app(platform.lower_ascii())
+    ["app", name, ..] => {
+      platform = read_platform(name)  // A pasted space may be why there are more words.
+      if words.size > 2 { fail malformed(:app) }
+      @start_app(platform)
+    }
     ["version", number, "has", count, "users" | "user"] => @add_version(number, count)
     ["pattern", pattern, "opens", screen] => @add_pattern(pattern, screen)
     [first, ..] => fail malformed(Keyword.from_name(first) else fail unknown_keyword(first))
@@ -93,7 +97,26 @@ fn malformed(keyword: Keyword) -> Mistake { Mistake { message: "expected `{keywo
 
 fn unknown_keyword(word: Str) -> Mistake {
   known = Keyword.all.map(keyword => keyword.name).join(", ")
-  Mistake { message: "a line can't start with `{word}`, but only with one of {known}" }
+  Mistake { message: "a line can't start with `{visible(word)}`, but only with one of {known}" }
+}
+
+// A name that only looks like ios would be a platform of its own, which `send to ios` skips.
+fn read_platform(name: Str) -> Text {
+  if not name.bytes.all(c => c.is_letter() or c.is_digit() or c is '-' | '_' | '.') {
+    fail Mistake {
+      message: "`{visible(name)}` isn't a platform's name; "
+        + "write one name, of ASCII letters, digits, `-`, `_` and `.`",
+    }
+  }
+
+  name.lower_ascii()
+}
+
+// Spells out all but printable ASCII, since any other character may be invisible or a look-alike.
+fn visible(word: Str) -> Text {
+  word.chars
+    .map(c => if c is ' '..='~' { "{c}" } else { "<U+{Int(c).hex(4).upper_ascii()}>" })
+    .join("")
 }
 
 fn Reader.add_sample(edit self, type_name: Str, value: Str) {

@@ -110,6 +110,7 @@ test "a malformed line is refused" {
   expect refusal(['\n', 0xff]) == "2: this line isn't UTF-8"
   expect refusal_of_more("route /a").starts_with("17: a line can't start with `route`")
   expect refusal_of_more("pattern /a -> A") == "17: expected `pattern PATTERN opens SCREEN`"
+  expect refusal_of_more(each("app", "app ios web")) == "17: expected `app PLATFORM`"
   expect refusal_of_more("version 2") == "17: expected `version NUMBER has COUNT users`"
   expect refusal_of_more("link a /a\nopens A B") == "18: expected `opens SCREEN [or SCREEN]...`"
   expect refusal_of_more("link a /a\nsend ios") == "18: expected `send to PLATFORM [BOUNDS]`"
