@@ -1,7 +1,7 @@
 # Notes
 
 ## Open questions about the spec
-- What should an example show when a sample would make it untrue? The ticket says that examples show samples, but `/post/48213` isn't a link that fails on an app that only rejects ids of ten digits. Rule 1 outranks the ticket, so there that blank is filled as if it had no sample, and the link's other blanks still show theirs. The report doesn't mark such a blank.
+None.
 
 ## Rules that must always hold
 1. Every example is a link that the template can produce, and it really fails as reported when the first matching pattern wins.
@@ -26,6 +26,7 @@
 - A version with 0 users isn't in use, so it's neither checked nor listed.
 - A link that no version in use is sent is reported as `unsent`, and doesn't fail the release.
 - An app gets one example for each pairing of the pattern that wins and the first pattern that would have been right. Samples change only the example's link, and not which examples there are or their order.
+- A sample that would make an example untrue is left out, and the report doesn't mark that blank.
 - From left to right, a blank shows its type's sample if some link with the example's pairing has that sample and those already shown. So if either of two samples can be shown, but not both, the first is.
 - The other blanks are filled to make the shortest link with that pairing and those samples. So one can get a different value than it would with no samples, if the pairing then needs that or allows a shorter one.
 - A sample goes by its type's name, so another type with the same definition doesn't get it.
