@@ -362,3 +362,45 @@ test "a fallback is only searched when a plan needs it" {
   details = each(Details.failures, :all, :plan)
   expect tasks.isolated(limits: limits, () => report(release, details)).failed_links == 2
 }
+
+const invite = `/invite/{group:slug}-{code:code}?from={u:int}&c={c:slug}&via={v:slug}`
+
+fn invite_report(lines: Str) -> Text {
+  file = """
+    type code [A-Za-z0-9_-] 20..64
+    link invite {invite}
+      opens Invite
+    app ios
+      version 1 has 10 users
+    {lines}
+    """
+  limits = tasks.Limits { cpu: :total(10s), memory: 1 << 28 }
+  tasks.isolated(limits: limits, () => report(release_file.read(file), :failures)).text
+}
+
+test "an invite link with a long code and three parameters gets a report" {
+  expect invite_report("pattern {invite} opens Invite")
+    == "ok invite: sent to 10 users\n\nFailing links: 0 of 1\n"
+}
+
+test "an invite link can be stolen from a pattern that's spelled differently" {
+  right = `/invite/{g:slug}-{k:code}?via={v:slug}&c={c:slug}&from={u:int}`
+  lines = """
+    pattern /invite/*?via=admin opens Admin
+    pattern {right} opens Invite
+    sample code Xk3_9fQ2mB7tLw0ZpR5vN8
+    sample slug books
+    sample int 48213
+    """
+  expect invite_report(lines) == """
+    FAIL invite: 10 of 10 users exposed
+      line 2: {invite} should open Invite
+      ios 1 (10 users)
+        wrong screen: /invite/books-Xk3_9fQ2mB7tLw0ZpR5vN8?from=48213&c=books&via=admin opens Admin
+          captured by line 6: /invite/*?via=admin
+          stolen from line 7: {right}
+
+    Failing links: 1 of 1
+
+    """
+}
