@@ -179,7 +179,7 @@ fn add_pieces(edit matcher: Matcher, pieces: [Piece], next: Node) -> Node {
     rest = match piece {
       :literal(text) => add_literal(edit matcher, text, rest)
       :one_of(words) => add_choice(edit matcher, words, rest)
-      :run(run) => add_run(edit matcher, run, has_loose_start(run, pieces[..index]), rest)
+      :run(run) => add_run(edit matcher, run, needs_padding(run, pieces[..index]), rest)
       :encoded_text => add_encoded_text(edit matcher, rest)
       :optional(inner) => either(add_pieces(edit matcher, inner, rest), rest)
     }
@@ -250,9 +250,13 @@ fn add_encoded_text(edit matcher: Matcher, next: Node) -> Node {
   first
 }
 
-// Whether a link can be at several counts of the run at once, as a-b-c is in {x}-{y} if both blanks
-// can hold a dash. This only affects speed.
-fn has_loose_start(run: Run, before: [Piece]) -> Bool {
+// A link can be at several counts of a run at once, as a-b-c is in {x}-{y} if both blanks can hold
+// a dash. Such a run is *padded*: its first character skips as many counts as the value is short of
+// the longest, and then it can end only at the top count. So a node says how many characters are
+// left, wherever the value began. Links that can end in the same places then have one position, and
+// two matchers that read one value are at the same count. This only affects speed.
+fn needs_padding(run: Run, before: [Piece]) -> Bool {
+  if top_count(run) <= 1 { return false }
   for piece in reverse before {
     :literal(text) = piece else return true
     if not text.bytes.all(byte => run.chars.has(byte)) { return false }
@@ -261,81 +265,100 @@ fn has_loose_start(run: Run, before: [Piece]) -> Bool {
   false
 }
 
-fn add_run(edit matcher: Matcher, run: Run, is_loose: Bool, next: Node) -> Node {
+fn top_count(run: Run) -> Size { run.max else run.min }
+
+fn add_run(edit matcher: Matcher, run: Run, is_padded: Bool, next: Node) -> Node {
   claim only_adds(old matcher.nodes, matcher.nodes, result, next)
   claim every nodes: [Node] {
     if matcher.nodes.is_prefix_of(nodes) { reads_run(nodes, result, run, next) }
   }
 
-  zero = add_counts(edit matcher, run, is_loose, next)
+  zero = add_counts(edit matcher, run, is_padded, next)
   prove every nodes: [Node] {
     if matcher.nodes.is_prefix_of(nodes) and run.except.is_empty() {
       reads_run(nodes, nodes[zero], run, next)
     }
   } by {
-    counts_read_plain_run(nodes, run, zero, next)
+    counts_read_plain_run(nodes, run, is_padded, zero, next)
   }
 
   if run.except.is_empty() { return matcher.nodes[zero] }
-  add_exceptions(edit matcher, run, zero, is_loose, next)
+  add_exceptions(edit matcher, run, zero, is_padded, next)
 }
 
 // Adds a node for each count of characters read, in order, and returns the one for zero. A run with
-// no `max` loops at its last one.
-fn add_counts(edit matcher: Matcher, run: Run, is_loose: Bool, next: Node) -> NodeId {
+// no `max` loops at its last one, or if it's padded, at its first.
+fn add_counts(edit matcher: Matcher, run: Run, is_padded: Bool, next: Node) -> NodeId {
   claim result == old matcher.nodes.size and matcher.nodes.size == result + top_count(run) + 1
   claim only_adds(old matcher.nodes, matcher.nodes, matcher.nodes[result], next)
   claim every nodes: [Node] {
-    if matcher.nodes.is_prefix_of(nodes) { reads_counts(nodes, run, result, next) }
+    if matcher.nodes.is_prefix_of(nodes) { reads_counts(nodes, run, is_padded, result, next) }
   }
 
   zero = matcher.nodes.size
   for count in 0..(run.max else run.min) + 1 {
     invariant matcher.nodes.size == zero + count and (old matcher.nodes).is_prefix_of(matcher.nodes)
     invariant every done in 0..count {
-      is_count_node(matcher.nodes[zero + done], run, zero, done, next)
+      is_count_node(matcher.nodes[zero + done], run, is_padded, zero, done, next)
     }
 
     invariant every done in 0..count {
       only_leads_to(matcher.nodes[zero + done], next, zero, zero + top_count(run) + 1)
     }
 
-    // Skipping ahead once is enough, since the higher counts then go up together.
-    edges = count_edges(run, zero, count, run.chars, is_loose and count < max(run.min, 1))
-    matcher.nodes.push(run_node(edges, count >= run.min, next))
+    matcher.nodes.push(count_node(run, is_padded, zero, count, next))
   }
 
   prove every nodes: [Node] {
-    if matcher.nodes.is_prefix_of(nodes) { reads_counts(nodes, run, zero, next) }
+    if matcher.nodes.is_prefix_of(nodes) { reads_counts(nodes, run, is_padded, zero, next) }
   } by {
-    count_nodes_read_counts(nodes, run, zero, next)
+    count_nodes_read_counts(nodes, run, is_padded, zero, next)
   }
 
   zero
 }
 
-// Returns where one more of `chars` leads, once a run has `count` characters.
-//
-// With `skips_ahead`, a run that's long enough also goes to every higher count, which lets no more
-// links fit. A position then holds a range of the counts and not just any subset, so a search meets
-// about `max` positions and not 2^max.
+fn count_node(run: Run, is_padded: Bool, zero: NodeId, count: Size, next: Node) -> Node {
+  proved require count <= top_count(run)
+  claim is_count_node(result, run, is_padded, zero, count, next)
+  claim only_leads_to(result, next, zero, zero + top_count(run) + 1)
+
+  if not is_padded or count == 0 {
+    run_node(count_edges(run, is_padded, zero, count, run.chars), count >= run.min, next)
+  } else if count < top_count(run) {
+    run_node([Edge { chars: run.chars, to: zero + count + 1 }], false, next)
+  } else {
+    run_node([], true, next)
+  }
+}
+
+// Returns where one more of `chars` leads, once a run has `count` characters and has skipped none.
 fn count_edges(
   run: Run,
+  is_padded: Bool,
   zero: NodeId,
   count: Size,
   chars: AsciiSet,
-  skips_ahead: Bool,
 ) -> List<Edge> {
   claim every edge in result {
-    edge.chars == chars and can_stand_for(run, edge.to - zero, count + 1)
+    edge.chars == chars and is_next_count(run, is_padded, count, edge.to - zero)
   }
 
-  claim is_too_long(run, count + 1)
-    or any edge in result { edge.to == zero + min(count + 1, top_count(run)) }
+  claim every to: NodeId {
+    not is_next_count(run, is_padded, count, to - zero) or any edge in result { edge.to == to }
+  }
 
-  top = run.max else return [Edge { chars, to: zero + min(count + 1, run.min) }]
-  highest = if skips_ahead and count + 1 >= run.min { top } else { min(count + 1, top) }
-  List.filled_by(max(highest - count, 0), skipped => Edge { chars, to: zero + count + 1 + skipped })
+  top = top_count(run)
+  lowest = if run.max is not none { count + 1 } else if is_padded { 0 } else { min(count + 1, top) }
+  highest = min(count + 1 + if is_padded { top - run.min } else { 0 }, top)
+  edges = List.filled_by(max(highest + 1 - lowest, 0), i => Edge { chars, to: zero + lowest + i })
+  prove every to: NodeId {
+    if is_next_count(run, is_padded, count, to - zero) {
+      lowest <= to - zero <= highest and edges[to - zero - lowest].to == to
+    }
+  }
+
+  edges
 }
 
 // A node that goes on with the run by `edges`. If the run can end there, it goes on as `next` too.
@@ -358,7 +381,7 @@ fn add_exceptions(
   edit matcher: Matcher,
   run: Run,
   zero: NodeId,
-  is_loose: Bool,
+  is_padded: Bool,
   next: Node,
 ) -> Node {
   claim (old matcher.nodes).is_prefix_of(matcher.nodes)
@@ -371,12 +394,12 @@ fn add_exceptions(
   }
 
   claim every nodes: [Node] {
-    if matcher.nodes.is_prefix_of(nodes) and reads_counts(nodes, run, zero, next) {
+    if matcher.nodes.is_prefix_of(nodes) and reads_counts(nodes, run, is_padded, zero, next) {
       reads_run(nodes, result, run, next)
     }
   }
 
-  trie = Trie { run, zero, first: matcher.nodes.size, prefixes: prefixes_of(run) }
+  trie = Trie { run, is_padded, zero, first: matcher.nodes.size, prefixes: prefixes_of(run) }
   for at in 0..trie.prefixes.size {
     invariant matcher.nodes.size == trie.first + at
       and (old matcher.nodes).is_prefix_of(matcher.nodes)
@@ -390,11 +413,11 @@ fn add_exceptions(
       }
     }
 
-    matcher.nodes.push(trie.node(at, is_loose, next))
+    matcher.nodes.push(trie.node(at, next))
   }
 
   prove every nodes: [Node] {
-    if matcher.nodes.is_prefix_of(nodes) and reads_counts(nodes, run, zero, next) {
+    if matcher.nodes.is_prefix_of(nodes) and reads_counts(nodes, run, is_padded, zero, next) {
       reads_run(nodes, nodes[trie.first], run, next)
     }
   } by {
@@ -405,13 +428,13 @@ fn add_exceptions(
 }
 
 // The prefixes' nodes are in order from `first`, and the run's counts from `zero`.
-type Trie { run: Run, zero: NodeId, first: NodeId, prefixes: Prefixes }
+type Trie { run: Run, is_padded: Bool, zero: NodeId, first: NodeId, prefixes: Prefixes }
 
 type Prefixes = Map<List<u8>, Prefix>
 
 type Prefix { next_bytes: List<u8> = [], is_word: Bool = false }
 
-fn Trie.node(self, at: Size, is_loose: Bool, next: Node) -> Node {
+fn Trie.node(self, at: Size, next: Node) -> Node {
   proved require at < @prefixes.size, are_prefixes(@prefixes, @run)
   claim is_prefix_node(result, self, at, next)
   claim if @zero + top_count(@run) < @first {
@@ -421,7 +444,7 @@ fn Trie.node(self, at: Size, is_loose: Bool, next: Node) -> Node {
   text = @prefixes.key_at(at)
   prefix = @prefixes.value_at(at)
   inside = @edges_inside(text, prefix.next_bytes)
-  outside = count_edges(@run, @zero, text.size, @run.chars.without(prefix.next_bytes), is_loose)
+  outside = count_edges(@run, @is_padded, @zero, text.size, @run.chars.without(prefix.next_bytes))
   prove every byte: u8 {
     @run.chars.without(prefix.next_bytes).has(byte)
       == (@run.chars.has(byte) and not prefix.next_bytes.has(byte))

@@ -19,6 +19,14 @@ test "a run keeps to its lengths, and leaves out its exceptions" {
   expect not accepts([handle], each("", "a", "ab", "bbb", "aaaa", "ac"))
 }
 
+test "a run that can begin in several places keeps to its lengths and exceptions" {
+  chars = ascii_set("ab")
+  max: Size? = each(3, 5, none)
+  code: Piece = :run(Run { chars, min: each(0, 2, 3), max, except: ["aab", "abab"] })
+  shape: List<Piece> = [:run(Run { chars, min: 0 }), :literal("b"), code]
+  for link in model.all_texts("ab", 8) { expect accepts(shape, link) == model.fits(shape, link) }
+}
+
 test "shapes that begin alike share nodes, but not goals" {
   var matcher = Matcher {}
   for text in ["/ab", "/a", "/abc", "/ab"] { _ = add_shape(edit matcher, [:literal(text)]) }

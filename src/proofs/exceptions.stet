@@ -58,14 +58,14 @@ spec fn is_prefix_node(node: Node, trie: Trie, at: Size, next: Node) -> Bool {
           == (to == trie.first + longer or (can_end and goes_to(next, byte, to)))
       }
     } else {
-      counts_byte(node, trie.run, trie.zero, text.size, byte, can_end, next)
+      counts_byte(node, trie.run, trie.is_padded, trie.zero, text.size, byte, can_end, next)
     }
   }
 }
 
 spec fn is_trie(nodes: [Node], trie: Trie, next: Node) -> Bool {
   are_prefixes(trie.prefixes, trie.run)
-    and reads_counts(nodes, trie.run, trie.zero, next)
+    and reads_counts(nodes, trie.run, trie.is_padded, trie.zero, next)
     and trie.first + trie.prefixes.size <= nodes.size
     and every at in 0..trie.prefixes.size { is_prefix_node(nodes[trie.first + at], trie, at, next) }
 }
@@ -110,7 +110,9 @@ proof fn prefix_node_reads_rest(
       prefix_node_reads_rest(nodes, trie, next, link, size + 1, longer, goal)
     }
   } else {
-    counted_byte_goes_on(nodes, node, trie.run, trie.zero, size, can_end, next, link, size, goal)
+    counted_byte_goes_on(
+      nodes, node, trie.run, trie.is_padded, trie.zero, size, can_end, next, link, size, goal,
+    )
     leaving_rules_out_words(nodes, trie.prefixes, trie.run, next, link, size, goal)
   }
 }

@@ -1,13 +1,29 @@
-// Why a run's nodes read just the lengths that it allows, even where they skip ahead.
+// Why a run's nodes read just the lengths that it allows, even if it's padded.
 part of compile
 
-spec fn top_count(run: Run) -> Int { run.max else run.min }
-
-// Going to the node for `other` in place of the one for `count` lets no more links fit.
-spec fn can_stand_for(run: Run, other: Int, count: Int) -> Bool {
+// One more character after `count` of them leads to the node for `other`.
+spec fn is_next_count(run: Run, is_padded: Bool, count: Int, other: Int) -> Bool {
   0 <= other <= top_count(run)
-    and (other == count
-      or (run.min <= count and run.min <= other and (count <= other or run.max is none)))
+    and if is_padded {
+      allows_size(run, count + 1 + top_count(run) - other)
+    } else {
+      other == min(count + 1, top_count(run)) and not is_too_long(run, count + 1)
+    }
+}
+
+// From `at`, the link has just `left` more characters of the run, and then `next` reads the rest.
+spec fn finishes_in(
+  nodes: [Node],
+  run: Run,
+  left: Int,
+  next: Node,
+  link: [u8],
+  at: Size,
+  goal: Goal,
+) -> Bool {
+  0 <= left <= link.size - at
+    and (every i in at..at + left { run.chars.has(link[i]) })
+    and ends(nodes, next, link[at + left..], goal)
 }
 
 // With `count` characters read before `at`, the run can go on to a length that it allows, and then
@@ -28,10 +44,12 @@ spec fn can_finish(
   }
 }
 
-spec fn reads_counts(nodes: [Node], run: Run, zero: NodeId, next: Node) -> Bool {
+spec fn reads_counts(nodes: [Node], run: Run, is_padded: Bool, zero: NodeId, next: Node) -> Bool {
   zero + top_count(run) < nodes.size and every link: [u8] {
     every goal: Goal {
-      every at in 0..=link.size { counts_agree(nodes, run, zero, next, link, at, goal) }
+      every at in 0..=link.size {
+        counts_agree(nodes, run, is_padded, zero, next, link, at, goal)
+      }
     }
   }
 }
@@ -39,6 +57,7 @@ spec fn reads_counts(nodes: [Node], run: Run, zero: NodeId, next: Node) -> Bool 
 spec fn counts_agree(
   nodes: [Node],
   run: Run,
+  is_padded: Bool,
   zero: NodeId,
   next: Node,
   link: [u8],
@@ -47,7 +66,11 @@ spec fn counts_agree(
 ) -> Bool {
   at <= link.size and zero + top_count(run) < nodes.size and every count in 0..=top_count(run) {
     ends(nodes, nodes[zero + count], link[at..], goal)
-      == can_finish(nodes, run, count, next, link, at, goal)
+      == if is_padded and count > 0 {
+        finishes_in(nodes, run, top_count(run) - count, next, link, at, goal)
+      } else {
+        can_finish(nodes, run, count, next, link, at, goal)
+      }
   }
 }
 
@@ -59,29 +82,48 @@ spec fn ends_run_if(node: Node, can_end: Bool, next: Node) -> Bool {
   }
 }
 
-// Apart from those edges, `byte` leads to the next count, and only to others that can stand for it.
+// Apart from those edges, `byte` leads to just the next counts.
 spec fn counts_byte(
   node: Node,
   run: Run,
+  is_padded: Bool,
   zero: NodeId,
   count: Size,
   byte: u8,
   can_end: Bool,
   next: Node,
 ) -> Bool {
-  (every to: NodeId {
-    not goes_to(node, byte, to)
-      or (can_end and goes_to(next, byte, to))
-      or (run.chars.has(byte) and can_stand_for(run, to - zero, count + 1))
-  })
-    and (not run.chars.has(byte) or is_too_long(run, count + 1) or any to: NodeId {
-      to == zero + min(count + 1, top_count(run)) and goes_to(node, byte, to)
-    })
+  every to: NodeId {
+    goes_to(node, byte, to)
+      == ((can_end and goes_to(next, byte, to))
+        or (run.chars.has(byte) and is_next_count(run, is_padded, count, to - zero)))
+  }
 }
 
-spec fn is_count_node(node: Node, run: Run, zero: NodeId, count: Size, next: Node) -> Bool {
+spec fn is_count_node(
+  node: Node,
+  run: Run,
+  is_padded: Bool,
+  zero: NodeId,
+  count: Size,
+  next: Node,
+) -> Bool {
+  if is_padded and count > 0 {
+    is_top = count == top_count(run)
+    return ends_run_if(node, is_top, next) and every byte: u8 {
+      every to: NodeId {
+        goes_to(node, byte, to)
+          == if is_top {
+            goes_to(next, byte, to)
+          } else {
+            run.chars.has(byte) and to == zero + count + 1
+          }
+      }
+    }
+  }
+
   ends_run_if(node, count >= run.min, next) and every byte: u8 {
-    counts_byte(node, run, zero, count, byte, count >= run.min, next)
+    counts_byte(node, run, is_padded, zero, count, byte, count >= run.min, next)
   }
 }
 
@@ -94,6 +136,7 @@ proof fn counted_byte_goes_on(
   nodes: [Node],
   node: Node,
   run: Run,
+  is_padded: Bool,
   zero: NodeId,
   count: Size,
   can_end: Bool,
@@ -102,50 +145,70 @@ proof fn counted_byte_goes_on(
   at: Size,
   goal: Goal,
 ) {
-  require at < link.size, counts_agree(nodes, run, zero, next, link, at + 1, goal)
+  require at < link.size, counts_agree(nodes, run, is_padded, zero, next, link, at + 1, goal)
   require ends_run_if(node, can_end, next),
-    counts_byte(node, run, zero, count, link[at], can_end, next)
+    counts_byte(node, run, is_padded, zero, count, link[at], can_end, next)
   claim ends(nodes, node, link[at..], goal)
     == ((can_end and ends(nodes, next, link[at..], goal))
       or (run.chars.has(link[at]) and can_finish(nodes, run, count + 1, next, link, at + 1, goal)))
 
-  // Skipping ahead is harmless: what can finish from the count that it goes to can from the next.
+  // Between them, the next counts finish at just the lengths that the run allows.
   prove every to: NodeId {
-    if can_stand_for(run, to - zero, count + 1) and ends(nodes, nodes[to], link[at + 1..], goal) {
+    if is_next_count(run, is_padded, count, to - zero)
+        and ends(nodes, nodes[to], link[at + 1..], goal) {
       can_finish(nodes, run, count + 1, next, link, at + 1, goal)
+    }
+  }
+
+  prove every left in 0..link.size - at {
+    if allows_size(run, count + 1 + left)
+        and finishes_in(nodes, run, left, next, link, at + 1, goal) {
+      other = if is_padded { max(top_count(run) - left, 0) } else { min(count + 1, top_count(run)) }
+      is_next_count(run, is_padded, count, other)
+        and ends(nodes, nodes[zero + other], link[at + 1..], goal)
     }
   }
 }
 
-spec fn are_count_nodes(nodes: [Node], run: Run, zero: NodeId, next: Node) -> Bool {
+spec fn are_count_nodes(
+  nodes: [Node],
+  run: Run,
+  is_padded: Bool,
+  zero: NodeId,
+  next: Node,
+) -> Bool {
   zero + top_count(run) < nodes.size and every count in 0..=top_count(run) {
-    is_count_node(nodes[zero + count], run, zero, count, next)
+    is_count_node(nodes[zero + count], run, is_padded, zero, count, next)
   }
 }
 
 proof fn count_nodes_agree(
   nodes: [Node],
   run: Run,
+  is_padded: Bool,
   zero: NodeId,
   next: Node,
   link: [u8],
   at: Size,
   goal: Goal,
 ) {
-  require are_count_nodes(nodes, run, zero, next), at <= link.size
+  require are_count_nodes(nodes, run, is_padded, zero, next), at <= link.size
   decreases link.size - at
-  claim counts_agree(nodes, run, zero, next, link, at, goal)
+  claim counts_agree(nodes, run, is_padded, zero, next, link, at, goal)
 
   if at == link.size { return }
-  count_nodes_agree(nodes, run, zero, next, link, at + 1, goal)
+  count_nodes_agree(nodes, run, is_padded, zero, next, link, at + 1, goal)
   prove every count in 0..=top_count(run) {
-    ends(nodes, nodes[zero + count], link[at..], goal)
-      == can_finish(nodes, run, count, next, link, at, goal)
+    if not is_padded or count == 0 {
+      ends(nodes, nodes[zero + count], link[at..], goal)
+        == can_finish(nodes, run, count, next, link, at, goal)
+    }
   } by {
     counted_byte_goes_on(
       nodes,
       nodes[zero + count],
       run,
+      is_padded,
       zero,
       count,
       count >= run.min,
@@ -157,16 +220,24 @@ proof fn count_nodes_agree(
   }
 }
 
-proof fn count_nodes_read_counts(nodes: [Node], run: Run, zero: NodeId, next: Node) {
-  require are_count_nodes(nodes, run, zero, next)
-  claim reads_counts(nodes, run, zero, next)
+proof fn count_nodes_read_counts(
+  nodes: [Node],
+  run: Run,
+  is_padded: Bool,
+  zero: NodeId,
+  next: Node,
+) {
+  require are_count_nodes(nodes, run, is_padded, zero, next)
+  claim reads_counts(nodes, run, is_padded, zero, next)
 
   prove every link: [u8] {
     every goal: Goal {
-      every at in 0..=link.size { counts_agree(nodes, run, zero, next, link, at, goal) }
+      every at in 0..=link.size {
+        counts_agree(nodes, run, is_padded, zero, next, link, at, goal)
+      }
     }
   } by {
-    count_nodes_agree(nodes, run, zero, next, link, at, goal)
+    count_nodes_agree(nodes, run, is_padded, zero, next, link, at, goal)
   }
 }
 
@@ -193,8 +264,8 @@ spec fn ends_after_run(
   }
 }
 
-proof fn counts_read_plain_run(nodes: [Node], run: Run, zero: NodeId, next: Node) {
-  require reads_counts(nodes, run, zero, next), run.except.is_empty()
+proof fn counts_read_plain_run(nodes: [Node], run: Run, is_padded: Bool, zero: NodeId, next: Node) {
+  require reads_counts(nodes, run, is_padded, zero, next), run.except.is_empty()
   claim reads_run(nodes, nodes[zero], run, next)
 
   prove every link: [u8] {
@@ -202,6 +273,6 @@ proof fn counts_read_plain_run(nodes: [Node], run: Run, zero: NodeId, next: Node
       ends(nodes, nodes[zero], link, goal) == ends_after_run(nodes, run, next, link, 0, goal)
     }
   } by {
-    prove counts_agree(nodes, run, zero, next, link, 0, goal)
+    prove counts_agree(nodes, run, is_padded, zero, next, link, 0, goal)
   }
 }
