@@ -38,9 +38,26 @@ pub fn read_pattern(text: Str, types: Types) -> List<Shape> {
   query = after_mark else return [path + [rest_after("?#")]]
 
   other_parameters: Piece = :optional([any_run(query_chars), :literal("&")])
-  query.split('&').list().map(parameter => {
-    path + [:literal("?"), other_parameters] + read_parameter(parameter, types) + [rest_after("&#")]
+  var shapes = List<Shape>()
+  for written in query.split('&') {
+    start = if shapes.is_empty() { path } else { rough_path(before_query, types) }
+    parameter = read_parameter(written, types)
+    shapes.push(start + [:literal("?"), other_parameters] + parameter + [rest_after("&#")])
+  }
+
+  shapes
+}
+
+// Returns the path with a wildcard for each segment that has several blanks. Only one of a
+// pattern's shapes needs the exact path, and each copy of such a segment would multiply the ways to
+// cut a link.
+fn rough_path(text: Str, types: Types) -> Shape {
+  segments = text.split('/').map(segment => {
+    has_several = segment.count("\{") + segment.count("*") > 1
+    if segment.contains("**") { "**" } else if has_several { "*" } else { segment }
   })
+
+  joined(read_part(segments.join("/"), :pattern_path, types))
 }
 
 fn read_parameter(text: Str, types: Types) -> Shape {

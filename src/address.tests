@@ -190,3 +190,9 @@ test "parameters match in any order, and by any one of their values" {
   second = Parameter { name: each("q", "r"), value: [each(Token.a, :star)] }
   agrees([:slash], [Parameter { name: "q", value: [:int] }, second], links)
 }
+
+test "a path matches the same links however many parameters follow it" {
+  parameters = ["q", "r"].map(name => Parameter { name, value: [:one] })
+  links = model.all_texts("a1/", 3).map(path => "{path}?r=1&q=1")
+  for path in rows(Token.all, 3) { agrees(path, parameters, links) }
+}
