@@ -126,39 +126,57 @@ fn Search.offer(edit self, take link: List<u8>, nodes: [NodeId], take position: 
     any visit in @visits { stands_in(visit, node, old position) }
   }
 
-  new_nodes = nodes.filter(node => not @has_stand_in(node, position))
-  if new_nodes.is_empty() { return }
+  earlier = @visits_near(nodes)
+  var new_nodes = copy nodes
+  for other in reverse earlier {
+    invariant every node in new_nodes { nodes.has(node) }
+    invariant every node in nodes {
+      new_nodes.has(node) or any visit in @visits { stands_in(visit, node, position) }
+    }
 
-  // What multiplies is the stand-ins that a new visit is compared with. Its nodes mostly have the
-  // same ones, so they count once.
-  @comparisons += 1 + (new_nodes.map(node => @visits_at.get(node)?.size else 0).max() else 0)
+    if new_nodes.is_empty() { break }
+    visit = @visits[other]
+    if is_subset(visit.position, position) { new_nodes.retain(node => not visit.nodes.has(node)) }
+  }
+
+  if new_nodes.is_empty() { return }
+  @comparisons += 1 + earlier.size
+
+  // The new visit stands in for all that one with a larger position would.
+  replaced = Set.of(earlier.filter(other => is_subset(position, @visits[other].position)))
   index = @visits.size
   @visits.push(Visit { link, nodes: new_nodes, position })
   for node in @visits[index].nodes {
-    // The new visit stands in for all that one with a larger position would.
     edit stand_ins = @visits_at.get_or_insert(node, [])
-    stand_ins.retain(other => not is_subset(@visits[index].position, @visits[other].position))
+    if not replaced.is_empty() { stand_ins.retain(other => not replaced.has(other)) }
     stand_ins.push(index)
   }
 }
 
-fn Search.has_stand_in(self, node: NodeId, position: [NodeId]) -> Bool {
-  claim if result {
-    any visit in @visits { stands_in(visit, node, position) }
+// Returns the indexes of at least the visits that may stand in at any of `nodes`. The nodes mostly
+// have the same ones, so it can be quicker to go through every visit once.
+fn Search.visits_near(self, nodes: [NodeId]) -> List<Size> {
+  var near = List<Size>()
+  for node in nodes {
+    near.extend(@visits_at.get(node) else continue)
+    if near.size > @visits.size { return List.filled_by(@visits.size, index => index) }
   }
 
-  earlier = @visits_at.get(node) else return false
-  earlier.any(index => is_subset(@visits[index].position, position))
+  near
 }
 
 // It may miss a subset unless both are sorted, which would only cost time. Positions mostly differ
-// in their last nodes, which belong to the starts of patterns, so it looks at those first.
+// in their first node, or in their last ones, which belong to the starts of patterns.
 fn is_subset(part: [NodeId], whole: [NodeId]) -> Bool {
   claim if result {
     every node in part { whole.has(node) }
   }
 
   if part.size >= whole.size { return part == whole }
+  if part.first() is some(first) and whole.first_where(node => node >= first) != first {
+    return false
+  }
+
   var left = part.size
   for node in reverse whole {
     if left == 0 or part[left - 1] > node { break }
