@@ -36,8 +36,8 @@ pub fn Overlap.narrowed(self, patterns: Matcher, goals: [Goal]) -> Matcher {
   }
 
   first = goals.first() else return @links
-  var links = reaching(@paired, first)
-  for goal in goals[1..] { links = reaching(pair_up(links, patterns), goal) }
+  var links = reaching(@paired, [first])
+  for goal in goals[1..] { links = reaching(pair_up(links, patterns), [goal]) }
   links
 }
 
@@ -137,32 +137,42 @@ fn CommonChars.between(edit self, a: AsciiSet, b: AsciiSet) -> AsciiSet {
   @known.get_or_insert_by((a, b), () => ascii_set_where(c => a.has(c) and b.has(c)))
 }
 
-// Returns the links that reach `goal`. Dead ends are cut off, or else each further pairing would
-// multiply them.
-fn reaching(matcher: Matcher, goal: Goal) -> Matcher {
-  claim every link: [u8] { result.accepts(link) == matcher.reaches(link, goal) }
+// Returns the links that reach any of `goals`. Dead ends are cut off, or else each further pairing
+// would multiply them.
+pub fn reaching(matcher: Matcher, goals: [Goal]) -> Matcher {
+  claim every link: [u8] {
+    every goal: Goal {
+      result.reaches(link, goal) == (goals.has(goal) and matcher.reaches(link, goal))
+    }
+  }
 
-  is_live = can_reach(matcher, goal)
+  is_live = can_reach(matcher, goals)
   nodes = matcher.nodes.map(node => Node {
     edges: node.edges.filter(edge => is_live[edge.to]),
-    goal: if node.goal == goal { goal } else { none },
+    goal: if has_any(node, goals) { node.goal } else { none },
   })
 
   starts = matcher.starts.filter(start => is_live[start])
   trimmed = Matcher { nodes, starts, shape_count: matcher.shape_count }
-  prove every link: [u8] { trimmed.accepts(link) == matcher.reaches(link, goal) } by {
+  prove every link: [u8] {
+    every goal: Goal {
+      trimmed.reaches(link, goal) == (goals.has(goal) and matcher.reaches(link, goal))
+    }
+  } by {
     trimming_keeps_live_paths(matcher, trimmed, is_live, link)
   }
 
   trimmed
 }
 
-// Says for each node whether a path goes on from it to `goal`.
-fn can_reach(matcher: Matcher, goal: Goal) -> List<Bool> {
-  claim result.size == matcher.nodes.size and spreads_backwards(matcher, result)
-  claim every id, node in matcher.nodes { node.goal != goal or result[id] }
+fn has_any(node: Node, goals: [Goal]) -> Bool { node.goal is some(goal) and goals.has(goal) }
 
-  var is_live = matcher.nodes.map(node => node.goal == goal)
+// Says for each node whether a path goes on from it to one of `goals`.
+fn can_reach(matcher: Matcher, goals: [Goal]) -> List<Bool> {
+  claim result.size == matcher.nodes.size and spreads_backwards(matcher, result)
+  claim every id, node in matcher.nodes { not has_any(node, goals) or result[id] }
+
+  var is_live = matcher.nodes.map(node => has_any(node, goals))
   loop {
     // Most edges lead to a later node, so going backwards takes few rounds.
     var has_grown = false

@@ -5,7 +5,7 @@ import ./alphabet
 import ./check { Outcome, are_complete, are_different, happens_to, is_real }
 import ./escape { escapes }
 import ./matcher { Goal, Matcher }
-import ./overlap { Overlap }
+import ./overlap { Overlap, reaching }
 import ./release { App, Pattern, Template }
 import ./rules { is_intended, is_winner, matches, produces, would_be_right }
 
@@ -22,7 +22,12 @@ pub fn outcomes<E>(template: Template, app: App, spend: fn(Int) fails E) -> List
 
   overlap = Overlap(template.matcher, app.matcher)
   reached = overlap.goals()
-  var found = outcome_among(template.matcher, template, app, none, none, spend)
+  may_miss = can_miss_right_patterns(template, app, spend)
+  var found = List<Outcome>()
+  if may_miss {
+    found = outcome_among(template.matcher, template, app, none, none, spend)
+  }
+
   for winner, pattern in app.patterns {
     invariant are_sound(template, app, found) and has_pairing(template, app, found, none, none)
     invariant every outcome in found { is_below(outcome.winner, winner) }
@@ -31,11 +36,27 @@ pub fn outcomes<E>(template: Template, app: App, spend: fn(Int) fails E) -> List
     if not pattern.goals.all(goal => reached.has(goal)) { continue }
     captured = overlap.narrowed(app.matcher, pattern.goals)
     proof goals_say_what_matches(app, winner)
-    found.append(outcomes_won_by(winner, captured, template, app, spend))
+    found.append(outcomes_won_by(winner, captured, may_miss, template, app, spend))
   }
 
   proof every_pairing_is_complete(template, app, found)
   in_order(found)
+}
+
+// Whether some link matches no right pattern. Usually none does, and it's far quicker to show that
+// once, without the wrong patterns, than for each winner.
+fn can_miss_right_patterns<E>(template: Template, app: App, spend: fn(Int) fails E) -> Bool {
+  claim if succeeds { result or always_has_intended(template, app) }
+
+  right = rivals_of(template, app, 0, none)
+  patterns = reaching(app.matcher, right.flat_map(goals => goals))
+  prove every link: [u8] {
+    if produces(template, link) and is_intended(template, app, link, none) {
+      escapes(template.matcher, patterns, right, link)
+    }
+  }
+
+  escape.escaping_link(template.matcher, patterns, right, spend) is not none
 }
 
 fn in_order(found: [Outcome]) -> List<Outcome> {
@@ -50,11 +71,13 @@ fn in_order(found: [Outcome]) -> List<Outcome> {
 fn outcomes_won_by<E>(
   winner: Size,
   captured: Matcher,
+  may_miss: Bool,
   template: Template,
   app: App,
   spend: fn(Int) fails E,
 ) -> List<Outcome> {
   proved require winner < app.patterns.size, has_matches_of(captured, template, app, winner, none)
+  proved require may_miss or always_has_intended(template, app)
   claim if succeeds {
     are_sound(template, app, result)
       and has_winner(template, app, result, winner)
@@ -67,7 +90,11 @@ fn outcomes_won_by<E>(
 
   overlap = Overlap(captured, app.matcher)
   reached = overlap.goals()
-  var found = outcome_among(captured, template, app, winner, none, spend)
+  var found = List<Outcome>()
+  if may_miss {
+    found = outcome_among(captured, template, app, winner, none, spend)
+  }
+
   for intended, pattern in app.patterns {
     invariant are_sound(template, app, found) and has_pairing(template, app, found, winner, none)
     invariant every outcome in found {

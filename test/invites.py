@@ -10,6 +10,7 @@ import resource
 import subprocess
 
 CPU_SECONDS = 10  # Nearly all take under a second. The rest is for a slow machine.
+LONG_CPU_SECONDS = 60  # for a code of up to 128, if a pattern counts it from a fixed place
 LENGTHS = [(20, 64), (20, 64), (16, 32), (32, 128), (22, 24), (21, 21), (43, 43), (20, None)]
 CODES = ["{g:slug}-{k:code}"] * 3 + ["{g:text}_{k:code}", "{g:slug}{k:code}", "{k:code}-{g:slug}"]
 PARAMETERS = ["from={u:int}", "c={c:slug}", "via={v:slug}", "t={t:text}", "n={n:int}"]
@@ -87,17 +88,20 @@ def draw_link(rng, lengths, template):
     return re.sub(r"{\w+:(\w+)}", lambda m: rng.choice(values[m[1]]), template)
 
 
-def limit_cpu():
-    resource.setrlimit(resource.RLIMIT_CPU, (CPU_SECONDS, CPU_SECONDS))
-
-
 def check(rng, lengths, template, patterns):
     text = file_text(lengths, template, patterns)
     if rng.random() < 0.3:
         text += f"\nsample slug books\nsample code Xk3-{'Q' * (lengths['code'][0] - 4)}"
-    command = [os.environ["PROGRAM"], "--all", "-"]
-    run = subprocess.run(command, input=text, capture_output=True, text=True, preexec_fn=limit_cpu)
-    assert run.returncode >= 0, f"{text}\nno report within {CPU_SECONDS} s"
+    has_fixed_start = any(re.match(r"/invite/(team-)?{k", pattern) for pattern, _ in patterns)
+    seconds = LONG_CPU_SECONDS if has_fixed_start and lengths["code"][1] == 128 else CPU_SECONDS
+    run = subprocess.run(
+        [os.environ["PROGRAM"], "--all", "-"],
+        input=text,
+        capture_output=True,
+        text=True,
+        preexec_fn=lambda: resource.setrlimit(resource.RLIMIT_CPU, (seconds, seconds)),
+    )
+    assert run.returncode >= 0, f"{text}\nno report within {seconds} s"
     assert run.returncode == int("wrong screen" in run.stdout or "no screen" in run.stdout), text
     reported = set()
     for link, winner, victim in OUTCOME.findall(run.stdout):

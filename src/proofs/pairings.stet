@@ -39,6 +39,12 @@ spec fn has_winner(template: Template, app: App, found: [Outcome], winner: Size)
   }
 }
 
+spec fn always_has_intended(template: Template, app: App) -> Bool {
+  every link: [u8] {
+    not (produces(template, link) and is_intended(template, app, link, none))
+  }
+}
+
 spec fn is_below(index: Size?, end: Int) -> Bool {
   if index is some(at) { at < end } else { true }
 }
