@@ -1,8 +1,10 @@
 // Goes from a generated release file to its report, and compares that with a model. The model
 // lists every link of the template, tries each on each version, a segment at a time, and writes out
 // the whole report that should follow.
+import random
 import tasks
 import ./release_file
+import ./model
 
 const declarations = "type pick one of a 1\ntype short [ab1] 1..2 except b\n"
 
@@ -403,4 +405,31 @@ test "an invite link can be stolen from a pattern that's spelled differently" {
     Failing links: 1 of 1
 
     """
+}
+
+test "500 reserved words don't swamp a release whose addresses begin with a handle" {
+  var rng = random.new(1), file = "type handle [a-z0-9_] 3..15 except settings"
+  for _ in 1..500 {
+    file.add(" ")
+    for _ in 0..4 + rng.below(6) { file.push_char(Char(model.lower.bytes[rng.below(26)])) }
+  }
+
+  file.add("\nlink reserved /settings/s0/7\nopens S0")
+  var expected = "FAIL reserved: 30 of 30 users exposed\n  line 2: /settings/s0/7 should open S0\n"
+  for version in 1..=6 {
+    file.add("\napp ios\nversion {version} has 5 users")
+    var order = List.filled_by(100, n => n)
+    rng.shuffle(edit order)
+    for n in order { file.add("\npattern /\{u:handle}/s{n}/\{id:int} opens S{n}") }
+    expected.add("  ios {version} (5 users)\n    no screen: /settings/s0/7 matches no pattern\n")
+  }
+
+  for n in 0..100 {
+    file.add("\nlink l{n} /\{u:handle}/s{n}/\{id:int}\nopens S{n}")
+    expected.add("\nok l{n}: sent to 30 users\n")
+  }
+
+  limits = tasks.Limits { cpu: :total(5s), memory: 1 << 26 }
+  expect tasks.isolated(limits: limits, () => report(release_file.read(file), :failures)).text
+    == expected + "\nFailing links: 1 of 101\n"
 }
