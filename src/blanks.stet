@@ -52,7 +52,7 @@ pub fn Types.declare(edit self, name: Str, definition: [Str]) {
   check_name(name)
   if @shapes.has(name) { fail Mistake { message: "there's already a type `{name}`" } }
   piece: Piece = match definition {
-    ["one", "of", _, ..] => :one_of(read_choices(definition[2..]))
+    ["one", "of", _, ..] => :one_of(Frozen.of(read_choices(definition[2..])))
     [chars, ..] if chars.starts_with("[") => :run(read_run(chars, definition[1..]))
     else => fail Mistake { message: "expected `one of WORD...`, or characters such as [a-z0-9_]" }
   }
@@ -68,8 +68,7 @@ pub fn Types.declare(edit self, name: Str, definition: [Str]) {
 fn has_value(shape: [Piece]) -> Bool {
   claim result == any value: [u8] { fits(shape, value) }
 
-  var matcher = compile.empty_matcher()
-  _ = compile.add_shape(edit matcher, shape)
+  matcher = compile.matcher_for(shape)
   escape.escaping_link(matcher, Matcher {}, [], _ => {}) is not none
 }
 
@@ -95,8 +94,7 @@ pub fn Types.sample(self, name: Str, value: Str, line: Int) -> Sample {
 fn holds(shape: [Piece], value: [u8]) -> Bool {
   claim result == fits(shape, value)
 
-  var matcher = compile.empty_matcher()
-  _ = compile.add_shape(edit matcher, shape)
+  matcher = compile.matcher_for(shape)
   var position = matcher.starts
   for done, byte in value {
     invariant matcher.is_position_of(position, value[..done])
@@ -140,7 +138,7 @@ fn read_run(set: Str, details: [Str]) -> Run {
     else => details[lengths_end + 1..].map(word => read_word(word, chars))
   }
 
-  Run { chars, min, max, except }
+  Run { chars, min, max, except: Frozen.of(except) }
 }
 
 // Reads a set such as [a-z0-9_].

@@ -1,4 +1,5 @@
 import ./model
+import ./samples { words_of }
 
 fn declared(definition: Str) -> Shape {
   var types = Types.built_in()
@@ -47,7 +48,7 @@ test "a uuid's groups can't be longer or shorter" {
 }
 
 test "a type can list its values" {
-  expect declared("one of posts likes") == [:one_of(["posts", "likes"])]
+  expect declared("one of posts likes") == [:one_of(words_of(["posts", "likes"]))]
 }
 
 test "a type can give its characters, lengths and exceptions" {
@@ -55,9 +56,9 @@ test "a type can give its characters, lengths and exceptions" {
   expect declared("[a-c_-]") == [:run(Run { chars, min: 1 })]
   expect declared("[-_a-c] 8") == [:run(Run { chars, min: 8, max: 8 })]
   expect declared("[a-c_-] 3..") == [:run(Run { chars, min: 3 })]
-  expect declared("[a-c_-] except a") == [:run(Run { chars, min: 1, except: ["a"] })]
+  expect declared("[a-c_-] except a") == [:run(Run { chars, min: 1, except: words_of(["a"]) })]
   expect declared("[a-c_-] 1..1000 except ab c")
-    == [:run(Run { chars, min: 1, max: 1000, except: ["ab", "c"] })]
+    == [:run(Run { chars, min: 1, max: 1000, except: words_of(["ab", "c"]) })]
 }
 
 test "a mistaken definition is refused" {
@@ -88,9 +89,9 @@ test "`one of` can't have `except`" {
 }
 
 test "`or` is an ordinary word, and a comma inside a word is part of it" {
-  expect declared("one of en or posts,likes") == [:one_of(["en", "or", "posts,likes"])]
+  expect declared("one of en or posts,likes") == [:one_of(words_of(["en", "or", "posts,likes"]))]
   expect declared("[a-z,] except or a,b except") is [:run(run)]
-    and run.except == ["or", "a,b", "except"]
+    and run.except == words_of(["or", "a,b", "except"])
 }
 
 // What someone might write after a word of a list.

@@ -1,13 +1,19 @@
 // Works out where a template's links end up on each version, and who is exposed to a failure.
+import ./catalog { Catalog }
+import ./contest { Contest, are_contenders, contenders_in, goals_say_what_matches }
 import ./matcher { Goal }
 import ./pairings
 import ./release { App, Link, Pattern, Template }
 import ./search { Example, Search }
+import ./shapes { Shape }
+import ./survey { Survey, are_examples, are_shortest_first, fits_just }
 import ./versions { Condition, Version, is_excluded, is_sent_to }
 import ./rules {
   can_fail, exposed_users, is_intended, is_winner, matches, opens_right_screen, produces,
-  reached_users,
+  reached_users, would_be_right,
 }
+
+part proofs/check
 
 // One thing that can happen to a template's links in an app, with a link that it happens to.
 pub data Outcome {
@@ -82,7 +88,8 @@ pub spec fn is_right(link: Link, app: App, verdict: AppVerdict) -> Bool {
     }
 }
 
-pub fn check_link(link: Link, apps: [App]) -> Verdict {
+pub fn check_link(link: Link, apps: [App], catalog: Catalog) -> Verdict {
+  proved require every app in apps { app.is_in(catalog.shapes) }
   claim result.apps.size == apps.size
   claim every index, app in apps { is_right(link, app, result.apps[index]) }
   claim result.reached_users == apps.sum(app => reached_users(link, app))
@@ -116,7 +123,10 @@ pub fn check_link(link: Link, apps: [App]) -> Verdict {
     }
   }
 
-  verdicts = apps.map(app => check_app(link, app))
+  sent_count =
+    apps.count(app => app.versions.any(version => is_recipient(version, link.conditions)))
+  survey = Survey(link.template.shape, catalog, sent_count)
+  verdicts = apps.map(app => check_app(link, app, survey, catalog))
   Verdict {
     apps: verdicts,
     reached_users: verdicts.sum(verdict => verdict.users()),
@@ -124,7 +134,8 @@ pub fn check_link(link: Link, apps: [App]) -> Verdict {
   }
 }
 
-fn check_app(link: Link, app: App) -> AppVerdict {
+fn check_app(link: Link, app: App, survey: Survey, catalog: Catalog) -> AppVerdict {
+  proved require app.is_in(catalog.shapes), survey.is_of(link.template.shape, catalog.shapes)
   claim is_right(link, app, result)
   claim reached_users(link, app) == result.recipients.sum(version => version.users)
   claim exposed_users(link, app)
@@ -139,7 +150,11 @@ fn check_app(link: Link, app: App) -> AppVerdict {
   AppVerdict {
     recipients,
     left_out: app.versions.filter(version => is_left_out(version, link.conditions)),
-    outcomes: if recipients.is_empty() { [] } else { outcomes(link.template, app) },
+    outcomes: if recipients.is_empty() {
+      []
+    } else {
+      outcomes(link.template, app, survey, catalog)
+    },
   }
 }
 
@@ -153,26 +168,45 @@ fn is_left_out(version: Version, conditions: [Condition]) -> Bool {
 }
 
 // Returns each different outcome once, with its shortest link.
-pub fn outcomes(template: Template, app: App) -> List<Outcome> {
+pub fn outcomes(template: Template, app: App, survey: Survey, catalog: Catalog) -> List<Outcome> {
+  proved require app.is_in(catalog.shapes), survey.is_of(template.shape, catalog.shapes)
   claim every outcome in result { is_real(template, app, outcome) }
   claim are_complete(template, app, result)
   claim are_different(result) and result.size > 0
   claim result.any(outcome => outcome.is_failure()) == can_fail(template, app)
 
-  var search = Search(template.matcher, app.matcher)
-  while not search.is_finished() and search.visit_count() <= head_start(template) { search.step() }
-  found =
-    race(edit search, template, app, max_search_memory) else outcomes_from(search, template, app)
+  contenders =
+    contenders_in(app, proof_only(template), survey.candidates, proof_only(catalog.shapes))
+  found = if survey.examples is some(examples) {
+    proof survey_serves_app(examples, template, app, catalog.shapes)
+    outcomes_from(examples, template, app, contenders)
+  } else {
+    search_app(template, app, contenders, catalog)
+  }
 
   // With no outcome, the template would pass on any app.
   if found.is_empty() { panic("every blank has a value, so a template has a link") }
   found
 }
 
+fn search_app(template: Template, app: App, contenders: [Size], catalog: Catalog) -> List<Outcome> {
+  proved require app.is_in(catalog.shapes), are_contenders(contenders, template, app)
+  claim every outcome in result { is_real(template, app, outcome) }
+  claim are_complete(template, app, result) and are_different(result)
+
+  contest = Contest(template, app, contenders, catalog)
+  var search = Search(contest.links, contest.patterns)
+  while not search.is_finished() and search.visit_count() <= head_start(contest) { search.step() }
+  if race(edit search, template, app, contest, max_search_memory) is some(found) { return found }
+  examples = search.examples()
+  proof contest_describes_links(contest, template, app)
+  outcomes_from(examples, template, app, contenders)
+}
+
 // One search for all outcomes is much the quickest, unless its visits multiply. Two long blanks can
 // need a visit for each two of their lengths, so it makes that many before it has to share its
 // time. This only affects speed.
-fn head_start(template: Template) -> Int { min(template.matcher.nodes.size, 400).pow(2) }
+fn head_start(contest: Contest) -> Int { min(contest.links.nodes.size, 400).pow(2) }
 
 // Past this, the search for all outcomes stops, so that it can't starve the other way of memory.
 const max_search_memory = 2 << 30
@@ -182,7 +216,14 @@ type Overtaken {}
 // Either way of searching can take a second where the other takes hours, and nothing tells which
 // beforehand. So this searches for each pairing, and in turns lets `search` do as much work.
 // Returns none if `search` finishes first.
-pub fn race(edit search: Search, template: Template, app: App, max_memory: Int) -> List<Outcome>? {
+pub fn race(
+  edit search: Search,
+  template: Template,
+  app: App,
+  contest: Contest,
+  max_memory: Int,
+) -> List<Outcome>? {
+  proved require contest.is_of(template, app)
   claim search.template == old search.template and search.patterns == old search.patterns
   claim if result is some(found) {
     (every outcome in found { is_real(template, app, outcome) })
@@ -194,7 +235,7 @@ pub fn race(edit search: Search, template: Template, app: App, max_memory: Int) 
 
   if search.is_finished() { return none }
   var allowed_work = search.work
-  pairings.outcomes(template, app, work => {
+  pairings.outcomes(template, app, contest, work => {
     invariant not search.is_finished()
     invariant search.template == old search.template and search.patterns == old search.patterns
 
@@ -208,15 +249,17 @@ pub fn race(edit search: Search, template: Template, app: App, max_memory: Int) 
   }
 }
 
-pub fn outcomes_from(search: Search, template: Template, app: App) -> List<Outcome> {
-  proved require search.is_finished(),
-    search.template == template.matcher,
-    search.patterns == app.matcher
+pub fn outcomes_from(
+  examples: [Example],
+  template: Template,
+  app: App,
+  contenders: [Size],
+) -> List<Outcome> {
+  proved require serve(examples, template, app), are_contenders(contenders, template, app)
   claim every outcome in result { is_real(template, app, outcome) }
   claim are_complete(template, app, result) and are_different(result)
 
   var found = List<Outcome>()
-  examples = search.examples()
   for done, example in examples {
     invariant every earlier in examples[..done] {
       any outcome in found {
@@ -228,7 +271,7 @@ pub fn outcomes_from(search: Search, template: Template, app: App) -> List<Outco
       every later in done..examples.size { outcome.link.size <= examples[later].link.size }
     }
 
-    outcome = outcome_of(example, template, app)
+    outcome = outcome_of(example, template, app, contenders)
     if not found.any(
       known => known.winner == outcome.winner and known.intended == outcome.intended
     ) {
@@ -239,34 +282,35 @@ pub fn outcomes_from(search: Search, template: Template, app: App) -> List<Outco
   found
 }
 
-// The outcome happens to every link that reaches just these goals.
-spec fn stands_for(template: Template, app: App, outcome: Outcome, goals: [Goal]) -> Bool {
-  every link: [u8] {
-    if app.matcher.are_goals_of(goals, link) { happens_to(template, app, outcome, link) }
-  }
-}
-
-fn outcome_of(example: Example, template: Template, app: App) -> Outcome {
-  proved require template.matcher.accepts(example.link),
-    app.matcher.are_goals_of(example.goals, example.link)
+fn outcome_of(example: Example, template: Template, app: App, contenders: [Size]) -> Outcome {
+  proved require produces(template, example.link),
+    describes(example.goals, app, example.link),
+    are_contenders(contenders, template, app)
   claim result.link == example.link and is_real(template, app, result)
   claim stands_for(template, app, result, example.goals)
 
-  prove every link: [u8] {
-    every pattern in app.patterns {
-      if app.matcher.are_goals_of(example.goals, link) {
-        matches(pattern, link) == is_met(pattern, example.goals)
-      }
+  var winner: Size? = none
+  for done, index in contenders {
+    invariant every earlier in contenders[..done] {
+      not would_be_right(template, app.patterns[earlier], example.link)
+        and (winner is not none or not matches(app.patterns[earlier], example.link))
+    }
+
+    invariant winner is none or is_winner(app, example.link, winner)
+
+    pattern = app.patterns[index]
+    if not is_met(pattern, example.goals) { continue }
+    prove every earlier in 0..index {
+      not matches(app.patterns[earlier], example.link) or contenders[..done].has(earlier)
+    }
+
+    if winner is none { winner = index }
+    if template.screens.has(pattern.screen) {
+      return Outcome { link: example.link, winner, intended: index }
     }
   }
 
-  Outcome {
-    link: example.link,
-    winner: app.patterns.find_where(pattern => is_met(pattern, example.goals)),
-    intended: app.patterns.find_where(pattern => {
-      is_met(pattern, example.goals) and template.screens.has(pattern.screen)
-    }),
-  }
+  Outcome { link: example.link, winner, intended: none }
 }
 
 fn is_met(pattern: Pattern, goals: [Goal]) -> Bool { pattern.goals.all(goal => goals.has(goal)) }

@@ -3,7 +3,7 @@ import ./release_file
 
 fn verdict_of(file: Str) -> Verdict {
   release = release_file.read(file)
-  check_link(release.links[0], release.apps)
+  check_link(release.links[0], release.apps, release.catalog)
 }
 
 // Checks a template that should open Right. Each outcome is shown as `link winner intended`.
@@ -110,12 +110,13 @@ test "a link can have six filters, with a pattern for each of their values" {
 test "a search that's out of memory leaves the race to the other" {
   release = release_file.read("link a /\{n:int}\nopens A\napp ios\nversion 1 has 1 user")
   (template, app) = (release.links[0].template, release.apps[0])
-  var search = Search(template.matcher, app.matcher)
-  expect race(edit search, template, app, 1)
+  contest = Contest(template, app, [], release.catalog)
+  var search = Search(contest.links, contest.patterns)
+  expect race(edit search, template, app, contest, 1)
     == [Outcome { link: "/1".bytes, winner: none, intended: none }]
   expect search.visit_count() == 2
 
-  _ = race(edit search, template, app, 1 << 20)
+  _ = race(edit search, template, app, contest, 1 << 20)
   expect search.visit_count() == 3
 }
 

@@ -9,36 +9,37 @@ import ./shapes {
 
 part proofs/pieces, proofs/runs, proofs/exceptions, proofs/sharing
 
-// What adding a shape relies on. It's true of a new matcher, and each shape keeps it so.
-pub spec fn is_ready(matcher: Matcher) -> Bool {
-  is_well_formed(matcher) and every link: [u8] {
-    every goal: Goal {
-      not matcher.reaches(link, goal) or goal < matcher.shape_count
-    }
+pub fn matcher_for(shape: [Piece]) -> Matcher {
+  claim every link: [u8] {
+    result.reaches(link, 0) == fits(shape, link) and result.accepts(link) == fits(shape, link)
   }
+
+  var matcher = empty_matcher()
+  add_shape(edit matcher, shape, 0)
+  matcher
 }
 
 pub fn empty_matcher() -> Matcher {
-  claim is_ready(result) and result.shape_count == 0
+  claim is_well_formed(result)
+  claim every link: [u8] {
+    every goal: Goal { not result.reaches(link, goal) }
+  }
 
   Matcher {}
 }
 
-// Returns the goal that a link reaches if it fits `shape`.
-pub fn add_shape(edit matcher: Matcher, shape: [Piece]) -> Goal {
-  proved require is_ready(matcher)
-  claim is_ready(matcher)
-  claim result == old matcher.shape_count and matcher.shape_count == result + 1
+pub fn add_shape(edit matcher: Matcher, shape: [Piece], goal: Goal) {
+  proved require is_well_formed(matcher)
+  claim is_well_formed(matcher)
 
-  // Just the links that fit the shape reach its goal, and no other shape gains or loses a link.
+  // The links that fit the shape now reach its goal, and no other goal gains or loses a link.
   claim every link: [u8] {
-    every goal: Goal {
-      matcher.reaches(link, goal)
-        == if goal == result { fits(shape, link) } else { (old matcher).reaches(link, goal) }
+    every reached: Goal {
+      matcher.reaches(link, reached)
+        == ((old matcher).reaches(link, reached) or (reached == goal and fits(shape, link)))
     }
   }
 
-  goal = matcher.shape_count
   if shape is [:literal(prefix), ..] and not prefix.is_empty() {
     add_at_fork(edit matcher, prefix, shape[1..], goal)
     prove every link: [u8] {
@@ -48,11 +49,6 @@ pub fn add_shape(edit matcher: Matcher, shape: [Piece]) -> Goal {
   } else {
     add_at_start(edit matcher, shape, goal)
   }
-
-  spec built = matcher
-  matcher.shape_count += 1
-  proof new_nodes_change_nothing(built, matcher)
-  goal
 }
 
 // Adds the shape that's `prefix` and then `pieces`.

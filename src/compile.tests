@@ -1,5 +1,5 @@
 import ./model
-import ./samples { SampleShape }
+import ./samples { SampleShape, matcher_of, words_of }
 
 fn goals_for(matcher: Matcher, link: Str) -> List<Goal> {
   var position = matcher.starts
@@ -7,14 +7,11 @@ fn goals_for(matcher: Matcher, link: Str) -> List<Goal> {
   matcher.goals_at(position)
 }
 
-fn accepts(shape: [Piece], link: Str) -> Bool {
-  var matcher = Matcher {}
-  goal = add_shape(edit matcher, shape)
-  goals_for(matcher, link).has(goal)
-}
+fn accepts(shape: [Piece], link: Str) -> Bool { goals_for(matcher_for(shape), link) == [0] }
 
 test "a run keeps to its lengths, and leaves out its exceptions" {
-  handle: Piece = :run(Run { chars: ascii_set("ab"), min: 2, max: 3, except: ["ab", "bbb"] })
+  handle: Piece =
+    :run(Run { chars: ascii_set("ab"), min: 2, max: 3, except: words_of(["ab", "bbb"]) })
   expect accepts([handle], each("aa", "bb", "aba", "bba"))
   expect not accepts([handle], each("", "a", "ab", "bbb", "aaaa", "ac"))
 }
@@ -22,14 +19,13 @@ test "a run keeps to its lengths, and leaves out its exceptions" {
 test "a run that can begin in several places keeps to its lengths and exceptions" {
   chars = ascii_set("ab")
   max: Size? = each(3, 5, none)
-  code: Piece = :run(Run { chars, min: each(0, 2, 3), max, except: ["aab", "abab"] })
+  code: Piece = :run(Run { chars, min: each(0, 2, 3), max, except: words_of(["aab", "abab"]) })
   shape: List<Piece> = [:run(Run { chars, min: 0 }), :literal("b"), code]
   for link in model.all_texts("ab", 8) { expect accepts(shape, link) == model.fits(shape, link) }
 }
 
 test "shapes that begin alike share nodes, but not goals" {
-  var matcher = Matcher {}
-  for text in ["/ab", "/a", "/abc", "/ab"] { _ = add_shape(edit matcher, [:literal(text)]) }
+  matcher = matcher_of(["/ab", "/a", "/abc", "/ab"].map(text => [:literal(text)]))
   expect ["/", "/a", "/ab", "/abc"].map(link => "{goals_for(matcher, link)}")
     == ["[]", "[1]", "[0, 3]", "[2]"]
   expect matcher.step(matcher.starts, '/').size == 1
@@ -47,10 +43,9 @@ test "shapes that share a matcher each fit just the links that the model says" (
   samples: [SampleShape; 2],
 ) {
   shapes = samples.map(sample => sample.shape())
-  var matcher = Matcher {}
-  goals = shapes.map(shape => add_shape(edit matcher, shape))
+  matcher = matcher_of(shapes)
   for link in model.all_texts("ab%", 5) {
     reached = goals_for(matcher, link)
-    for i, shape in shapes { expect reached.has(goals[i]) == model.fits(shape, link) }
+    for i, shape in shapes { expect reached.has(i) == model.fits(shape, link) }
   }
 }

@@ -1,5 +1,5 @@
 import ./model
-import ./samples { SampleShape, matcher_of }
+import ./samples { SampleShape, matcher_of, words_of }
 import ./shapes { Run, Shape }
 
 fn escapes_by_model(patterns: [Shape], rivals: [List<Goal>], link: [u8]) -> Bool {
@@ -9,7 +9,8 @@ fn escapes_by_model(patterns: [Shape], rivals: [List<Goal>], link: [u8]) -> Bool
 test "finds the one link in a billion that escapes" {
   digits = Run { chars: ascii_set("0123456789"), min: 1 }
   links = matcher_of([[:run(digits)]])
-  patterns = matcher_of([[:run(Run { ..digits, except: ["314159265"] })], [:literal("314159265")]])
+  patterns =
+    matcher_of([[:run(Run { ..digits, except: words_of(["314159265"]) })], [:literal("314159265")]])
   expect escaping_link(links, patterns, [], _ => {}) == copy "1".bytes
   expect escaping_link(links, patterns, [[0]], _ => {}) == copy "314159265".bytes
   expect escaping_link(links, patterns, [[0], [1]], _ => {}) is none

@@ -5,6 +5,7 @@ import ./check { Outcome, are_different, happens_to, is_real }
 import ./release { App, Template }
 import ./rules { produces }
 import ./shapes { Piece, Span, fits, fits_piece, joined }
+import ./survey { Surveys }
 
 part proofs/examples
 
@@ -79,8 +80,11 @@ pub fn with_samples(
   template: Template,
   app: App,
   samples: Samples,
+  edit surveys: Surveys,
 ) -> List<Outcome> {
+  proved require app.is_in(surveys.catalog.shapes)
   proved require every outcome in outcomes { is_real(template, app, outcome) }
+  claim surveys.catalog.shapes == old surveys.catalog.shapes
   claim result.size == outcomes.size
   claim every at, example in result {
     any indexes: [Size] {
@@ -97,9 +101,10 @@ pub fn with_samples(
 
   var searches = Searches(), examples = List<Outcome>()
   for done, outcome in outcomes {
+    invariant surveys.catalog.shapes == old surveys.catalog.shapes
     invariant examples.size == done and are_searches(template, app, samples, searches)
 
-    examples.push(example_of(outcome, template, app, samples, edit searches))
+    examples.push(example_of(outcome, template, app, samples, edit searches, edit surveys))
   }
 
   examples
@@ -112,8 +117,11 @@ fn example_of(
   app: App,
   samples: Samples,
   edit searches: Searches,
+  edit surveys: Surveys,
 ) -> Outcome {
+  proved require app.is_in(surveys.catalog.shapes)
   proved require is_real(template, app, outcome), are_searches(template, app, samples, searches)
+  claim surveys.catalog.shapes == old surveys.catalog.shapes
   claim are_searches(template, app, samples, searches)
   claim is_real(template, app, result) and result.pairing() == outcome.pairing()
   claim any indexes: [Size] {
@@ -125,6 +133,7 @@ fn example_of(
   var example = outcome, filled = List<Size>()
   proof filling_fits(template.spans, template.spans, 0, samples, filled, outcome.link)
   for index, span in template.spans {
+    invariant surveys.catalog.shapes == old surveys.catalog.shapes
     invariant are_searches(template, app, samples, searches)
     invariant is_real(template, app, example) and example.pairing() == outcome.pairing()
     invariant every at in filled { at < index and has_sample(template.spans[at], samples) }
@@ -142,7 +151,11 @@ fn example_of(
 
     if sample_for(span, samples) is none { continue }
     tried = filled + [index]
-    found = searches.get_or_insert_by(tried, () => search(template, app, samples, tried))
+    if not searches.has(tried) {
+      searches[tried] = search(template, app, samples, tried, edit surveys)
+    }
+
+    found = searches[tried]
     prove is_search(template, app, samples, tried, found)
     proof pairing_settles_outcome(template, app, samples, tried, found, outcome)
     example = found.first_where(other => other.pairing() == outcome.pairing()) else continue
@@ -157,11 +170,19 @@ fn example_of(
 fn sample_for(span: Span, samples: Samples) -> read Sample? { samples.get(try span.type_name) }
 
 // Returns the outcomes of the template's links that have samples in the spans at `indexes`.
-fn search(template: Template, app: App, samples: Samples, indexes: [Size]) -> List<Outcome> {
+fn search(
+  template: Template,
+  app: App,
+  samples: Samples,
+  indexes: [Size],
+  edit surveys: Surveys,
+) -> List<Outcome> {
+  proved require app.is_in(surveys.catalog.shapes)
   proved require every index in indexes {
     index < template.spans.size and has_sample(template.spans[index], samples)
   }
 
+  claim surveys.catalog.shapes == old surveys.catalog.shapes
   claim is_search(template, app, samples, indexes, result)
 
   spans = List.filled_by(template.spans.size, index => {
@@ -180,7 +201,8 @@ fn search(template: Template, app: App, samples: Samples, indexes: [Size]) -> Li
     fewer_are_shown(template.spans, 0, samples, indexes, [], link)
   }
 
-  check.outcomes(filled, app)
+  survey = surveys.get(filled.shape)
+  check.outcomes(filled, app, survey, surveys.catalog)
 }
 
 fn sample_span(blank: Span, samples: Samples) -> Span {

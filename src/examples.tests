@@ -17,7 +17,9 @@ fn links_for(template: Str, patterns: [Str], more_lines: Str = "") -> List<Text>
   for pattern in patterns { file.add("\npattern {pattern}") }
   release = release_file.read(file)
   (own, app) = (release.links[0].template, release.apps[0])
-  with_samples(check.outcomes(own, app), own, app, release.samples)
+  var surveys = Surveys(release.catalog, 1)
+  outcomes = check.outcomes(own, app, surveys.get(own.shape), release.catalog)
+  with_samples(outcomes, own, app, release.samples, edit surveys)
     .map(example => example.link.utf8_lossy())
 }
 

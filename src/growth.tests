@@ -66,7 +66,7 @@ fn check_promptly(crowd: Crowd) {
 
   outcomes = tasks.isolated(limits: tasks.Limits { cpu: :total(5s), memory: 1 << 28 }, () => {
     release = release_file.read(file)
-    check.check_link(release.links[0], release.apps).apps[0].outcomes
+    check.check_link(release.links[0], release.apps, release.catalog).apps[0].outcomes
   })
 
   var types = Types.built_in()

@@ -16,11 +16,7 @@ pub data Node {
 
 pub const root: NodeId = 0
 
-pub data Matcher {
-  nodes: List<Node> = [Node { is_shared: true }],
-  starts: List<NodeId> = [root],
-  shape_count: Size = 0,
-}
+pub data Matcher { nodes: List<Node> = [Node { is_shared: true }], starts: List<NodeId> = [root] }
 
 // All the nodes that some link leads to.
 pub type Position = List<NodeId>

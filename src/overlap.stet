@@ -70,7 +70,7 @@ fn pair_up(links: Matcher, patterns: Matcher) -> Matcher {
     nodes.push(paired_node(in_links, in_patterns, edit numbering, edit common))
   }
 
-  paired = Matcher { nodes, starts, shape_count: patterns.shape_count }
+  paired = Matcher { nodes, starts }
   proof pairing_follows_both(paired, links, patterns, numbering.pairs)
   paired
 }
@@ -153,7 +153,7 @@ pub fn reaching(matcher: Matcher, goals: [Goal]) -> Matcher {
   })
 
   starts = matcher.starts.filter(start => is_live[start])
-  trimmed = Matcher { nodes, starts, shape_count: matcher.shape_count }
+  trimmed = Matcher { nodes, starts }
   prove every link: [u8] {
     every goal: Goal {
       trimmed.reaches(link, goal) == (goals.has(goal) and matcher.reaches(link, goal))

@@ -1,5 +1,5 @@
 import ./model
-import ./samples { SampleShape, matcher_of }
+import ./samples { SampleShape, matcher_of, words_of }
 
 fn accepts(matcher: Matcher, link: Str) -> Bool {
   var position = matcher.starts
@@ -8,7 +8,7 @@ fn accepts(matcher: Matcher, link: Str) -> Bool {
 }
 
 test "an overlap has just the goals that some link reaches" {
-  links = matcher_of([[:literal("/"), :one_of(["a", "bc"])]])
+  links = matcher_of([[:literal("/"), :one_of(words_of(["a", "bc"]))]])
   patterns = matcher_of(["/a", "/b", "/bc", "/bcd"].map(text => [:literal(text)]))
   expect Overlap(links, patterns).goals() == Set.of([0, 2])
 }

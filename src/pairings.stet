@@ -3,6 +3,7 @@
 // pattern, or with each character of an id that could start in several places.
 import ./alphabet
 import ./check { Outcome, are_complete, are_different, happens_to, is_real }
+import ./contest { Contest }
 import ./escape { escapes }
 import ./matcher { Goal, Matcher }
 import ./overlap { Overlap, reaching }
@@ -13,19 +14,25 @@ part proofs/pairings
 
 // Returns each different outcome once, with its shortest link, shortest first. As it goes, it tells
 // `spend` about how many nodes it has looked at, and stops if that fails.
-pub fn outcomes<E>(template: Template, app: App, spend: fn(Int) fails E) -> List<Outcome> {
+pub fn outcomes<E>(
+  template: Template,
+  app: App,
+  contest: Contest,
+  spend: fn(Int) fails E,
+) -> List<Outcome> {
+  proved require contest.is_of(template, app)
   claim if succeeds {
     (every outcome in result { is_real(template, app, outcome) })
       and are_complete(template, app, result)
       and are_different(result)
   }
 
-  overlap = Overlap(template.matcher, app.matcher)
+  overlap = Overlap(contest.links, contest.patterns)
   reached = overlap.goals()
-  may_miss = can_miss_right_patterns(template, app, spend)
+  may_miss = can_miss_right_patterns(template, app, contest, spend)
   var found = List<Outcome>()
   if may_miss {
-    found = outcome_among(template.matcher, template, app, none, none, spend)
+    found = outcome_among(contest.links, template, app, none, none, contest, spend)
   }
 
   for winner, pattern in app.patterns {
@@ -34,9 +41,8 @@ pub fn outcomes<E>(template: Template, app: App, spend: fn(Int) fails E) -> List
     invariant every earlier in 0..winner { has_winner(template, app, found, earlier) }
 
     if not pattern.goals.all(goal => reached.has(goal)) { continue }
-    captured = overlap.narrowed(app.matcher, pattern.goals)
-    proof goals_say_what_matches(app, winner)
-    found.append(outcomes_won_by(winner, captured, may_miss, template, app, spend))
+    captured = overlap.narrowed(contest.patterns, pattern.goals)
+    found.append(outcomes_won_by(winner, captured, may_miss, template, app, contest, spend))
   }
 
   proof every_pairing_is_complete(template, app, found)
@@ -45,18 +51,24 @@ pub fn outcomes<E>(template: Template, app: App, spend: fn(Int) fails E) -> List
 
 // Whether some link matches no right pattern. Usually none does, and it's far quicker to show that
 // once, without the wrong patterns, than for each winner.
-fn can_miss_right_patterns<E>(template: Template, app: App, spend: fn(Int) fails E) -> Bool {
+fn can_miss_right_patterns<E>(
+  template: Template,
+  app: App,
+  contest: Contest,
+  spend: fn(Int) fails E,
+) -> Bool {
+  proved require contest.is_of(template, app)
   claim if succeeds { result or always_has_intended(template, app) }
 
   right = rivals_of(template, app, 0, none)
-  patterns = reaching(app.matcher, right.flat_map(goals => goals))
+  patterns = reaching(contest.patterns, right.flat_map(goals => goals))
   prove every link: [u8] {
     if produces(template, link) and is_intended(template, app, link, none) {
-      escapes(template.matcher, patterns, right, link)
+      escapes(contest.links, patterns, right, link)
     }
   }
 
-  escape.escaping_link(template.matcher, patterns, right, spend) is not none
+  escape.escaping_link(contest.links, patterns, right, spend) is not none
 }
 
 fn in_order(found: [Outcome]) -> List<Outcome> {
@@ -74,8 +86,10 @@ fn outcomes_won_by<E>(
   may_miss: Bool,
   template: Template,
   app: App,
+  contest: Contest,
   spend: fn(Int) fails E,
 ) -> List<Outcome> {
+  proved require contest.is_of(template, app)
   proved require winner < app.patterns.size, has_matches_of(captured, template, app, winner, none)
   proved require may_miss or always_has_intended(template, app)
   claim if succeeds {
@@ -85,14 +99,14 @@ fn outcomes_won_by<E>(
   }
 
   if is_right_pattern(template, app.patterns[winner]) {
-    return outcome_among(captured, template, app, winner, winner, spend)
+    return outcome_among(captured, template, app, winner, winner, contest, spend)
   }
 
-  overlap = Overlap(captured, app.matcher)
+  overlap = Overlap(captured, contest.patterns)
   reached = overlap.goals()
   var found = List<Outcome>()
   if may_miss {
-    found = outcome_among(captured, template, app, winner, none, spend)
+    found = outcome_among(captured, template, app, winner, none, contest, spend)
   }
 
   for intended, pattern in app.patterns {
@@ -105,9 +119,8 @@ fn outcomes_won_by<E>(
 
     if intended <= winner or not is_right_pattern(template, pattern) { continue }
     if not pattern.goals.all(goal => reached.has(goal)) { continue }
-    stolen = overlap.narrowed(app.matcher, pattern.goals)
-    proof goals_say_what_matches(app, intended)
-    found.append(outcome_among(stolen, template, app, winner, intended, spend))
+    stolen = overlap.narrowed(contest.patterns, pattern.goals)
+    found.append(outcome_among(stolen, template, app, winner, intended, contest, spend))
   }
 
   found
@@ -121,8 +134,10 @@ fn outcome_among<E>(
   app: App,
   winner: Size?,
   intended: Size?,
+  contest: Contest,
   spend: fn(Int) fails E,
 ) -> List<Outcome> {
+  proved require contest.is_of(template, app)
   proved require can_pair(template, app, winner, intended),
     has_matches_of(links, template, app, winner, intended)
   claim if succeeds {
@@ -135,28 +150,22 @@ fn outcome_among<E>(
 
   // Of these links, just those that escape the rivals have the pairing.
   prove every link: [u8] {
-    escapes(links, app.matcher, rivals, link)
+    escapes(links, contest.patterns, rivals, link)
       == has_this_pairing(template, app, link, winner, intended)
   }
 
   spend(links.nodes.size)  // for narrowing the links
-  link = escape.escaping_link(links, app.matcher, rivals, spend) else return []
+  link = escape.escaping_link(links, contest.patterns, rivals, spend) else return []
   [Outcome { link, winner, intended }]
 }
 
 // Returns the goals of each pattern that would spoil the pairing if it matched.
 fn rivals_of(template: Template, app: App, winner: Size?, intended: Size?) -> List<List<Goal>> {
-  claim every link: [u8] {
-    (every goals in result { not app.matcher.reaches_all(link, goals) })
-      == escapes_first(template, app, link, winner, intended, app.patterns.size)
-  }
+  claim are_rivals(result, template, app, winner, intended, app.patterns.size)
 
   var rivals = List<List<Goal>>()
   for index, pattern in app.patterns {
-    invariant every link: [u8] {
-      (every goals in rivals { not app.matcher.reaches_all(link, goals) })
-        == escapes_first(template, app, link, winner, intended, index)
-    }
+    invariant are_rivals(rivals, template, app, winner, intended, index)
 
     if is_rival(template, pattern, index, winner, intended) { rivals.push(pattern.goals) }
   }

@@ -1,3 +1,4 @@
+import ./catalog { Catalog }
 import ./check
 import ./search { Search }
 import ./shapes { Span }
@@ -9,20 +10,25 @@ test "finds the same outcomes and examples as one search for all of them" (
   sample: SampleShape,
   routes: [Route?; 5],
 ) {
-  var template = Template("", 1, [Span { shape: sample.shape() }]), app = App("ios", 2)
+  var template = Template("", 1, [Span { shape: sample.shape() }])
+  var app = App { platform: "ios", line: 2 }
+  var catalog = Catalog()
   template.screens.push("Right")
   for route in routes.filter_map(route => route) {
     shapes = [some(route.shape), route.second_shape].filter_map(shape => shape?.shape())
-    app.add_pattern("", if route.is_right { "Right" } else { "Wrong" }, 3, shapes)
+    screen = if route.is_right { "Right" } else { "Wrong" }
+    app.patterns.push(Pattern("", screen, 3, shapes, edit catalog))
   }
 
-  var search = Search(template.matcher, app.matcher)
+  contenders = List.filled_by(app.patterns.size, index => Size(index))
+  contest = Contest(template, app, contenders, catalog)
+  var search = Search(contest.links, contest.patterns)
   while not search.is_finished() { search.step() }
-  at_once = check.outcomes_from(search, template, app)
-  expect outcomes(template, app, _ => {}) == at_once
+  at_once = check.outcomes_from(search.examples(), template, app, contenders)
+  expect outcomes(template, app, contest, _ => {}) == at_once
 
   // So it doesn't matter which of them wins a race.
-  var racer = Search(template.matcher, app.matcher)
-  raced = check.race(edit racer, template, app, 1 << 30)
-  expect (raced else check.outcomes_from(racer, template, app)) == at_once
+  var racer = Search(contest.links, contest.patterns)
+  raced = check.race(edit racer, template, app, contest, 1 << 30)
+  expect (raced else check.outcomes_from(racer.examples(), template, app, contenders)) == at_once
 }

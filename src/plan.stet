@@ -1,8 +1,10 @@
 // Works out which of a link's addresses each version should get.
+import ./catalog { Catalog }
 import ./check { AppVerdict, Outcome, Verdict, is_real, is_right }
 import ./narrowing { Assignment, PlannedLine, are_consistent, is_served, is_sound }
 import ./release { App, Link, Template }
 import ./rules { can_fail, lists_versions_once, reached_users }
+import ./survey { Surveys }
 import ./versions { Condition, Version, admits, is_excluded }
 
 // `shares` has an item for each of the link's addresses, and `choices` for each app, in order.
@@ -46,13 +48,22 @@ spec fn is_first_that_works(link: Link, app: App, choice: Choice) -> Bool {
   }
 }
 
+spec fn is_choice_for(link: Link, app: App, verdict: AppVerdict, choice: Choice) -> Bool {
+  if verdict.recipients.is_empty() {
+    choice is :address(_)
+  } else {
+    is_first_that_works(link, app, choice)
+  }
+}
+
 spec fn gets(version: Version, share: Share) -> Bool {
   any condition in share.conditions { admits(condition, version) }
 }
 
 // `verdict` is the link's, so its own template needn't be searched again.
-pub fn plan_link(link: Link, apps: [App], verdict: Verdict) -> Plan {
+pub fn plan_link(link: Link, apps: [App], catalog: Catalog, verdict: Verdict) -> Plan {
   proved require lists_versions_once(apps),
+    every app in apps { app.is_in(catalog.shapes) },
     verdict.apps.size == apps.size,
     every index, app in apps { is_right(link, app, verdict.apps[index]) }
   claim result.shares.size == link.fallbacks.size + 1 and result.choices.size == apps.size
@@ -103,7 +114,7 @@ pub fn plan_link(link: Link, apps: [App], verdict: Verdict) -> Plan {
     }
   }
 
-  choices = List.filled_by(apps.size, index => choose(link, apps[index], verdict.apps[index]))
+  choices = choose_for_each(link, apps, catalog, verdict)
   assignments = assign(verdict.apps, choices)
   prove every index, app in apps {
     reached_users(link, app) == verdict.apps[index].recipients.sum(version => version.users)
@@ -133,14 +144,31 @@ pub fn plan_link(link: Link, apps: [App], verdict: Verdict) -> Plan {
   Plan { shares, choices }
 }
 
-// An app that isn't sent the link has no failure, so no fallback is searched for it.
-fn choose(link: Link, app: App, verdict: AppVerdict) -> Choice {
-  proved require is_right(link, app, verdict)
-  claim if verdict.recipients.is_empty() {
-    result is :address(_)
-  } else {
-    is_first_that_works(link, app, result)
+fn choose_for_each(link: Link, apps: [App], catalog: Catalog, verdict: Verdict) -> List<Choice> {
+  proved require verdict.apps.size == apps.size,
+    every index, app in apps {
+      app.is_in(catalog.shapes) and is_right(link, app, verdict.apps[index])
+    }
+
+  claim result.size == apps.size
+  claim every index, app in apps { is_choice_for(link, app, verdict.apps[index], result[index]) }
+
+  var surveys = Surveys(catalog, apps.size), choices = List<Choice>()
+  for index, app in apps {
+    invariant choices.size == index and surveys.catalog.shapes == catalog.shapes
+    invariant every i, choice in choices { is_choice_for(link, apps[i], verdict.apps[i], choice) }
+
+    choices.push(choose(link, app, verdict.apps[index], edit surveys))
   }
+
+  choices
+}
+
+// An app that isn't sent the link has no failure, so no fallback is searched for it.
+fn choose(link: Link, app: App, verdict: AppVerdict, edit surveys: Surveys) -> Choice {
+  proved require is_right(link, app, verdict), app.is_in(surveys.catalog.shapes)
+  claim is_choice_for(link, app, verdict, result)
+  claim surveys.catalog.shapes == old surveys.catalog.shapes
 
   if not verdict.has_failure() { return :address(0) }
   var failures: List<List<Outcome>> = [verdict.outcomes.filter(outcome => outcome.is_failure())]
@@ -149,10 +177,13 @@ fn choose(link: Link, app: App, verdict: AppVerdict) -> Choice {
   }
 
   for index, fallback in link.fallbacks {
+    invariant surveys.catalog.shapes == old surveys.catalog.shapes
     invariant fail_before(link, app, index + 1)
     invariant failures.size == index + 1 and are_failures(link, app, failures)
 
-    found = check.outcomes(fallback, app).filter(outcome => outcome.is_failure())
+    survey = surveys.get(fallback.shape)
+    found =
+      check.outcomes(fallback, app, survey, surveys.catalog).filter(outcome => outcome.is_failure())
     prove identical(template_at(link, index + 1), fallback)
     prove every outcome in found {
       outcome.is_failure() and is_real(template_at(link, index + 1), app, outcome)

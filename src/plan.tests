@@ -4,7 +4,12 @@ import ./release_file
 fn plan_of(file: Str) -> Plan {
   release = release_file.read(file)
   link = release.links[0]
-  plan_link(link, release.apps, check.check_link(link, release.apps))
+  plan_link(
+    link,
+    release.apps,
+    release.catalog,
+    check.check_link(link, release.apps, release.catalog),
+  )
 }
 
 // Shows each address's users, and then its lines.

@@ -1,11 +1,16 @@
 // What a release file describes. Each `line` is a line number in that file.
 import ./blanks { Samples }
-import ./compile
-import ./matcher { Goal, Matcher }
-import ./shapes { Shape, Span, fits, joined }
+import ./catalog { Catalog }
+import ./matcher { Goal }
+import ./shapes { Shape, Span, joined }
 import ./versions { Condition, Version }
 
-pub data Release { links: List<Link> = [], apps: List<App> = [], samples: Samples = Map() }
+pub data Release {
+  links: List<Link> = [],
+  apps: List<App> = [],
+  catalog: Catalog = Catalog(),  // has the shapes of all the apps' patterns
+  samples: Samples = Map(),
+}
 
 // A `link` line, and the lines under it.
 pub data Link {
@@ -21,25 +26,20 @@ pub type Template {
   pub address: Text,
   pub line: Int,
   pub readonly spans: List<Span>,
-  pub readonly shape: ProofOnly<Shape>,
-  pub readonly matcher: Matcher,
+  pub readonly shape: Shape,
   pub screens: List<Text> = [],  // any of these is the right one to open
 }
   claim @shape == @spans.flat_map(span => span.shape)
-  claim every link: [u8] { @matcher.accepts(link) == fits(@shape, link) }
 
 // Some versions of one platform's app, which all have the same patterns.
-pub type App {
-  pub platform: Text,
-  pub line: Int,
-  pub versions: List<Version> = [],
-  pub readonly patterns: List<Pattern> = [],  // in the order that the app tries them
-  pub readonly matcher: Matcher,              // has the shapes of all the patterns
+pub data App {
+  platform: Text,
+  line: Int,
+  versions: List<Version> = [],
+  patterns: List<Pattern> = [],  // in the order that the app tries them
 }
-  claim compile.is_ready(@matcher)
-  claim every pattern in @patterns { are_goals_for(@matcher, pattern.goals, pattern.shapes) }
 
-// A pattern matches the links that fit all of its shapes. Each has a goal in its app's matcher.
+// A pattern matches the links that fit all of its shapes. Each has a goal in the catalog.
 pub data Pattern {
   address: Text,
   screen: Text,
@@ -48,35 +48,39 @@ pub data Pattern {
   goals: List<Goal>,
 }
 
-pub spec fn are_goals_for(matcher: Matcher, goals: [Goal], shapes: [Shape]) -> Bool {
-  goals.size == shapes.size and every i, goal in goals {
-    goal < matcher.shape_count
-      and every link: [u8] { matcher.reaches(link, goal) == fits(shapes[i], link) }
-  }
+// `shapes` are a catalog's, and each goal of the app's stands for the right one of them.
+pub spec fn App.is_in(self, shapes: [Shape]) -> Bool {
+  every pattern in @patterns { are_goals_for(shapes, pattern.goals, pattern.shapes) }
+}
+
+pub spec fn are_goals_for(all: [Shape], goals: [Goal], shapes: [Shape]) -> Bool {
+  goals.size == shapes.size
+    and every i, goal in goals { goal < all.size and all[goal] == shapes[i] }
 }
 
 pub fn Template.new(address: Str, line: Int, spans: [Span]) -> Template {
   claim result.spans == spans
 
-  shape = joined(spans)
-  var matcher = compile.empty_matcher()
-  _ = compile.add_shape(edit matcher, shape)
-  Template { address, line, spans, shape: proof_only(shape), matcher }
+  Template { address, line, spans, shape: joined(spans) }
 }
 
-pub fn App.new(platform: Str, line: Int) -> App {
-  App { platform, line, matcher: compile.empty_matcher() }
-}
-
-pub fn App.add_pattern(edit self, address: Str, screen: Str, line: Int, shapes: [Shape]) {
-  claim @patterns.size == old @patterns.size + 1 and @patterns[old @patterns.size].shapes == shapes
+pub fn Pattern.new(
+  address: Str,
+  screen: Str,
+  line: Int,
+  shapes: [Shape],
+  edit catalog: Catalog,
+) -> Pattern {
+  claim result.shapes == shapes and are_goals_for(catalog.shapes, result.goals, shapes)
+  claim (old catalog.shapes).is_prefix_of(catalog.shapes)
 
   var goals = List<Goal>()
   for done, shape in shapes {
-    invariant compile.is_ready(@matcher) and are_goals_for(@matcher, goals, shapes[..done])
+    invariant are_goals_for(catalog.shapes, goals, shapes[..done])
+    invariant (old catalog.shapes).is_prefix_of(catalog.shapes)
 
-    goals.push(compile.add_shape(edit @matcher, shape))
+    goals.push(catalog.add(shape))
   }
 
-  @patterns.push(Pattern { address, screen, line, shapes: proof_only(shapes), goals })
+  Pattern { address, screen, line, shapes: proof_only(shapes), goals }
 }

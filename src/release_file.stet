@@ -2,7 +2,7 @@
 import ./address
 import ./blanks { Types }
 import ./mistake { Mistake }
-import ./release { App, Link, Release, Template }
+import ./release { App, Link, Pattern, Release, Template }
 import ./rules { lists_versions_once }
 import ./versions { Condition, Number, Users, Version }
 
@@ -36,12 +36,16 @@ type Reader {
   total_users: Users = 0,
 }
   claim lists_versions_once(@release.apps)
+  claim every app in @release.apps { app.is_in(@release.catalog.shapes) }
   claim every app in @release.apps {
     every version in app.versions { @version_lines.has((version.platform, version.number)) }
   }
 
 pub fn read(file: [u8]) -> Release {
   claim if succeeds { lists_versions_once(result.apps) }
+  claim if succeeds {
+    every app in result.apps { app.is_in(result.catalog.shapes) }
+  }
 
   // There's something to check, and something to check it against.
   claim if succeeds {
@@ -175,7 +179,7 @@ fn Reader.add_fallback(edit self, template: Str, screens: List<Text>?) {
 }
 
 fn Reader.start_app(edit self, platform: Str) {
-  @release.apps.push(App(platform, @line))
+  @release.apps.push(App { platform, line: @line })
   @block = :app
 }
 
@@ -204,10 +208,10 @@ fn Reader.add_version(edit self, name: Str, count: Str) {
   @open_app().versions.push(Version { platform, name, number, users })
 }
 
-fn Reader.add_pattern(edit self, pattern: Str, screen: Str) {
-  shapes = address.read_pattern(pattern, @types)
-  line = @line
-  @open_app().add_pattern(pattern, screen, line, shapes)
+fn Reader.add_pattern(edit self, text: Str, screen: Str) {
+  shapes = address.read_pattern(text, @types)
+  pattern = Pattern(text, screen, @line, shapes, edit @release.catalog)
+  @open_app().patterns.push(pattern)
 }
 
 fn Reader.open_link(self) -> edit Link fails Mistake {

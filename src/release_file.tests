@@ -1,6 +1,7 @@
 import tasks
-import ./matcher { Goal, Matcher }
+import ./matcher { Goal }
 import ./model
+import ./shapes { Shape }
 import ./versions { Relation }
 
 const sample = """
@@ -30,8 +31,9 @@ fn refusal(text: [u8]) -> Text {
 // A Release has proof-only fields, so it can't be compared as a whole. This has all of the others.
 data Contents {
   links: List<(Text, List<Condition>)>,
-  templates: List<(Text, Int, Matcher, List<Text>)>,
-  apps: List<(Text, Int, List<Version>, Matcher)>,
+  templates: List<(Text, Int, Shape, List<Text>)>,
+  apps: List<(Text, Int, List<Version>)>,
+  shapes: List<Shape>,
   patterns: List<List<(Text, Text, Int, List<Goal>)>>,
 }
 
@@ -41,8 +43,9 @@ fn contents(file: Str) -> Contents {
     links: release.links.map(link => (link.name, link.conditions)),
     templates: release.links
       .map(link => link.template)
-      .map(t => (t.address, t.line, t.matcher, t.screens)),
-    apps: release.apps.map(app => (app.platform, app.line, app.versions, app.matcher)),
+      .map(t => (t.address, t.line, t.shape, t.screens)),
+    apps: release.apps.map(app => (app.platform, app.line, app.versions)),
+    shapes: release.catalog.shapes,
     patterns: release.apps.map(
       app => app.patterns.map(p => (p.address, p.screen, p.line, p.goals))
     ),

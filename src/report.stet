@@ -1,11 +1,13 @@
 // Checks every link of a release, and puts the verdicts into words.
 import printf
 import ./blanks { Samples }
+import ./catalog { Catalog }
 import ./check { Outcome, Verdict }
 import ./examples { with_samples }
 import ./plan { plan_link }
 import ./release { App, Link, Release, Template }
 import ./rules
+import ./survey { Surveys }
 import ./versions { Version }
 
 pub data Report { text: Text, failed_links: Size }
@@ -22,17 +24,24 @@ spec fn exposes_someone(link: Link, apps: [App]) -> Bool {
 
 pub fn report(release: Release, details: Details) -> Report {
   proved require rules.lists_versions_once(release.apps)  // or users would count twice
+  proved require every app in release.apps { app.is_in(release.catalog.shapes) }
   claim result.failed_links == release.links.count(link => exposes_someone(link, release.apps))
 
   var lines = List<Text>(), failed_links = 0
   for link in release.links {
-    verdict = check.check_link(link, release.apps)
+    verdict = check.check_link(link, release.apps, release.catalog)
     if verdict.exposed_users > 0 { failed_links += 1 }
     lines.push(headline(link, verdict))
     lines.append(match details {
-      :failures | :all =>
-        verdict_lines(link, verdict, release.apps, release.samples, details is :all)
-      :plan => plan_lines(link, verdict, release.apps, release.samples)
+      :failures | :all => verdict_lines(
+        link,
+        verdict,
+        release.apps,
+        release.catalog,
+        release.samples,
+        details is :all,
+      )
+      :plan => plan_lines(link, verdict, release.apps, release.catalog, release.samples)
     })
 
     lines.push("")
@@ -49,10 +58,12 @@ fn verdict_lines(
   link: Link,
   verdict: Verdict,
   apps: [App],
+  catalog: Catalog,
   samples: Samples,
   shows_all: Bool,
 ) -> List<Text> {
   proved require verdict.apps.size == apps.size,
+    every app in apps { app.is_in(catalog.shapes) },
     every index, app in apps { check.is_right(link, app, verdict.apps[index]) }
 
   var lines = List<Text>()
@@ -63,11 +74,14 @@ fn verdict_lines(
     )
   }
 
+  var surveys = Surveys(catalog, apps.size)
   for index, app_verdict in verdict.apps {
+    invariant surveys.catalog.shapes == catalog.shapes
+
     shown = app_verdict.outcomes.filter(outcome => shows_all or outcome.is_failure())
     if shown.is_empty() { continue }
     lines.push("  {versions_text(apps[index], app_verdict.recipients)}")
-    lines.append(example_lines(shown, link.template, apps[index], samples))
+    lines.append(example_lines(shown, link.template, apps[index], samples, edit surveys))
   }
 
   for index, app_verdict in verdict.apps {
@@ -79,13 +93,20 @@ fn verdict_lines(
   lines
 }
 
-fn plan_lines(link: Link, verdict: Verdict, apps: [App], samples: Samples) -> List<Text> {
+fn plan_lines(
+  link: Link,
+  verdict: Verdict,
+  apps: [App],
+  catalog: Catalog,
+  samples: Samples,
+) -> List<Text> {
   proved require rules.lists_versions_once(apps),
     verdict.apps.size == apps.size,
+    every app in apps { app.is_in(catalog.shapes) },
     every index, app in apps { check.is_right(link, app, verdict.apps[index]) }
 
   if verdict.exposed_users == 0 { return [] }
-  planned = plan_link(link, apps, verdict)
+  planned = plan_link(link, apps, catalog, verdict)
   addresses = link.addresses()
   var lines = List<Text>()
   for index, template in addresses {
@@ -95,11 +116,16 @@ fn plan_lines(link: Link, verdict: Verdict, apps: [App], samples: Samples) -> Li
     for condition in share.conditions { lines.push("    {condition.send_line()}") }
   }
 
+  var surveys = Surveys(catalog, apps.size)
   for index, choice in planned.choices {
+    invariant surveys.catalog.shapes == catalog.shapes
+
     :nothing(failures) = choice else continue
     lines.push("  nothing works on {versions_text(apps[index], verdict.apps[index].recipients)}")
     for address, outcomes in failures {
-      lines.append(example_lines(outcomes, addresses[address], apps[index], samples))
+      invariant surveys.catalog.shapes == catalog.shapes
+
+      lines.append(example_lines(outcomes, addresses[address], apps[index], samples, edit surveys))
     }
   }
 
@@ -128,10 +154,14 @@ fn example_lines(
   template: Template,
   app: App,
   samples: Samples,
+  edit surveys: Surveys,
 ) -> List<Text> {
   proved require every outcome in outcomes { check.is_real(template, app, outcome) }
+  proved require app.is_in(surveys.catalog.shapes)
+  claim surveys.catalog.shapes == old surveys.catalog.shapes
 
-  with_samples(outcomes, template, app, samples).flat_map(example => outcome_lines(example, app))
+  with_samples(outcomes, template, app, samples, edit surveys)
+    .flat_map(example => outcome_lines(example, app))
 }
 
 fn outcome_lines(outcome: Outcome, app: App) -> List<Text> {

@@ -1,7 +1,7 @@
 // Shapes for tests to generate.
 import ./compile
 import ./matcher { Matcher }
-import ./shapes { Piece, Run, Shape }
+import ./shapes { Piece, Run, Shape, Words }
 
 // Generated pieces use few characters, so that they often overlap.
 pub table Word | text: Str {
@@ -23,15 +23,17 @@ pub type Sample =
   | encoded_text
   | optional(Word, Word)
 
+pub fn words_of(words: [Str]) -> Words { Frozen.of(words.map(word => Text(word))) }
+
 fn Sample.piece(self) -> Piece {
   match self {
     :literal(word) => :literal(word.text)
-    :one_of(words) => :one_of(words.map(word => Text(word.text)))
+    :one_of(words) => :one_of(words_of(words.map(word => word.text)))
     :run(chars, min, extra, except) => :run(Run {
       chars: ascii_set_where(c => chars.text.bytes.has(c)),
       min,
       max: extra.map(more => min + more),
-      except: except.map(word => Text(word.text)),
+      except: words_of(except.map(word => word.text)),
     })
     :encoded_text => :encoded_text
     :optional(first, second) => :optional([:literal(first.text), :literal(second.text)])
@@ -44,6 +46,6 @@ pub fn SampleShape.shape(self) -> Shape { @pieces.filter_map(sample => sample?.p
 
 pub fn matcher_of(shapes: [Shape]) -> Matcher {
   var matcher = Matcher {}
-  for shape in shapes { _ = compile.add_shape(edit matcher, shape) }
+  for goal, shape in shapes { compile.add_shape(edit matcher, shape, goal) }
   matcher
 }

@@ -4,13 +4,21 @@ pub type Shape = List<Piece>
 
 pub type Piece =
   | literal(Text)
-  | one_of(List<Text>)
+  | one_of(Words)
   | run(Run)
   | encoded_text  // one or more unreserved characters or escapes such as %20
   | optional(List<Piece>)
 
+// A type can have hundreds of words, so all of its blanks share them.
+pub type Words = Frozen<List<Text>>
+
 // From `min` to `max` characters of a set, unless they spell one of the words in `except`.
-pub data Run { chars: AsciiSet, min: Size, max: Size? = none, except: List<Text> = [] }
+pub data Run {
+  chars: AsciiSet,
+  min: Size,
+  max: Size? = none,
+  except: Words = Frozen.of(List<Text>()),
+}
 
 // A stretch of an address, such as a blank or some literal text. Only a blank can have a type.
 pub data Span { shape: Shape, type_name: Text? = none }

@@ -80,26 +80,26 @@ spec fn can_pair(template: Template, app: App, winner: Size?, intended: Size?) -
   if intended is some(later) { first < later and is_right_at(template, app, later) } else { true }
 }
 
-// No rival among the first `count` patterns matches the link.
-spec fn escapes_first(
+// `rivals` has the goals of just the rivals among the first `count` patterns.
+spec fn are_rivals(
+  rivals: [List<Goal>],
   template: Template,
   app: App,
-  link: [u8],
   winner: Size?,
   intended: Size?,
   count: Size,
 ) -> Bool {
-  count <= app.patterns.size and every index in 0..count {
-    not (is_rival(template, app.patterns[index], index, winner, intended)
-      and matches(app.patterns[index], link))
-  }
-}
-
-proof fn goals_say_what_matches(app: App, index: Size) {
-  require index < app.patterns.size
-  claim every link: [u8] {
-    app.matcher.reaches_all(link, app.patterns[index].goals) == matches(app.patterns[index], link)
-  }
+  count <= app.patterns.size
+    and (every index in 0..count {
+      not is_rival(template, app.patterns[index], index, winner, intended)
+        or rivals.has(app.patterns[index].goals)
+    })
+    and every goals in rivals {
+      any index in 0..count {
+        is_rival(template, app.patterns[index], index, winner, intended)
+          and app.patterns[index].goals == goals
+      }
+    }
 }
 
 proof fn link_has_an_outcome(template: Template, app: App, found: [Outcome], link: [u8]) {

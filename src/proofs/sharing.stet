@@ -6,7 +6,8 @@ spec fn is_shared(matcher: Matcher, node: NodeId) -> Bool {
   node < matcher.nodes.size and matcher.nodes[node].is_shared
 }
 
-spec fn is_well_formed(matcher: Matcher) -> Bool {
+// What adding a shape relies on. It's true of a new matcher, and each shape keeps it so.
+pub spec fn is_well_formed(matcher: Matcher) -> Bool {
   is_closed(matcher) and is_tree(matcher) and is_shared(matcher, root) and matcher.starts.has(root)
 }
 

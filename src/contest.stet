@@ -1,0 +1,90 @@
+// Narrows an app to the patterns that may match a template's links, and builds matchers for them.
+import ./catalog { Catalog, fits_goal }
+import ./compile
+import ./matcher { Goal, Matcher }
+import ./release { App, Pattern, Template, are_goals_for }
+import ./rules { matches, produces }
+import ./shapes { Shape }
+import ./survey { are_candidates }
+
+// The indexes are in order, and no other pattern matches any of the template's links.
+pub spec fn are_contenders(indexes: [Size], template: Template, app: App) -> Bool {
+  (every j, index in indexes {
+    index < app.patterns.size and every i in 0..j { indexes[i] < index }
+  })
+    and every link: [u8] {
+      every index, pattern in app.patterns {
+        not (produces(template, link) and matches(pattern, link)) or indexes.has(index)
+      }
+    }
+}
+
+pub fn contenders_in(
+  app: App,
+  template: ProofOnly<Template>,
+  candidates: Set<Goal>,
+  shapes: ProofOnly<List<Shape>>,
+) -> List<Size> {
+  proved require app.is_in(shapes), are_candidates(candidates, template.shape, shapes)
+  claim are_contenders(result, template, app)
+
+  var indexes = List<Size>()
+  for index, pattern in app.patterns {
+    invariant every j, later in indexes {
+      later < index and every i in 0..j { indexes[i] < later }
+    }
+
+    invariant every link: [u8] {
+      every earlier in 0..index {
+        not (produces(template, link) and matches(app.patterns[earlier], link))
+          or indexes.has(earlier)
+      }
+    }
+
+    proof goals_say_what_matches(pattern, shapes)
+    if pattern.goals.all(goal => candidates.has(goal)) { indexes.push(index) }
+  }
+
+  indexes
+}
+
+pub proof fn goals_say_what_matches(pattern: Pattern, shapes: [Shape]) {
+  require are_goals_for(shapes, pattern.goals, pattern.shapes)
+  claim every link: [u8] {
+    matches(pattern, link) == every goal in pattern.goals { fits_goal(shapes, goal, link) }
+  }
+}
+
+// The matchers for a search of one template's links on one app.
+pub data Contest { links: Matcher, patterns: Matcher }
+
+pub spec fn Contest.is_of(self, template: Template, app: App) -> Bool {
+  every link: [u8] {
+    @links.accepts(link) == produces(template, link) and every pattern in app.patterns {
+      not produces(template, link)
+        or @patterns.reaches_all(link, pattern.goals) == matches(pattern, link)
+    }
+  }
+}
+
+pub fn Contest.new(template: Template, app: App, contenders: [Size], catalog: Catalog) -> Contest {
+  proved require app.is_in(catalog.shapes), are_contenders(contenders, template, app)
+  claim result.is_of(template, app)
+
+  goals = contenders.flat_map(index => app.patterns[index].goals)
+  prove every index in contenders {
+    every goal in app.patterns[index].goals { goals.has(goal) }
+  }
+
+  patterns = catalog.matcher_for(goals)
+  prove every pattern in app.patterns {
+    every link: [u8] {
+      not produces(template, link)
+        or patterns.reaches_all(link, pattern.goals) == matches(pattern, link)
+    }
+  } by {
+    goals_say_what_matches(pattern, catalog.shapes)
+  }
+
+  Contest { links: compile.matcher_for(template.shape), patterns }
+}

@@ -1,0 +1,111 @@
+// Searches a template once for all the apps. Which shapes a link fits doesn't depend on which app
+// lists them, or in what order.
+import ./catalog { Catalog, fits_goal }
+import ./compile
+import ./matcher { Goal }
+import ./search { Example, Search }
+import ./shapes { Piece, Shape, fits }
+
+// No link of the template fits a shape that isn't one of the `candidates`. `examples` has a link
+// for each set of them that a link can fit, or is none if finding those was too much work.
+pub data Survey { candidates: Set<Goal>, examples: List<Example>? }
+
+pub spec fn Survey.is_of(self, template: [Piece], shapes: [Shape]) -> Bool {
+  are_candidates(@candidates, template, shapes)
+    and if @examples is some(examples) { are_examples(examples, template, shapes) } else { true }
+}
+
+pub spec fn are_candidates(candidates: Set<Goal>, template: [Piece], shapes: [Shape]) -> Bool {
+  every link: [u8] {
+    every goal: Goal {
+      not (fits(template, link) and fits_goal(shapes, goal, link)) or candidates.has(goal)
+    }
+  }
+}
+
+pub spec fn are_examples(examples: [Example], template: [Piece], shapes: [Shape]) -> Bool {
+  are_shortest_first(examples)
+    and (every example in examples {
+      fits(template, example.link) and fits_just(shapes, example.goals, example.link)
+    })
+    and every link: [u8] {
+      not fits(template, link) or any example in examples {
+        fits_just(shapes, example.goals, link) and example.link.size <= link.size
+      }
+    }
+}
+
+pub spec fn fits_just(shapes: [Shape], goals: [Goal], link: [u8]) -> Bool {
+  every goal: Goal { goals.has(goal) == fits_goal(shapes, goal, link) }
+}
+
+pub spec fn are_shortest_first(examples: [Example]) -> Bool {
+  every j in 0..examples.size {
+    every i in 0..j { examples[i].link.size <= examples[j].link.size }
+  }
+}
+
+// About what the simplest search costs for each node of a template. These only affect speed.
+const work_per_node = 100
+const max_memory = 1 << 29
+
+// `app_count` is how many apps may need the result.
+pub fn Survey.new(template: [Piece], catalog: Catalog, app_count: Size) -> Survey {
+  claim result.is_of(template, catalog.shapes)
+
+  candidates = catalog.candidates(template)
+  Survey { candidates, examples: search_for_examples(template, candidates, catalog, app_count) }
+}
+
+// Different apps' patterns can multiply each other's visits, so this gives up once it has done the
+// least work that a search for each app would.
+fn search_for_examples(
+  template: [Piece],
+  candidates: Set<Goal>,
+  catalog: Catalog,
+  app_count: Size,
+) -> List<Example>? {
+  proved require are_candidates(candidates, template, catalog.shapes)
+  claim if result is some(examples) { are_examples(examples, template, catalog.shapes) }
+
+  links = compile.matcher_for(template)
+  patterns = catalog.matcher_for(candidates.keys())
+  prove every link: [u8] {
+    every goal: Goal {
+      not fits(template, link)
+        or patterns.reaches(link, goal) == fits_goal(catalog.shapes, goal, link)
+    }
+  }
+
+  max_work = work_per_node * (app_count * links.nodes.size + patterns.nodes.size)
+  var search = Search(links, patterns)
+  while not search.is_finished() {
+    if search.work > max_work or search.memory > max_memory { return none }
+    search.step()
+  }
+
+  search.examples()
+}
+
+// Surveys each template when an app first needs it.
+pub type Surveys {
+  pub readonly catalog: read Catalog,
+  app_count: Size,
+  known: Map<Shape, Frozen<Survey>> = Map(),
+}
+  claim every template, survey in @known { survey.is_of(template, @catalog.shapes) }
+
+pub fn Surveys.new(catalog: Catalog, app_count: Size) -> Surveys {
+  claim result.catalog.shapes == catalog.shapes
+
+  Surveys { catalog, app_count }
+}
+
+pub fn Surveys.get(edit self, template: Shape) -> Frozen<Survey> {
+  claim @catalog.shapes == old @catalog.shapes and result.is_of(template, @catalog.shapes)
+
+  if @known.get(template) is some(known) { return known }
+  survey = Frozen.of(Survey(template, @catalog, @app_count))
+  @known[template] = survey
+  survey
+}

@@ -1,0 +1,40 @@
+import ./alphabet
+import ./model
+import ./samples { SampleShape }
+import ./shapes { Run }
+
+test "every example is real, and is the plainest link that fits just its shapes" (
+  sample: SampleShape,
+  others: [SampleShape?; 3],
+  begins_alike: Bool,
+) {
+  template = sample.shape()
+  var catalog = Catalog()
+  for shape in others.filter_map(other => other?.shape()) {
+    _ = catalog.add(if begins_alike { template + shape } else { shape })
+  }
+
+  examples = Survey(template, catalog, 1 << 20).examples else panic("it's a small search")
+  for example in examples {
+    expect model.fits(template, example.link) and agrees(example, catalog, example.link)
+  }
+
+  for link in model.all_texts("ab%", 5).filter(link => model.fits(template, link)) {
+    expect examples.any(example => {
+      agrees(example, catalog, link) and alphabet.rank(example.link) <= alphabet.rank(link)
+    })
+  }
+}
+
+fn agrees(example: Example, catalog: Catalog, link: [u8]) -> Bool {
+  catalog.shapes.map(shape => model.fits(shape, link))
+    == List.filled_by(catalog.shapes.size, goal => example.goals.has(goal))
+}
+
+test "a survey gives up if the apps' patterns multiply" {
+  letters: Piece = :run(Run { chars: ascii_set_where(c => c is 'a'..='z'), min: 0 })
+  var catalog = Catalog()
+  for letter in model.lower.chars { _ = catalog.add([letters, :literal("{letter}"), letters]) }
+  survey = Survey([letters], catalog, 26)
+  expect survey.candidates.size == 26 and survey.examples is none
+}
