@@ -11,6 +11,12 @@ fn plain_bytes_then_others() -> List<u8> {
   order
 }
 
+pub fn plainest_first(chars: AsciiSet) -> List<u8> {
+  claim every byte in result { chars.has(byte) }
+
+  byte_order.filter(byte => chars.has(byte))
+}
+
 // Returns the bytes that `links` can go on with, plainest first. Of several that lead to the same
 // nodes in both matchers, one is enough.
 pub fn next_bytes(

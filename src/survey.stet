@@ -2,6 +2,7 @@
 // lists them, or in what order.
 import ./catalog { Catalog, fits_goal }
 import ./compile
+import ./cover { plainest_link, surely_covers }
 import ./matcher { Goal }
 import ./search { Example, Search }
 import ./shapes { Piece, Shape, fits }
@@ -54,7 +55,34 @@ pub fn Survey.new(template: [Piece], catalog: Catalog, app_count: Size) -> Surve
   claim result.is_of(template, catalog.shapes)
 
   candidates = catalog.candidates(template)
+  if only_example(template, candidates, catalog) is some(example) {
+    return Survey { candidates, examples: [example] }
+  }
+
   Survey { candidates, examples: search_for_examples(template, candidates, catalog, app_count) }
+}
+
+// Returns an example that stands for every link, if it's plain that they all fit every candidate.
+fn only_example(template: [Piece], candidates: Set<Goal>, catalog: Catalog) -> Example? {
+  proved require are_candidates(candidates, template, catalog.shapes)
+  claim if result is some(example) { are_examples([example], template, catalog.shapes) }
+
+  goals = candidates.keys()
+  for done, goal in goals {
+    invariant every link: [u8] {
+      every earlier in goals[..done] {
+        not fits(template, link) or fits_goal(catalog.shapes, earlier, link)
+      }
+    }
+
+    if not surely_covers(catalog.shapes[goal], template) { return none }
+  }
+
+  prove every link: [u8] {
+    not fits(template, link) or fits_just(catalog.shapes, goals, link)
+  }
+
+  Example { link: try plainest_link(template), goals }
 }
 
 // Different apps' patterns can multiply each other's visits, so this gives up once it has done the

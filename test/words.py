@@ -10,7 +10,7 @@ import resource
 import subprocess
 
 NOISE_SECONDS = 0.3
-SPLIT_SECONDS = 15  # It takes 2 to 4. The rest is for a slow machine.
+SPLIT_SECONDS = 10  # It takes under 2. The rest is for a slow machine.
 FORMS = [
     "/{u:t}/sN/{id:int}",
     "https://c.example/@{u:t}/sN/{id:uuid}",
