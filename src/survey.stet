@@ -46,8 +46,10 @@ pub spec fn are_shortest_first(examples: [Example]) -> Bool {
   }
 }
 
-// About what the simplest search costs for each node of a template. These only affect speed.
+// About what the simplest search costs for each node of a template, and how many examples an app
+// could go through in that time. These only affect speed.
 const work_per_node = 100
+const examples_per_node = 100
 const max_memory = 1 << 29
 
 // `app_count` is how many apps may need the result.
@@ -112,7 +114,8 @@ fn search_for_examples(
     search.step()
   }
 
-  search.examples()
+  examples = search.examples()
+  if examples.size > examples_per_node * links.nodes.size { none } else { examples }
 }
 
 // Surveys each template when an app first needs it.
