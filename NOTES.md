@@ -8,7 +8,7 @@ None.
 2. No failure is missed: if any link of a template opens the wrong screen or none, on a version that gets it, I'm told.
 3. A version that a sending condition excludes is never blamed.
 4. A version's users count once per template, however many ways its link can fail.
-5. A mistake in my file is refused with its line number, and never passes as a clean release.
+5. A mistake in my file is refused with its line number, and that file never gets a report.
 6. With `--all`, each version in use appears exactly once under each link, either as sent it or as not sent it.
 7. A `send` line that no version could ever meet is refused, and one that some version could meet is never refused for its bounds.
 8. A plan is safe. If each address that has `send` lines becomes a link with those lines and its screens, that release passes, unless that leaves it with no link at all.
@@ -33,7 +33,7 @@ None.
 - If a link repeats a query parameter, any one of its values can satisfy a pattern.
 - A plan has a line for each run of each of my `send` lines, even if two come out the same. An address's users still count once.
 - A version that isn't in use may get an address from each of two overlapping `send` lines. A version in use never gets two.
-- A fallback is only searched on an `app` block that's sent the link, and where every address before it fails.
+- A fallback is only searched if every address before it fails on some `app` block that's sent the link.
 - A fallback may repeat an earlier address, with the same screens or others.
 - A platform's name is read in lower case, and a plan prints it that way. Names of links, screens and types keep their case.
 - These are refused, since each could hide a failure or count users twice: a file with no link or no app (the only mistakes with no line number), a type whose `except` leaves it no value (even if nothing uses it), a link with no `opens`, an app with no version, a `send to` a platform that has no app, a version that's listed twice, and two links with one name. An app with no patterns is allowed, and opens nothing.

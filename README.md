@@ -137,17 +137,17 @@ Your file, and the exit code:
 - A `send` line's bounds pass their check just when some version number could meet them, and a sample's value passes just when its type holds it.
 - A refused file exits with 2, and gets no report. Any other file is checked, and exits with 1 if a link fails and 0 if none does, unless the report can't be written.
 
-To read the claims, start with src/shapes.stet and src/rules.stet, which define their terms. The checker reads each address as a *shape*: a row of literal text, choices of words and runs of characters. It turns shapes into automata, each proved to accept just the links that its shape describes, and searches a template's and an app's together. If that search grows large, it takes turns with a separate search for each outcome, until either finishes.
+To read the claims, start with src/shapes.stet and src/rules.stet, which define their terms. The checker reads each address as a *shape*: a row of literal text, choices of words and runs of characters. It turns shapes into automata, each proved to accept just the links that its shape describes, and searches a template's together with those of the patterns that may match it, once for all apps. There's no search if each of those patterns plainly matches every link. If the search grows large, each app gets its own, which takes turns with a separate search for each outcome, until either finishes.
 
 **Checked on every call:** a template that's sent to someone can produce at least one link, so it can't pass for want of links. And a sample only goes in a blank that holds the same values as the sample's type. The program would panic if either were false.
 
 **Only tested**
-- Reading the file: that templates, patterns and types mean what this page says, that each blank is tied to its type's sample, that lines go to the right block in the right order, and that versions and counts are read as written. Also that a valid file is accepted, and that a mistake, such as impossible bounds or a second sample, is refused with its line number. Short patterns of every kind are compared with a model that takes links apart as an app would, and each set of characters is tried on all of ASCII.
+- Reading the file: that templates, patterns and types mean what this page says, that each blank is tied to its type's sample, that lines go to the right block in the right order, and that versions and counts are read as written. Also that a valid file is accepted, and that a mistake, such as impossible bounds, a second sample, a `version` line after a pattern, a router's syntax or a bad platform name, is refused with its line number. Short patterns of every kind are compared with a model that takes links apart as an app would, and each set of characters is tried on all of ASCII.
 - That if either of two samples can be shown, but not both, the first is.
 - Printing the report, which includes the choice of `FAIL`, `ok` or `unsent`, and the "captured by", "stolen from" and "not sent to" lines. Generated releases are compared, from the file to every line of the report, with and without `--all` and samples, with a model that tries every link.
 - Printing a plan: the order and spelling of its `send` lines, and that `nothing works` lists every failure, in order. Generated releases are compared with a model, line by line, with and without a sample, and each printed plan is made into a release, which has to pass. They also have to get the same report without their fallbacks, when there's no `--plan`.
-- That 3 means lost output, that a bad command line or an unreadable file exits with 2, and that the search finishes and doesn't panic. Generated releases with long ids and many competing patterns have to finish within a fixed amount of work, and those with many `one of` query parameters within a fixed time.
+- That 3 means lost output, that a bad command line or an unreadable file exits with 2, and that the search finishes and doesn't panic. Generated releases with long ids and many competing patterns have to finish within a fixed amount of work, and those with invite codes or many `one of` query parameters within a fixed time. Releases with hundreds of words are compared, in time and memory, with the same ones without.
 
-**Speed.** 200 templates against 400 different lists of 200 patterns take about 15 seconds and 300 MB. A hundred patterns like `/*sale*` that compete for one blank take a second. `--plan` also searches a fallback, on each list of patterns where the addresses before it fail. Examples that show samples take further, narrower searches. Those add little to a usual report, but can double the time of `--all`, and make a link with many blanks, or one of the slow ones below, take several times as long. Two things can still be slow, for each list of patterns:
-- Blanks with a longest length that can hold the separator between them, as in `{a:name}-{b:name}`. Two of `1..255` take 2 seconds and 600 MB, and two of `1..1000` take gigabytes. A `slug`, or a length like `1..`, costs nothing extra.
+**Speed.** 200 templates against 400 different lists of 200 patterns take under half a second and 30 MB, even if each has a blank with 500 `except` or `one of` words. If some pattern may match only part of a template's links, 500 words add up to 10 ms to that template, however many lists there are, and a little more for each different pattern that may match it and has the words too. A hundred patterns like `/*sale*` that compete for one blank take under a second, and so does a usual invite link such as `/{group:slug}-{code:code}?from={u:int}`. `--plan` also searches a fallback, if the addresses before it fail somewhere. Examples that show samples take further, narrower searches. Those add little to a usual report, but can make `--all`, a link with many blanks, or one of the slow ones below, take several times as long. Two things can still be slow, for each list of patterns:
+- Blanks with a longest length that can hold the separator between them, as in `{a:name}-{b:name}`. Two of `1..255` take a second and 500 MB, and two of `1..1000` take gigabytes. One such blank after a `slug` is costly only against patterns that count it differently, such as `/{code:code}` above `/{group:slug}-{code:code}`. That takes half a second and 160 MB for `20..64`, and 8 seconds and 1.4 GB for `32..128`.
 - Many `one of` query parameters whose values have patterns of their own, since each combination of values is tried. Six with six values each take a second and 350 MB, whichever screens the patterns open, and seven take 5 seconds and 1.5 GB. Eight can take hours, and so can six in a link that also has a title and a long id. Those use up to 3 GB.
