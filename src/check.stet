@@ -105,6 +105,8 @@ pub fn check_link(link: Link, apps: [App], catalog: Catalog) -> Verdict {
   // A link is never written off as reaching nobody while someone is sent it.
   claim (result.reached_users == 0) == every app in apps {
     every version in app.versions { version.users == 0 or is_excluded(version, link.conditions) }
+  } by {
+    no_users_means_no_recipients(link, apps)
   }
 
   // No version in use goes unmentioned, or is said both to get the link and not to.

@@ -30,8 +30,7 @@ pub fn escaping_link<E>(
     }
   }
 
-  var search = Search {}, done = 0
-  search.offer([], links.starts, patterns.starts)
+  var search = Search(links, patterns), done = 0
   while done < search.visits.size {
     invariant are_real(links, patterns, search.visits) and are_shortest_first(search.visits)
     invariant is_covered(links, patterns, search.visits, [])
@@ -88,6 +87,15 @@ type Search {
   claim every node, indexes in @visits_at {
     every index in indexes { index < @visits.size and @visits[index].nodes.has(node) }
   }
+
+fn Search.new(links: Matcher, patterns: Matcher) -> Search {
+  claim are_real(links, patterns, result.visits) and are_within(result.visits, 0)
+  claim is_covered(links, patterns, result.visits, [])
+
+  var search = Search {}
+  search.offer([], links.starts, patterns.starts)
+  search
+}
 
 // Queues the links that are one byte on from `from`.
 fn Search.follow(edit self, links: Matcher, patterns: Matcher, from: Visit) {

@@ -51,6 +51,7 @@ pub fn Search.step(edit self) {
 }
 
 // Returns a link for each way in which the template's links can fit the patterns, shortest first.
+// Several may have the same goals.
 pub fn Search.examples(self) -> List<Example> {
   require @is_finished()
 
@@ -81,12 +82,8 @@ pub fn Search.examples(self) -> List<Example> {
     closed_set_has_every_link(@template, @patterns, visits, link)
   }
 
-  var found = List<Example>(), seen = Set<List<Goal>>()
+  var found = List<Example>()
   for done, visit in visits {
-    invariant every goals in seen {
-      any example in found { example.goals == goals }
-    }
-
     invariant every example in found {
       @template.accepts(example.link) and @patterns.are_goals_of(example.goals, example.link)
     }
@@ -103,9 +100,9 @@ pub fn Search.examples(self) -> List<Example> {
       every later in done..visits.size { example.link.size <= visits[later].link.size }
     }
 
-    if @template.goals_at(visit.pair.template).is_empty() { continue }
-    goals = @patterns.goals_at(visit.pair.patterns)
-    if seen.add(goals) { found.push(Example { link: visit.link, goals }) }
+    if not @template.goals_at(visit.pair.template).is_empty() {
+      found.push(Example { link: visit.link, goals: @patterns.goals_at(visit.pair.patterns) })
+    }
   }
 
   found

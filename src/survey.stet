@@ -114,8 +114,34 @@ fn search_for_examples(
     search.step()
   }
 
-  examples = search.examples()
+  examples = without_repeats(search.examples())
   if examples.size > examples_per_node * links.nodes.size { none } else { examples }
+}
+
+// Keeps the first example that has each set of goals.
+fn without_repeats(examples: [Example]) -> List<Example> {
+  proved require are_shortest_first(examples)
+  claim are_shortest_first(result) and every kept in result { examples.has(kept) }
+  claim every example in examples { has_one_like(result, example) }
+
+  var found = List<Example>(), index_of = Map<List<Goal>, Size>()
+  for done, example in examples {
+    invariant are_shortest_first(found) and every kept in found { examples[..done].has(kept) }
+    invariant every goals, index in index_of { index < found.size and found[index].goals == goals }
+    invariant every earlier in examples[..done] { has_one_like(found, earlier) }
+
+    if index_of.has(example.goals) { continue }
+    index_of[example.goals] = found.size
+    found.push(example)
+  }
+
+  found
+}
+
+spec fn has_one_like(examples: [Example], other: Example) -> Bool {
+  any example in examples {
+    example.goals == other.goals and example.link.size <= other.link.size
+  }
 }
 
 // Surveys each template when an app first needs it.

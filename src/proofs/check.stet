@@ -55,3 +55,9 @@ proof fn contest_describes_links(contest: Contest, template: Template, app: App)
     }
   }
 }
+
+proof fn no_users_means_no_recipients(link: Link, apps: [App]) {
+  claim (apps.sum(app => reached_users(link, app)) == 0) == every app in apps {
+    every version in app.versions { version.users == 0 or is_excluded(version, link.conditions) }
+  }
+}
