@@ -680,3 +680,305 @@ test "a reader that goes away ends the tool with 141" with scenarios {
     expect process.wait_for_exit(1m) == 141
   })
 }
+
+// The file gets this report and exit code, and nothing goes to standard error.
+fn expect_report(options: Str, input: Str, exit_code: Int, stdout: Str) {
+  with_tool(() => {
+    expect run_command("- {options}", input: input) == CommandResult { exit_code, stdout }
+  })
+}
+
+test "each app has its own order of patterns, in a file from Windows too" with scenarios {
+  input = """
+    link page /\{name:slug}
+      opens Page
+    app ios
+      version 1 has 1,000 users
+      pattern /help opens Help
+      pattern /\{id:int} opens Post
+      pattern /* opens Page
+    app ios
+      version 2 has 20 users
+      pattern /* opens Page
+      pattern /\{id:int} opens Post
+      pattern /help opens Help
+    app android
+      version 1 has 300 users
+      pattern /\{id:int} opens Page
+    """
+  stdout = """
+    FAIL page: 1,300 of 1,320 users exposed
+      line 1: /\{name:slug} should open Page
+      ios 1 (1,000 users)
+        right screen: /a opens Page
+          captured by line 7: /*
+        wrong screen: /1 opens Post
+          captured by line 6: /\{id:int}
+          stolen from line 7: /*
+        wrong screen: /help opens Help
+          captured by line 5: /help
+          stolen from line 7: /*
+      ios 2 (20 users)
+        right screen: /a opens Page
+          captured by line 10: /*
+      android 1 (300 users)
+        no screen: /a matches no pattern
+        right screen: /1 opens Page
+          captured by line 15: /\{id:int}
+
+    Failing links: 1 of 1
+
+    """
+  expect_report("--all", "\u{feff}" + input.replace("\n", "\r\n") + "\r\n", 1, stdout)
+}
+
+test "a type has no ranges of numbers, quotes or `;`, and `#` cuts it short" with scenarios {
+  input = """
+    type month [1-12]
+    type day one of 1..12
+    type tab one of 'posts' likes; #sports news
+    link month /m/\{m:month}
+      opens Month
+    link day /d/\{d:day}
+      opens Day
+    link tab /t/\{t:tab}
+      opens Tab
+    app ios
+      version 1 has 10 users
+      pattern /m/7 opens Other
+      pattern /m/10 opens Other
+      pattern /m/212 opens Other
+      pattern /m/* opens Month
+      pattern /t/posts opens Other
+      pattern /t/likes opens Other
+      pattern /t/news opens Other
+      pattern /t/likes; opens Tab
+    """
+  stdout = """
+    FAIL month: 10 of 10 users exposed
+      line 4: /m/\{m:month} should open Month
+      ios 1 (10 users)
+        wrong screen: /m/212 opens Other
+          captured by line 14: /m/212
+          stolen from line 15: /m/*
+
+    FAIL day: 10 of 10 users exposed
+      line 6: /d/\{d:day} should open Day
+      ios 1 (10 users)
+        no screen: /d/1..12 matches no pattern
+
+    FAIL tab: 10 of 10 users exposed
+      line 8: /t/\{t:tab} should open Tab
+      ios 1 (10 users)
+        no screen: /t/'posts' matches no pattern
+
+    Failing links: 3 of 3
+
+    """
+  expect_report("", input, 1, stdout)
+}
+
+test "a pattern with no host, `/**/` and `=*` don't steal links that they may seem to"
+    with scenarios {
+  input = """
+    link post https://c.example/post/\{id:int}
+      opens Post
+    link short https://c.example/a/b
+      opens Short
+    link draft https://c.example/draft?edit
+      opens Draft
+    link tags https://c.example/tags?t=\{first:slug}&t=news#top
+      opens News
+    app ios
+      version 1 has 10 users
+      pattern /\{user}/* opens Album
+      pattern https://c.example/a/**/b opens Deep
+      pattern https://c.example/draft?edit=* opens Editor
+      pattern https://c.example/tags?t=news opens News
+      pattern **/post/* opens Post
+      pattern https://c.example/a/b opens Short
+      pattern https://c.example/draft opens Draft
+    """
+  stdout = """
+    ok post: sent to 10 users
+
+    ok short: sent to 10 users
+
+    ok draft: sent to 10 users
+
+    ok tags: sent to 10 users
+
+    Failing links: 0 of 4
+
+    """
+  expect_report("", input, 0, stdout)
+}
+
+test "5.05 is 5.5, and a lone carriage return doesn't end a comment" with scenarios {
+  input = """
+    link old /old
+      opens Old
+      send to ios < 5.1
+    # from another file\rlink lost /lost
+    app ios
+      version 5.0 has 10 users
+      version 5.05 has 200 users
+      pattern /old opens Old
+    """
+  stdout = """
+    ok old: sent to 10 users
+      line 1: /old should open Old
+      ios 5.0 (10 users)
+        right screen: /old opens Old
+          captured by line 8: /old
+      not sent to ios 5.05 (200 users)
+
+    Failing links: 0 of 1
+
+    """
+  expect_report("--all", input, 0, stdout)
+}
+
+test "each app's example leaves out just the samples that would make it untrue" with scenarios {
+  input = """
+    type handle [a-z0-9_] 3..15
+    type old_id [0-9] 1..9
+    sample handle maria_k
+    sample int 48213
+    link reply /\{user:handle}/post/\{id:int}
+      opens Post
+    app android
+      version 3.9 has 300 users
+      pattern /*/post/\{id:old_id} opens Post
+    app ios
+      version 4.2 has 20 users
+      pattern /maria_k/post/48213 opens Post
+    app ios
+      version 5.0 has 1 user
+      pattern /help/** opens Help
+      pattern /*/post/* opens Post
+    """
+  stdout = """
+    FAIL reply: 321 of 321 users exposed
+      line 5: /\{user:handle}/post/\{id:int} should open Post
+      android 3.9 (300 users)
+        no screen: /maria_k/post/1111111111 matches no pattern
+      ios 4.2 (20 users)
+        no screen: /maria_k/post/1 matches no pattern
+      ios 5.0 (1 user)
+        wrong screen: /help/post/48213 opens Help
+          captured by line 15: /help/**
+          stolen from line 16: /*/post/*
+
+    Failing links: 1 of 1
+
+    """
+  expect_report("", input, 1, stdout)
+}
+
+test "a blank with words gets its plainest value" with scenarios {
+  input = """
+    type handle [a-z] 3..15 except aaa help
+    type region one of asia us EU uk
+    type rare [ab] 2 except aa ab
+    link shop /shop/\{u:handle}/\{r:region}/\{q:text}/\{n:int}
+      opens Shop
+    link rare /rare/\{x:rare}
+      opens Rare
+    app ios
+      version 1 has 10 users
+      pattern /** opens Home
+    app android
+      version 1 has 5 users
+    """
+  stdout = """
+    FAIL shop: 15 of 15 users exposed
+      line 4: /shop/\{u:handle}/\{r:region}/\{q:text}/\{n:int} should open Shop
+      ios 1 (10 users)
+        wrong screen: /shop/aab/uk/a/1 opens Home
+          captured by line 10: /**
+      android 1 (5 users)
+        no screen: /shop/aab/uk/a/1 matches no pattern
+
+    FAIL rare: 15 of 15 users exposed
+      line 6: /rare/\{x:rare} should open Rare
+      ios 1 (10 users)
+        wrong screen: /rare/ba opens Home
+          captured by line 10: /**
+      android 1 (5 users)
+        no screen: /rare/ba matches no pattern
+
+    Failing links: 2 of 2
+
+    """
+  expect_report("", input, 1, stdout)
+}
+
+test "a version with no users can get an address from each of two `send` lines" with scenarios {
+  input = """
+    link story /story/\{id:int}
+      opens Story
+      send to ios >= 4 and < 7
+      send to ios >= 5
+      fallback /s/\{id:int}
+    app ios
+      version 4 has 100 users
+      version 7 has 3 users
+      pattern /s/* opens Story
+    app ios
+      version 6 has 2,000 users
+      pattern /story/* opens Story
+    app ios
+      version 5 has 0 users
+    """
+  stdout = """
+    FAIL story: 103 of 2,103 users exposed
+      line 1: /story/\{id:int} (2,000 users)
+        send to ios >= 6 and < 7
+        send to ios >= 5 and < 7
+      line 5: /s/\{id:int} (103 users)
+        send to ios >= 4 and < 6
+        send to ios >= 7
+
+    Failing links: 1 of 1
+
+    """
+  expect_report("--plan", input, 1, stdout)
+}
+
+test "each of twenty thieves gets an example, shortest first" with scenarios {
+  words = "sale promo gift live event offer deal shop news help".words().list()
+    + "invite bonus quiz poll story reel music game vote club".words().list()
+  input = """
+    link page /\{title:slug}
+      opens Page
+    app ios
+      version 1 has 100 users
+    {words.map(word => "  pattern /*{word}* opens Promo").join("\n")}
+      pattern /* opens Page
+    app ios
+      version 2 has 7 users
+      pattern /*sale* opens Page
+      pattern /*gift* opens Promo
+      pattern /* opens Page
+    """
+  thefts = words.sorted_by(word => (word.size, word)).map(word => """
+        wrong screen: /{word} opens Promo
+          captured by line {5 + (words.find(word) else panic("it's listed"))}: /*{word}*
+          stolen from line 25: /*
+    """)
+  stdout = """
+    FAIL page: 107 of 107 users exposed
+      line 1: /\{title:slug} should open Page
+      ios 1 (100 users)
+    {thefts.join("\n")}
+      ios 2 (7 users)
+        wrong screen: /gift opens Promo
+          captured by line 29: /*gift*
+          stolen from line 30: /*
+
+    Failing links: 1 of 1
+
+    """
+  expect_report("", input, 1, stdout)
+}
