@@ -2,25 +2,18 @@
 import ./catalog { Catalog }
 import ./contest { Contest, are_contenders, contenders_in, goals_say_what_matches }
 import ./matcher { Goal }
+import ./outcome {
+  Outcome, are_complete, are_different, are_outcomes_of, describes, is_real, outcomes_from, serve,
+}
 import ./pairings
-import ./release { App, Link, Pattern, Template }
+import ./release { App, Link, Template }
 import ./search { Example, Search }
 import ./shapes { Shape }
-import ./survey { Survey, are_examples, are_shortest_first, fits_just }
+import ./survey { Survey, are_examples, fits_just }
 import ./versions { Condition, Version, is_excluded, is_sent_to }
-import ./rules {
-  can_fail, exposed_users, is_intended, is_winner, matches, opens_right_screen, produces,
-  reached_users, would_be_right,
-}
+import ./rules { can_fail, exposed_users, matches, produces, reached_users }
 
 part proofs/check
-
-// One thing that can happen to a template's links in an app, with a link that it happens to.
-pub data Outcome {
-  link: List<u8>,
-  winner: Size?,    // the index of the first pattern that matches
-  intended: Size?,  // and of the first one that matches and opens a right screen
-}
 
 // `left_out` has the other versions that are in use. `outcomes` is empty if there are no
 // recipients.
@@ -29,49 +22,9 @@ pub data AppVerdict { recipients: List<Version>, left_out: List<Version>, outcom
 // `apps` has an item for each of the release's apps, in order.
 pub data Verdict { apps: List<AppVerdict>, reached_users: Int, exposed_users: Int }
 
-pub fn Outcome.is_failure(self) -> Bool { @winner is none or @winner != @intended }
-
-pub fn Outcome.pairing(self) -> (Size?, Size?) { (@winner, @intended) }
-
 pub fn AppVerdict.has_failure(self) -> Bool { @outcomes.any(outcome => outcome.is_failure()) }
 
 pub fn AppVerdict.users(self) -> Int { @recipients.sum(version => version.users) }
-
-// `link` has the outcome's winner, and its first right pattern.
-pub spec fn happens_to(template: Template, app: App, outcome: Outcome, link: [u8]) -> Bool {
-  is_winner(app, link, outcome.winner) and is_intended(template, app, link, outcome.intended)
-}
-
-// The link is one of the template's, and all that the outcome says of it is true.
-pub spec fn is_real(template: Template, app: App, outcome: Outcome) -> Bool {
-  produces(template, outcome.link)
-    and happens_to(template, app, outcome, outcome.link)
-    and outcome.is_failure() == not opens_right_screen(template, app, outcome.link)
-    and if outcome.intended is some(index) {
-      outcome.winner is some(winner) and winner <= index
-    } else {
-      true
-    }
-}
-
-// Whatever happens to a link of the template, an outcome says so, with a link that's no longer.
-pub spec fn are_complete(template: Template, app: App, outcomes: [Outcome]) -> Bool {
-  every link: [u8] {
-    if produces(template, link) {
-      any outcome in outcomes {
-        happens_to(template, app, outcome, link) and outcome.link.size <= link.size
-      }
-    }
-  }
-}
-
-pub spec fn are_different(outcomes: [Outcome]) -> Bool {
-  every j in 0..outcomes.size {
-    every i in 0..j {
-      outcomes[i].winner != outcomes[j].winner or outcomes[i].intended != outcomes[j].intended
-    }
-  }
-}
 
 pub spec fn is_right(link: Link, app: App, verdict: AppVerdict) -> Bool {
   verdict.recipients == app.versions.filter(
@@ -172,9 +125,7 @@ fn is_left_out(version: Version, conditions: [Condition]) -> Bool {
 // Returns each different outcome once, with its shortest link.
 pub fn outcomes(template: Template, app: App, survey: Survey, catalog: Catalog) -> List<Outcome> {
   proved require app.is_in(catalog.shapes), survey.is_of(template.shape, catalog.shapes)
-  claim every outcome in result { is_real(template, app, outcome) }
-  claim are_complete(template, app, result)
-  claim are_different(result) and result.size > 0
+  claim are_outcomes_of(template, app, result) and result.size > 0
   claim result.any(outcome => outcome.is_failure()) == can_fail(template, app)
 
   contenders =
@@ -193,8 +144,7 @@ pub fn outcomes(template: Template, app: App, survey: Survey, catalog: Catalog) 
 
 fn search_app(template: Template, app: App, contenders: [Size], catalog: Catalog) -> List<Outcome> {
   proved require app.is_in(catalog.shapes), are_contenders(contenders, template, app)
-  claim every outcome in result { is_real(template, app, outcome) }
-  claim are_complete(template, app, result) and are_different(result)
+  claim are_outcomes_of(template, app, result)
 
   contest = Contest(template, app, contenders, catalog)
   var search = Search(contest.links, contest.patterns)
@@ -228,9 +178,7 @@ pub fn race(
   proved require contest.is_of(template, app)
   claim search.template == old search.template and search.patterns == old search.patterns
   claim if result is some(found) {
-    (every outcome in found { is_real(template, app, outcome) })
-      and are_complete(template, app, found)
-      and are_different(found)
+    are_outcomes_of(template, app, found)
   } else {
     search.is_finished()
   }
@@ -250,69 +198,3 @@ pub fn race(
     return none
   }
 }
-
-pub fn outcomes_from(
-  examples: [Example],
-  template: Template,
-  app: App,
-  contenders: [Size],
-) -> List<Outcome> {
-  proved require serve(examples, template, app), are_contenders(contenders, template, app)
-  claim every outcome in result { is_real(template, app, outcome) }
-  claim are_complete(template, app, result) and are_different(result)
-
-  var found = List<Outcome>()
-  for done, example in examples {
-    invariant every earlier in examples[..done] {
-      any outcome in found {
-        stands_for(template, app, outcome, earlier.goals) and outcome.link.size <= earlier.link.size
-      }
-    }
-
-    invariant every outcome in found {
-      every later in done..examples.size { outcome.link.size <= examples[later].link.size }
-    }
-
-    outcome = outcome_of(example, template, app, contenders)
-    if not found.any(
-      known => known.winner == outcome.winner and known.intended == outcome.intended
-    ) {
-      found.push(outcome)
-    }
-  }
-
-  found
-}
-
-fn outcome_of(example: Example, template: Template, app: App, contenders: [Size]) -> Outcome {
-  proved require produces(template, example.link),
-    describes(example.goals, app, example.link),
-    are_contenders(contenders, template, app)
-  claim result.link == example.link and is_real(template, app, result)
-  claim stands_for(template, app, result, example.goals)
-
-  var winner: Size? = none
-  for done, index in contenders {
-    invariant every earlier in contenders[..done] {
-      not would_be_right(template, app.patterns[earlier], example.link)
-        and (winner is not none or not matches(app.patterns[earlier], example.link))
-    }
-
-    invariant winner is none or is_winner(app, example.link, winner)
-
-    pattern = app.patterns[index]
-    if not is_met(pattern, example.goals) { continue }
-    prove every earlier in 0..index {
-      not matches(app.patterns[earlier], example.link) or contenders[..done].has(earlier)
-    }
-
-    if winner is none { winner = index }
-    if template.screens.has(pattern.screen) {
-      return Outcome { link: example.link, winner, intended: index }
-    }
-  }
-
-  Outcome { link: example.link, winner, intended: none }
-}
-
-fn is_met(pattern: Pattern, goals: [Goal]) -> Bool { pattern.goals.all(goal => goals.has(goal)) }

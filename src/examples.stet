@@ -1,10 +1,11 @@
 // Puts samples into example links. A sample can change what happens to a link, so it's never just
 // pasted in: the template is searched again, with the sample in place of the blank.
 import ./blanks { Sample, Samples }
-import ./check { Outcome, are_different, happens_to, is_real }
+import ./check
+import ./outcome { Outcome, are_different, happens_to, is_real }
 import ./release { App, Template }
 import ./rules { produces }
-import ./shapes { Piece, Span, fits, fits_piece, joined }
+import ./shapes { Piece, Span, fits, fits_piece }
 import ./survey { Surveys }
 
 part proofs/examples

@@ -3,8 +3,9 @@
 import tasks
 import ./address
 import ./blanks { Types }
-import ./check { Outcome }
+import ./check
 import ./model
+import ./outcome { Outcome }
 import ./release_file
 
 // The last segment of a template. An id can hold the dash that's before it.

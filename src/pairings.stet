@@ -2,10 +2,10 @@
 // That's more work than one search for all of them, but it doesn't double with each competing
 // pattern, or with each character of an id that could start in several places.
 import ./alphabet
-import ./check { Outcome, are_complete, are_different, happens_to, is_real }
 import ./contest { Contest }
 import ./escape { escapes }
 import ./matcher { Goal, Matcher }
+import ./outcome { Outcome, are_complete, are_different, are_outcomes_of, happens_to, is_real }
 import ./overlap { Overlap, reaching }
 import ./release { App, Pattern, Template }
 import ./rules { is_intended, is_winner, matches, produces, would_be_right }
@@ -21,11 +21,7 @@ pub fn outcomes<E>(
   spend: fn(Int) fails E,
 ) -> List<Outcome> {
   proved require contest.is_of(template, app)
-  claim if succeeds {
-    (every outcome in result { is_real(template, app, outcome) })
-      and are_complete(template, app, result)
-      and are_different(result)
-  }
+  claim if succeeds { are_outcomes_of(template, app, result) }
 
   overlap = Overlap(contest.links, contest.patterns)
   reached = overlap.goals()

@@ -1,5 +1,6 @@
 import ./catalog { Catalog }
 import ./check
+import ./outcome { outcomes_from }
 import ./search { Search }
 import ./shapes { Span }
 import ./samples { SampleShape }
@@ -24,11 +25,11 @@ test "finds the same outcomes and examples as one search for all of them" (
   contest = Contest(template, app, contenders, catalog)
   var search = Search(contest.links, contest.patterns)
   while not search.is_finished() { search.step() }
-  at_once = check.outcomes_from(search.examples(), template, app, contenders)
+  at_once = outcomes_from(search.examples(), template, app, contenders)
   expect outcomes(template, app, contest, _ => {}) == at_once
 
   // So it doesn't matter which of them wins a race.
   var racer = Search(contest.links, contest.patterns)
   raced = check.race(edit racer, template, app, contest, 1 << 30)
-  expect (raced else check.outcomes_from(racer.examples(), template, app, contenders)) == at_once
+  expect (raced else outcomes_from(racer.examples(), template, app, contenders)) == at_once
 }

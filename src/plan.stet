@@ -1,7 +1,8 @@
 // Works out which of a link's addresses each version should get.
 import ./catalog { Catalog }
-import ./check { AppVerdict, Outcome, Verdict, is_real, is_right }
+import ./check { AppVerdict, Verdict, is_right }
 import ./narrowing { Assignment, PlannedLine, are_consistent, is_served, is_sound }
+import ./outcome { Outcome, is_real }
 import ./release { App, Link, Template }
 import ./rules { can_fail, lists_versions_once, reached_users }
 import ./survey { Surveys }

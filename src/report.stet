@@ -2,8 +2,9 @@
 import printf
 import ./blanks { Samples }
 import ./catalog { Catalog }
-import ./check { Outcome, Verdict }
+import ./check { Verdict }
 import ./examples { with_samples }
+import ./outcome { Outcome, is_real }
 import ./plan { plan_link }
 import ./release { App, Link, Release, Template }
 import ./rules
@@ -156,7 +157,7 @@ fn example_lines(
   samples: Samples,
   edit surveys: Surveys,
 ) -> List<Text> {
-  proved require every outcome in outcomes { check.is_real(template, app, outcome) }
+  proved require every outcome in outcomes { is_real(template, app, outcome) }
   proved require app.is_in(surveys.catalog.shapes)
   claim surveys.catalog.shapes == old surveys.catalog.shapes
 

@@ -1,7 +1,7 @@
 // A template has endlessly many links, but they lead to only finitely many positions in two
 // matchers. Visiting each pair of positions once covers every link.
 import ./alphabet
-import ./matcher { Goal, Matcher, NodeId, Position, step_extends_link }
+import ./matcher { Goal, Matcher, Position, step_extends_link }
 
 part proofs/search
 

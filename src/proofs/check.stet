@@ -2,32 +2,6 @@
 // an example's goals say which of the app's patterns match.
 part of check
 
-spec fn describes(goals: [Goal], app: App, link: [u8]) -> Bool {
-  every pattern in app.patterns {
-    matches(pattern, link) == every goal in pattern.goals { goals.has(goal) }
-  }
-}
-
-// The outcome happens to every link that these goals describe.
-spec fn stands_for(template: Template, app: App, outcome: Outcome, goals: [Goal]) -> Bool {
-  every link: [u8] {
-    if describes(goals, app, link) { happens_to(template, app, outcome, link) }
-  }
-}
-
-// Each example is real, and each link matches the same patterns as one that's no longer.
-spec fn serve(examples: [Example], template: Template, app: App) -> Bool {
-  are_shortest_first(examples)
-    and (every example in examples {
-      produces(template, example.link) and describes(example.goals, app, example.link)
-    })
-    and every link: [u8] {
-      not produces(template, link) or any example in examples {
-        describes(example.goals, app, link) and example.link.size <= link.size
-      }
-    }
-}
-
 proof fn survey_serves_app(examples: [Example], template: Template, app: App, shapes: [Shape]) {
   require app.is_in(shapes), are_examples(examples, template.shape, shapes)
   claim serve(examples, template, app)
