@@ -1,19 +1,11 @@
-// Works out where a template's links end up on each version, and who is exposed to a failure.
+// Works out which versions are sent a link, and how many of their users are exposed to a failure.
 import ./catalog { Catalog }
-import ./contest { Contest, are_contenders, contenders_in, goals_say_what_matches }
-import ./matcher { Goal }
-import ./outcome {
-  Outcome, are_complete, are_different, are_outcomes_of, describes, is_real, outcomes_from, serve,
-}
-import ./pairings
-import ./release { App, Link, Template }
-import ./search { Example, Search }
-import ./shapes { Shape }
-import ./survey { Survey, are_examples, fits_just }
+import ./finder
+import ./outcome { Outcome, are_complete, are_different, is_real }
+import ./release { App, Link }
+import ./survey { Survey }
 import ./versions { Condition, Version, is_excluded, is_sent_to }
-import ./rules { can_fail, exposed_users, matches, produces, reached_users }
-
-part proofs/check
+import ./rules { exposed_users, reached_users }
 
 // `left_out` has the other versions that are in use. `outcomes` is empty if there are no
 // recipients.
@@ -80,7 +72,7 @@ pub fn check_link(link: Link, apps: [App], catalog: Catalog) -> Verdict {
 
   sent_count =
     apps.count(app => app.versions.any(version => is_recipient(version, link.conditions)))
-  survey = Survey(link.template.shape, catalog, sent_count)
+  survey = finder.survey_of(link.template.shape, catalog, sent_count)
   verdicts = apps.map(app => check_app(link, app, survey, catalog))
   Verdict {
     apps: verdicts,
@@ -108,7 +100,7 @@ fn check_app(link: Link, app: App, survey: Survey, catalog: Catalog) -> AppVerdi
     outcomes: if recipients.is_empty() {
       []
     } else {
-      outcomes(link.template, app, survey, catalog)
+      finder.outcomes(link.template, app, survey, catalog)
     },
   }
 }
@@ -122,79 +114,8 @@ fn is_left_out(version: Version, conditions: [Condition]) -> Bool {
   version.users > 0 and not is_sent_to(version, conditions)
 }
 
-// Returns each different outcome once, with its shortest link.
-pub fn outcomes(template: Template, app: App, survey: Survey, catalog: Catalog) -> List<Outcome> {
-  proved require app.is_in(catalog.shapes), survey.is_of(template.shape, catalog.shapes)
-  claim are_outcomes_of(template, app, result) and result.size > 0
-  claim result.any(outcome => outcome.is_failure()) == can_fail(template, app)
-
-  contenders =
-    contenders_in(app, proof_only(template), survey.candidates, proof_only(catalog.shapes))
-  found = if survey.examples is some(examples) {
-    proof survey_serves_app(examples, template, app, catalog.shapes)
-    outcomes_from(examples, template, app, contenders)
-  } else {
-    search_app(template, app, contenders, catalog)
-  }
-
-  // With no outcome, the template would pass on any app.
-  if found.is_empty() { panic("every blank has a value, so a template has a link") }
-  found
-}
-
-fn search_app(template: Template, app: App, contenders: [Size], catalog: Catalog) -> List<Outcome> {
-  proved require app.is_in(catalog.shapes), are_contenders(contenders, template, app)
-  claim are_outcomes_of(template, app, result)
-
-  contest = Contest(template, app, contenders, catalog)
-  var search = Search(contest.links, contest.patterns)
-  while not search.is_finished() and search.visit_count() <= head_start(contest) { search.step() }
-  if race(edit search, template, app, contest, max_search_memory) is some(found) { return found }
-  examples = search.examples()
-  proof contest_describes_links(contest, template, app)
-  outcomes_from(examples, template, app, contenders)
-}
-
-// One search for all outcomes is much the quickest, unless its visits multiply. Two long blanks can
-// need a visit for each two of their lengths, so it makes that many before it has to share its
-// time. This only affects speed.
-fn head_start(contest: Contest) -> Int { min(contest.links.nodes.size, 400).pow(2) }
-
-// Past this, the search for all outcomes stops, so that it can't starve the other way of memory.
-const max_search_memory = 2 << 30
-
-type Overtaken {}
-
-// Either way of searching can take a second where the other takes hours, and nothing tells which
-// beforehand. So this searches for each pairing, and in turns lets `search` do as much work.
-// Returns none if `search` finishes first.
-pub fn race(
-  edit search: Search,
-  template: Template,
-  app: App,
-  contest: Contest,
-  max_memory: Int,
-) -> List<Outcome>? {
-  proved require contest.is_of(template, app)
-  claim search.template == old search.template and search.patterns == old search.patterns
-  claim if result is some(found) {
-    are_outcomes_of(template, app, found)
-  } else {
-    search.is_finished()
-  }
-
-  if search.is_finished() { return none }
-  var allowed_work = search.work
-  pairings.outcomes(template, app, contest, work => {
-    invariant not search.is_finished()
-    invariant search.template == old search.template and search.patterns == old search.patterns
-
-    allowed_work += work
-    while search.work < allowed_work and search.memory < max_memory {
-      search.step()
-      if search.is_finished() { fail Overtaken {} }
-    }
-  }) catch Overtaken(_) {
-    return none
+proof fn no_users_means_no_recipients(link: Link, apps: [App]) {
+  claim (apps.sum(app => reached_users(link, app)) == 0) == every app in apps {
+    every version in app.versions { version.users == 0 or is_excluded(version, link.conditions) }
   }
 }

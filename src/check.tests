@@ -107,19 +107,6 @@ test "a link can have six filters, with a pattern for each of their values" {
     )
 }
 
-test "a search that's out of memory leaves the race to the other" {
-  release = release_file.read("link a /\{n:int}\nopens A\napp ios\nversion 1 has 1 user")
-  (template, app) = (release.links[0].template, release.apps[0])
-  contest = Contest(template, app, [], release.catalog)
-  var search = Search(contest.links, contest.patterns)
-  expect race(edit search, template, app, contest, 1)
-    == [Outcome { link: "/1".bytes, winner: none, intended: none }]
-  expect search.visit_count() == 2
-
-  _ = race(edit search, template, app, contest, 1 << 20)
-  expect search.visit_count() == 3
-}
-
 test "users count once however many ways a link fails, and only if they're sent it" {
   verdict = verdict_of("""
     link a /\{name:slug}

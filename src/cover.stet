@@ -6,25 +6,23 @@ import ./escape
 import ./outline { outline_of }
 import ./shapes { Piece, Run, fits, fits_piece, fits_run, is_listed }
 
-// Past this, it's left to a search. This only affects speed.
-const max_work = 10_000
-
 type TooCostly {}
 
-// If this is true, `wide` fits every link that `narrow` does. False says nothing.
-pub fn surely_covers(wide: [Piece], narrow: [Piece]) -> Bool {
+// If this is true, `wide` fits every link that `narrow` does. False says nothing, and is also
+// the answer if it takes more than `max_work` to tell.
+pub fn surely_covers(wide: [Piece], narrow: [Piece], max_work: Int) -> Bool {
   claim every link: [u8] {
     if result and fits(narrow, link) { fits(wide, link) }
   }
 
   if wide.size > 0 and narrow.size > 0 and wide[0] == narrow[0] {
-    surely_covers(wide[1..], narrow[1..])
+    surely_covers(wide[1..], narrow[1..], max_work)
   } else {
-    soon_finds_no_escape(wide, outline_of(narrow))
+    soon_finds_no_escape(wide, outline_of(narrow), max_work)
   }
 }
 
-fn soon_finds_no_escape(wide: [Piece], narrow: [Piece]) -> Bool {
+fn soon_finds_no_escape(wide: [Piece], narrow: [Piece], max_work: Int) -> Bool {
   claim every link: [u8] {
     if result and fits(narrow, link) { fits(wide, link) }
   }

@@ -13,7 +13,8 @@ fn types() -> Types {
 fn shape_of(template: Str) -> Shape { joined(address.read_template(template, types())) }
 
 fn covers(pattern: Str) -> Bool {
-  surely_covers(address.read_pattern(pattern, types())[0], shape_of(`/{u:handle}/p/{id:int}?a=1`))
+  template = shape_of(`/{u:handle}/p/{id:int}?a=1`)
+  surely_covers(address.read_pattern(pattern, types())[0], template, max_work: 10_000)
 }
 
 test "a pattern covers a template if it has the same blanks, or wider ones" {

@@ -1,12 +1,11 @@
 // Puts samples into example links. A sample can change what happens to a link, so it's never just
 // pasted in: the template is searched again, with the sample in place of the blank.
 import ./blanks { Sample, Samples }
-import ./check
+import ./finder { Surveys }
 import ./outcome { Outcome, are_different, happens_to, is_real }
 import ./release { App, Template }
 import ./rules { produces }
 import ./shapes { Piece, Span, fits, fits_piece }
-import ./survey { Surveys }
 
 part proofs/examples
 
@@ -203,7 +202,7 @@ fn search(
   }
 
   survey = surveys.get(filled.shape)
-  check.outcomes(filled, app, survey, surveys.catalog)
+  finder.outcomes(filled, app, survey, surveys.catalog)
 }
 
 fn sample_span(blank: Span, samples: Samples) -> Span {

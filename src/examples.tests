@@ -18,7 +18,7 @@ fn links_for(template: Str, patterns: [Str], more_lines: Str = "") -> List<Text>
   release = release_file.read(file)
   (own, app) = (release.links[0].template, release.apps[0])
   var surveys = Surveys(release.catalog, 1)
-  outcomes = check.outcomes(own, app, surveys.get(own.shape), release.catalog)
+  outcomes = finder.outcomes(own, app, surveys.get(own.shape), release.catalog)
   with_samples(outcomes, own, app, release.samples, edit surveys)
     .map(example => example.link.utf8_lossy())
 }

@@ -1,6 +1,6 @@
 import ./catalog { Catalog }
-import ./check
 import ./outcome { outcomes_from }
+import ./race
 import ./search { Search }
 import ./shapes { Span }
 import ./samples { SampleShape }
@@ -30,6 +30,6 @@ test "finds the same outcomes and examples as one search for all of them" (
 
   // So it doesn't matter which of them wins a race.
   var racer = Search(contest.links, contest.patterns)
-  raced = check.race(edit racer, template, app, contest, 1 << 30)
+  raced = race.against_pairings(edit racer, template, app, contest, 1 << 30)
   expect (raced else outcomes_from(racer.examples(), template, app, contenders)) == at_once
 }

@@ -1,11 +1,11 @@
 // Works out which of a link's addresses each version should get.
 import ./catalog { Catalog }
 import ./check { AppVerdict, Verdict, is_right }
+import ./finder { Surveys }
 import ./narrowing { Assignment, PlannedLine, are_consistent, is_served, is_sound }
 import ./outcome { Outcome, is_real }
 import ./release { App, Link, Template }
 import ./rules { can_fail, lists_versions_once, reached_users }
-import ./survey { Surveys }
 import ./versions { Condition, Version, admits, is_excluded }
 
 // `shares` has an item for each of the link's addresses, and `choices` for each app, in order.
@@ -183,8 +183,8 @@ fn choose(link: Link, app: App, verdict: AppVerdict, edit surveys: Surveys) -> C
     invariant failures.size == index + 1 and are_failures(link, app, failures)
 
     survey = surveys.get(fallback.shape)
-    found =
-      check.outcomes(fallback, app, survey, surveys.catalog).filter(outcome => outcome.is_failure())
+    found = finder.outcomes(fallback, app, survey, surveys.catalog)
+      .filter(outcome => outcome.is_failure())
     prove identical(template_at(link, index + 1), fallback)
     prove every outcome in found {
       outcome.is_failure() and is_real(template_at(link, index + 1), app, outcome)

@@ -4,11 +4,11 @@ import ./blanks { Samples }
 import ./catalog { Catalog }
 import ./check { Verdict }
 import ./examples { with_samples }
+import ./finder { Surveys }
 import ./outcome { Outcome, is_real }
 import ./plan { plan_link }
 import ./release { App, Link, Release, Template }
 import ./rules
-import ./survey { Surveys }
 import ./versions { Version }
 
 pub data Report { text: Text, failed_links: Size }

@@ -46,26 +46,21 @@ pub spec fn are_shortest_first(examples: [Example]) -> Bool {
   }
 }
 
-// About what the simplest search costs for each node of a template, and how many examples an app
-// could go through in that time. These only affect speed.
-const work_per_node = 100
-const examples_per_node = 100
-const max_memory = 1 << 29
-
-// `app_count` is how many apps may need the result.
-pub fn Survey.new(template: [Piece], catalog: Catalog, app_count: Size) -> Survey {
-  claim result.is_of(template, catalog.shapes)
-
-  candidates = catalog.candidates(template)
-  if only_example(template, candidates, catalog) is some(example) {
-    return Survey { candidates, examples: [example] }
-  }
-
-  Survey { candidates, examples: search_for_examples(template, candidates, catalog, app_count) }
+// When a search for examples gives up.
+pub data Limits {
+  work_per_node: Int,      // of the patterns' matcher, and of the template's once for each app
+  examples_per_node: Int,  // of the template's matcher
+  memory: Int,
 }
 
 // Returns an example that stands for every link, if it's plain that they all fit every candidate.
-fn only_example(template: [Piece], candidates: Set<Goal>, catalog: Catalog) -> Example? {
+// It spends up to `max_work` on each of those.
+pub fn only_example(
+  template: [Piece],
+  candidates: Set<Goal>,
+  catalog: Catalog,
+  max_work: Int,
+) -> Example? {
   proved require are_candidates(candidates, template, catalog.shapes)
   claim if result is some(example) { are_examples([example], template, catalog.shapes) }
 
@@ -77,7 +72,7 @@ fn only_example(template: [Piece], candidates: Set<Goal>, catalog: Catalog) -> E
       }
     }
 
-    if not surely_covers(catalog.shapes[goal], template) { return none }
+    if not surely_covers(catalog.shapes[goal], template, max_work) { return none }
   }
 
   prove every link: [u8] {
@@ -87,13 +82,13 @@ fn only_example(template: [Piece], candidates: Set<Goal>, catalog: Catalog) -> E
   Example { link: try plainest_link(template), goals }
 }
 
-// Different apps' patterns can multiply each other's visits, so this gives up once it has done the
-// least work that a search for each app would.
-fn search_for_examples(
+// Returns none if it goes past a limit. `app_count` is how many apps may need the result.
+pub fn search_for_examples(
   template: [Piece],
   candidates: Set<Goal>,
   catalog: Catalog,
   app_count: Size,
+  limits: Limits,
 ) -> List<Example>? {
   proved require are_candidates(candidates, template, catalog.shapes)
   claim if result is some(examples) { are_examples(examples, template, catalog.shapes) }
@@ -107,15 +102,15 @@ fn search_for_examples(
     }
   }
 
-  max_work = work_per_node * (app_count * links.nodes.size + patterns.nodes.size)
+  max_work = limits.work_per_node * (app_count * links.nodes.size + patterns.nodes.size)
   var search = Search(links, patterns)
   while not search.is_finished() {
-    if search.work > max_work or search.memory > max_memory { return none }
+    if search.work > max_work or search.memory > limits.memory { return none }
     search.step()
   }
 
   examples = without_repeats(search.examples())
-  if examples.size > examples_per_node * links.nodes.size { none } else { examples }
+  if examples.size > limits.examples_per_node * links.nodes.size { none } else { examples }
 }
 
 // Keeps the first example that has each set of goals.
@@ -142,27 +137,4 @@ spec fn has_one_like(examples: [Example], other: Example) -> Bool {
   any example in examples {
     example.goals == other.goals and example.link.size <= other.link.size
   }
-}
-
-// Surveys each template when an app first needs it.
-pub type Surveys {
-  pub readonly catalog: read Catalog,
-  app_count: Size,
-  known: Map<Shape, Frozen<Survey>> = Map(),
-}
-  claim every template, survey in @known { survey.is_of(template, @catalog.shapes) }
-
-pub fn Surveys.new(catalog: Catalog, app_count: Size) -> Surveys {
-  claim result.catalog.shapes == catalog.shapes
-
-  Surveys { catalog, app_count }
-}
-
-pub fn Surveys.get(edit self, template: Shape) -> Frozen<Survey> {
-  claim @catalog.shapes == old @catalog.shapes and result.is_of(template, @catalog.shapes)
-
-  if @known.get(template) is some(known) { return known }
-  survey = Frozen.of(Survey(template, @catalog, @app_count))
-  @known[template] = survey
-  survey
 }

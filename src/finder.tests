@@ -3,7 +3,7 @@ import ./model
 import ./samples { SampleShape }
 import ./shapes { Run }
 
-test "every example is real, and is the plainest link that fits just its shapes" (
+test "each of a survey's examples is real, and is the plainest link that fits just its shapes" (
   sample: SampleShape,
   others: [SampleShape?; 3],
   begins_alike: Bool,
@@ -14,7 +14,7 @@ test "every example is real, and is the plainest link that fits just its shapes"
     _ = catalog.add(if begins_alike { template + shape } else { shape })
   }
 
-  examples = Survey(template, catalog, 1 << 20).examples else panic("it's a small search")
+  examples = survey_of(template, catalog, 1 << 20).examples else panic("it's a small search")
   for example in examples {
     expect model.fits(template, example.link) and agrees(example, catalog, example.link)
   }
@@ -35,6 +35,6 @@ test "a survey gives up if the apps' patterns multiply" {
   letters: Piece = :run(Run { chars: ascii_set_where(c => c is 'a'..='z'), min: 0 })
   var catalog = Catalog()
   for letter in model.lower.chars { _ = catalog.add([letters, :literal("{letter}"), letters]) }
-  survey = Survey([letters], catalog, 26)
+  survey = survey_of([letters], catalog, 26)
   expect survey.candidates.size == 26 and survey.examples is none
 }

@@ -1,6 +1,6 @@
 // Why examples give all of an app's outcomes, whether they're from a survey or from its own search:
 // an example's goals say which of the app's patterns match.
-part of check
+part of finder
 
 proof fn survey_serves_app(examples: [Example], template: Template, app: App, shapes: [Shape]) {
   require app.is_in(shapes), are_examples(examples, template.shape, shapes)
@@ -27,11 +27,5 @@ proof fn contest_describes_links(contest: Contest, template: Template, app: App)
         describes(goals, app, link)
       }
     }
-  }
-}
-
-proof fn no_users_means_no_recipients(link: Link, apps: [App]) {
-  claim (apps.sum(app => reached_users(link, app)) == 0) == every app in apps {
-    every version in app.versions { version.users == 0 or is_excluded(version, link.conditions) }
   }
 }
