@@ -1,6 +1,6 @@
-import ./catalog { Catalog }
 import ./outcome { outcomes_from }
 import ./race
+import ./release { Release }
 import ./search { Search }
 import ./shapes { Span }
 import ./samples { SampleShape }
@@ -12,17 +12,18 @@ test "finds the same outcomes and examples as one search for all of them" (
   routes: [Route?; 5],
 ) {
   var template = Template("", 1, [Span { shape: sample.shape() }])
-  var app = App { platform: "ios", line: 2 }
-  var catalog = Catalog()
   template.screens.push("Right")
+  var release = Release()
+  release.add_app("ios", 2)
   for route in routes.filter_map(route => route) {
     shapes = [some(route.shape), route.second_shape].filter_map(shape => shape?.shape())
     screen = if route.is_right { "Right" } else { "Wrong" }
-    app.patterns.push(Pattern("", screen, 3, shapes, edit catalog))
+    release.add_pattern("", screen, 3, shapes)
   }
 
+  app = release.apps[0]
   contenders = List.filled_by(app.patterns.size, index => Size(index))
-  contest = Contest(template, app, contenders, catalog)
+  contest = Contest(template, app, contenders, release.catalog)
   var search = Search(contest.links, contest.patterns)
   while not search.is_finished() { search.step() }
   at_once = outcomes_from(search.examples(), template, app, contenders)

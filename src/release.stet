@@ -5,11 +5,27 @@ import ./matcher { Goal }
 import ./shapes { Shape, Span, joined }
 import ./versions { Condition, Version }
 
-pub data Release {
-  links: List<Link> = [],
-  apps: List<App> = [],
-  catalog: Catalog = Catalog(),  // has the shapes of all the apps' patterns
-  samples: Samples = Map(),
+pub type Release {
+  pub links: List<Link> = [],
+  pub readonly apps: List<App> = [],
+  pub readonly catalog: Catalog = Catalog(),  // has the shapes of all the apps' patterns
+  pub samples: Samples = Map(),
+}
+  claim every app in @apps { app.is_in(@catalog.shapes) }
+
+pub fn Release.new() -> Release { Release {} }
+
+pub fn Release.add_app(edit self, platform: Str, line: Int) { @apps.push(App { platform, line }) }
+
+// Adds it to the last app.
+pub fn Release.add_version(edit self, take version: Version) {
+  @apps[@apps.size - 1].versions.push(version)
+}
+
+// Adds it to the last app.
+pub fn Release.add_pattern(edit self, address: Str, screen: Str, line: Int, shapes: [Shape]) {
+  pattern = Pattern(address, screen, line, shapes, edit @catalog)
+  @apps[@apps.size - 1].patterns.push(pattern)
 }
 
 // A `link` line, and the lines under it.
@@ -64,7 +80,7 @@ pub fn Template.new(address: Str, line: Int, spans: [Span]) -> Template {
   Template { address, line, spans, shape: joined(spans) }
 }
 
-pub fn Pattern.new(
+fn Pattern.new(
   address: Str,
   screen: Str,
   line: Int,

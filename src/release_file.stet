@@ -2,7 +2,7 @@
 import ./address
 import ./blanks { Types }
 import ./mistake { Mistake }
-import ./release { App, Link, Pattern, Release, Template }
+import ./release { App, Link, Release, Template }
 import ./rules { lists_versions_once }
 import ./versions { Condition, Number, Users, Version }
 
@@ -26,7 +26,7 @@ table Keyword | form: Str {
 type Block = link | app
 
 type Reader {
-  release: Release = Release {},
+  release: Release = Release(),
   types: Types = Types.built_in(),
   block: Block? = none,
   line: Int = 0,
@@ -36,16 +36,12 @@ type Reader {
   total_users: Users = 0,
 }
   claim lists_versions_once(@release.apps)
-  claim every app in @release.apps { app.is_in(@release.catalog.shapes) }
   claim every app in @release.apps {
     every version in app.versions { @version_lines.has((version.platform, version.number)) }
   }
 
 pub fn read(file: [u8]) -> Release {
   claim if succeeds { lists_versions_once(result.apps) }
-  claim if succeeds {
-    every app in result.apps { app.is_in(result.catalog.shapes) }
-  }
 
   // There's something to check, and something to check it against.
   claim if succeeds {
@@ -179,7 +175,7 @@ fn Reader.add_fallback(edit self, template: Str, screens: List<Text>?) {
 }
 
 fn Reader.start_app(edit self, platform: Str) {
-  @release.apps.push(App { platform, line: @line })
+  @release.add_app(platform, @line)
   @block = :app
 }
 
@@ -205,13 +201,13 @@ fn Reader.add_version(edit self, name: Str, count: Str) {
   @version_lines[(platform, number)] = @line
   @total_users = @total_users.checked_add(users)
     else fail Mistake { message: "the users add up to more than {Int.max_value().with_commas()}" }
-  @open_app().versions.push(Version { platform, name, number, users })
+  @release.add_version(Version { platform, name, number, users })
 }
 
 fn Reader.add_pattern(edit self, text: Str, screen: Str) {
   shapes = address.read_pattern(text, @types)
-  pattern = Pattern(text, screen, @line, shapes, edit @release.catalog)
-  @open_app().patterns.push(pattern)
+  _ = @open_app()  // This refuses a pattern outside an app.
+  @release.add_pattern(text, screen, @line, shapes)
 }
 
 fn Reader.open_link(self) -> edit Link fails Mistake {
@@ -232,7 +228,7 @@ fn Reader.link_before_fallbacks(self, keyword: Keyword) -> edit Link fails Mista
   @open_link()
 }
 
-fn Reader.open_app(self) -> edit App fails Mistake {
+fn Reader.open_app(self) -> read App {
   if @block != :app {
     fail Mistake { message: "this line belongs under an `app` line" }
   }

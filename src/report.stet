@@ -25,7 +25,6 @@ spec fn exposes_someone(link: Link, apps: [App]) -> Bool {
 
 pub fn report(release: Release, details: Details) -> Report {
   proved require rules.lists_versions_once(release.apps)  // or users would count twice
-  proved require every app in release.apps { app.is_in(release.catalog.shapes) }
   claim result.failed_links == release.links.count(link => exposes_someone(link, release.apps))
 
   var lines = List<Text>(), failed_links = 0
