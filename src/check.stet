@@ -1,9 +1,7 @@
 // Works out which versions are sent a link, and how many of their users are exposed to a failure.
-import ./catalog { Catalog }
-import ./finder
+import ./finder { Finder, is_answer }
 import ./outcome { Outcome, are_complete, are_different, is_real }
 import ./release { App, Link }
-import ./survey { Survey }
 import ./versions { Condition, Version, is_excluded, is_sent_to }
 import ./rules { exposed_users, reached_users }
 
@@ -33,10 +31,13 @@ pub spec fn is_right(link: Link, app: App, verdict: AppVerdict) -> Bool {
     }
 }
 
-pub fn check_link(link: Link, apps: [App], catalog: Catalog) -> Verdict {
-  proved require every app in apps { app.is_in(catalog.shapes) }
-  claim result.apps.size == apps.size
-  claim every index, app in apps { is_right(link, app, result.apps[index]) }
+pub spec fn Verdict.is_of(self, link: Link, apps: [App]) -> Bool {
+  @apps.size == apps.size and every index, app in apps { is_right(link, app, @apps[index]) }
+}
+
+pub fn check_link(link: Link, edit finder: Finder) -> Verdict {
+  spec apps = (old finder).release.apps
+  claim result.is_of(link, apps)
   claim result.reached_users == apps.sum(app => reached_users(link, app))
   claim result.exposed_users == apps.sum(app => exposed_users(link, app))
 
@@ -70,10 +71,19 @@ pub fn check_link(link: Link, apps: [App], catalog: Catalog) -> Verdict {
     }
   }
 
-  sent_count =
-    apps.count(app => app.versions.any(version => is_recipient(version, link.conditions)))
-  survey = finder.survey_of(link.template.shape, catalog, sent_count)
-  verdicts = apps.map(app => check_app(link, app, survey, catalog))
+  release = finder.release
+  is_sent = release.apps.map(app => has_recipient(app, link))
+  found = finder.outcomes_on_each(link.template, is_sent)
+  var verdicts = List<AppVerdict>()
+  for index, outcomes in take found {
+    invariant verdicts.size == index
+    invariant every i, verdict in verdicts {
+      is_right(link, apps[i], verdict) and counts_users(link, apps[i], verdict)
+    }
+
+    verdicts.push(check_app(link, release.apps[index], outcomes))
+  }
+
   Verdict {
     apps: verdicts,
     reached_users: verdicts.sum(verdict => verdict.users()),
@@ -81,28 +91,34 @@ pub fn check_link(link: Link, apps: [App], catalog: Catalog) -> Verdict {
   }
 }
 
-fn check_app(link: Link, app: App, survey: Survey, catalog: Catalog) -> AppVerdict {
-  proved require app.is_in(catalog.shapes), survey.is_of(link.template.shape, catalog.shapes)
-  claim is_right(link, app, result)
-  claim reached_users(link, app) == result.recipients.sum(version => version.users)
-  claim exposed_users(link, app)
-    == if result.has_failure() { result.recipients.sum(version => version.users) } else { 0 }
+spec fn counts_users(link: Link, app: App, verdict: AppVerdict) -> Bool {
+  users = verdict.recipients.sum(version => version.users)
+  reached_users(link, app) == users
+    and exposed_users(link, app) == if verdict.has_failure() { users } else { 0 }
+}
 
+fn check_app(link: Link, app: App, take outcomes: List<Outcome>) -> AppVerdict {
+  proved require if has_recipient(app, link) {
+    is_answer(link.template, app, outcomes)
+  } else {
+    outcomes.is_empty()
+  }
+
+  claim is_right(link, app, result) and counts_users(link, app, result)
   claim if app.patterns.is_empty() and result.recipients.size > 0 { result.has_failure() } by {
     // With no pattern to win, any outcome is a failure.
     prove result.outcomes.size > 0 and result.outcomes[0].winner is none
   }
 
-  recipients = app.versions.filter(version => is_recipient(version, link.conditions))
   AppVerdict {
-    recipients,
+    recipients: app.versions.filter(version => is_recipient(version, link.conditions)),
     left_out: app.versions.filter(version => is_left_out(version, link.conditions)),
-    outcomes: if recipients.is_empty() {
-      []
-    } else {
-      finder.outcomes(link.template, app, survey, catalog)
-    },
+    outcomes,
   }
+}
+
+fn has_recipient(app: App, link: Link) -> Bool {
+  app.versions.any(version => is_recipient(version, link.conditions))
 }
 
 // A version with no users is no longer in use.

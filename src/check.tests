@@ -3,7 +3,8 @@ import ./release_file
 
 fn verdict_of(file: Str) -> Verdict {
   release = release_file.read(file)
-  check_link(release.links[0], release.apps, release.catalog)
+  var finder = Finder(release)
+  check_link(release.links[0], edit finder)
 }
 
 // Checks a template that should open Right. Each outcome is shown as `link winner intended`.

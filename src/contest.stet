@@ -1,8 +1,8 @@
 // Narrows an app to the patterns that may match a template's links, and builds matchers for them.
-import ./catalog { Catalog, fits_goal }
+import ./catalog { fits_goal }
 import ./compile
 import ./matcher { Goal, Matcher }
-import ./release { App, Pattern, Template, are_goals_for }
+import ./release { App, Pattern, Release, Template, are_goals_for }
 import ./rules { matches, produces }
 import ./shapes { Shape }
 import ./survey { are_candidates }
@@ -20,14 +20,16 @@ pub spec fn are_contenders(indexes: [Size], template: Template, app: App) -> Boo
 }
 
 pub fn contenders_in(
-  app: App,
+  release: Release,
+  app_index: Size,
   template: ProofOnly<Template>,
   candidates: Set<Goal>,
-  shapes: ProofOnly<List<Shape>>,
 ) -> List<Size> {
-  proved require app.is_in(shapes), are_candidates(candidates, template.shape, shapes)
-  claim are_contenders(result, template, app)
+  proved require app_index < release.apps.size
+  proved require are_candidates(candidates, template.shape, release.catalog.shapes)
+  claim are_contenders(result, template, release.apps[app_index])
 
+  app = release.apps[app_index]
   var indexes = List<Size>()
   for index, pattern in app.patterns {
     invariant every j, later in indexes {
@@ -41,7 +43,7 @@ pub fn contenders_in(
       }
     }
 
-    proof goals_say_what_matches(pattern, shapes)
+    proof goals_say_what_matches(pattern, release.catalog.shapes)
     if pattern.goals.all(goal => candidates.has(goal)) { indexes.push(index) }
   }
 
@@ -67,23 +69,30 @@ pub spec fn Contest.is_of(self, template: Template, app: App) -> Bool {
   }
 }
 
-pub fn Contest.new(template: Template, app: App, contenders: [Size], catalog: Catalog) -> Contest {
-  proved require app.is_in(catalog.shapes), are_contenders(contenders, template, app)
-  claim result.is_of(template, app)
+pub fn Contest.new(
+  template: Template,
+  release: Release,
+  app_index: Size,
+  contenders: [Size],
+) -> Contest {
+  proved require app_index < release.apps.size
+  proved require are_contenders(contenders, template, release.apps[app_index])
+  claim result.is_of(template, release.apps[app_index])
 
+  app = release.apps[app_index]
   goals = contenders.flat_map(index => app.patterns[index].goals)
   prove every index in contenders {
     every goal in app.patterns[index].goals { goals.has(goal) }
   }
 
-  patterns = catalog.matcher_for(goals)
+  patterns = release.catalog.matcher_for(goals)
   prove every pattern in app.patterns {
     every link: [u8] {
       not produces(template, link)
         or patterns.reaches_all(link, pattern.goals) == matches(pattern, link)
     }
   } by {
-    goals_say_what_matches(pattern, catalog.shapes)
+    goals_say_what_matches(pattern, release.catalog.shapes)
   }
 
   Contest { links: compile.matcher_for(template.shape), patterns }

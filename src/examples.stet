@@ -1,7 +1,7 @@
 // Puts samples into example links. A sample can change what happens to a link, so it's never just
 // pasted in: the template is searched again, with the sample in place of the blank.
 import ./blanks { Sample, Samples }
-import ./finder { Surveys }
+import ./finder { Finder }
 import ./outcome { Outcome, are_different, happens_to, is_real }
 import ./release { App, Template }
 import ./rules { produces }
@@ -78,13 +78,13 @@ type Searches = Map<List<Size>, List<Outcome>>
 pub fn with_samples(
   outcomes: [Outcome],
   template: Template,
-  app: App,
-  samples: Samples,
-  edit surveys: Surveys,
+  app_index: Size,
+  edit finder: Finder,
 ) -> List<Outcome> {
-  proved require app.is_in(surveys.catalog.shapes)
+  spec app = (old finder).release.apps[app_index]
+  spec samples = (old finder).release.samples
+  proved require app_index < finder.release.apps.size
   proved require every outcome in outcomes { is_real(template, app, outcome) }
-  claim surveys.catalog.shapes == old surveys.catalog.shapes
   claim result.size == outcomes.size
   claim every at, example in result {
     any indexes: [Size] {
@@ -101,10 +101,9 @@ pub fn with_samples(
 
   var searches = Searches(), examples = List<Outcome>()
   for done, outcome in outcomes {
-    invariant surveys.catalog.shapes == old surveys.catalog.shapes
     invariant examples.size == done and are_searches(template, app, samples, searches)
 
-    examples.push(example_of(outcome, template, app, samples, edit searches, edit surveys))
+    examples.push(example_of(outcome, template, app_index, edit searches, edit finder))
   }
 
   examples
@@ -114,14 +113,14 @@ pub fn with_samples(
 fn example_of(
   outcome: Outcome,
   template: Template,
-  app: App,
-  samples: Samples,
+  app_index: Size,
   edit searches: Searches,
-  edit surveys: Surveys,
+  edit finder: Finder,
 ) -> Outcome {
-  proved require app.is_in(surveys.catalog.shapes)
+  spec app = (old finder).release.apps[app_index]
+  spec samples = (old finder).release.samples
+  proved require app_index < finder.release.apps.size
   proved require is_real(template, app, outcome), are_searches(template, app, samples, searches)
-  claim surveys.catalog.shapes == old surveys.catalog.shapes
   claim are_searches(template, app, samples, searches)
   claim is_real(template, app, result) and result.pairing() == outcome.pairing()
   claim any indexes: [Size] {
@@ -133,7 +132,6 @@ fn example_of(
   var example = outcome, filled = List<Size>()
   proof filling_fits(template.spans, template.spans, 0, samples, filled, outcome.link)
   for index, span in template.spans {
-    invariant surveys.catalog.shapes == old surveys.catalog.shapes
     invariant are_searches(template, app, samples, searches)
     invariant is_real(template, app, example) and example.pairing() == outcome.pairing()
     invariant every at in filled { at < index and has_sample(template.spans[at], samples) }
@@ -149,10 +147,10 @@ fn example_of(
 
     invariant are_ruled_out(template, app, samples, outcome, filled, index)
 
-    if sample_for(span, samples) is none { continue }
+    if sample_for(span, finder.release.samples) is none { continue }
     tried = filled + [index]
     if not searches.has(tried) {
-      searches[tried] = search(template, app, samples, tried, edit surveys)
+      searches[tried] = search(template, app_index, tried, edit finder)
     }
 
     found = searches[tried]
@@ -172,22 +170,22 @@ fn sample_for(span: Span, samples: Samples) -> read Sample? { samples.get(try sp
 // Returns the outcomes of the template's links that have samples in the spans at `indexes`.
 fn search(
   template: Template,
-  app: App,
-  samples: Samples,
+  app_index: Size,
   indexes: [Size],
-  edit surveys: Surveys,
+  edit finder: Finder,
 ) -> List<Outcome> {
-  proved require app.is_in(surveys.catalog.shapes)
+  spec app = (old finder).release.apps[app_index]
+  spec samples = (old finder).release.samples
+  proved require app_index < finder.release.apps.size
   proved require every index in indexes {
     index < template.spans.size and has_sample(template.spans[index], samples)
   }
 
-  claim surveys.catalog.shapes == old surveys.catalog.shapes
   claim is_search(template, app, samples, indexes, result)
 
   spans = List.filled_by(template.spans.size, index => {
     span = template.spans[index]
-    if indexes.has(index) { sample_span(span, samples) } else { span }
+    if indexes.has(index) { sample_span(span, finder.release.samples) } else { span }
   })
 
   var filled = Template(template.address, template.line, spans)
@@ -201,8 +199,7 @@ fn search(
     fewer_are_shown(template.spans, 0, samples, indexes, [], link)
   }
 
-  survey = surveys.get(filled.shape)
-  finder.outcomes(filled, app, survey, surveys.catalog)
+  finder.outcomes(filled, app_index)
 }
 
 fn sample_span(blank: Span, samples: Samples) -> Span {

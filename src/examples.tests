@@ -16,11 +16,10 @@ fn links_for(template: Str, patterns: [Str], more_lines: Str = "") -> List<Text>
     """
   for pattern in patterns { file.add("\npattern {pattern}") }
   release = release_file.read(file)
-  (own, app) = (release.links[0].template, release.apps[0])
-  var surveys = Surveys(release.catalog, 1)
-  outcomes = finder.outcomes(own, app, surveys.get(own.shape), release.catalog)
-  with_samples(outcomes, own, app, release.samples, edit surveys)
-    .map(example => example.link.utf8_lossy())
+  own = release.links[0].template
+  var finder = Finder(release)
+  outcomes = finder.outcomes(own, 0)
+  with_samples(outcomes, own, 0, edit finder).map(example => example.link.utf8_lossy())
 }
 
 test "a sample that would change the outcome is left out of just that example and blank" {

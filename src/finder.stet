@@ -1,7 +1,7 @@
 // Finds a template's outcomes on an app. There are four ways to, which give the same answer, so the
 // order and the limits in this file only affect speed. Each is tried if those before it give up.
 //
-// The first two survey the template, once for all the apps.
+// The first two survey the template, once for all the apps, and are in `Finder.survey`.
 // 1. `only_example` doesn't search. It's enough in the usual case, where each pattern that may
 //    match the template plainly matches all of its links.
 // 2. `search_for_examples` searches with every app's patterns together. Apps mostly list the same
@@ -12,15 +12,15 @@
 //    still multiply.
 // 4. That search goes on, in a race with a separate search for each pairing of patterns. Either can
 //    take a second where the other takes hours, and nothing tells which beforehand.
-import ./catalog { Catalog }
+import ./catalog
 import ./contest { Contest, are_contenders, contenders_in, goals_say_what_matches }
 import ./matcher { Goal }
 import ./outcome { Outcome, are_outcomes_of, describes, outcomes_from, serve }
 import ./race
-import ./release { App, Template }
+import ./release { App, Release, Template }
 import ./rules { can_fail, matches, produces }
 import ./search { Example, Search }
-import ./shapes { Piece, Shape }
+import ./shapes { Shape }
 import ./survey { Limits, Survey, are_examples, fits_just, only_example, search_for_examples }
 
 part proofs/finder
@@ -39,19 +39,84 @@ fn head_start(contest: Contest) -> Int { min(contest.links.nodes.size, 400).pow(
 // In way 4, the search for all outcomes stops at this, so that it can't starve the other of memory.
 const max_race_memory = 2 << 30
 
-// Returns each different outcome once, with its shortest link.
-pub fn outcomes(template: Template, app: App, survey: Survey, catalog: Catalog) -> List<Outcome> {
-  proved require app.is_in(catalog.shapes), survey.is_of(template.shape, catalog.shapes)
-  claim are_outcomes_of(template, app, result) and result.size > 0
-  claim result.any(outcome => outcome.is_failure()) == can_fail(template, app)
+// Keeps the survey of each template that it's asked about. It takes an app by its index, since a
+// survey only applies to the apps of the release whose catalog it was made from.
+pub type Finder { pub readonly release: read Release, surveys: Map<Shape, Frozen<Survey>> = Map() }
+  claim every template, survey in @surveys { survey.is_of(template, @release.catalog.shapes) }
 
-  contenders =
-    contenders_in(app, proof_only(template), survey.candidates, proof_only(catalog.shapes))
+pub fn Finder.new(release: Release) -> Finder { Finder { release } }
+
+// Returns each different outcome on the app once, with its shortest link.
+pub fn Finder.outcomes(edit self, template: Template, app_index: Size) -> List<Outcome> {
+  claim app_index < @release.apps.size and is_answer(template, @release.apps[app_index], result)
+
+  survey = @survey(template.shape, @release.apps.size)
+  outcomes_by(survey, template, @release, app_index)
+}
+
+// The same for each app that's wanted, and an empty list for each other. Knowing how many there are
+// keeps a survey from costing more than it saves.
+pub fn Finder.outcomes_on_each(
+  edit self,
+  template: Template,
+  is_wanted: [Bool],
+) -> List<List<Outcome>> {
+  proved require is_wanted.size == @release.apps.size
+  claim result.size == is_wanted.size and every index, app in @release.apps {
+    if is_wanted[index] {
+      is_answer(template, app, result[index])
+    } else {
+      result[index].is_empty()
+    }
+  }
+
+  survey = @survey(template.shape, is_wanted.count(wanted => wanted))
+  List.filled_by(is_wanted.size, index => {
+    if is_wanted[index] { outcomes_by(survey, template, @release, index) } else { [] }
+  })
+}
+
+pub spec fn is_answer(template: Template, app: App, found: [Outcome]) -> Bool {
+  are_outcomes_of(template, app, found)
+    and found.size > 0
+    and (any outcome in found { outcome.is_failure() }) == can_fail(template, app)
+}
+
+// `app_count` is how many apps may need the result.
+fn Finder.survey(edit self, template: Shape, app_count: Size) -> Frozen<Survey> {
+  claim result.is_of(template, @release.catalog.shapes)
+
+  if @surveys.get(template) is some(known) { return known }
+  catalog = @release.catalog
+  candidates = catalog.candidates(template)
+  examples: List<Example>? = if only_example(template, candidates, catalog, max_cover_work)
+      is some(example) {
+    [example]
+  } else {
+    search_for_examples(template, candidates, catalog, app_count, survey_limits)
+  }
+
+  survey = Frozen.of(Survey { candidates, examples })
+  @surveys[template] = survey
+  survey
+}
+
+fn outcomes_by(
+  survey: Survey,
+  template: Template,
+  release: Release,
+  app_index: Size,
+) -> List<Outcome> {
+  proved require survey.is_of(template.shape, release.catalog.shapes)
+  claim app_index < release.apps.size and is_answer(template, release.apps[app_index], result)
+
+  app = release.apps[app_index]
+  contenders = contenders_in(release, app_index, proof_only(template), survey.candidates)
   found = if survey.examples is some(examples) {
-    proof survey_serves_app(examples, template, app, catalog.shapes)
+    proof survey_serves_app(examples, template, app, release.catalog.shapes)
     outcomes_from(examples, template, app, contenders)
   } else {
-    search_app(template, app, contenders, catalog)
+    search_app(template, app, contenders, Contest(template, release, app_index, contenders))
   }
 
   // With no outcome, the template would pass on any app.
@@ -59,24 +124,10 @@ pub fn outcomes(template: Template, app: App, survey: Survey, catalog: Catalog) 
   found
 }
 
-// `app_count` is how many apps may need the result.
-pub fn survey_of(template: [Piece], catalog: Catalog, app_count: Size) -> Survey {
-  claim result.is_of(template, catalog.shapes)
-
-  candidates = catalog.candidates(template)
-  if only_example(template, candidates, catalog, max_cover_work) is some(example) {
-    return Survey { candidates, examples: [example] }
-  }
-
-  examples = search_for_examples(template, candidates, catalog, app_count, survey_limits)
-  Survey { candidates, examples }
-}
-
-fn search_app(template: Template, app: App, contenders: [Size], catalog: Catalog) -> List<Outcome> {
-  proved require app.is_in(catalog.shapes), are_contenders(contenders, template, app)
+fn search_app(template: Template, app: App, contenders: [Size], contest: Contest) -> List<Outcome> {
+  proved require are_contenders(contenders, template, app), contest.is_of(template, app)
   claim are_outcomes_of(template, app, result)
 
-  contest = Contest(template, app, contenders, catalog)
   var search = Search(contest.links, contest.patterns)
   while not search.is_finished() and search.visit_count() <= head_start(contest) { search.step() }
   if race.against_pairings(edit search, template, app, contest, max_race_memory) is some(found) {
@@ -86,27 +137,4 @@ fn search_app(template: Template, app: App, contenders: [Size], catalog: Catalog
   examples = search.examples()
   proof contest_describes_links(contest, template, app)
   outcomes_from(examples, template, app, contenders)
-}
-
-// Surveys each template when an app first needs it.
-pub type Surveys {
-  pub readonly catalog: read Catalog,
-  app_count: Size,
-  known: Map<Shape, Frozen<Survey>> = Map(),
-}
-  claim every template, survey in @known { survey.is_of(template, @catalog.shapes) }
-
-pub fn Surveys.new(catalog: Catalog, app_count: Size) -> Surveys {
-  claim result.catalog.shapes == catalog.shapes
-
-  Surveys { catalog, app_count }
-}
-
-pub fn Surveys.get(edit self, template: Shape) -> Frozen<Survey> {
-  claim @catalog.shapes == old @catalog.shapes and result.is_of(template, @catalog.shapes)
-
-  if @known.get(template) is some(known) { return known }
-  survey = Frozen.of(survey_of(template, @catalog, @app_count))
-  @known[template] = survey
-  survey
 }

@@ -1,7 +1,20 @@
 import ./alphabet
+import ./catalog { Catalog }
 import ./model
 import ./samples { SampleShape }
-import ./shapes { Run }
+import ./shapes { Piece, Run }
+
+fn release_with(shapes: [Shape]) -> Release {
+  var release = Release()
+  release.add_app("ios", 1)
+  for shape in shapes { release.add_pattern("", "A", 2, [shape]) }
+  release
+}
+
+fn survey_of(template: Shape, release: Release, app_count: Size) -> Frozen<Survey> {
+  var finder = Finder(release)
+  finder.survey(template, app_count)
+}
 
 test "each of a survey's examples is real, and is the plainest link that fits just its shapes" (
   sample: SampleShape,
@@ -9,12 +22,10 @@ test "each of a survey's examples is real, and is the plainest link that fits ju
   begins_alike: Bool,
 ) {
   template = sample.shape()
-  var catalog = Catalog()
-  for shape in others.filter_map(other => other?.shape()) {
-    _ = catalog.add(if begins_alike { template + shape } else { shape })
-  }
-
-  examples = survey_of(template, catalog, 1 << 20).examples else panic("it's a small search")
+  shapes = others.filter_map(other => other?.shape())
+  release = release_with(shapes.map(shape => if begins_alike { template + shape } else { shape }))
+  catalog = release.catalog
+  examples = survey_of(template, release, 1 << 20).examples else panic("it's a small search")
   for example in examples {
     expect model.fits(template, example.link) and agrees(example, catalog, example.link)
   }
@@ -33,8 +44,7 @@ fn agrees(example: Example, catalog: Catalog, link: [u8]) -> Bool {
 
 test "a survey gives up if the apps' patterns multiply" {
   letters: Piece = :run(Run { chars: ascii_set_where(c => c is 'a'..='z'), min: 0 })
-  var catalog = Catalog()
-  for letter in model.lower.chars { _ = catalog.add([letters, :literal("{letter}"), letters]) }
-  survey = survey_of([letters], catalog, 26)
+  release = release_with(model.lower.chars.map(letter => [letters, :literal("{letter}"), letters]))
+  survey = survey_of([letters], release, 26)
   expect survey.candidates.size == 26 and survey.examples is none
 }

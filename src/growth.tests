@@ -4,6 +4,7 @@ import tasks
 import ./address
 import ./blanks { Types }
 import ./check
+import ./finder { Finder }
 import ./model
 import ./outcome { Outcome }
 import ./release_file
@@ -67,7 +68,8 @@ fn check_promptly(crowd: Crowd) {
 
   outcomes = tasks.isolated(limits: tasks.Limits { cpu: :total(5s), memory: 1 << 28 }, () => {
     release = release_file.read(file)
-    check.check_link(release.links[0], release.apps, release.catalog).apps[0].outcomes
+    var finder = Finder(release)
+    check.check_link(release.links[0], edit finder).apps[0].outcomes
   })
 
   var types = Types.built_in()

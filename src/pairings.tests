@@ -23,7 +23,7 @@ test "finds the same outcomes and examples as one search for all of them" (
 
   app = release.apps[0]
   contenders = List.filled_by(app.patterns.size, index => Size(index))
-  contest = Contest(template, app, contenders, release.catalog)
+  contest = Contest(template, release, 0, contenders)
   var search = Search(contest.links, contest.patterns)
   while not search.is_finished() { search.step() }
   at_once = outcomes_from(search.examples(), template, app, contenders)

@@ -1,7 +1,6 @@
 // Works out which of a link's addresses each version should get.
-import ./catalog { Catalog }
 import ./check { AppVerdict, Verdict, is_right }
-import ./finder { Surveys }
+import ./finder { Finder }
 import ./narrowing { Assignment, PlannedLine, are_consistent, is_served, is_sound }
 import ./outcome { Outcome, is_real }
 import ./release { App, Link, Template }
@@ -62,11 +61,9 @@ spec fn gets(version: Version, share: Share) -> Bool {
 }
 
 // `verdict` is the link's, so its own template needn't be searched again.
-pub fn plan_link(link: Link, apps: [App], catalog: Catalog, verdict: Verdict) -> Plan {
-  proved require lists_versions_once(apps),
-    every app in apps { app.is_in(catalog.shapes) },
-    verdict.apps.size == apps.size,
-    every index, app in apps { is_right(link, app, verdict.apps[index]) }
+pub fn plan_link(link: Link, verdict: Verdict, edit finder: Finder) -> Plan {
+  spec apps = (old finder).release.apps
+  proved require lists_versions_once(apps), verdict.is_of(link, apps)
   claim result.shares.size == link.fallbacks.size + 1 and result.choices.size == apps.size
   claim every index, app in apps {
     if verdict.apps[index].recipients.is_empty() {
@@ -115,13 +112,13 @@ pub fn plan_link(link: Link, apps: [App], catalog: Catalog, verdict: Verdict) ->
     }
   }
 
-  choices = choose_for_each(link, apps, catalog, verdict)
+  choices = choose_for_each(link, verdict, edit finder)
   assignments = assign(verdict.apps, choices)
   prove every index, app in apps {
     reached_users(link, app) == verdict.apps[index].recipients.sum(version => version.users)
   }
 
-  lines = planned_lines(link, apps, assignments)
+  lines = planned_lines(link, finder.release.apps, assignments)
   shares = List.filled_by(link.fallbacks.size + 1, address => Share {
     users: users_who_get(address, verdict.apps, choices),
     conditions: conditions_for(address, lines),
@@ -145,31 +142,28 @@ pub fn plan_link(link: Link, apps: [App], catalog: Catalog, verdict: Verdict) ->
   Plan { shares, choices }
 }
 
-fn choose_for_each(link: Link, apps: [App], catalog: Catalog, verdict: Verdict) -> List<Choice> {
-  proved require verdict.apps.size == apps.size,
-    every index, app in apps {
-      app.is_in(catalog.shapes) and is_right(link, app, verdict.apps[index])
-    }
-
+fn choose_for_each(link: Link, verdict: Verdict, edit finder: Finder) -> List<Choice> {
+  spec apps = (old finder).release.apps
+  proved require verdict.is_of(link, apps)
   claim result.size == apps.size
   claim every index, app in apps { is_choice_for(link, app, verdict.apps[index], result[index]) }
 
-  var surveys = Surveys(catalog, apps.size), choices = List<Choice>()
-  for index, app in apps {
-    invariant choices.size == index and surveys.catalog.shapes == catalog.shapes
+  var choices = List<Choice>()
+  for app_index, app_verdict in verdict.apps {
+    invariant choices.size == app_index
     invariant every i, choice in choices { is_choice_for(link, apps[i], verdict.apps[i], choice) }
 
-    choices.push(choose(link, app, verdict.apps[index], edit surveys))
+    choices.push(choose(link, app_index, app_verdict, edit finder))
   }
 
   choices
 }
 
 // An app that isn't sent the link has no failure, so no fallback is searched for it.
-fn choose(link: Link, app: App, verdict: AppVerdict, edit surveys: Surveys) -> Choice {
-  proved require is_right(link, app, verdict), app.is_in(surveys.catalog.shapes)
+fn choose(link: Link, app_index: Size, verdict: AppVerdict, edit finder: Finder) -> Choice {
+  spec app = (old finder).release.apps[app_index]
+  proved require app_index < finder.release.apps.size, is_right(link, app, verdict)
   claim is_choice_for(link, app, verdict, result)
-  claim surveys.catalog.shapes == old surveys.catalog.shapes
 
   if not verdict.has_failure() { return :address(0) }
   var failures: List<List<Outcome>> = [verdict.outcomes.filter(outcome => outcome.is_failure())]
@@ -178,13 +172,10 @@ fn choose(link: Link, app: App, verdict: AppVerdict, edit surveys: Surveys) -> C
   }
 
   for index, fallback in link.fallbacks {
-    invariant surveys.catalog.shapes == old surveys.catalog.shapes
     invariant fail_before(link, app, index + 1)
     invariant failures.size == index + 1 and are_failures(link, app, failures)
 
-    survey = surveys.get(fallback.shape)
-    found = finder.outcomes(fallback, app, survey, surveys.catalog)
-      .filter(outcome => outcome.is_failure())
+    found = finder.outcomes(fallback, app_index).filter(outcome => outcome.is_failure())
     prove identical(template_at(link, index + 1), fallback)
     prove every outcome in found {
       outcome.is_failure() and is_real(template_at(link, index + 1), app, outcome)

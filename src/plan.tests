@@ -4,12 +4,9 @@ import ./release_file
 fn plan_of(file: Str) -> Plan {
   release = release_file.read(file)
   link = release.links[0]
-  plan_link(
-    link,
-    release.apps,
-    release.catalog,
-    check.check_link(link, release.apps, release.catalog),
-  )
+  var finder = Finder(release)
+  verdict = check.check_link(link, edit finder)
+  plan_link(link, verdict, edit finder)
 }
 
 // Shows each address's users, and then its lines.

@@ -1,10 +1,8 @@
 // Checks every link of a release, and puts the verdicts into words.
 import printf
-import ./blanks { Samples }
-import ./catalog { Catalog }
 import ./check { Verdict }
 import ./examples { with_samples }
-import ./finder { Surveys }
+import ./finder { Finder }
 import ./outcome { Outcome, is_real }
 import ./plan { plan_link }
 import ./release { App, Link, Release, Template }
@@ -29,19 +27,13 @@ pub fn report(release: Release, details: Details) -> Report {
 
   var lines = List<Text>(), failed_links = 0
   for link in release.links {
-    verdict = check.check_link(link, release.apps, release.catalog)
+    var finder = Finder(release)  // One for all links would keep every survey in memory.
+    verdict = check.check_link(link, edit finder)
     if verdict.exposed_users > 0 { failed_links += 1 }
     lines.push(headline(link, verdict))
     lines.append(match details {
-      :failures | :all => verdict_lines(
-        link,
-        verdict,
-        release.apps,
-        release.catalog,
-        release.samples,
-        details is :all,
-      )
-      :plan => plan_lines(link, verdict, release.apps, release.catalog, release.samples)
+      :failures | :all => verdict_lines(link, verdict, details is :all, edit finder)
+      :plan => plan_lines(link, verdict, edit finder)
     })
 
     lines.push("")
@@ -54,18 +46,10 @@ pub fn report(release: Release, details: Details) -> Report {
   Report { text, failed_links }
 }
 
-fn verdict_lines(
-  link: Link,
-  verdict: Verdict,
-  apps: [App],
-  catalog: Catalog,
-  samples: Samples,
-  shows_all: Bool,
-) -> List<Text> {
-  proved require verdict.apps.size == apps.size,
-    every app in apps { app.is_in(catalog.shapes) },
-    every index, app in apps { check.is_right(link, app, verdict.apps[index]) }
+fn verdict_lines(link: Link, verdict: Verdict, shows_all: Bool, edit finder: Finder) -> List<Text> {
+  proved require verdict.is_of(link, finder.release.apps)
 
+  apps = finder.release.apps
   var lines = List<Text>()
   if shows_all or verdict.exposed_users > 0 {
     template = link.template
@@ -74,14 +58,11 @@ fn verdict_lines(
     )
   }
 
-  var surveys = Surveys(catalog, apps.size)
   for index, app_verdict in verdict.apps {
-    invariant surveys.catalog.shapes == catalog.shapes
-
     shown = app_verdict.outcomes.filter(outcome => shows_all or outcome.is_failure())
     if shown.is_empty() { continue }
     lines.push("  {versions_text(apps[index], app_verdict.recipients)}")
-    lines.append(example_lines(shown, link.template, apps[index], samples, edit surveys))
+    lines.append(example_lines(shown, link.template, index, edit finder))
   }
 
   for index, app_verdict in verdict.apps {
@@ -93,20 +74,12 @@ fn verdict_lines(
   lines
 }
 
-fn plan_lines(
-  link: Link,
-  verdict: Verdict,
-  apps: [App],
-  catalog: Catalog,
-  samples: Samples,
-) -> List<Text> {
-  proved require rules.lists_versions_once(apps),
-    verdict.apps.size == apps.size,
-    every app in apps { app.is_in(catalog.shapes) },
-    every index, app in apps { check.is_right(link, app, verdict.apps[index]) }
+fn plan_lines(link: Link, verdict: Verdict, edit finder: Finder) -> List<Text> {
+  proved require rules.lists_versions_once(finder.release.apps)
+  proved require verdict.is_of(link, finder.release.apps)
 
   if verdict.exposed_users == 0 { return [] }
-  planned = plan_link(link, apps, catalog, verdict)
+  planned = plan_link(link, verdict, edit finder)
   addresses = link.addresses()
   var lines = List<Text>()
   for index, template in addresses {
@@ -116,16 +89,12 @@ fn plan_lines(
     for condition in share.conditions { lines.push("    {condition.send_line()}") }
   }
 
-  var surveys = Surveys(catalog, apps.size)
+  apps = finder.release.apps
   for index, choice in planned.choices {
-    invariant surveys.catalog.shapes == catalog.shapes
-
     :nothing(failures) = choice else continue
     lines.push("  nothing works on {versions_text(apps[index], verdict.apps[index].recipients)}")
     for address, outcomes in failures {
-      invariant surveys.catalog.shapes == catalog.shapes
-
-      lines.append(example_lines(outcomes, addresses[address], apps[index], samples, edit surveys))
+      lines.append(example_lines(outcomes, addresses[address], index, edit finder))
     }
   }
 
@@ -152,16 +121,16 @@ fn versions_text(app: App, listed: [Version]) -> Text {
 fn example_lines(
   outcomes: [Outcome],
   template: Template,
-  app: App,
-  samples: Samples,
-  edit surveys: Surveys,
+  app_index: Size,
+  edit finder: Finder,
 ) -> List<Text> {
-  proved require every outcome in outcomes { is_real(template, app, outcome) }
-  proved require app.is_in(surveys.catalog.shapes)
-  claim surveys.catalog.shapes == old surveys.catalog.shapes
+  proved require app_index < finder.release.apps.size
+  proved require every outcome in outcomes {
+    is_real(template, finder.release.apps[app_index], outcome)
+  }
 
-  with_samples(outcomes, template, app, samples, edit surveys)
-    .flat_map(example => outcome_lines(example, app))
+  examples = with_samples(outcomes, template, app_index, edit finder)
+  examples.flat_map(example => outcome_lines(example, finder.release.apps[app_index]))
 }
 
 fn outcome_lines(outcome: Outcome, app: App) -> List<Text> {
