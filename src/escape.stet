@@ -30,7 +30,7 @@ pub fn escaping_link<E>(
     }
   }
 
-  var search = Search(links, patterns), done = 0
+  var search = EscapeSearch(links, patterns), done = 0
   while done < search.visits.size {
     invariant are_real(links, patterns, search.visits) and are_shortest_first(search.visits)
     invariant is_covered(links, patterns, search.visits, [])
@@ -65,7 +65,7 @@ pub fn escaping_link<E>(
   none
 }
 
-fn is_escape(links: Matcher, patterns: Matcher, rivals: [List<Goal>], visit: Visit) -> Bool {
+fn is_escape(links: Matcher, patterns: Matcher, rivals: [List<Goal>], visit: EscapeVisit) -> Bool {
   proved require is_real(links, patterns, visit)
   claim result == escapes_at(links, patterns, rivals, visit)
   claim if result { escapes(links, patterns, rivals, visit.link) }
@@ -76,11 +76,11 @@ fn is_escape(links: Matcher, patterns: Matcher, rivals: [List<Goal>], visit: Vis
 }
 
 // `link` leads to `position` in the patterns, and to `nodes`, among others, in the links' matcher.
-data Visit { link: List<u8>, nodes: List<NodeId>, position: Position }
+data EscapeVisit { link: List<u8>, nodes: List<NodeId>, position: Position }
 
 // A breadth-first search. `visits_at` has the indexes of the visits that may stand in at each node.
-type Search {
-  visits: List<Visit> = [],
+type EscapeSearch {
+  visits: List<EscapeVisit> = [],
   visits_at: Map<NodeId, List<Size>> = Map(),
   comparisons: Int = 0,  // since `spend` was last told
 }
@@ -88,17 +88,17 @@ type Search {
     every index in indexes { index < @visits.size and @visits[index].nodes.has(node) }
   }
 
-fn Search.new(links: Matcher, patterns: Matcher) -> Search {
+fn EscapeSearch.new(links: Matcher, patterns: Matcher) -> EscapeSearch {
   claim are_real(links, patterns, result.visits) and are_within(result.visits, 0)
   claim is_covered(links, patterns, result.visits, [])
 
-  var search = Search {}
+  var search = EscapeSearch {}
   search.offer([], links.starts, patterns.starts)
   search
 }
 
 // Queues the links that are one byte on from `from`.
-fn Search.follow(edit self, links: Matcher, patterns: Matcher, from: Visit) {
+fn EscapeSearch.follow(edit self, links: Matcher, patterns: Matcher, from: EscapeVisit) {
   proved require is_real(links, patterns, from),
     are_real(links, patterns, @visits),
     are_within(@visits, from.link.size + 1)
@@ -122,7 +122,7 @@ fn Search.follow(edit self, links: Matcher, patterns: Matcher, from: Visit) {
 }
 
 // Queues `link` with those of its nodes that no earlier visit stands in for.
-fn Search.offer(edit self, take link: List<u8>, nodes: [NodeId], take position: Position) {
+fn EscapeSearch.offer(edit self, take link: List<u8>, nodes: [NodeId], take position: Position) {
   claim only_adds(old @visits, @visits, (old link).size)
   claim every i in old @visits.size..@visits.size {
     @visits[i].link == old link
@@ -153,7 +153,7 @@ fn Search.offer(edit self, take link: List<u8>, nodes: [NodeId], take position: 
   // The new visit stands in for all that one with a larger position would.
   replaced = Set.of(earlier.filter(other => is_subset(position, @visits[other].position)))
   index = @visits.size
-  @visits.push(Visit { link, nodes: new_nodes, position })
+  @visits.push(EscapeVisit { link, nodes: new_nodes, position })
   for node in @visits[index].nodes {
     edit stand_ins = @visits_at.get_or_insert(node, [])
     if not replaced.is_empty() { stand_ins.retain(other => not replaced.has(other)) }
@@ -163,7 +163,7 @@ fn Search.offer(edit self, take link: List<u8>, nodes: [NodeId], take position: 
 
 // Returns the indexes of at least the visits that may stand in at any of `nodes`. The nodes mostly
 // have the same ones, so it can be quicker to go through every visit once.
-fn Search.visits_near(self, nodes: [NodeId]) -> List<Size> {
+fn EscapeSearch.visits_near(self, nodes: [NodeId]) -> List<Size> {
   var near = List<Size>()
   for node in nodes {
     near.extend(@visits_at.get(node) else continue)

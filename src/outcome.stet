@@ -1,10 +1,9 @@
 // What can happen to a template's links in an app, and how a search's examples tell that.
 import ./contest { are_contenders }
+import ./example { Example, are_shortest_first }
 import ./matcher { Goal }
 import ./release { App, Pattern, Template }
 import ./rules { is_intended, is_winner, matches, opens_right_screen, produces, would_be_right }
-import ./search { Example }
-import ./survey { are_shortest_first }
 
 // One thing that can happen to a template's links in an app, with a link that it happens to.
 pub data Outcome {

@@ -17,7 +17,7 @@ pub fn against_pairings(
   max_memory: Int,
 ) -> List<Outcome>? {
   proved require contest.is_of(template, app)
-  claim search.template == old search.template and search.patterns == old search.patterns
+  claim search.links == old search.links and search.patterns == old search.patterns
   claim if result is some(found) {
     are_outcomes_of(template, app, found)
   } else {
@@ -28,7 +28,7 @@ pub fn against_pairings(
   var allowed_work = search.work
   pairings.outcomes(template, app, contest, work => {
     invariant not search.is_finished()
-    invariant search.template == old search.template and search.patterns == old search.patterns
+    invariant search.links == old search.links and search.patterns == old search.patterns
 
     allowed_work += work
     while search.work < allowed_work and search.memory < max_memory {

@@ -1,7 +1,7 @@
 // Checks every link of a release, and puts the verdicts into words.
 import printf
 import ./check { Verdict }
-import ./examples { with_samples }
+import ./sampling { with_samples }
 import ./finder { Finder }
 import ./outcome { Outcome, is_real }
 import ./plan { plan_link }

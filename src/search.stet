@@ -1,37 +1,36 @@
 // A template has endlessly many links, but they lead to only finitely many positions in two
-// matchers. Visiting each pair of positions once covers every link.
+// matchers: `links`, which accepts just those, and `patterns`. Visiting each pair of positions once
+// covers every link.
 import ./alphabet
+import ./example { Example }
 import ./matcher { Goal, Matcher, Position, step_extends_link }
 
 part proofs/search
 
-// A link of the template, and the goals of all the patterns' shapes that it fits.
-pub data Example { link: List<u8>, goals: List<Goal> }
-
-data Pair { template: Position, patterns: Position }
+data Pair { links: Position, patterns: Position }
 data Visit { link: List<u8>, pair: Pair }
 
 // Its nodes, and a few more for what any visit costs. Each is stored twice, in 8 bytes.
-fn Visit.weight(self) -> Int { @pair.template.size + @pair.patterns.size + 16 }
+fn Visit.weight(self) -> Int { @pair.links.size + @pair.patterns.size + 16 }
 
 // A breadth-first search that can be left and taken up again. Its queue is the visits from `done`
 // on.
 pub type Search {
-  pub readonly template: read Matcher,
+  pub readonly links: read Matcher,
   pub readonly patterns: read Matcher,
   visited: Visited,
   done: Size = 0,
   pub readonly work: Int = 0,    // about how many nodes it has looked at
   pub readonly memory: Int = 0,  // about how many bytes its visits take
 }
-  claim is_on_course(@template, @patterns, @visited.visits, @done)
+  claim is_on_course(@links, @patterns, @visited.visits, @done)
 
-pub fn Search.new(template: Matcher, patterns: Matcher) -> Search {
-  claim result.template == template and result.patterns == patterns
+pub fn Search.new(links: Matcher, patterns: Matcher) -> Search {
+  claim result.links == links and result.patterns == patterns
 
-  start = Pair { template: template.starts, patterns: patterns.starts }
+  start = Pair { links: links.starts, patterns: patterns.starts }
   visited = Visited { visits: [Visit { link: [], pair: start }], seen: Set.of([start]) }
-  Search { template, patterns, visited }
+  Search { links, patterns, visited }
 }
 
 pub fn Search.visit_count(self) -> Size { @visited.visits.size }
@@ -41,10 +40,10 @@ pub fn Search.is_finished(self) -> Bool { @done == @visited.visits.size }
 // Follows the visit at the front of the queue.
 pub fn Search.step(edit self) {
   require not @is_finished()
-  claim @template == old @template and @patterns == old @patterns
+  claim @links == old @links and @patterns == old @patterns
 
   known = @visited.visits.size
-  bytes_tried = @visited.follow(@template, @patterns, @visited.visits[@done])
+  bytes_tried = @visited.follow(@links, @patterns, @visited.visits[@done])
   @work += (bytes_tried + 1) * @visited.visits[@done].weight()
   @memory += @visited.visits[known..].sum(visit => 16 * visit.weight() + visit.link.size)
   @done += 1
@@ -57,12 +56,12 @@ pub fn Search.examples(self) -> List<Example> {
 
   // Every example is real.
   claim every example in result {
-    @template.accepts(example.link) and @patterns.are_goals_of(example.goals, example.link)
+    @links.accepts(example.link) and @patterns.are_goals_of(example.goals, example.link)
   }
 
   // Every link of the template fits just the same shapes as an example that's no longer.
   claim every link: [u8] {
-    if @template.accepts(link) {
+    if @links.accepts(link) {
       any example in result {
         @patterns.are_goals_of(example.goals, link) and example.link.size <= link.size
       }
@@ -75,21 +74,21 @@ pub fn Search.examples(self) -> List<Example> {
 
   // The queue is empty, so no byte leads from a pair that was seen to one that wasn't.
   visits = @visited.visits
-  prove is_closed(@template, @patterns, visits)
+  prove is_closed(@links, @patterns, visits)
   prove every link: [u8] {
-    if @template.accepts(link) { is_visited(@template, @patterns, visits, link) }
+    if @links.accepts(link) { is_visited(@links, @patterns, visits, link) }
   } by {
-    closed_set_has_every_link(@template, @patterns, visits, link)
+    closed_set_has_every_link(@links, @patterns, visits, link)
   }
 
   var found = List<Example>()
   for done, visit in visits {
     invariant every example in found {
-      @template.accepts(example.link) and @patterns.are_goals_of(example.goals, example.link)
+      @links.accepts(example.link) and @patterns.are_goals_of(example.goals, example.link)
     }
 
     invariant every link: [u8] {
-      if @template.accepts(link) and is_visited(@template, @patterns, visits[..done], link) {
+      if @links.accepts(link) and is_visited(@links, @patterns, visits[..done], link) {
         any example in found {
           @patterns.are_goals_of(example.goals, link) and example.link.size <= link.size
         }
@@ -100,7 +99,7 @@ pub fn Search.examples(self) -> List<Example> {
       every later in done..visits.size { example.link.size <= visits[later].link.size }
     }
 
-    if not @template.goals_at(visit.pair.template).is_empty() {
+    if not @links.goals_at(visit.pair.links).is_empty() {
       found.push(Example { link: visit.link, goals: @patterns.goals_at(visit.pair.patterns) })
     }
   }
@@ -114,33 +113,33 @@ type Visited { visits: List<Visit>, seen: Set<Pair> }
   }
 
 // Queues each new pair that's one byte on from `from`. Returns how many bytes it tried.
-fn Visited.follow(edit self, template: Matcher, patterns: Matcher, from: Visit) -> Size {
-  proved require is_pair_of(template, patterns, from.pair, from.link),
-    are_real(template, patterns, @visits),
+fn Visited.follow(edit self, links: Matcher, patterns: Matcher, from: Visit) -> Size {
+  proved require is_pair_of(links, patterns, from.pair, from.link),
+    are_real(links, patterns, @visits),
     are_within(@visits, from.link.size + 1)
-  claim are_real(template, patterns, @visits)
+  claim are_real(links, patterns, @visits)
   claim (old @visits).is_prefix_of(@visits)
   claim every i in old @visits.size..@visits.size { @visits[i].link.size == from.link.size + 1 }
-  claim every byte: u8 { is_followed(template, patterns, @visits, from, byte) }
+  claim every byte: u8 { is_followed(links, patterns, @visits, from, byte) }
 
-  bytes = alphabet.next_bytes(template, from.pair.template, patterns, from.pair.patterns)
+  bytes = alphabet.next_bytes(links, from.pair.links, patterns, from.pair.patterns)
   for tried, byte in bytes {
-    invariant are_real(template, patterns, @visits)
+    invariant are_real(links, patterns, @visits)
     invariant (old @visits).is_prefix_of(@visits)
     invariant every i in old @visits.size..@visits.size {
       @visits[i].link.size == from.link.size + 1
     }
 
     invariant every earlier in bytes[..tried] {
-      is_followed(template, patterns, @visits, from, earlier)
+      is_followed(links, patterns, @visits, from, earlier)
     }
 
     pair = Pair {
-      template: template.step(from.pair.template, byte),
+      links: links.step(from.pair.links, byte),
       patterns: patterns.step(from.pair.patterns, byte),
     }
 
-    proof step_extends_link(template, from.link, from.pair.template, byte, pair.template)
+    proof step_extends_link(links, from.link, from.pair.links, byte, pair.links)
     proof step_extends_link(patterns, from.link, from.pair.patterns, byte, pair.patterns)
     if @seen.add(pair) { @visits.push(Visit { link: from.link + [byte], pair }) }
   }

@@ -2,8 +2,8 @@ import ./model
 import ./samples { SampleShape, matcher_of }
 import ./shapes { Run, Shape }
 
-fn examples(template: Matcher, patterns: Matcher, max_visits: Int) -> List<Example> {
-  var search = Search(template, patterns)
+fn examples(links: Matcher, patterns: Matcher, max_visits: Int) -> List<Example> {
+  var search = Search(links, patterns)
   while not search.is_finished() {
     if search.visit_count() > max_visits { panic("it's a small search") }
     search.step()
@@ -31,9 +31,9 @@ test "finds the one link in a billion that a pattern fits" {
 }
 
 test "takes a step for each visit" {
-  template = matcher_of([[:literal("abc")]])
+  links = matcher_of([[:literal("abc")]])
   patterns = Matcher {}
-  var search = Search(template, patterns)
+  var search = Search(links, patterns)
   for _ in 0..3 { search.step() }
   expect search.visit_count() == 4 and not search.is_finished()
   search.step()

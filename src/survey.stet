@@ -3,8 +3,9 @@
 import ./catalog { Catalog, fits_goal }
 import ./compile
 import ./cover { plainest_link, surely_covers }
+import ./example { Example, are_shortest_first, without_repeats }
 import ./matcher { Goal }
-import ./search { Example, Search }
+import ./search { Search }
 import ./shapes { Piece, Shape, fits }
 
 // No link of the template fits a shape that isn't one of the `candidates`. `examples` has a link
@@ -38,12 +39,6 @@ pub spec fn are_examples(examples: [Example], template: [Piece], shapes: [Shape]
 
 pub spec fn fits_just(shapes: [Shape], goals: [Goal], link: [u8]) -> Bool {
   every goal: Goal { goals.has(goal) == fits_goal(shapes, goal, link) }
-}
-
-pub spec fn are_shortest_first(examples: [Example]) -> Bool {
-  every j in 0..examples.size {
-    every i in 0..j { examples[i].link.size <= examples[j].link.size }
-  }
 }
 
 // When a search for examples gives up.
@@ -111,30 +106,4 @@ pub fn search_for_examples(
 
   examples = without_repeats(search.examples())
   if examples.size > limits.examples_per_node * links.nodes.size { none } else { examples }
-}
-
-// Keeps the first example that has each set of goals.
-fn without_repeats(examples: [Example]) -> List<Example> {
-  proved require are_shortest_first(examples)
-  claim are_shortest_first(result) and every kept in result { examples.has(kept) }
-  claim every example in examples { has_one_like(result, example) }
-
-  var found = List<Example>(), index_of = Map<List<Goal>, Size>()
-  for done, example in examples {
-    invariant are_shortest_first(found) and every kept in found { examples[..done].has(kept) }
-    invariant every goals, index in index_of { index < found.size and found[index].goals == goals }
-    invariant every earlier in examples[..done] { has_one_like(found, earlier) }
-
-    if index_of.has(example.goals) { continue }
-    index_of[example.goals] = found.size
-    found.push(example)
-  }
-
-  found
-}
-
-spec fn has_one_like(examples: [Example], other: Example) -> Bool {
-  any example in examples {
-    example.goals == other.goals and example.link.size <= other.link.size
-  }
 }

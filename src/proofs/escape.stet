@@ -2,40 +2,40 @@
 // there too, with a link that's no longer and is at no more of the patterns' nodes.
 part of escape
 
-spec fn is_real(links: Matcher, patterns: Matcher, visit: Visit) -> Bool {
+spec fn is_real(links: Matcher, patterns: Matcher, visit: EscapeVisit) -> Bool {
   patterns.is_position_of(visit.position, visit.link)
     and every node in visit.nodes { links.leads_to(visit.link, node) }
 }
 
-spec fn are_real(links: Matcher, patterns: Matcher, visits: [Visit]) -> Bool {
+spec fn are_real(links: Matcher, patterns: Matcher, visits: [EscapeVisit]) -> Bool {
   every visit in visits { is_real(links, patterns, visit) }
 }
 
-spec fn are_shortest_first(visits: [Visit]) -> Bool {
+spec fn are_shortest_first(visits: [EscapeVisit]) -> Bool {
   every j in 0..visits.size {
     every i in 0..j { visits[i].link.size <= visits[j].link.size }
   }
 }
 
-spec fn are_within(visits: [Visit], size: Int) -> Bool {
+spec fn are_within(visits: [EscapeVisit], size: Int) -> Bool {
   every visit in visits { visit.link.size <= size }
 }
 
-spec fn only_adds(before: [Visit], after: [Visit], size: Int) -> Bool {
+spec fn only_adds(before: [EscapeVisit], after: [EscapeVisit], size: Int) -> Bool {
   before.is_prefix_of(after) and every i in before.size..after.size { after[i].link.size == size }
 }
 
-spec fn stands_in(visit: Visit, node: NodeId, position: [NodeId]) -> Bool {
+spec fn stands_in(visit: EscapeVisit, node: NodeId, position: [NodeId]) -> Bool {
   visit.nodes.has(node) and every other in visit.position { position.has(other) }
 }
 
-spec fn covers(patterns: Matcher, visit: Visit, link: [u8], node: NodeId) -> Bool {
+spec fn covers(patterns: Matcher, visit: EscapeVisit, link: [u8], node: NodeId) -> Bool {
   visit.nodes.has(node)
     and visit.link.size <= link.size
     and every other in visit.position { patterns.leads_to(link, other) }
 }
 
-spec fn is_covered(links: Matcher, patterns: Matcher, visits: [Visit], link: [u8]) -> Bool {
+spec fn is_covered(links: Matcher, patterns: Matcher, visits: [EscapeVisit], link: [u8]) -> Bool {
   every node: NodeId {
     not links.leads_to(link, node) or any visit in visits { covers(patterns, visit, link, node) }
   }
@@ -49,8 +49,8 @@ spec fn is_next(matcher: Matcher, before: [NodeId], byte: u8, to: NodeId) -> Boo
 spec fn is_followed(
   links: Matcher,
   patterns: Matcher,
-  visits: [Visit],
-  from: Visit,
+  visits: [EscapeVisit],
+  from: EscapeVisit,
   byte: u8,
 ) -> Bool {
   every node: NodeId {
@@ -66,7 +66,12 @@ spec fn is_at_goal(matcher: Matcher, position: [NodeId], goal: Goal) -> Bool {
   any node in position { matcher.has_goal(node, goal) }
 }
 
-spec fn escapes_at(links: Matcher, patterns: Matcher, rivals: [List<Goal>], visit: Visit) -> Bool {
+spec fn escapes_at(
+  links: Matcher,
+  patterns: Matcher,
+  rivals: [List<Goal>],
+  visit: EscapeVisit,
+) -> Bool {
   (any goal: Goal { is_at_goal(links, visit.nodes, goal) }) and every goals in rivals {
     any goal in goals { not is_at_goal(patterns, visit.position, goal) }
   }
@@ -77,8 +82,8 @@ spec fn is_finished(
   links: Matcher,
   patterns: Matcher,
   rivals: [List<Goal>],
-  visits: [Visit],
-  visit: Visit,
+  visits: [EscapeVisit],
+  visit: EscapeVisit,
 ) -> Bool {
   not escapes_at(links, patterns, rivals, visit)
     and every byte: u8 { is_followed(links, patterns, visits, visit, byte) }
@@ -88,7 +93,7 @@ spec fn is_finished_up_to(
   links: Matcher,
   patterns: Matcher,
   rivals: [List<Goal>],
-  visits: [Visit],
+  visits: [EscapeVisit],
   size: Int,
 ) -> Bool {
   is_covered(links, patterns, visits, []) and every visit in visits {
@@ -100,7 +105,7 @@ proof fn finished_search_covers(
   links: Matcher,
   patterns: Matcher,
   rivals: [List<Goal>],
-  visits: [Visit],
+  visits: [EscapeVisit],
   link: [u8],
 ) {
   require is_finished_up_to(links, patterns, rivals, visits, link.size)
@@ -131,7 +136,7 @@ proof fn finished_search_misses_nothing(
   links: Matcher,
   patterns: Matcher,
   rivals: [List<Goal>],
-  visits: [Visit],
+  visits: [EscapeVisit],
   link: [u8],
 ) {
   require is_finished_up_to(links, patterns, rivals, visits, link.size)

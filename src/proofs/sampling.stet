@@ -1,5 +1,5 @@
 // Why a search of a filled template covers just the template's links that show those samples.
-part of examples
+part of sampling
 
 spec fn is_search(
   template: Template,

@@ -7,7 +7,7 @@ import ./release { App, Template }
 import ./rules { produces }
 import ./shapes { Piece, Span, fits, fits_piece }
 
-part proofs/examples
+part proofs/sampling
 
 // The link can be cut into a value for each span from `first` on, and the values at `indexes` are
 // their types' samples.
