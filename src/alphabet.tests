@@ -1,4 +1,4 @@
-import ./samples { matcher_of }
+import ./helpers { matcher_of }
 import ./shapes { Piece, Run }
 
 fn first_bytes(template: Piece, patterns: [Piece]) -> Text {

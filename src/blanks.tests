@@ -1,5 +1,5 @@
+import ./helpers { words_of }
 import ./model
-import ./samples { words_of }
 
 fn declared(definition: Str) -> Shape {
   var types = Types.built_in()

@@ -1,5 +1,6 @@
+import ./drawn_shapes { DrawnShape }
+import ./helpers { matcher_of, words_of }
 import ./model
-import ./samples { SampleShape, matcher_of, words_of }
 
 fn goals_for(matcher: Matcher, link: Str) -> List<Goal> {
   var position = matcher.starts
@@ -40,9 +41,9 @@ test "encoded text has only whole escapes" {
 }
 
 test "shapes that share a matcher each fit just the links that the model says" (
-  samples: [SampleShape; 2],
+  drawn_patterns: [DrawnShape; 2],
 ) {
-  shapes = samples.map(sample => sample.shape())
+  shapes = drawn_patterns.map(drawn => drawn.shape())
   matcher = matcher_of(shapes)
   for link in model.all_texts("ab%", 5) {
     reached = goals_for(matcher, link)

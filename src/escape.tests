@@ -1,5 +1,6 @@
+import ./drawn_shapes { DrawnShape }
+import ./helpers { matcher_of, words_of }
 import ./model
-import ./samples { SampleShape, matcher_of, words_of }
 import ./shapes { Run, Shape }
 
 fn escapes_by_model(patterns: [Shape], rivals: [List<Goal>], link: [u8]) -> Bool {
@@ -17,11 +18,11 @@ test "finds the one link in a billion that escapes" {
 }
 
 test "the link that's found escapes, and no short link that escapes comes before it" (
-  sample: SampleShape,
-  samples: [SampleShape; 3],
+  drawn_template: DrawnShape,
+  drawn_patterns: [DrawnShape; 3],
 ) {
-  template = sample.shape()
-  patterns = samples.map(each_sample => each_sample.shape())
+  template = drawn_template.shape()
+  patterns = drawn_patterns.map(drawn => drawn.shape())
   choices: List<List<List<Goal>>> = [[], [[0]], [[0], [1], [2]], [[0, 1], [2]], [[0, 1, 2]]]
   short_links = model.all_texts("ab%", 5).filter(link => model.fits(template, link))
   for rivals in choices {

@@ -1,7 +1,7 @@
 import ./alphabet
 import ./catalog { Catalog }
+import ./drawn_shapes { DrawnShape }
 import ./model
-import ./samples { SampleShape }
 import ./shapes { Piece, Run }
 
 fn release_with(shapes: [Shape]) -> Release {
@@ -17,11 +17,11 @@ fn survey_of(template: Shape, release: Release, app_count: Size) -> Frozen<Surve
 }
 
 test "each of a survey's examples is real, and is the plainest link that fits just its shapes" (
-  sample: SampleShape,
-  others: [SampleShape?; 3],
+  drawn_template: DrawnShape,
+  others: [DrawnShape?; 3],
   begins_alike: Bool,
 ) {
-  template = sample.shape()
+  template = drawn_template.shape()
   shapes = others.filter_map(other => other?.shape())
   release = release_with(shapes.map(shape => if begins_alike { template + shape } else { shape }))
   catalog = release.catalog

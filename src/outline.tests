@@ -1,5 +1,5 @@
+import ./helpers { words_of }
 import ./model
-import ./samples { words_of }
 
 test "an outline keeps literal text and each blank's characters, but no words or lengths" {
   name: Piece = :run(Run { chars: ascii_set("ab"), min: 2, max: 3, except: words_of(["ab"]) })

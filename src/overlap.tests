@@ -1,5 +1,6 @@
+import ./drawn_shapes { DrawnShape }
+import ./helpers { matcher_of, words_of }
 import ./model
-import ./samples { SampleShape, matcher_of, words_of }
 
 fn accepts(matcher: Matcher, link: Str) -> Bool {
   var position = matcher.starts
@@ -14,12 +15,12 @@ test "an overlap has just the goals that some link reaches" {
 }
 
 test "narrowing keeps just the links that fit every chosen shape" (
-  sample: SampleShape,
-  samples: [SampleShape; 3],
+  drawn_template: DrawnShape,
+  drawn_patterns: [DrawnShape; 3],
   is_chosen: [Bool; 3],
 ) {
-  template = sample.shape()
-  shapes = samples.map(each_sample => each_sample.shape())
+  template = drawn_template.shape()
+  shapes = drawn_patterns.map(drawn => drawn.shape())
   patterns = matcher_of(shapes)
   goals = [Goal(0), 1, 2].filter(goal => is_chosen[goal])
   narrowed = Overlap(matcher_of([template]), patterns).narrowed(patterns, goals)

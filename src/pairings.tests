@@ -1,17 +1,17 @@
+import ./drawn_shapes { DrawnShape }
 import ./outcome { outcomes_from }
 import ./race
 import ./release { Release }
 import ./search { Search }
 import ./shapes { Span }
-import ./samples { SampleShape }
 
-data Route { shape: SampleShape, second_shape: SampleShape?, is_right: Bool }
+data Route { shape: DrawnShape, second_shape: DrawnShape?, is_right: Bool }
 
 test "finds the same outcomes and examples as one search for all of them" (
-  sample: SampleShape,
+  drawn_template: DrawnShape,
   routes: [Route?; 5],
 ) {
-  var template = Template("", 1, [Span { shape: sample.shape() }])
+  var template = Template("", 1, [Span { shape: drawn_template.shape() }])
   template.screens.push("Right")
   var release = Release()
   release.add_app("ios", 2)

@@ -4,7 +4,7 @@ import ./model
 import ./shapes { Shape }
 import ./versions { Relation }
 
-const sample = """
+const valid_file = """
   # Release 9
   type tab one of posts likes
 
@@ -52,11 +52,11 @@ fn contents(file: Str) -> Contents {
   }
 }
 
-// The sample has 16 lines.
-fn refusal_of_more(lines: Str) -> Text { refusal("{sample}\n{lines}") }
+// The valid file has 16 lines.
+fn refusal_of_more(lines: Str) -> Text { refusal("{valid_file}\n{lines}") }
 
 test "reads every kind of line" {
-  release = read(sample)
+  release = read(valid_file)
   expect release.links.size == 1
   link = release.links[0]
   expect (link.name, link.template.address) == ("profile", `/u/{name:slug}/{tab:tab}#top`)
@@ -70,12 +70,12 @@ test "reads every kind of line" {
 }
 
 test "a file from Windows reads the same" {
-  expect contents("\u{feff}" + sample.replace("\n", "\r\n")) == contents(sample)
+  expect contents("\u{feff}" + valid_file.replace("\n", "\r\n")) == contents(valid_file)
 }
 
 test "iOS and ios are one platform" {
-  expect contents(sample.replace("app ios", "app iOS").replace("to ios", "to IOS"))
-    == contents(sample)
+  expect contents(valid_file.replace("app ios", "app iOS").replace("to ios", "to IOS"))
+    == contents(valid_file)
 }
 
 test "a platform's name holds just the allowed characters, and a refusal shows any other" {
@@ -121,7 +121,7 @@ test "a malformed line is refused" {
 }
 
 test "a mistake is refused with its own line number, wherever it is" {
-  var lines = sample.lines().map(line => Text(line))
+  var lines = valid_file.lines().map(line => Text(line))
   at = each(0..=lines.size)
   lines.insert(
     at,
@@ -176,7 +176,7 @@ test "in any order of lines, the first version that's below a pattern of its app
 
 test "a fallback opens the link's screens, unless it names its own" {
   release = read(
-    sample + "\n" + """
+    valid_file + "\n" + """
       link a /a/\{id:int}
         opens A or B
         opens C
@@ -214,7 +214,7 @@ test "a link's own lines can't follow its fallback" {
 }
 
 test "a sample is kept as it's spelled, and needn't be used" {
-  release = read("sample int 007  # a post\n{sample}\nsample tab likes\nsample text a%2Fb")
+  release = read("sample int 007  # a post\n{valid_file}\nsample tab likes\nsample text a%2Fb")
   expect release.samples.map((name, given) => "{given.line} {name} {given.value}")
     == ["1 int 007", "18 tab likes", "19 text a%2Fb"]
 }
@@ -322,7 +322,7 @@ test "a `send` line is refused just when no version could meet it" (drawn: [(Rel
 }
 
 test "a damaged file is read or refused, without a panic or a hang" (position: u16, new_byte: u8?) {
-  var input = copy sample.bytes
+  var input = copy valid_file.bytes
   index = Int(position) % input.size
   if new_byte is some(byte) { input[index] = byte } else { input.truncate(index) }
   _ = tasks.isolated(

@@ -1,5 +1,6 @@
+import ./drawn_shapes { DrawnShape }
+import ./helpers { matcher_of }
 import ./model
-import ./samples { SampleShape, matcher_of }
 import ./shapes { Run, Shape }
 
 fn examples(links: Matcher, patterns: Matcher, max_visits: Int) -> List<Example> {
@@ -41,11 +42,11 @@ test "takes a step for each visit" {
 }
 
 test "every example is real, and every short link has an example like it" (
-  sample: SampleShape,
-  samples: [SampleShape; 3],
+  drawn_template: DrawnShape,
+  drawn_patterns: [DrawnShape; 3],
 ) {
-  template = sample.shape()
-  patterns = samples.map(each_sample => each_sample.shape())
+  template = drawn_template.shape()
+  patterns = drawn_patterns.map(drawn => drawn.shape())
   found = examples(matcher_of([template]), matcher_of(patterns), 1 << 20)
   for example in found {
     expect model.fits(template, example.link)

@@ -1,7 +1,6 @@
 // Shapes for tests to generate.
-import ./compile
-import ./matcher { Matcher }
-import ./shapes { Piece, Run, Shape, Words }
+import ./helpers { words_of }
+import ./shapes { Piece, Run, Shape }
 
 // Generated pieces use few characters, so that they often overlap.
 pub table Word | text: Str {
@@ -16,16 +15,14 @@ pub table Word | text: Str {
 
 pub type Small = Int where 0 <= it <= 3
 
-pub type Sample =
+pub type DrawnPiece =
   | literal(Word)
   | one_of([Word; 2])
   | run(chars: Word, min: Small, extra: Small?, except: List<Word>)
   | encoded_text
   | optional(Word, Word)
 
-pub fn words_of(words: [Str]) -> Words { Frozen.of(words.map(word => Text(word))) }
-
-fn Sample.piece(self) -> Piece {
+fn DrawnPiece.piece(self) -> Piece {
   match self {
     :literal(word) => :literal(word.text)
     :one_of(words) => :one_of(words_of(words.map(word => word.text)))
@@ -40,12 +37,6 @@ fn Sample.piece(self) -> Piece {
   }
 }
 
-pub data SampleShape { pieces: [Sample?; 3] }
+pub data DrawnShape { pieces: [DrawnPiece?; 3] }
 
-pub fn SampleShape.shape(self) -> Shape { @pieces.filter_map(sample => sample?.piece()) }
-
-pub fn matcher_of(shapes: [Shape]) -> Matcher {
-  var matcher = Matcher {}
-  for goal, shape in shapes { compile.add_shape(edit matcher, shape, goal) }
-  matcher
-}
+pub fn DrawnShape.shape(self) -> Shape { @pieces.filter_map(drawn => drawn?.piece()) }
