@@ -176,7 +176,7 @@ fn add_pieces(edit matcher: Matcher, pieces: [Piece], next: Node) -> Node {
     rest = match piece {
       :literal(text) => add_literal(edit matcher, text, rest)
       :one_of(words) => add_choice(edit matcher, words, rest)
-      :run(run) => add_run(edit matcher, run, needs_padding(run, pieces[..index]), rest)
+      :run(run) => add_run(edit matcher, run, pieces[..index], rest)
       :encoded_text => add_encoded_text(edit matcher, rest)
       :optional(inner) => either(add_pieces(edit matcher, inner, rest), rest)
     }

@@ -1,31 +1,25 @@
 // Adds the nodes that leave out a run's `except` words.
 part of compile
 
-// Adds a node for each prefix of an excepted word. A link leaves those for the plain counts at
+// Adds a node for each prefix of an excepted word. A link leaves those for the counter's slots at
 // the first character that no such word goes on with.
-fn add_exceptions(
-  edit matcher: Matcher,
-  run: Run,
-  zero: NodeId,
-  is_padded: Bool,
-  next: Node,
-) -> Node {
+fn add_exceptions(edit matcher: Matcher, counter: Counter, next: Node) -> Node {
   claim (old matcher.nodes).is_prefix_of(matcher.nodes)
     and result == matcher.nodes[old matcher.nodes.size]
   claim result.goal is none or result.goal == next.goal
-  claim if zero + top_count(run) < old matcher.nodes.size {
+  claim if counter.end() <= old matcher.nodes.size {
     every id in old matcher.nodes.size..matcher.nodes.size {
-      only_leads_to(matcher.nodes[id], next, zero, matcher.nodes.size)
+      only_leads_to(matcher.nodes[id], next, counter.zero, matcher.nodes.size)
     }
   }
 
   claim every nodes: [Node] {
-    if matcher.nodes.is_prefix_of(nodes) and reads_counts(nodes, run, is_padded, zero, next) {
-      reads_run(nodes, result, run, next)
+    if matcher.nodes.is_prefix_of(nodes) and reads_slots(nodes, counter, next) {
+      reads_run(nodes, result, counter.run, next)
     }
   }
 
-  trie = Trie { run, is_padded, zero, first: matcher.nodes.size, prefixes: prefixes_of(run) }
+  trie = Trie { counter, first: matcher.nodes.size, prefixes: prefixes_of(counter.run) }
   for at in 0..trie.prefixes.size {
     invariant matcher.nodes.size == trie.first + at
       and (old matcher.nodes).is_prefix_of(matcher.nodes)
@@ -33,9 +27,9 @@ fn add_exceptions(
       is_prefix_node(matcher.nodes[trie.first + done], trie, done, next)
     }
 
-    invariant if zero + top_count(run) < trie.first {
+    invariant if counter.end() <= trie.first {
       every id in trie.first..matcher.nodes.size {
-        only_leads_to(matcher.nodes[id], next, zero, trie.first + trie.prefixes.size)
+        only_leads_to(matcher.nodes[id], next, counter.zero, trie.first + trie.prefixes.size)
       }
     }
 
@@ -43,8 +37,8 @@ fn add_exceptions(
   }
 
   prove every nodes: [Node] {
-    if matcher.nodes.is_prefix_of(nodes) and reads_counts(nodes, run, is_padded, zero, next) {
-      reads_run(nodes, nodes[trie.first], run, next)
+    if matcher.nodes.is_prefix_of(nodes) and reads_slots(nodes, counter, next) {
+      reads_run(nodes, nodes[trie.first], counter.run, next)
     }
   } by {
     trie_reads_run(nodes, trie, next)
@@ -53,35 +47,36 @@ fn add_exceptions(
   matcher.nodes[trie.first]
 }
 
-// The prefixes' nodes are in order from `first`, and the run's counts from `zero`.
-type Trie { run: Run, is_padded: Bool, zero: NodeId, first: NodeId, prefixes: Prefixes }
+// The prefixes' nodes are in order from `first`.
+type Trie { counter: Counter, first: NodeId, prefixes: Prefixes }
 
 type Prefixes = Map<List<u8>, Prefix>
 
 type Prefix { next_bytes: List<u8> = [], is_word: Bool = false }
 
 fn Trie.node(self, at: Size, next: Node) -> Node {
-  proved require at < @prefixes.size, are_prefixes(@prefixes, @run)
+  proved require at < @prefixes.size, are_prefixes(@prefixes, @counter.run)
   claim is_prefix_node(result, self, at, next)
-  claim if @zero + top_count(@run) < @first {
-    only_leads_to(result, next, @zero, @first + @prefixes.size)
+  claim if @counter.end() <= @first {
+    only_leads_to(result, next, @counter.zero, @first + @prefixes.size)
   }
 
+  run = @counter.run
   text = @prefixes.key_at(at)
   prefix = @prefixes.value_at(at)
   inside = @edges_inside(text, prefix.next_bytes)
-  outside = count_edges(@run, @is_padded, @zero, text.size, @run.chars.without(prefix.next_bytes))
+  outside = @counter.edges_after(text.size, run.chars.without(prefix.next_bytes))
   prove every byte: u8 {
-    @run.chars.without(prefix.next_bytes).has(byte)
-      == (@run.chars.has(byte) and not prefix.next_bytes.has(byte))
+    run.chars.without(prefix.next_bytes).has(byte)
+      == (run.chars.has(byte) and not prefix.next_bytes.has(byte))
   }
 
-  prove fits_run(@run, text) == (text.size >= @run.min and not prefix.is_word)
+  prove fits_run(run, text) == (text.size >= run.min and not prefix.is_word)
   prove every byte: u8 {
     goes_on_with(@prefixes, text, byte) == prefix.next_bytes.has(byte)
   }
 
-  run_node(inside + outside, text.size >= @run.min and not prefix.is_word, next)
+  run_node(inside + outside, text.size >= run.min and not prefix.is_word, next)
 }
 
 fn Trie.edges_inside(self, text: [u8], next_bytes: [u8]) -> List<Edge> {

@@ -1,115 +1,135 @@
 // Adds the nodes that count a run's characters.
 part of compile
 
+// A run has a row of nodes, with a *slot* for each number from 0 to its top. The row begins at the
+// node `zero`. In this file, a *count* is always how many characters have been read.
+type Counter { run: Run, layout: Layout, zero: NodeId }
+
+// What a slot stands for. In both layouts, slot 0 has the whole run ahead of it.
+type Layout =
+  // Slot n has read n characters. A run with no `max` stays at the top once it has enough.
+  | plain
+  // Any other slot n has just `top - n` characters left, so the run only ends at the top. A value's
+  // first character skips as many slots as the value is short. A run with no `max` stays at slot 0
+  // until its end is near.
+  | padded
+
+fn top_slot(run: Run) -> Size { run.max else run.min }
+
 // A link can be at several counts of a run at once, as a-b-c is in {x}-{y} if both blanks can hold
-// a dash. Such a run is *padded*: its first character skips as many counts as the value is short of
-// the longest, and then it can end only at the top count. So a node says how many characters are
-// left, wherever the value began. Links that can end in the same places then have one position, and
-// two matchers that read one value are at the same count. This only affects speed.
-fn needs_padding(run: Run, before: [Piece]) -> Bool {
-  if top_count(run) <= 1 { return false }
+// a dash. Such a run is padded, so that a node says how many characters are left, wherever the
+// value began. Links that can end in the same places then have one position, and two matchers that
+// read one value are at the same slot. This only affects speed.
+fn layout_for(run: Run, before: [Piece]) -> Layout {
+  if top_slot(run) <= 1 { return :plain }
   for piece in reverse before {
-    :literal(text) = piece else return true
-    if not text.bytes.all(byte => run.chars.has(byte)) { return false }
+    :literal(text) = piece else return :padded
+    if not text.bytes.all(byte => run.chars.has(byte)) { return :plain }
   }
 
-  false
+  :plain
 }
 
-fn top_count(run: Run) -> Size { run.max else run.min }
-
-fn add_run(edit matcher: Matcher, run: Run, is_padded: Bool, next: Node) -> Node {
+// `before` has the pieces that come before the run in its shape.
+fn add_run(edit matcher: Matcher, run: Run, before: [Piece], next: Node) -> Node {
   claim only_adds(old matcher.nodes, matcher.nodes, result, next)
   claim every nodes: [Node] {
     if matcher.nodes.is_prefix_of(nodes) { reads_run(nodes, result, run, next) }
   }
 
-  zero = add_counts(edit matcher, run, is_padded, next)
+  counter = Counter { run, layout: layout_for(run, before), zero: matcher.nodes.size }
+  add_slots(edit matcher, counter, next)
   prove every nodes: [Node] {
     if matcher.nodes.is_prefix_of(nodes) and run.except.is_empty() {
-      reads_run(nodes, nodes[zero], run, next)
+      reads_run(nodes, nodes[counter.zero], run, next)
     }
   } by {
-    counts_read_plain_run(nodes, run, is_padded, zero, next)
+    slots_read_whole_run(nodes, counter, next)
   }
 
-  if run.except.is_empty() { return matcher.nodes[zero] }
-  add_exceptions(edit matcher, run, zero, is_padded, next)
+  if run.except.is_empty() { return matcher.nodes[counter.zero] }
+  add_exceptions(edit matcher, counter, next)
 }
 
-// Adds a node for each count of characters read, in order, and returns the one for zero. A run with
-// no `max` loops at its last one, or if it's padded, at its first.
-fn add_counts(edit matcher: Matcher, run: Run, is_padded: Bool, next: Node) -> NodeId {
-  claim result == old matcher.nodes.size and matcher.nodes.size == result + top_count(run) + 1
-  claim only_adds(old matcher.nodes, matcher.nodes, matcher.nodes[result], next)
+fn add_slots(edit matcher: Matcher, counter: Counter, next: Node) {
+  proved require counter.zero == matcher.nodes.size
+  claim matcher.nodes.size == counter.end()
+  claim only_adds(old matcher.nodes, matcher.nodes, matcher.nodes[counter.zero], next)
   claim every nodes: [Node] {
-    if matcher.nodes.is_prefix_of(nodes) { reads_counts(nodes, run, is_padded, result, next) }
+    if matcher.nodes.is_prefix_of(nodes) { reads_slots(nodes, counter, next) }
   }
 
-  zero = matcher.nodes.size
-  for count in 0..(run.max else run.min) + 1 {
-    invariant matcher.nodes.size == zero + count and (old matcher.nodes).is_prefix_of(matcher.nodes)
-    invariant every done in 0..count {
-      is_count_node(matcher.nodes[zero + done], run, is_padded, zero, done, next)
+  for slot in 0..top_slot(counter.run) + 1 {
+    invariant matcher.nodes.size == counter.zero + slot
+      and (old matcher.nodes).is_prefix_of(matcher.nodes)
+    invariant every done in 0..slot {
+      is_slot_node(matcher.nodes[counter.zero + done], counter, done, next)
     }
 
-    invariant every done in 0..count {
-      only_leads_to(matcher.nodes[zero + done], next, zero, zero + top_count(run) + 1)
+    invariant every done in 0..slot {
+      only_leads_to(matcher.nodes[counter.zero + done], next, counter.zero, counter.end())
     }
 
-    matcher.nodes.push(count_node(run, is_padded, zero, count, next))
+    matcher.nodes.push(counter.node(slot, next))
   }
 
   prove every nodes: [Node] {
-    if matcher.nodes.is_prefix_of(nodes) { reads_counts(nodes, run, is_padded, zero, next) }
+    if matcher.nodes.is_prefix_of(nodes) { reads_slots(nodes, counter, next) }
   } by {
-    count_nodes_read_counts(nodes, run, is_padded, zero, next)
+    slot_nodes_read_slots(nodes, counter, next)
   }
-
-  zero
 }
 
-fn count_node(run: Run, is_padded: Bool, zero: NodeId, count: Size, next: Node) -> Node {
-  proved require count <= top_count(run)
-  claim is_count_node(result, run, is_padded, zero, count, next)
-  claim only_leads_to(result, next, zero, zero + top_count(run) + 1)
+fn Counter.node(self, slot: Size, next: Node) -> Node {
+  proved require slot <= top_slot(@run)
+  claim is_slot_node(result, self, slot, next) and only_leads_to(result, next, @zero, @end())
 
-  if not is_padded or count == 0 {
-    run_node(count_edges(run, is_padded, zero, count, run.chars), count >= run.min, next)
-  } else if count < top_count(run) {
-    run_node([Edge { chars: run.chars, to: zero + count + 1 }], false, next)
+  if @layout is :plain or slot == 0 {
+    run_node(@edges_after(count: slot, chars: @run.chars), slot >= @run.min, next)
+  } else if slot < top_slot(@run) {
+    run_node([Edge { chars: @run.chars, to: @zero + slot + 1 }], false, next)
   } else {
     run_node([], true, next)
   }
 }
 
-// Returns where one more of `chars` leads, once a run has `count` characters and has skipped none.
-fn count_edges(
-  run: Run,
-  is_padded: Bool,
-  zero: NodeId,
-  count: Size,
-  chars: AsciiSet,
-) -> List<Edge> {
+// Returns where one more of `chars` leads, after `count` characters.
+fn Counter.edges_after(self, count: Size, chars: AsciiSet) -> List<Edge> {
   claim every edge in result {
-    edge.chars == chars and is_next_count(run, is_padded, count, edge.to - zero)
+    edge.chars == chars and is_next_slot(self, count, edge.to - @zero)
   }
 
   claim every to: NodeId {
-    not is_next_count(run, is_padded, count, to - zero) or any edge in result { edge.to == to }
+    not is_next_slot(self, count, to - @zero) or any edge in result { edge.to == to }
   }
 
-  top = top_count(run)
-  lowest = if run.max is not none { count + 1 } else if is_padded { 0 } else { min(count + 1, top) }
-  highest = min(count + 1 + if is_padded { top - run.min } else { 0 }, top)
-  edges = List.filled_by(max(highest + 1 - lowest, 0), i => Edge { chars, to: zero + lowest + i })
+  (first, last) = @slots_for(count + 1)
+  edges = List.filled_by(max(last + 1 - first, 0), i => Edge { chars, to: @zero + first + i })
   prove every to: NodeId {
-    if is_next_count(run, is_padded, count, to - zero) {
-      lowest <= to - zero <= highest and edges[to - zero - lowest].to == to
+    if is_next_slot(self, count, to - @zero) {
+      first <= to - @zero <= last and edges[to - @zero - first].to == to
     }
   }
 
   edges
+}
+
+// Returns the first and last of the slots that a value can be at after `count` characters. If
+// that's too many for the run, the last is before the first.
+fn Counter.slots_for(self, count: Int) -> (Int, Int) {
+  match @layout {
+    :plain => {
+      if @run.max is some(most) and count > most { return (1, 0) }
+      slot = min(count, top_slot(@run))
+      (slot, slot)
+    }
+    :padded => {
+      // There's a slot for each number of characters that the run may have left.
+      most_left = if @run.max is some(most) { most - count } else { top_slot(@run) }
+      fewest_left = max(@run.min - count, 0)
+      (top_slot(@run) - most_left, top_slot(@run) - fewest_left)
+    }
+  }
 }
 
 // A node that goes on with the run by `edges`. If the run can end there, it goes on as `next` too.

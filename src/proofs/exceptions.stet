@@ -50,7 +50,7 @@ spec fn is_edge_inside(edge: Edge, trie: Trie, text: [u8], byte: u8) -> Bool {
 spec fn is_prefix_node(node: Node, trie: Trie, at: Size, next: Node) -> Bool {
   if at >= trie.prefixes.size { return false }
   text = trie.prefixes.key_at(at)
-  can_end = fits_run(trie.run, text)
+  can_end = fits_run(trie.counter.run, text)
   ends_run_if(node, can_end, next) and every byte: u8 {
     if goes_on_with(trie.prefixes, text, byte) {
       trie.prefixes.position(text + [byte]) is some(longer) and every to: NodeId {
@@ -58,19 +58,19 @@ spec fn is_prefix_node(node: Node, trie: Trie, at: Size, next: Node) -> Bool {
           == (to == trie.first + longer or (can_end and goes_to(next, byte, to)))
       }
     } else {
-      counts_byte(node, trie.run, trie.is_padded, trie.zero, text.size, byte, can_end, next)
+      counts_byte(node, trie.counter, text.size, byte, can_end, next)
     }
   }
 }
 
 spec fn is_trie(nodes: [Node], trie: Trie, next: Node) -> Bool {
-  are_prefixes(trie.prefixes, trie.run)
-    and reads_counts(nodes, trie.run, trie.is_padded, trie.zero, next)
+  are_prefixes(trie.prefixes, trie.counter.run)
+    and reads_slots(nodes, trie.counter, next)
     and trie.first + trie.prefixes.size <= nodes.size
     and every at in 0..trie.prefixes.size { is_prefix_node(nodes[trie.first + at], trie, at, next) }
 }
 
-// No excepted word goes on as the link does at `size`, so from there only the counts matter.
+// No excepted word goes on as the link does at `size`, so from there only the count matters.
 proof fn leaving_rules_out_words(
   nodes: [Node],
   prefixes: Prefixes,
@@ -99,32 +99,30 @@ proof fn prefix_node_reads_rest(
   require at < trie.prefixes.size, trie.prefixes.key_at(at) == link[..size]
   decreases link.size - size
   claim ends(nodes, nodes[trie.first + at], link[size..], goal)
-    == ends_after_run(nodes, trie.run, next, link, size, goal)
+    == ends_after_run(nodes, trie.counter.run, next, link, size, goal)
 
   node = nodes[trie.first + at]
   prove is_prefix_node(node, trie, at, next)
   if size == link.size { return }
-  can_end = fits_run(trie.run, link[..size])
+  can_end = fits_run(trie.counter.run, link[..size])
   if goes_on_with(trie.prefixes, link[..size], link[size]) {
     if trie.prefixes.position(link[..size + 1]) is some(longer) {
       prefix_node_reads_rest(nodes, trie, next, link, size + 1, longer, goal)
     }
   } else {
-    counted_byte_goes_on(
-      nodes, node, trie.run, trie.is_padded, trie.zero, size, can_end, next, link, size, goal,
-    )
-    leaving_rules_out_words(nodes, trie.prefixes, trie.run, next, link, size, goal)
+    counted_byte_goes_on(nodes, node, trie.counter, size, can_end, next, link, size, goal)
+    leaving_rules_out_words(nodes, trie.prefixes, trie.counter.run, next, link, size, goal)
   }
 }
 
 proof fn trie_reads_run(nodes: [Node], trie: Trie, next: Node) {
   require is_trie(nodes, trie, next)
-  claim reads_run(nodes, nodes[trie.first], trie.run, next)
+  claim reads_run(nodes, nodes[trie.first], trie.counter.run, next)
 
   prove every link: [u8] {
     every goal: Goal {
       ends(nodes, nodes[trie.first], link, goal)
-        == ends_after_run(nodes, trie.run, next, link, 0, goal)
+        == ends_after_run(nodes, trie.counter.run, next, link, 0, goal)
     }
   } by {
     prefix_node_reads_rest(nodes, trie, next, link, 0, 0, goal)

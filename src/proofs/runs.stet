@@ -1,13 +1,16 @@
-// Why a run's nodes read just the lengths that it allows, even if it's padded.
+// Why a run's nodes read just the lengths that it allows, in either layout.
 part of compile
 
-// One more character after `count` of them leads to the node for `other`.
-spec fn is_next_count(run: Run, is_padded: Bool, count: Int, other: Int) -> Bool {
-  0 <= other <= top_count(run)
-    and if is_padded {
-      allows_size(run, count + 1 + top_count(run) - other)
+// The node after the last slot's.
+spec fn Counter.end(self) -> Int { @zero + top_slot(@run) + 1 }
+
+// One more character after `count` of them leads to `slot`.
+spec fn is_next_slot(counter: Counter, count: Int, slot: Int) -> Bool {
+  0 <= slot <= top_slot(counter.run)
+    and if counter.layout is :padded {
+      allows_size(counter.run, count + 1 + top_slot(counter.run) - slot)
     } else {
-      other == min(count + 1, top_count(run)) and not is_too_long(run, count + 1)
+      slot == min(count + 1, top_slot(counter.run)) and not is_too_long(counter.run, count + 1)
     }
 }
 
@@ -44,32 +47,28 @@ spec fn can_finish(
   }
 }
 
-spec fn reads_counts(nodes: [Node], run: Run, is_padded: Bool, zero: NodeId, next: Node) -> Bool {
-  zero + top_count(run) < nodes.size and every link: [u8] {
+spec fn reads_slots(nodes: [Node], counter: Counter, next: Node) -> Bool {
+  counter.end() <= nodes.size and every link: [u8] {
     every goal: Goal {
-      every at in 0..=link.size {
-        counts_agree(nodes, run, is_padded, zero, next, link, at, goal)
-      }
+      every at in 0..=link.size { slots_agree(nodes, counter, next, link, at, goal) }
     }
   }
 }
 
-spec fn counts_agree(
+spec fn slots_agree(
   nodes: [Node],
-  run: Run,
-  is_padded: Bool,
-  zero: NodeId,
+  counter: Counter,
   next: Node,
   link: [u8],
   at: Size,
   goal: Goal,
 ) -> Bool {
-  at <= link.size and zero + top_count(run) < nodes.size and every count in 0..=top_count(run) {
-    ends(nodes, nodes[zero + count], link[at..], goal)
-      == if is_padded and count > 0 {
-        finishes_in(nodes, run, top_count(run) - count, next, link, at, goal)
+  at <= link.size and counter.end() <= nodes.size and every slot in 0..=top_slot(counter.run) {
+    ends(nodes, nodes[counter.zero + slot], link[at..], goal)
+      == if counter.layout is :padded and slot > 0 {
+        finishes_in(nodes, counter.run, top_slot(counter.run) - slot, next, link, at, goal)
       } else {
-        can_finish(nodes, run, count, next, link, at, goal)
+        can_finish(nodes, counter.run, slot, next, link, at, goal)
       }
   }
 }
@@ -82,12 +81,10 @@ spec fn ends_run_if(node: Node, can_end: Bool, next: Node) -> Bool {
   }
 }
 
-// Apart from those edges, `byte` leads to just the next counts.
+// Apart from those edges, `byte` leads to just the next slots.
 spec fn counts_byte(
   node: Node,
-  run: Run,
-  is_padded: Bool,
-  zero: NodeId,
+  counter: Counter,
   count: Size,
   byte: u8,
   can_end: Bool,
@@ -96,34 +93,27 @@ spec fn counts_byte(
   every to: NodeId {
     goes_to(node, byte, to)
       == ((can_end and goes_to(next, byte, to))
-        or (run.chars.has(byte) and is_next_count(run, is_padded, count, to - zero)))
+        or (counter.run.chars.has(byte) and is_next_slot(counter, count, to - counter.zero)))
   }
 }
 
-spec fn is_count_node(
-  node: Node,
-  run: Run,
-  is_padded: Bool,
-  zero: NodeId,
-  count: Size,
-  next: Node,
-) -> Bool {
-  if is_padded and count > 0 {
-    is_top = count == top_count(run)
+spec fn is_slot_node(node: Node, counter: Counter, slot: Size, next: Node) -> Bool {
+  if counter.layout is :padded and slot > 0 {
+    is_top = slot == top_slot(counter.run)
     return ends_run_if(node, is_top, next) and every byte: u8 {
       every to: NodeId {
         goes_to(node, byte, to)
           == if is_top {
             goes_to(next, byte, to)
           } else {
-            run.chars.has(byte) and to == zero + count + 1
+            counter.run.chars.has(byte) and to == counter.zero + slot + 1
           }
       }
     }
   }
 
-  ends_run_if(node, count >= run.min, next) and every byte: u8 {
-    counts_byte(node, run, is_padded, zero, count, byte, count >= run.min, next)
+  ends_run_if(node, slot >= counter.run.min, next) and every byte: u8 {
+    counts_byte(node, counter, slot, byte, slot >= counter.run.min, next)
   }
 }
 
@@ -135,9 +125,7 @@ spec fn only_leads_to(node: Node, next: Node, from: Int, to: Int) -> Bool {
 proof fn counted_byte_goes_on(
   nodes: [Node],
   node: Node,
-  run: Run,
-  is_padded: Bool,
-  zero: NodeId,
+  counter: Counter,
   count: Size,
   can_end: Bool,
   next: Node,
@@ -145,73 +133,69 @@ proof fn counted_byte_goes_on(
   at: Size,
   goal: Goal,
 ) {
-  require at < link.size, counts_agree(nodes, run, is_padded, zero, next, link, at + 1, goal)
+  require at < link.size, slots_agree(nodes, counter, next, link, at + 1, goal)
   require ends_run_if(node, can_end, next),
-    counts_byte(node, run, is_padded, zero, count, link[at], can_end, next)
+    counts_byte(node, counter, count, link[at], can_end, next)
   claim ends(nodes, node, link[at..], goal)
     == ((can_end and ends(nodes, next, link[at..], goal))
-      or (run.chars.has(link[at]) and can_finish(nodes, run, count + 1, next, link, at + 1, goal)))
+      or (counter.run.chars.has(link[at])
+        and can_finish(nodes, counter.run, count + 1, next, link, at + 1, goal)))
 
-  // Between them, the next counts finish at just the lengths that the run allows.
+  // Between them, the next slots finish at just the lengths that the run allows.
   prove every to: NodeId {
-    if is_next_count(run, is_padded, count, to - zero)
+    if is_next_slot(counter, count, to - counter.zero)
         and ends(nodes, nodes[to], link[at + 1..], goal) {
-      can_finish(nodes, run, count + 1, next, link, at + 1, goal)
+      can_finish(nodes, counter.run, count + 1, next, link, at + 1, goal)
     }
   }
 
   prove every left in 0..link.size - at {
-    if allows_size(run, count + 1 + left)
-        and finishes_in(nodes, run, left, next, link, at + 1, goal) {
-      other = if is_padded { max(top_count(run) - left, 0) } else { min(count + 1, top_count(run)) }
-      is_next_count(run, is_padded, count, other)
-        and ends(nodes, nodes[zero + other], link[at + 1..], goal)
+    if allows_size(counter.run, count + 1 + left)
+        and finishes_in(nodes, counter.run, left, next, link, at + 1, goal) {
+      slot = if counter.layout is :padded {
+        max(top_slot(counter.run) - left, 0)
+      } else {
+        min(count + 1, top_slot(counter.run))
+      }
+
+      is_next_slot(counter, count, slot)
+        and ends(nodes, nodes[counter.zero + slot], link[at + 1..], goal)
     }
   }
 }
 
-spec fn are_count_nodes(
-  nodes: [Node],
-  run: Run,
-  is_padded: Bool,
-  zero: NodeId,
-  next: Node,
-) -> Bool {
-  zero + top_count(run) < nodes.size and every count in 0..=top_count(run) {
-    is_count_node(nodes[zero + count], run, is_padded, zero, count, next)
+spec fn are_slot_nodes(nodes: [Node], counter: Counter, next: Node) -> Bool {
+  counter.end() <= nodes.size and every slot in 0..=top_slot(counter.run) {
+    is_slot_node(nodes[counter.zero + slot], counter, slot, next)
   }
 }
 
-proof fn count_nodes_agree(
+proof fn slot_nodes_agree(
   nodes: [Node],
-  run: Run,
-  is_padded: Bool,
-  zero: NodeId,
+  counter: Counter,
   next: Node,
   link: [u8],
   at: Size,
   goal: Goal,
 ) {
-  require are_count_nodes(nodes, run, is_padded, zero, next), at <= link.size
+  require are_slot_nodes(nodes, counter, next), at <= link.size
   decreases link.size - at
-  claim counts_agree(nodes, run, is_padded, zero, next, link, at, goal)
+  claim slots_agree(nodes, counter, next, link, at, goal)
 
   if at == link.size { return }
-  count_nodes_agree(nodes, run, is_padded, zero, next, link, at + 1, goal)
-  prove every count in 0..=top_count(run) {
-    if not is_padded or count == 0 {
-      ends(nodes, nodes[zero + count], link[at..], goal)
-        == can_finish(nodes, run, count, next, link, at, goal)
+  slot_nodes_agree(nodes, counter, next, link, at + 1, goal)
+  prove every slot in 0..=top_slot(counter.run) {
+    if counter.layout is :plain or slot == 0 {
+      ends(nodes, nodes[counter.zero + slot], link[at..], goal)
+        == can_finish(nodes, counter.run, slot, next, link, at, goal)
     }
   } by {
     counted_byte_goes_on(
       nodes,
-      nodes[zero + count],
-      run,
-      is_padded,
-      zero,
-      count,
-      count >= run.min,
+      nodes[counter.zero + slot],
+      counter,
+      slot,
+      slot >= counter.run.min,
       next,
       link,
       at,
@@ -220,24 +204,16 @@ proof fn count_nodes_agree(
   }
 }
 
-proof fn count_nodes_read_counts(
-  nodes: [Node],
-  run: Run,
-  is_padded: Bool,
-  zero: NodeId,
-  next: Node,
-) {
-  require are_count_nodes(nodes, run, is_padded, zero, next)
-  claim reads_counts(nodes, run, is_padded, zero, next)
+proof fn slot_nodes_read_slots(nodes: [Node], counter: Counter, next: Node) {
+  require are_slot_nodes(nodes, counter, next)
+  claim reads_slots(nodes, counter, next)
 
   prove every link: [u8] {
     every goal: Goal {
-      every at in 0..=link.size {
-        counts_agree(nodes, run, is_padded, zero, next, link, at, goal)
-      }
+      every at in 0..=link.size { slots_agree(nodes, counter, next, link, at, goal) }
     }
   } by {
-    count_nodes_agree(nodes, run, is_padded, zero, next, link, at, goal)
+    slot_nodes_agree(nodes, counter, next, link, at, goal)
   }
 }
 
@@ -264,15 +240,16 @@ spec fn ends_after_run(
   }
 }
 
-proof fn counts_read_plain_run(nodes: [Node], run: Run, is_padded: Bool, zero: NodeId, next: Node) {
-  require reads_counts(nodes, run, is_padded, zero, next), run.except.is_empty()
-  claim reads_run(nodes, nodes[zero], run, next)
+proof fn slots_read_whole_run(nodes: [Node], counter: Counter, next: Node) {
+  require reads_slots(nodes, counter, next), counter.run.except.is_empty()
+  claim reads_run(nodes, nodes[counter.zero], counter.run, next)
 
   prove every link: [u8] {
     every goal: Goal {
-      ends(nodes, nodes[zero], link, goal) == ends_after_run(nodes, run, next, link, 0, goal)
+      ends(nodes, nodes[counter.zero], link, goal)
+        == ends_after_run(nodes, counter.run, next, link, 0, goal)
     }
   } by {
-    prove counts_agree(nodes, run, is_padded, zero, next, link, 0, goal)
+    prove slots_agree(nodes, counter, next, link, 0, goal)
   }
 }
