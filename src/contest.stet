@@ -44,7 +44,7 @@ pub fn contenders_in(
     }
 
     proof goals_say_what_matches(pattern, release.catalog.shapes)
-    if pattern.goals.all(goal => candidates.has(goal)) { indexes.push(index) }
+    if pattern.is_met(goal => candidates.has(goal)) { indexes.push(index) }
   }
 
   indexes

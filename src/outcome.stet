@@ -2,7 +2,7 @@
 import ./contest { are_contenders }
 import ./example { Example, are_shortest_first }
 import ./matcher { Goal }
-import ./release { App, Pattern, Template }
+import ./release { App, Template }
 import ./rules { is_intended, is_winner, matches, opens_right_screen, produces, would_be_right }
 
 // One thing that can happen to a template's links in an app, with a link that it happens to.
@@ -136,7 +136,7 @@ fn outcome_of(example: Example, template: Template, app: App, contenders: [Size]
     invariant winner is none or is_winner(app, example.link, winner)
 
     pattern = app.patterns[index]
-    if not is_met(pattern, example.goals) { continue }
+    if not pattern.is_met(goal => example.goals.has(goal)) { continue }
     prove every earlier in 0..index {
       not matches(app.patterns[earlier], example.link) or contenders[..done].has(earlier)
     }
@@ -149,5 +149,3 @@ fn outcome_of(example: Example, template: Template, app: App, contenders: [Size]
 
   Outcome { link: example.link, winner, intended: none }
 }
-
-fn is_met(pattern: Pattern, goals: [Goal]) -> Bool { pattern.goals.all(goal => goals.has(goal)) }

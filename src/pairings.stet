@@ -36,7 +36,7 @@ pub fn outcomes<E>(
     invariant every outcome in found { is_below(outcome.winner, winner) }
     invariant every earlier in 0..winner { has_winner(template, app, found, earlier) }
 
-    if not pattern.goals.all(goal => reached.has(goal)) { continue }
+    if not pattern.is_met(goal => reached.has(goal)) { continue }
     captured = overlap.narrowed(contest.patterns, pattern.goals)
     found.append(outcomes_won_by(winner, captured, may_miss, template, app, contest, spend))
   }
@@ -114,7 +114,7 @@ fn outcomes_won_by<E>(
     invariant every earlier in 0..intended { has_pairing(template, app, found, winner, earlier) }
 
     if intended <= winner or not is_right_pattern(template, pattern) { continue }
-    if not pattern.goals.all(goal => reached.has(goal)) { continue }
+    if not pattern.is_met(goal => reached.has(goal)) { continue }
     stolen = overlap.narrowed(contest.patterns, pattern.goals)
     found.append(outcome_among(stolen, template, app, winner, intended, contest, spend))
   }

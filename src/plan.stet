@@ -66,11 +66,7 @@ pub fn plan_link(link: Link, verdict: Verdict, edit finder: Finder) -> Plan {
   proved require lists_versions_once(apps), verdict.is_of(link, apps)
   claim result.shares.size == link.fallbacks.size + 1 and result.choices.size == apps.size
   claim every index, app in apps {
-    if verdict.apps[index].recipients.is_empty() {
-      result.choices[index] is :address(_)
-    } else {
-      is_first_that_works(link, app, result.choices[index])
-    }
+    is_choice_for(link, app, verdict.apps[index], result.choices[index])
   }
 
   // A version that was sent the link meets the lines of the address that's chosen, and no other's.

@@ -64,6 +64,9 @@ pub data Pattern {
   goals: List<Goal>,
 }
 
+// A pattern needs all of its goals.
+pub fn Pattern.is_met(self, is_reached: fn(Goal) -> Bool) -> Bool { @goals.all(is_reached) }
+
 // `shapes` are a catalog's, and each goal of the app's stands for the right one of them.
 pub spec fn App.is_in(self, shapes: [Shape]) -> Bool {
   every pattern in @patterns { are_goals_for(shapes, pattern.goals, pattern.shapes) }
