@@ -3,11 +3,9 @@
 Such a link has few enough forms to try them all, so however the patterns are ordered or combined,
 and whichever screens they open, the built program has to report the same within a few seconds."""
 import itertools
-import os
 import random
-import re
-import resource
-import subprocess
+
+import harness
 
 CPU_SECONDS = 15  # Each takes a second or two. The rest is for a slow machine.
 SIZES = [[6] * 6, [6] * 6, [4] * 8, [14] * 4, [2, 20, 3, 12, 5, 6]]
@@ -51,7 +49,7 @@ def expected_outcomes(filters, patterns, samples):
         right = next((line for line, screen in matching if screen == "Feed"), "")
         outcomes.setdefault((winner, "" if right == winner else right), []).append(values)
     return [
-        ("&".join(max(links, key=lambda link: [value in samples for value in link])), *pairing)
+        ("/feed?" + "&".join(max(links, key=lambda link: [v in samples for v in link])), *pairing)
         for pairing, links in outcomes.items()
     ]
 
@@ -61,29 +59,11 @@ def rank(values):
     return "|".join(values)
 
 
-OUTCOME = re.compile(
-    r"screen: /feed\?(\S+) .*(?:\n +captured by line (\d+).*)?(?:\n +stolen from line (\d+))?"
-)
-
-
-def limit_cpu():
-    resource.setrlimit(resource.RLIMIT_CPU, (CPU_SECONDS, CPU_SECONDS))
-
-
 def check(filters, patterns, samples=()):
     text = file_text(filters, patterns)
     text += "".join(f"\nsample {sample.replace('=', ' ')}" for sample in samples)
-    run = subprocess.run(
-        [os.environ["PROGRAM"], "--all", "-"],
-        input=text,
-        capture_output=True,
-        text=True,
-        preexec_fn=limit_cpu,
-    )
-    assert run.returncode >= 0, f"{text}\nno report within {CPU_SECONDS} s"
     expected = expected_outcomes(filters, patterns, samples)
-    assert OUTCOME.findall(run.stdout) == expected, text + run.stderr
-    assert run.returncode == int("wrong screen" in run.stdout or "no screen" in run.stdout), text
+    assert harness.outcomes(text, CPU_SECONDS) == expected, text
 
 
 rng = random.Random(1)

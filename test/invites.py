@@ -3,11 +3,10 @@
 right pattern is spelled in other ways, and earlier ones steal some of the links. The built program
 has to report within seconds. Regular expressions check its examples, and that no drawn link has an
 outcome that it missed."""
-import os
 import random
 import re
-import resource
-import subprocess
+
+import harness
 
 CPU_SECONDS = 10  # Nearly all take under a second. The rest is for a slow machine.
 LONG_CPU_SECONDS = 60  # for a code of up to 128, if a pattern counts it from a fixed place
@@ -15,9 +14,6 @@ LENGTHS = [(20, 64), (20, 64), (16, 32), (32, 128), (22, 24), (21, 21), (43, 43)
 CODES = ["{g:slug}-{k:code}"] * 3 + ["{g:text}_{k:code}", "{g:slug}{k:code}", "{k:code}-{g:slug}"]
 PARAMETERS = ["from={u:int}", "c={c:slug}", "via={v:slug}", "t={t:text}", "n={n:int}"]
 BUILT_IN = {"int": "[0-9]+", "slug": "[a-z0-9-]+", "text": r"(?:[\w.~-]|%[0-9a-fA-F]{2})+"}
-OUTCOME = re.compile(
-    r"screen: (\S+) .*(?:\n +captured by line (\d+).*)?(?:\n +stolen from line (\d+))?"
-)
 
 
 def draw_release(rng):
@@ -94,17 +90,8 @@ def check(rng, lengths, template, patterns):
         text += f"\nsample slug books\nsample code Xk3-{'Q' * (lengths['code'][0] - 4)}"
     has_fixed_start = any(re.match(r"/invite/(team-)?{k", pattern) for pattern, _ in patterns)
     seconds = LONG_CPU_SECONDS if has_fixed_start and lengths["code"][1] == 128 else CPU_SECONDS
-    run = subprocess.run(
-        [os.environ["PROGRAM"], "--all", "-"],
-        input=text,
-        capture_output=True,
-        text=True,
-        preexec_fn=lambda: resource.setrlimit(resource.RLIMIT_CPU, (seconds, seconds)),
-    )
-    assert run.returncode >= 0, f"{text}\nno report within {seconds} s"
-    assert run.returncode == int("wrong screen" in run.stdout or "no screen" in run.stdout), text
     reported = set()
-    for link, winner, victim in OUTCOME.findall(run.stdout):
+    for link, winner, victim in harness.outcomes(text, seconds):
         assert fits(lengths, template, link), f"{text}\n{link} isn't one of its links"
         assert pairing(lengths, patterns, link) == (winner, victim), f"{text}\n{link} is untrue"
         reported.add((winner, victim))

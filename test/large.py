@@ -2,11 +2,10 @@
 """Runs a large release through the built program: 200 templates, and 400 versions that each have
 their own list of about 200 patterns. The counts that it has to print follow from how it's made.
 Each link has a fallback, which only `--plan` searches."""
-import os
 import random
 import re
-import subprocess
-import time
+
+import harness
 
 rng = random.Random(1)
 HOST = "https://chirp.example"
@@ -46,28 +45,26 @@ with open("large.links", "w") as file:
 
 failing = [(name, f"{count:,}") for name, count in exposed.items() if count > 0]
 for options in [[], ["--plan"]]:
-    started = time.monotonic()
-    command = [os.environ["PROGRAM"], "large.links", *options]
-    run = subprocess.run(command, capture_output=True, text=True)
-    print(f"checked with {options} in {time.monotonic() - started:.1f} s")
-    assert run.returncode == 1, run.stderr
-    assert re.findall(r"^FAIL (\S+): ([\d,]+) of", run.stdout, re.MULTILINE) == failing
+    run = harness.run("large.links", *options)
+    print(f"checked with {options} in {run.seconds:.1f} s")
+    assert run.code == 1
+    assert re.findall(r"^FAIL (\S+): ([\d,]+) of", run.report, re.MULTILINE) == failing
 
 # The fallback works everywhere, so the plan gives it to just those who are exposed.
-planned = re.findall(r"example/{id:int} \(([\d,]+) users\)", run.stdout)
-assert planned == [count for _, count in failing] and "nothing works" not in run.stdout
+planned = re.findall(r"example/{id:int} \(([\d,]+) users\)", run.report)
+assert planned == [count for _, count in failing] and "nothing works" not in run.report
 
 # Every example shows the samples, except where it takes `settings` to fail.
 with open("large.links", "a") as file:
     file.write("\nsample int 48213\nsample handle maria_k")
-run = subprocess.run([os.environ["PROGRAM"], "large.links"], capture_output=True, text=True)
-assert run.returncode == 1, run.stderr
-assert re.findall(r"^FAIL (\S+): ([\d,]+) of", run.stdout, re.MULTILINE) == failing
-examples = re.findall(r"screen: \S+example/\w+(\S+)", run.stdout)
+run = harness.run("large.links")
+assert run.code == 1
+assert re.findall(r"^FAIL (\S+): ([\d,]+) of", run.report, re.MULTILINE) == failing
+examples = re.findall(r"screen: \S+example/\w+(\S+)", run.report)
 assert set(examples) == {f"?from={name}" for name in profiles} | {
     "/48213",
     "/aaaaaaaa-aaaa-aaaa-aaaa-aaaaaaaaaaaa",
     "/maria_k/posts/48213",
     "/a?tab=a",
 }
-assert "example/maria_k?" not in run.stdout
+assert "example/maria_k?" not in run.report

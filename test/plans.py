@@ -4,10 +4,10 @@ version. Then it carries out the printed plan, to see that it does no harm."""
 import collections
 import itertools
 import operator
-import os
 import random
 import re
-import subprocess
+
+import harness
 
 RELATIONS = {"<": operator.lt, "<=": operator.le, "=": operator.eq}
 RELATIONS |= {"!=": operator.ne, ">=": operator.ge, ">": operator.gt}
@@ -136,9 +136,8 @@ def expected_plan(addresses, sends, apps, gets, sample=None):
 
 
 def run(lines, *options):
-    command = [os.environ["PROGRAM"], "-", *options]
-    done = subprocess.run(command, input="\n".join(lines), capture_output=True, text=True)
-    return done.returncode, done.stdout.splitlines()
+    done = harness.run("-", *options, text="\n".join(lines))
+    return done.code, done.report.splitlines()
 
 
 def check_harm(report, app_lines, addresses, sends, gets):

@@ -3,11 +3,10 @@
 in the address it is. Each has to get the same verdicts as with no words, in at most three times the
 time and memory. Where thieves split a template's links, the words may also cost a few seconds in
 all, however many lists there are."""
-import os
 import random
 import re
-import resource
-import subprocess
+
+import harness
 
 NOISE_SECONDS = 0.3
 SPLIT_SECONDS = 10  # It takes under 2. The rest is for a slow machine.
@@ -46,16 +45,10 @@ def write_release(definition, form, lists, has_thieves):
 def measure(*release):
     """Returns the headlines, the seconds and the kilobytes."""
     write_release(*release)
-    with subprocess.Popen(
-        [os.environ["PROGRAM"], "words.links"],
-        stdout=subprocess.PIPE,
-        text=True,
-        preexec_fn=lambda: resource.setrlimit(resource.RLIMIT_CPU, (30, 30)),
-    ) as run:
-        headlines = [line for line in run.stdout if re.match("ok |FAIL ", line)]
-        usage = os.wait4(run.pid, 0)[2]
+    run = harness.run("words.links", cpu_seconds=30, keeps=re.compile("ok |FAIL ").match)
+    headlines = run.report.splitlines()
     assert len(headlines) == 200, f"no report for {release[0][:30]} with {release[1:]}"
-    return headlines, usage.ru_utime + usage.ru_stime, usage.ru_maxrss
+    return headlines, run.seconds, run.kilobytes
 
 
 def check(rng, count, form, lists, has_thieves):
