@@ -1,12 +1,6 @@
 import ./drawn_shapes { DrawnShape }
-import ./helpers { matcher_of, words_of }
+import ./helpers { goals_for, matcher_of, words_of }
 import ./model
-
-fn goals_for(matcher: Matcher, link: Str) -> List<Goal> {
-  var position = matcher.starts
-  for byte in link.bytes { position = matcher.step(position, byte) }
-  matcher.goals_at(position)
-}
 
 fn accepts(shape: [Piece], link: Str) -> Bool { goals_for(matcher_for(shape), link) == [0] }
 

@@ -1,12 +1,6 @@
 import ./drawn_shapes { DrawnShape }
-import ./helpers { matcher_of, words_of }
+import ./helpers { goals_for, matcher_of, words_of }
 import ./model
-
-fn accepts(matcher: Matcher, link: Str) -> Bool {
-  var position = matcher.starts
-  for byte in link.bytes { position = matcher.step(position, byte) }
-  not matcher.goals_at(position).is_empty()
-}
 
 test "an overlap has just the goals that some link reaches" {
   links = matcher_of([[:literal("/"), :one_of(words_of(["a", "bc"]))]])
@@ -25,7 +19,7 @@ test "narrowing keeps just the links that fit every chosen shape" (
   goals = [Goal(0), 1, 2].filter(goal => is_chosen[goal])
   narrowed = Overlap(matcher_of([template]), patterns).narrowed(patterns, goals)
   for link in model.all_texts("ab%", 5) {
-    expect accepts(narrowed, link)
+    expect (goals_for(narrowed, link).size > 0)
       == (model.fits(template, link) and goals.all(goal => model.fits(shapes[goal], link)))
   }
 }

@@ -1,4 +1,4 @@
-import tasks
+import ./helpers { promptly }
 import ./matcher { Goal }
 import ./model
 import ./shapes { Shape }
@@ -325,8 +325,5 @@ test "a damaged file is read or refused, without a panic or a hang" (position: u
   var input = copy valid_file.bytes
   index = Int(position) % input.size
   if new_byte is some(byte) { input[index] = byte } else { input.truncate(index) }
-  _ = tasks.isolated(
-    limits: tasks.Limits { cpu: :total(1s), memory: 1 << 28 },
-    () => refusal(input),
-  )
+  _ = promptly(cpu: 1s, () => refusal(input))
 }

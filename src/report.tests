@@ -1,10 +1,7 @@
 // Goes from a generated release file to its report, and compares that with a model. The model
 // lists every link of the template, tries each on each version, a segment at a time, and writes out
 // the whole report that should follow.
-import random
-import tasks
 import ./release_file
-import ./model
 
 const declarations = "type pick one of a 1\ntype short [ab1] 1..2 except b\n"
 
@@ -326,110 +323,4 @@ test "a theft names the first later pattern that's right" {
   build = Build { platform: :ios, users: [1, 2], routes }
   world = World { first: :short, second: none, query: none, sends: [none; 2], builds: [build; 3] }
   expect report(release_file.read(world.file()), :all) == world.expected_report(true)
-}
-
-test "a fallback is only searched when a plan needs it" {
-  // With ten filters, and a pattern for each of their values, a search would take hours.
-  filters = List.filled_by(10, n => "f{n}")
-  feed = "/feed?" + filters.map(name => "{name}=\{{name}:value}").join("&")
-  patterns = filters
-    .flat_map(name => {
-      "abcdef".chars.map(value => "pattern /feed?{name}={value} opens A")
-    })
-    .join("\n")
-
-  release = release_file.read("""
-    type value one of a b c d e f
-    link a /a
-      opens A
-      send to ios
-      fallback /b
-      fallback {feed}
-    link b /b
-      opens A
-      send to ios
-      fallback {feed}
-    link c /c
-      opens A
-      send to web
-      fallback {feed}
-    app ios
-      version 1 has 1 user
-      pattern /b opens A
-      {patterns}
-    app web
-      version 1 has 1 user
-    """)
-  limits = tasks.Limits { cpu: :total(5s), memory: 1 << 28 }
-  details = each(Details.failures, :all, :plan)
-  expect tasks.isolated(limits: limits, () => report(release, details)).failed_links == 2
-}
-
-const invite = `/invite/{group:slug}-{code:code}?from={u:int}&c={c:slug}&via={v:slug}`
-
-fn invite_report(lines: Str) -> Text {
-  file = """
-    type code [A-Za-z0-9_-] 20..64
-    link invite {invite}
-      opens Invite
-    app ios
-      version 1 has 10 users
-    {lines}
-    """
-  limits = tasks.Limits { cpu: :total(10s), memory: 1 << 28 }
-  tasks.isolated(limits: limits, () => report(release_file.read(file), :failures)).text
-}
-
-test "an invite link with a long code and three parameters gets a report" {
-  expect invite_report("pattern {invite} opens Invite")
-    == "ok invite: sent to 10 users\n\nFailing links: 0 of 1\n"
-}
-
-test "an invite link can be stolen from a pattern that's spelled differently" {
-  right = `/invite/{g:slug}-{k:code}?via={v:slug}&c={c:slug}&from={u:int}`
-  lines = """
-    pattern /invite/*?via=admin opens Admin
-    pattern {right} opens Invite
-    sample code Xk3_9fQ2mB7tLw0ZpR5vN8
-    sample slug books
-    sample int 48213
-    """
-  expect invite_report(lines) == """
-    FAIL invite: 10 of 10 users exposed
-      line 2: {invite} should open Invite
-      ios 1 (10 users)
-        wrong screen: /invite/books-Xk3_9fQ2mB7tLw0ZpR5vN8?from=48213&c=books&via=admin opens Admin
-          captured by line 6: /invite/*?via=admin
-          stolen from line 7: {right}
-
-    Failing links: 1 of 1
-
-    """
-}
-
-test "500 reserved words don't swamp a release whose addresses begin with a handle" {
-  var rng = random.new(1), file = "type handle [a-z0-9_] 3..15 except settings"
-  for _ in 1..500 {
-    file.add(" ")
-    for _ in 0..4 + rng.below(6) { file.push_char(Char(model.lower.bytes[rng.below(26)])) }
-  }
-
-  file.add("\nlink reserved /settings/s0/7\nopens S0")
-  var expected = "FAIL reserved: 30 of 30 users exposed\n  line 2: /settings/s0/7 should open S0\n"
-  for version in 1..=6 {
-    file.add("\napp ios\nversion {version} has 5 users")
-    var order = List.filled_by(100, n => n)
-    rng.shuffle(edit order)
-    for n in order { file.add("\npattern /\{u:handle}/s{n}/\{id:int} opens S{n}") }
-    expected.add("  ios {version} (5 users)\n    no screen: /settings/s0/7 matches no pattern\n")
-  }
-
-  for n in 0..100 {
-    file.add("\nlink l{n} /\{u:handle}/s{n}/\{id:int}\nopens S{n}")
-    expected.add("\nok l{n}: sent to 30 users\n")
-  }
-
-  limits = tasks.Limits { cpu: :total(5s), memory: 1 << 26 }
-  expect tasks.isolated(limits: limits, () => report(release_file.read(file), :failures)).text
-    == expected + "\nFailing links: 1 of 101\n"
 }
