@@ -30,6 +30,23 @@ fn with_tool(scene: fn()) {
   scenarios.run(main, autostart: false, files: [("chirp", chirp), ("bad", "\nlnk a /a")], scene)
 }
 
+// The file gets this report and exit code, and nothing goes to standard error.
+fn expect_report(options: Str, input: Str, exit_code: Int, stdout: Str) {
+  with_tool(() => {
+    expect run_command("- {options}", input: input) == CommandResult { exit_code, stdout }
+  })
+}
+
+// With any options, the file gets this refusal and no report.
+fn expect_refusal(input: Str, line: Int, message: Str) {
+  with_tool(() => {
+    for arguments in ["-", "--all -", "--plan -"] {
+      expect run_command(arguments, input: input)
+        == CommandResult { exit_code: 2, stderr: "linkcheck: -:{line}: {message}\n" }
+    }
+  })
+}
+
 test "a release with failures exits with 1" with scenarios {
   with_tool(() => {
     expect run_command("chirp") == CommandResult { exit_code: 1, stdout: chirp_report }
@@ -46,9 +63,7 @@ test "a clean release exits with 0, and points out a link that nobody is sent" w
     Failing links: 0 of 2
 
     """
-  with_tool(() => {
-    expect run_command("-", input: input) == CommandResult { stdout }
-  })
+  expect_report("", input, 0, stdout)
 }
 
 test "a wrong screen isn't a theft if no later pattern is right" with scenarios {
@@ -62,10 +77,7 @@ test "a wrong screen isn't a theft if no later pattern is right" with scenarios 
     Failing links: 1 of 1
 
     """
-  with_tool(() => {
-    expect run_command("-", input: one_app + "link a /a\nopens B or C")
-      == CommandResult { exit_code: 1, stdout }
-  })
+  expect_report("", one_app + "link a /a\nopens B or C", 1, stdout)
 }
 
 test "--all lists every pattern that can capture a template" with scenarios {
@@ -87,9 +99,7 @@ test "--all lists every pattern that can capture a template" with scenarios {
     Failing links: 1 of 1
 
     """
-  with_tool(() => {
-    expect run_command("--all -", input: input) == CommandResult { exit_code: 1, stdout }
-  })
+  expect_report("--all", input, 1, stdout)
 }
 
 test "--all ends each link's part with the versions in use that aren't sent it" with scenarios {
@@ -137,9 +147,7 @@ test "--all ends each link's part with the versions in use that aren't sent it" 
     Failing links: 1 of 3
 
     """
-  with_tool(() => {
-    expect run_command("--all -", input: input) == CommandResult { exit_code: 1, stdout }
-  })
+  expect_report("--all", input, 1, stdout)
 }
 
 test "a name can't send control characters to the terminal" with scenarios {
@@ -165,10 +173,7 @@ test "input that can't be used exits with 2, and prints no report" with scenario
 
 test "a type with no value can't make a link pass on an app with no patterns" with scenarios {
   input = "type x [a] 1 except a\nlink l /\{v:x}\nopens A\napp ios\nversion 1 has 1 user"
-  stderr = "linkcheck: -:1: `except` leaves the type `x` with no value\n"
-  with_tool(() => {
-    expect run_command("-", input: input) == CommandResult { exit_code: 2, stderr }
-  })
+  expect_refusal(input, 1, "`except` leaves the type `x` with no value")
 }
 
 test "a condition that only other versions could meet isn't a mistake" with scenarios {
@@ -193,9 +198,7 @@ test "a condition that only other versions could meet isn't a mistake" with scen
     Failing links: 0 of 2
 
     """
-  with_tool(() => {
-    expect run_command("-", input: input) == CommandResult { stdout }
-  })
+  expect_report("", input, 0, stdout)
 }
 
 test "`or` and a word with a comma inside it are checked as values" with scenarios {
@@ -217,9 +220,7 @@ test "`or` and a word with a comma inside it are checked as values" with scenari
     Failing links: 1 of 1
 
     """
-  with_tool(() => {
-    expect run_command("-", input: input) == CommandResult { exit_code: 1, stdout }
-  })
+  expect_report("", input, 1, stdout)
 }
 
 test "fallbacks don't change the report" with scenarios {
@@ -234,24 +235,18 @@ test "fallbacks don't change the report" with scenarios {
     Failing links: 1 of 1
 
     """
-  with_tool(() => {
-    expect run_command("-", input: story) == CommandResult { exit_code: 1, stdout }
-  })
+  expect_report("", story, 1, stdout)
 }
 
 test "a slip in or after a fallback is refused with any options" with scenarios {
   app = "\napp ios\nversion 1 has 10 users\npattern /** opens Home"
   late_opens = "link story /story/\{id:int}\nopens Story\nfallback /\nopens Home"
   untyped = "link home /\nopens Home\nfallback /s/\{id}"
-  with_tool(() => {
-    for arguments in ["-", "--all -", "--plan -"] {
-      for (link, line) in [(late_opens, 4), (untyped, 3)] {
-        run = run_command(arguments, input: link + app)
-        expect (run.exit_code, run.stdout) == (2, "")
-        expect run.stderr.starts_with("linkcheck: -:{line}: ")
-      }
-    }
-  })
+  (link, line, message) = each(
+    (late_opens, 4, "the link's `opens` lines belong above its fallback on line 3"),
+    (untyped, 3, `a template's blank needs a type, as in {id:int}`),
+  )
+  expect_refusal(link + app, line, message)
 }
 
 test "--plan gives each version the first address that works there" with scenarios {
@@ -271,9 +266,7 @@ test "--plan gives each version the first address that works there" with scenari
     Failing links: 1 of 1
 
     """
-  with_tool(() => {
-    expect run_command("- --plan", input: story) == CommandResult { exit_code: 1, stdout }
-  })
+  expect_report("--plan", story, 1, stdout)
 }
 
 test "--plan holds a link back where nothing works, and only plans links that fail" with scenarios {
@@ -325,9 +318,7 @@ test "--plan holds a link back where nothing works, and only plans links that fa
     Failing links: 1 of 3
 
     """
-  with_tool(() => {
-    expect run_command("- --plan", input: input) == CommandResult { exit_code: 1, stdout }
-  })
+  expect_report("--plan", input, 1, stdout)
 }
 
 test "--plan narrows each `send` line, and keeps one that no version in use meets" with scenarios {
@@ -368,9 +359,7 @@ test "--plan narrows each `send` line, and keeps one that no version in use meet
     Failing links: 1 of 1
 
     """
-  with_tool(() => {
-    expect run_command("- --plan", input: input) == CommandResult { exit_code: 1, stdout }
-  })
+  expect_report("--plan", input, 1, stdout)
 }
 
 test "--plan passes over an address that only works for some of its links" with scenarios {
@@ -413,9 +402,7 @@ test "--plan passes over an address that only works for some of its links" with 
     Failing links: 1 of 1
 
     """
-  with_tool(() => {
-    expect run_command("- --plan", input: input) == CommandResult { exit_code: 1, stdout }
-  })
+  expect_report("--plan", input, 1, stdout)
 }
 
 test "--plan on a clean release exits with 0, but can't be used with --all" with scenarios {
@@ -423,7 +410,7 @@ test "--plan on a clean release exits with 0, but can't be used with --all" with
   with_tool(() => {
     expect run_command("- --plan", input: input)
       == CommandResult { stdout: "ok home: sent to 10 users\n\nFailing links: 0 of 1\n" }
-    both = run_command("- --plan --all", input: input)
+    both = run_command("--plan --all -", input: input)
     expect (both.exit_code, both.stdout) == (2, "")
     expect both.stderr.contains("--plan can't be used with --all")
   })
@@ -460,9 +447,7 @@ test "an example shows samples, and templates and patterns are printed as writte
     Failing links: 1 of 1
 
     """
-  with_tool(() => {
-    expect run_command("-", input: input) == CommandResult { exit_code: 1, stdout }
-  })
+  expect_report("", input, 1, stdout)
 }
 
 test "a sample is shown as it's spelled, and a blank with none is filled as before" with scenarios {
@@ -495,9 +480,7 @@ test "a sample is shown as it's spelled, and a blank with none is filled as befo
     Failing links: 2 of 2
 
     """
-  with_tool(() => {
-    expect run_command("-", input: input) == CommandResult { exit_code: 1, stdout }
-  })
+  expect_report("", input, 1, stdout)
 }
 
 test "--all shows samples in links that open the right screen" with scenarios {
@@ -527,9 +510,7 @@ test "--all shows samples in links that open the right screen" with scenarios {
     Failing links: 0 of 1
 
     """
-  with_tool(() => {
-    expect run_command("- --all", input: input) == CommandResult { stdout }
-  })
+  expect_report("--all", input, 0, stdout)
 }
 
 test "--plan shows samples in fallbacks, even from the end of the file" with scenarios {
@@ -565,36 +546,32 @@ test "--plan shows samples in fallbacks, even from the end of the file" with sce
     Failing links: 1 of 1
 
     """
-  with_tool(() => {
-    expect run_command("- --plan", input: input) == CommandResult { exit_code: 1, stdout }
-  })
+  expect_report("--plan", input, 1, stdout)
 }
 
 test "a slip in or after a sample is refused" with scenarios {
   handle = "type handle [a-z0-9_] 3..15"
   profile = "\n\nlink profile https://c.example/\{user:handle}\n  opens Profile"
   post = "link post https://c.example/post/\{id:int}\n  opens Post"
-  (start, line) = each(
-    ("{handle} except settings\nsample handle settings{profile}", 2),
-    ("{handle}\nsample handle maria_k\nsample handle maria_k{profile}", 3),
-    ("sample int 48213\nsample handle maria_k\n{handle}{profile}", 2),
-    ("{post}\nsample int 48213\n  send to ios", 4),
+  (start, line, message) = each(
+    (
+      "{handle} except settings\nsample handle settings{profile}",
+      2,
+      "the type `handle` can't hold `settings`",
+    ),
+    (
+      "{handle}\nsample handle maria_k\nsample handle maria_k{profile}",
+      3,
+      "line 2 already has a sample for `handle`",
+    ),
+    (
+      "sample int 48213\nsample handle maria_k\n{handle}{profile}",
+      2,
+      "there's no type `handle`; so far there are int, slug, text, uuid",
+    ),
+    ("{post}\nsample int 48213\n  send to ios", 4, "this line belongs under a `link` line"),
   )
-  with_tool(() => {
-    refused = run_command("-", input: "{start}\n\n{one_app}")
-    expect (refused.exit_code, refused.stdout) == (2, "")
-    expect refused.stderr.starts_with("linkcheck: -:{line}: ")
-  })
-}
-
-// With any options, the file gets this refusal and no report.
-fn expect_refusal(input: Str, line: Int, message: Str) {
-  with_tool(() => {
-    for arguments in ["-", "--all -", "--plan -"] {
-      expect run_command(arguments, input: input)
-        == CommandResult { exit_code: 2, stderr: "linkcheck: -:{line}: {message}\n" }
-    }
-  })
+  expect_refusal("{start}\n\n{one_app}", line, message)
 }
 
 test "an old version can't pass on a newer one's patterns" with scenarios {
@@ -645,9 +622,7 @@ test "a router's characters are valid where they don't begin a path segment" wit
       version 4 has 500 users
     """
   stdout = "ok wiki: sent to 15 users\n\nFailing links: 0 of 1\n"
-  with_tool(() => {
-    expect run_command("-", input: input) == CommandResult { stdout }
-  })
+  expect_report("", input, 0, stdout)
 }
 
 test "a pasted space can't hide an app, and the message shows it" with scenarios {
@@ -678,13 +653,6 @@ test "a reader that goes away ends the tool with 141" with scenarios {
     process = start_command("chirp")
     process.close_output()
     expect process.wait_for_exit(1m) == 141
-  })
-}
-
-// The file gets this report and exit code, and nothing goes to standard error.
-fn expect_report(options: Str, input: Str, exit_code: Int, stdout: Str) {
-  with_tool(() => {
-    expect run_command("- {options}", input: input) == CommandResult { exit_code, stdout }
   })
 }
 
