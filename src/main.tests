@@ -47,6 +47,8 @@ fn expect_refusal(input: Str, line: Int, message: Str) {
   })
 }
 
+// Exit codes, input and output.
+
 test "a release with failures exits with 1" with scenarios {
   with_tool(() => {
     expect run_command("chirp") == CommandResult { exit_code: 1, stdout: chirp_report }
@@ -66,6 +68,37 @@ test "a clean release exits with 0, and points out a link that nobody is sent" w
   expect_report("", input, 0, stdout)
 }
 
+test "input that can't be used exits with 2, and prints no report" with scenarios {
+  with_tool(() => {
+    expect run_command("x")
+      == CommandResult { exit_code: 2, stderr: "linkcheck: \"x\": no such file or folder\n" }
+    expect run_command("-", input: one_app)
+      == CommandResult { exit_code: 2, stderr: "linkcheck: -: there's no `link` line\n" }
+    bad = run_command("bad")
+    expect (bad.exit_code, bad.stdout) == (2, "")
+    expect bad.stderr.starts_with("linkcheck: bad:2: a line can't start with `lnk`")
+    expect run_command("").exit_code == 2
+    expect run_command("--help").stdout.contains("usage")
+  })
+}
+
+test "a reader that goes away ends the tool with 141" with scenarios {
+  with_tool(() => {
+    process = start_command("chirp")
+    process.close_output()
+    expect process.wait_for_exit(1m) == 141
+  })
+}
+
+test "a name can't send control characters to the terminal" with scenarios {
+  with_tool(() => {
+    expect run_command("-", input: one_app + "link \u{1b}[2J /a\nopens A").stdout
+      .starts_with("ok \u{fffd}[2J: ")
+  })
+}
+
+// The report.
+
 test "a wrong screen isn't a theft if no later pattern is right" with scenarios {
   stdout = """
     FAIL a: 1 of 1 user exposed
@@ -78,6 +111,140 @@ test "a wrong screen isn't a theft if no later pattern is right" with scenarios 
 
     """
   expect_report("", one_app + "link a /a\nopens B or C", 1, stdout)
+}
+
+test "each app has its own order of patterns, in a file from Windows too" with scenarios {
+  input = """
+    link page /\{name:slug}
+      opens Page
+    app ios
+      version 1 has 1,000 users
+      pattern /help opens Help
+      pattern /\{id:int} opens Post
+      pattern /* opens Page
+    app ios
+      version 2 has 20 users
+      pattern /* opens Page
+      pattern /\{id:int} opens Post
+      pattern /help opens Help
+    app android
+      version 1 has 300 users
+      pattern /\{id:int} opens Page
+    """
+  stdout = """
+    FAIL page: 1,300 of 1,320 users exposed
+      line 1: /\{name:slug} should open Page
+      ios 1 (1,000 users)
+        right screen: /a opens Page
+          captured by line 7: /*
+        wrong screen: /1 opens Post
+          captured by line 6: /\{id:int}
+          stolen from line 7: /*
+        wrong screen: /help opens Help
+          captured by line 5: /help
+          stolen from line 7: /*
+      ios 2 (20 users)
+        right screen: /a opens Page
+          captured by line 10: /*
+      android 1 (300 users)
+        no screen: /a matches no pattern
+        right screen: /1 opens Page
+          captured by line 15: /\{id:int}
+
+    Failing links: 1 of 1
+
+    """
+  expect_report("--all", "\u{feff}" + input.replace("\n", "\r\n") + "\r\n", 1, stdout)
+}
+
+test "each of twenty thieves gets an example, shortest first" with scenarios {
+  words = "sale promo gift live event offer deal shop news help".words().list()
+    + "invite bonus quiz poll story reel music game vote club".words().list()
+  input = """
+    link page /\{title:slug}
+      opens Page
+    app ios
+      version 1 has 100 users
+    {words.map(word => "  pattern /*{word}* opens Promo").join("\n")}
+      pattern /* opens Page
+    app ios
+      version 2 has 7 users
+      pattern /*sale* opens Page
+      pattern /*gift* opens Promo
+      pattern /* opens Page
+    """
+  thefts = words.sorted_by(word => (word.size, word)).map(word => """
+        wrong screen: /{word} opens Promo
+          captured by line {5 + (words.find(word) else panic("it's listed"))}: /*{word}*
+          stolen from line 25: /*
+    """)
+  stdout = """
+    FAIL page: 107 of 107 users exposed
+      line 1: /\{title:slug} should open Page
+      ios 1 (100 users)
+    {thefts.join("\n")}
+      ios 2 (7 users)
+        wrong screen: /gift opens Promo
+          captured by line 29: /*gift*
+          stolen from line 30: /*
+
+    Failing links: 1 of 1
+
+    """
+  expect_report("", input, 1, stdout)
+}
+
+test "a blank with words gets its plainest value" with scenarios {
+  input = """
+    type handle [a-z] 3..15 except aaa help
+    type region one of asia us EU uk
+    type rare [ab] 2 except aa ab
+    link shop /shop/\{u:handle}/\{r:region}/\{q:text}/\{n:int}
+      opens Shop
+    link rare /rare/\{x:rare}
+      opens Rare
+    app ios
+      version 1 has 10 users
+      pattern /** opens Home
+    app android
+      version 1 has 5 users
+    """
+  stdout = """
+    FAIL shop: 15 of 15 users exposed
+      line 4: /shop/\{u:handle}/\{r:region}/\{q:text}/\{n:int} should open Shop
+      ios 1 (10 users)
+        wrong screen: /shop/aab/uk/a/1 opens Home
+          captured by line 10: /**
+      android 1 (5 users)
+        no screen: /shop/aab/uk/a/1 matches no pattern
+
+    FAIL rare: 15 of 15 users exposed
+      line 6: /rare/\{x:rare} should open Rare
+      ios 1 (10 users)
+        wrong screen: /rare/ba opens Home
+          captured by line 10: /**
+      android 1 (5 users)
+        no screen: /rare/ba matches no pattern
+
+    Failing links: 2 of 2
+
+    """
+  expect_report("", input, 1, stdout)
+}
+
+test "fallbacks don't change the report" with scenarios {
+  stdout = """
+    FAIL story: 540 of 9,540 users exposed
+      line 1: https://c.example/story/\{id:int} should open Story
+      ios 3.0 (40 users)
+        no screen: https://c.example/story/1 matches no pattern
+      ios 4.2 (500 users)
+        no screen: https://c.example/story/1 matches no pattern
+
+    Failing links: 1 of 1
+
+    """
+  expect_report("", story, 1, stdout)
 }
 
 test "--all lists every pattern that can capture a template" with scenarios {
@@ -150,104 +317,7 @@ test "--all ends each link's part with the versions in use that aren't sent it" 
   expect_report("--all", input, 1, stdout)
 }
 
-test "a name can't send control characters to the terminal" with scenarios {
-  with_tool(() => {
-    expect run_command("-", input: one_app + "link \u{1b}[2J /a\nopens A").stdout
-      .starts_with("ok \u{fffd}[2J: ")
-  })
-}
-
-test "input that can't be used exits with 2, and prints no report" with scenarios {
-  with_tool(() => {
-    expect run_command("x")
-      == CommandResult { exit_code: 2, stderr: "linkcheck: \"x\": no such file or folder\n" }
-    expect run_command("-", input: one_app)
-      == CommandResult { exit_code: 2, stderr: "linkcheck: -: there's no `link` line\n" }
-    bad = run_command("bad")
-    expect (bad.exit_code, bad.stdout) == (2, "")
-    expect bad.stderr.starts_with("linkcheck: bad:2: a line can't start with `lnk`")
-    expect run_command("").exit_code == 2
-    expect run_command("--help").stdout.contains("usage")
-  })
-}
-
-test "a type with no value can't make a link pass on an app with no patterns" with scenarios {
-  input = "type x [a] 1 except a\nlink l /\{v:x}\nopens A\napp ios\nversion 1 has 1 user"
-  expect_refusal(input, 1, "`except` leaves the type `x` with no value")
-}
-
-test "a condition that only other versions could meet isn't a mistake" with scenarios {
-  input = """
-    link post /p/\{id:int}
-      opens Post
-      send to ios >= 70
-      send to ios > 5 and < 5.0.1
-    link room /r/\{id:int}
-      opens Room
-      send to ios >= 5 and <= 5.0 and != 6
-    app ios
-      version 5.0 has 10 users
-      version 5.0.1 has 20 users
-      pattern /r/* opens Room
-    """
-  stdout = """
-    unsent post: no version in use is sent this link
-
-    ok room: sent to 10 users
-
-    Failing links: 0 of 2
-
-    """
-  expect_report("", input, 0, stdout)
-}
-
-test "`or` and a word with a comma inside it are checked as values" with scenarios {
-  input = """
-    type language one of en or
-    type fields one of posts,likes
-    link help /help/\{language:language}?show=\{show:fields}
-      opens Help
-    app ios
-      version 6 has 10 users
-      pattern /help/en?show=posts,likes opens Help
-    """
-  stdout = """
-    FAIL help: 10 of 10 users exposed
-      line 3: /help/\{language:language}?show=\{show:fields} should open Help
-      ios 6 (10 users)
-        no screen: /help/or?show=posts,likes matches no pattern
-
-    Failing links: 1 of 1
-
-    """
-  expect_report("", input, 1, stdout)
-}
-
-test "fallbacks don't change the report" with scenarios {
-  stdout = """
-    FAIL story: 540 of 9,540 users exposed
-      line 1: https://c.example/story/\{id:int} should open Story
-      ios 3.0 (40 users)
-        no screen: https://c.example/story/1 matches no pattern
-      ios 4.2 (500 users)
-        no screen: https://c.example/story/1 matches no pattern
-
-    Failing links: 1 of 1
-
-    """
-  expect_report("", story, 1, stdout)
-}
-
-test "a slip in or after a fallback is refused with any options" with scenarios {
-  app = "\napp ios\nversion 1 has 10 users\npattern /** opens Home"
-  late_opens = "link story /story/\{id:int}\nopens Story\nfallback /\nopens Home"
-  untyped = "link home /\nopens Home\nfallback /s/\{id}"
-  (link, line, message) = each(
-    (late_opens, 4, "the link's `opens` lines belong above its fallback on line 3"),
-    (untyped, 3, `a template's blank needs a type, as in {id:int}`),
-  )
-  expect_refusal(link + app, line, message)
-}
+// Plans.
 
 test "--plan gives each version the first address that works there" with scenarios {
   stdout = """
@@ -405,6 +475,38 @@ test "--plan passes over an address that only works for some of its links" with 
   expect_report("--plan", input, 1, stdout)
 }
 
+test "a version with no users can get an address from each of two `send` lines" with scenarios {
+  input = """
+    link story /story/\{id:int}
+      opens Story
+      send to ios >= 4 and < 7
+      send to ios >= 5
+      fallback /s/\{id:int}
+    app ios
+      version 4 has 100 users
+      version 7 has 3 users
+      pattern /s/* opens Story
+    app ios
+      version 6 has 2,000 users
+      pattern /story/* opens Story
+    app ios
+      version 5 has 0 users
+    """
+  stdout = """
+    FAIL story: 103 of 2,103 users exposed
+      line 1: /story/\{id:int} (2,000 users)
+        send to ios >= 6 and < 7
+        send to ios >= 5 and < 7
+      line 5: /s/\{id:int} (103 users)
+        send to ios >= 4 and < 6
+        send to ios >= 7
+
+    Failing links: 1 of 1
+
+    """
+  expect_report("--plan", input, 1, stdout)
+}
+
 test "--plan on a clean release exits with 0, but can't be used with --all" with scenarios {
   input = "link home /\nopens Home\napp ios\nversion 1 has 10 users\npattern /** opens Home"
   with_tool(() => {
@@ -415,6 +517,8 @@ test "--plan on a clean release exits with 0, but can't be used with --all" with
     expect both.stderr.contains("--plan can't be used with --all")
   })
 }
+
+// Samples.
 
 test "an example shows samples, and templates and patterns are printed as written" with scenarios {
   input = """
@@ -450,7 +554,8 @@ test "an example shows samples, and templates and patterns are printed as writte
   expect_report("", input, 1, stdout)
 }
 
-test "a sample is shown as it's spelled, and a blank with none is filled as before" with scenarios {
+test "a sample is shown as it's spelled, and a blank with none gets its plainest value"
+    with scenarios {
   input = """
     type code [0-9] 2..6
     sample int 007
@@ -478,6 +583,43 @@ test "a sample is shown as it's spelled, and a blank with none is filled as befo
         no screen: https://c.example/live/3F2b8c1e-77aa-4d10-9c55-0e6b1a2d4f90?title=red%20panda matches no pattern
 
     Failing links: 2 of 2
+
+    """
+  expect_report("", input, 1, stdout)
+}
+
+test "each app's example leaves out just the samples that would make it untrue" with scenarios {
+  input = """
+    type handle [a-z0-9_] 3..15
+    type old_id [0-9] 1..9
+    sample handle maria_k
+    sample int 48213
+    link reply /\{user:handle}/post/\{id:int}
+      opens Post
+    app android
+      version 3.9 has 300 users
+      pattern /*/post/\{id:old_id} opens Post
+    app ios
+      version 4.2 has 20 users
+      pattern /maria_k/post/48213 opens Post
+    app ios
+      version 5.0 has 1 user
+      pattern /help/** opens Help
+      pattern /*/post/* opens Post
+    """
+  stdout = """
+    FAIL reply: 321 of 321 users exposed
+      line 5: /\{user:handle}/post/\{id:int} should open Post
+      android 3.9 (300 users)
+        no screen: /maria_k/post/1111111111 matches no pattern
+      ios 4.2 (20 users)
+        no screen: /maria_k/post/1 matches no pattern
+      ios 5.0 (1 user)
+        wrong screen: /help/post/48213 opens Help
+          captured by line 15: /help/**
+          stolen from line 16: /*/post/*
+
+    Failing links: 1 of 1
 
     """
   expect_report("", input, 1, stdout)
@@ -549,6 +691,13 @@ test "--plan shows samples in fallbacks, even from the end of the file" with sce
   expect_report("--plan", input, 1, stdout)
 }
 
+// Files that are refused.
+
+test "a type with no value can't make a link pass on an app with no patterns" with scenarios {
+  input = "type x [a] 1 except a\nlink l /\{v:x}\nopens A\napp ios\nversion 1 has 1 user"
+  expect_refusal(input, 1, "`except` leaves the type `x` with no value")
+}
+
 test "a slip in or after a sample is refused" with scenarios {
   handle = "type handle [a-z0-9_] 3..15"
   profile = "\n\nlink profile https://c.example/\{user:handle}\n  opens Profile"
@@ -574,19 +723,15 @@ test "a slip in or after a sample is refused" with scenarios {
   expect_refusal("{start}\n\n{one_app}", line, message)
 }
 
-test "an old version can't pass on a newer one's patterns" with scenarios {
-  input = """
-    link post /post/\{id:int}
-      opens Post
-    app ios
-      version 5.0 has 9,000 users
-        pattern /post/\{id:int} opens Post
-      version 4.2 has 500 users
-        pattern /p/\{id:int} opens Post
-    """
-  message = "an app's versions share all of its patterns; move this line above line 5, "
-    + "or write `app ios` above it to give it patterns of its own"
-  expect_refusal(input, 6, message)
+test "a slip in or after a fallback is refused with any options" with scenarios {
+  app = "\napp ios\nversion 1 has 10 users\npattern /** opens Home"
+  late_opens = "link story /story/\{id:int}\nopens Story\nfallback /\nopens Home"
+  untyped = "link home /\nopens Home\nfallback /s/\{id}"
+  (link, line, message) = each(
+    (late_opens, 4, "the link's `opens` lines belong above its fallback on line 3"),
+    (untyped, 3, `a template's blank needs a type, as in {id:int}`),
+  )
+  expect_refusal(link + app, line, message)
 }
 
 test "a pattern or a fallback that's copied from a router is refused" with scenarios {
@@ -609,20 +754,19 @@ test "a pattern or a fallback that's copied from a router is refused" with scena
   }
 }
 
-test "a router's characters are valid where they don't begin a path segment" with scenarios {
+test "an old version can't pass on a newer one's patterns" with scenarios {
   input = """
-    link wiki https://c.example:8443/.well-known/Help:Mercury_(planet).html?next=/:home&ids=[1]#/(top)
-      opens Wiki
-      send to Android-TV_2.x
-    app android-tv_2.x   # télé
-      version 5 has 10 users
-      version 6 has 5 users
-      pattern https://c.example:8443/.well-known/Help:*_(planet).*?next=/:home opens Wiki
+    link post /post/\{id:int}
+      opens Post
     app ios
-      version 4 has 500 users
+      version 5.0 has 9,000 users
+        pattern /post/\{id:int} opens Post
+      version 4.2 has 500 users
+        pattern /p/\{id:int} opens Post
     """
-  stdout = "ok wiki: sent to 15 users\n\nFailing links: 0 of 1\n"
-  expect_report("", input, 0, stdout)
+  message = "an app's versions share all of its patterns; move this line above line 5, "
+    + "or write `app ios` above it to give it patterns of its own"
+  expect_refusal(input, 6, message)
 }
 
 test "a pasted space can't hide an app, and the message shows it" with scenarios {
@@ -648,56 +792,69 @@ test "a pasted space can't hide an app, and the message shows it" with scenarios
   )
 }
 
-test "a reader that goes away ends the tool with 141" with scenarios {
-  with_tool(() => {
-    process = start_command("chirp")
-    process.close_output()
-    expect process.wait_for_exit(1m) == 141
-  })
-}
+// Valid files that may look like mistakes, or may not mean what they seem to.
 
-test "each app has its own order of patterns, in a file from Windows too" with scenarios {
+test "a condition that only other versions could meet isn't a mistake" with scenarios {
   input = """
-    link page /\{name:slug}
-      opens Page
+    link post /p/\{id:int}
+      opens Post
+      send to ios >= 70
+      send to ios > 5 and < 5.0.1
+    link room /r/\{id:int}
+      opens Room
+      send to ios >= 5 and <= 5.0 and != 6
     app ios
-      version 1 has 1,000 users
-      pattern /help opens Help
-      pattern /\{id:int} opens Post
-      pattern /* opens Page
-    app ios
-      version 2 has 20 users
-      pattern /* opens Page
-      pattern /\{id:int} opens Post
-      pattern /help opens Help
-    app android
-      version 1 has 300 users
-      pattern /\{id:int} opens Page
+      version 5.0 has 10 users
+      version 5.0.1 has 20 users
+      pattern /r/* opens Room
     """
   stdout = """
-    FAIL page: 1,300 of 1,320 users exposed
-      line 1: /\{name:slug} should open Page
-      ios 1 (1,000 users)
-        right screen: /a opens Page
-          captured by line 7: /*
-        wrong screen: /1 opens Post
-          captured by line 6: /\{id:int}
-          stolen from line 7: /*
-        wrong screen: /help opens Help
-          captured by line 5: /help
-          stolen from line 7: /*
-      ios 2 (20 users)
-        right screen: /a opens Page
-          captured by line 10: /*
-      android 1 (300 users)
-        no screen: /a matches no pattern
-        right screen: /1 opens Page
-          captured by line 15: /\{id:int}
+    unsent post: no version in use is sent this link
+
+    ok room: sent to 10 users
+
+    Failing links: 0 of 2
+
+    """
+  expect_report("", input, 0, stdout)
+}
+
+test "`or` and a word with a comma inside it are checked as values" with scenarios {
+  input = """
+    type language one of en or
+    type fields one of posts,likes
+    link help /help/\{language:language}?show=\{show:fields}
+      opens Help
+    app ios
+      version 6 has 10 users
+      pattern /help/en?show=posts,likes opens Help
+    """
+  stdout = """
+    FAIL help: 10 of 10 users exposed
+      line 3: /help/\{language:language}?show=\{show:fields} should open Help
+      ios 6 (10 users)
+        no screen: /help/or?show=posts,likes matches no pattern
 
     Failing links: 1 of 1
 
     """
-  expect_report("--all", "\u{feff}" + input.replace("\n", "\r\n") + "\r\n", 1, stdout)
+  expect_report("", input, 1, stdout)
+}
+
+test "a router's characters are valid where they don't begin a path segment" with scenarios {
+  input = """
+    link wiki https://c.example:8443/.well-known/Help:Mercury_(planet).html?next=/:home&ids=[1]#/(top)
+      opens Wiki
+      send to Android-TV_2.x
+    app android-tv_2.x   # télé
+      version 5 has 10 users
+      version 6 has 5 users
+      pattern https://c.example:8443/.well-known/Help:*_(planet).*?next=/:home opens Wiki
+    app ios
+      version 4 has 500 users
+    """
+  stdout = "ok wiki: sent to 15 users\n\nFailing links: 0 of 1\n"
+  expect_report("", input, 0, stdout)
 }
 
 test "a type has no ranges of numbers, quotes or `;`, and `#` cuts it short" with scenarios {
@@ -746,8 +903,7 @@ test "a type has no ranges of numbers, quotes or `;`, and `#` cuts it short" wit
   expect_report("", input, 1, stdout)
 }
 
-test "a pattern with no host, `/**/` and `=*` don't steal links that they may seem to"
-    with scenarios {
+test "a pattern with no host, `/**/` or `=*` steals less than it may seem to" with scenarios {
   input = """
     link post https://c.example/post/\{id:int}
       opens Post
@@ -805,148 +961,4 @@ test "5.05 is 5.5, and a lone carriage return doesn't end a comment" with scenar
 
     """
   expect_report("--all", input, 0, stdout)
-}
-
-test "each app's example leaves out just the samples that would make it untrue" with scenarios {
-  input = """
-    type handle [a-z0-9_] 3..15
-    type old_id [0-9] 1..9
-    sample handle maria_k
-    sample int 48213
-    link reply /\{user:handle}/post/\{id:int}
-      opens Post
-    app android
-      version 3.9 has 300 users
-      pattern /*/post/\{id:old_id} opens Post
-    app ios
-      version 4.2 has 20 users
-      pattern /maria_k/post/48213 opens Post
-    app ios
-      version 5.0 has 1 user
-      pattern /help/** opens Help
-      pattern /*/post/* opens Post
-    """
-  stdout = """
-    FAIL reply: 321 of 321 users exposed
-      line 5: /\{user:handle}/post/\{id:int} should open Post
-      android 3.9 (300 users)
-        no screen: /maria_k/post/1111111111 matches no pattern
-      ios 4.2 (20 users)
-        no screen: /maria_k/post/1 matches no pattern
-      ios 5.0 (1 user)
-        wrong screen: /help/post/48213 opens Help
-          captured by line 15: /help/**
-          stolen from line 16: /*/post/*
-
-    Failing links: 1 of 1
-
-    """
-  expect_report("", input, 1, stdout)
-}
-
-test "a blank with words gets its plainest value" with scenarios {
-  input = """
-    type handle [a-z] 3..15 except aaa help
-    type region one of asia us EU uk
-    type rare [ab] 2 except aa ab
-    link shop /shop/\{u:handle}/\{r:region}/\{q:text}/\{n:int}
-      opens Shop
-    link rare /rare/\{x:rare}
-      opens Rare
-    app ios
-      version 1 has 10 users
-      pattern /** opens Home
-    app android
-      version 1 has 5 users
-    """
-  stdout = """
-    FAIL shop: 15 of 15 users exposed
-      line 4: /shop/\{u:handle}/\{r:region}/\{q:text}/\{n:int} should open Shop
-      ios 1 (10 users)
-        wrong screen: /shop/aab/uk/a/1 opens Home
-          captured by line 10: /**
-      android 1 (5 users)
-        no screen: /shop/aab/uk/a/1 matches no pattern
-
-    FAIL rare: 15 of 15 users exposed
-      line 6: /rare/\{x:rare} should open Rare
-      ios 1 (10 users)
-        wrong screen: /rare/ba opens Home
-          captured by line 10: /**
-      android 1 (5 users)
-        no screen: /rare/ba matches no pattern
-
-    Failing links: 2 of 2
-
-    """
-  expect_report("", input, 1, stdout)
-}
-
-test "a version with no users can get an address from each of two `send` lines" with scenarios {
-  input = """
-    link story /story/\{id:int}
-      opens Story
-      send to ios >= 4 and < 7
-      send to ios >= 5
-      fallback /s/\{id:int}
-    app ios
-      version 4 has 100 users
-      version 7 has 3 users
-      pattern /s/* opens Story
-    app ios
-      version 6 has 2,000 users
-      pattern /story/* opens Story
-    app ios
-      version 5 has 0 users
-    """
-  stdout = """
-    FAIL story: 103 of 2,103 users exposed
-      line 1: /story/\{id:int} (2,000 users)
-        send to ios >= 6 and < 7
-        send to ios >= 5 and < 7
-      line 5: /s/\{id:int} (103 users)
-        send to ios >= 4 and < 6
-        send to ios >= 7
-
-    Failing links: 1 of 1
-
-    """
-  expect_report("--plan", input, 1, stdout)
-}
-
-test "each of twenty thieves gets an example, shortest first" with scenarios {
-  words = "sale promo gift live event offer deal shop news help".words().list()
-    + "invite bonus quiz poll story reel music game vote club".words().list()
-  input = """
-    link page /\{title:slug}
-      opens Page
-    app ios
-      version 1 has 100 users
-    {words.map(word => "  pattern /*{word}* opens Promo").join("\n")}
-      pattern /* opens Page
-    app ios
-      version 2 has 7 users
-      pattern /*sale* opens Page
-      pattern /*gift* opens Promo
-      pattern /* opens Page
-    """
-  thefts = words.sorted_by(word => (word.size, word)).map(word => """
-        wrong screen: /{word} opens Promo
-          captured by line {5 + (words.find(word) else panic("it's listed"))}: /*{word}*
-          stolen from line 25: /*
-    """)
-  stdout = """
-    FAIL page: 107 of 107 users exposed
-      line 1: /\{title:slug} should open Page
-      ios 1 (100 users)
-    {thefts.join("\n")}
-      ios 2 (7 users)
-        wrong screen: /gift opens Promo
-          captured by line 29: /*gift*
-          stolen from line 30: /*
-
-    Failing links: 1 of 1
-
-    """
-  expect_report("", input, 1, stdout)
 }
