@@ -57,13 +57,7 @@ pub fn Catalog.matcher_for(self, goals: [Goal]) -> Matcher {
 
   var matcher = compile.empty_matcher(), added = Set<Goal>()
   for done, next in goals {
-    invariant compile.is_well_formed(matcher)
     invariant every goal: Goal { added.has(goal) == goals[..done].has(goal) }
-    invariant every link: [u8] {
-      every goal: Goal {
-        matcher.reaches(link, goal) == (added.has(goal) and fits_goal(@shapes, goal, link))
-      }
-    }
 
     if added.add(next) { compile.add_shape(edit matcher, @shapes[next], next) }
   }

@@ -43,10 +43,6 @@ pub fn add_shape(edit matcher: Matcher, shape: [Piece], goal: Goal) {
 
   if shape is [:literal(prefix), ..] and not prefix.is_empty() {
     add_at_fork(edit matcher, prefix, shape[1..], goal)
-    prove every link: [u8] {
-      fits(shape, link)
-        == (prefix.bytes.is_prefix_of(link) and fits(shape[1..], link[prefix.size..]))
-    }
   } else {
     add_at_start(edit matcher, shape, goal)
   }
@@ -75,7 +71,6 @@ fn add_at_fork(edit matcher: Matcher, prefix: [u8], pieces: [Piece], goal: Goal)
   proof private_nodes_keep_form(forked, built)
   proof reading_to_goal_is_fitting(built.nodes, tail, pieces, goal)
   matcher.nodes[fork].edges.extend(branch.edges)
-  proof joined_edges_are_graft(built, matcher, fork, branch)
   proof private_graft_keeps_form(built, matcher, fork, branch)
   proof graft_follows_prefix(built, matcher, fork, branch, prefix[..last])
   prove every link: [u8] {

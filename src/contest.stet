@@ -50,7 +50,7 @@ pub fn contenders_in(
   indexes
 }
 
-pub proof fn goals_say_what_matches(pattern: Pattern, shapes: [Shape]) {
+proof fn goals_say_what_matches(pattern: Pattern, shapes: [Shape]) {
   require are_goals_for(shapes, pattern.goals, pattern.shapes)
   claim every link: [u8] {
     matches(pattern, link) == every goal in pattern.goals { fits_goal(shapes, goal, link) }
@@ -86,14 +86,5 @@ pub fn Contest.new(
   }
 
   patterns = release.catalog.matcher_for(goals)
-  prove every pattern in app.patterns {
-    every link: [u8] {
-      not produces(template, link)
-        or patterns.reaches_all(link, pattern.goals) == matches(pattern, link)
-    }
-  } by {
-    goals_say_what_matches(pattern, release.catalog.shapes)
-  }
-
   Contest { links: compile.matcher_for(template.shape), patterns }
 }

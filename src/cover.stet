@@ -29,6 +29,8 @@ fn soon_finds_no_escape(wide: [Piece], narrow: [Piece], max_work: Int) -> Bool {
 
   (links, patterns) = (compile.matcher_for(narrow), compile.matcher_for(wide))
   rivals: List<List<Size>> = [[0]]
+
+  // A link escapes just when it's one of `narrow`'s that `wide` doesn't fit.
   prove every link: [u8] {
     escape.escapes(links, patterns, rivals, link) == (fits(narrow, link) and not fits(wide, link))
   }

@@ -17,10 +17,8 @@ pub fn without_repeats(examples: [Example]) -> List<Example> {
   claim every example in examples { has_one_like(result, example) }
 
   var found = List<Example>(), index_of = Map<List<Goal>, Size>()
-  for done, example in examples {
-    invariant are_shortest_first(found) and every kept in found { examples[..done].has(kept) }
+  for example in examples {
     invariant every goals, index in index_of { index < found.size and found[index].goals == goals }
-    invariant every earlier in examples[..done] { has_one_like(found, earlier) }
 
     if index_of.has(example.goals) { continue }
     index_of[example.goals] = found.size

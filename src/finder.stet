@@ -12,17 +12,16 @@
 //    still multiply.
 // 4. That search goes on, in a race with a separate search for each pairing of patterns. Either can
 //    take a second where the other takes hours, and nothing tells which beforehand.
-import ./catalog
-import ./contest { Contest, are_contenders, contenders_in, goals_say_what_matches }
+import ./contest { Contest, are_contenders, contenders_in }
 import ./example { Example }
 import ./matcher { Goal }
 import ./outcome { Outcome, are_outcomes_of, describes, outcomes_from, serve }
 import ./race
 import ./release { App, Release, Template }
-import ./rules { can_fail, matches, produces }
+import ./rules { can_fail, produces }
 import ./search { Search }
 import ./shapes { Shape }
-import ./survey { Limits, Survey, are_examples, fits_just, only_example, search_for_examples }
+import ./survey { Limits, Survey, are_examples, only_example, search_for_examples }
 
 part proofs/finder
 

@@ -57,7 +57,6 @@ pub fn narrow(condition: Condition, assignments: [Assignment]) -> List<PlannedLi
     invariant start == 0 or start == met.size or met[start - 1].address != met[start].address
     invariant start == last or last < met.size
     invariant last == met.size or every at in start..last { met[at].address == met[last].address }
-    invariant every line in lines { is_within(line.condition, condition) and is_sound(line, met) }
     invariant every at in 0..start { is_served(met[at], lines) }
 
     end = last + 1

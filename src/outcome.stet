@@ -137,6 +137,8 @@ fn outcome_of(example: Example, template: Template, app: App, contenders: [Size]
 
     pattern = app.patterns[index]
     if not pattern.is_met(goal => example.goals.has(goal)) { continue }
+
+    // Only a contender can match, so no earlier pattern has been overlooked.
     prove every earlier in 0..index {
       not matches(app.patterns[earlier], example.link) or contenders[..done].has(earlier)
     }

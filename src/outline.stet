@@ -32,12 +32,7 @@ fn chars_of(words: [Text]) -> AsciiSet {
   for done, word in words {
     invariant every earlier in words[..done] { are_marked(is_used, earlier.bytes) }
 
-    for at, byte in word.bytes {
-      invariant every earlier in words[..done] { are_marked(is_used, earlier.bytes) }
-      invariant are_marked(is_used, word.bytes[..at])
-
-      is_used[byte] = true
-    }
+    for byte in word.bytes { is_used[byte] = true }
   }
 
   ascii_set_where(c => is_used[c])

@@ -157,12 +157,10 @@ fn outcome_among<E>(
 
 // Returns the goals of each pattern that would spoil the pairing if it matched.
 fn rivals_of(template: Template, app: App, winner: Size?, intended: Size?) -> List<List<Goal>> {
-  claim are_rivals(result, template, app, winner, intended, app.patterns.size)
+  claim are_rivals(result, template, app, winner, intended)
 
   var rivals = List<List<Goal>>()
   for index, pattern in app.patterns {
-    invariant are_rivals(rivals, template, app, winner, intended, index)
-
     if is_rival(template, pattern, index, winner, intended) { rivals.push(pattern.goals) }
   }
 

@@ -147,7 +147,6 @@ fn choose_for_each(link: Link, verdict: Verdict, edit finder: Finder) -> List<Ch
   var choices = List<Choice>()
   for app_index, app_verdict in verdict.apps {
     invariant choices.size == app_index
-    invariant every i, choice in choices { is_choice_for(link, apps[i], verdict.apps[i], choice) }
 
     choices.push(choose(link, app_index, app_verdict, edit finder))
   }

@@ -94,12 +94,7 @@ fn Pattern.new(
   claim (old catalog.shapes).is_prefix_of(catalog.shapes)
 
   var goals = List<Goal>()
-  for done, shape in shapes {
-    invariant are_goals_for(catalog.shapes, goals, shapes[..done])
-    invariant (old catalog.shapes).is_prefix_of(catalog.shapes)
-
-    goals.push(catalog.add(shape))
-  }
+  for shape in shapes { goals.push(catalog.add(shape)) }
 
   Pattern { address, screen, line, shapes: proof_only(shapes), goals }
 }

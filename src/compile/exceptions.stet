@@ -23,10 +23,6 @@ fn add_exceptions(edit matcher: Matcher, counter: Counter, next: Node) -> Node {
   for at in 0..trie.prefixes.size {
     invariant matcher.nodes.size == trie.first + at
       and (old matcher.nodes).is_prefix_of(matcher.nodes)
-    invariant every done in 0..at {
-      is_prefix_node(matcher.nodes[trie.first + done], trie, done, next)
-    }
-
     invariant if counter.end() <= trie.first {
       every id in trie.first..matcher.nodes.size {
         only_leads_to(matcher.nodes[id], next, counter.zero, trie.first + trie.prefixes.size)

@@ -63,10 +63,6 @@ fn add_slots(edit matcher: Matcher, counter: Counter, next: Node) {
     invariant matcher.nodes.size == counter.zero + slot
       and (old matcher.nodes).is_prefix_of(matcher.nodes)
     invariant every done in 0..slot {
-      is_slot_node(matcher.nodes[counter.zero + done], counter, done, next)
-    }
-
-    invariant every done in 0..slot {
       only_leads_to(matcher.nodes[counter.zero + done], next, counter.zero, counter.end())
     }
 

@@ -5,18 +5,6 @@ part of finder
 proof fn survey_serves_app(examples: [Example], template: Template, app: App, shapes: [Shape]) {
   require app.is_in(shapes), are_examples(examples, template.shape, shapes)
   claim serve(examples, template, app)
-
-  prove every pattern in app.patterns {
-    every example in examples {
-      every link: [u8] {
-        if fits_just(shapes, example.goals, link) {
-          matches(pattern, link) == every goal in pattern.goals { example.goals.has(goal) }
-        }
-      }
-    }
-  } by {
-    goals_say_what_matches(pattern, shapes)
-  }
 }
 
 proof fn contest_describes_links(contest: Contest, template: Template, app: App) {

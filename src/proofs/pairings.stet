@@ -80,24 +80,20 @@ spec fn can_pair(template: Template, app: App, winner: Size?, intended: Size?) -
   if intended is some(later) { first < later and is_right_at(template, app, later) } else { true }
 }
 
-// `rivals` has the goals of just the rivals among the first `count` patterns.
+// `rivals` has the goals of just the patterns that are rivals.
 spec fn are_rivals(
   rivals: [List<Goal>],
   template: Template,
   app: App,
   winner: Size?,
   intended: Size?,
-  count: Size,
 ) -> Bool {
-  count <= app.patterns.size
-    and (every index in 0..count {
-      not is_rival(template, app.patterns[index], index, winner, intended)
-        or rivals.has(app.patterns[index].goals)
-    })
+  (every index, pattern in app.patterns {
+    not is_rival(template, pattern, index, winner, intended) or rivals.has(pattern.goals)
+  })
     and every goals in rivals {
-      any index in 0..count {
-        is_rival(template, app.patterns[index], index, winner, intended)
-          and app.patterns[index].goals == goals
+      any index, pattern in app.patterns {
+        is_rival(template, pattern, index, winner, intended) and pattern.goals == goals
       }
     }
 }

@@ -199,18 +199,6 @@ spec fn is_graft(before: Matcher, after: Matcher, fork: NodeId, branch: Node) ->
     }
 }
 
-proof fn joined_edges_are_graft(before: Matcher, after: Matcher, fork: NodeId, branch: Node) {
-  require after.starts == before.starts,
-    after.nodes.size == before.nodes.size,
-    fork < before.nodes.size,
-    branch.goal is none
-  require every id, node in before.nodes { id == fork or after.nodes[id] == node }
-  require after.nodes[fork].edges == before.nodes[fork].edges + branch.edges
-  require after.nodes[fork].goal == before.nodes[fork].goal,
-    after.nodes[fork].is_shared == before.nodes[fork].is_shared
-  claim is_graft(before, after, fork, branch)
-}
-
 proof fn private_graft_keeps_form(before: Matcher, after: Matcher, fork: NodeId, branch: Node) {
   require is_well_formed(before),
     is_graft(before, after, fork, branch),
