@@ -1,5 +1,6 @@
-// Finds a template's outcomes on an app. There are four ways to, which give the same answer, so the
-// order and the limits in this file only affect speed. Each is tried if those before it give up.
+// Finds a template's outcomes on an app. There are four ways, which all give the same answer, so
+// the order and the limits in this file only affect speed. Each is tried if those before it give
+// up.
 //
 // The first two survey the template, once for all the apps, and are in `Finder.survey`.
 // 1. `only_example` doesn't search. It's enough in the usual case, where each pattern that may
@@ -76,6 +77,7 @@ pub fn Finder.outcomes_on_each(
   })
 }
 
+// They're all of the outcomes, and they have a failure just when some link can fail.
 pub spec fn is_answer(template: Template, app: App, found: [Outcome]) -> Bool {
   are_outcomes_of(template, app, found)
     and found.size > 0
@@ -89,13 +91,8 @@ fn Finder.survey(edit self, template: Shape, app_count: Size) -> Frozen<Survey> 
   if @surveys.get(template) is some(known) { return known }
   catalog = @release.catalog
   candidates = catalog.candidates(template)
-  examples: List<Example>? = if only_example(template, candidates, catalog, max_cover_work)
-      is some(example) {
-    [example]
-  } else {
-    search_for_examples(template, candidates, catalog, app_count, survey_limits)
-  }
-
+  examples = only_example(template, candidates, catalog, max_cover_work)
+    else search_for_examples(template, candidates, catalog, app_count, survey_limits)
   survey = Frozen.of(Survey { candidates, examples })
   @surveys[template] = survey
   survey

@@ -48,16 +48,16 @@ pub data Limits {
   memory: Int,
 }
 
-// Returns an example that stands for every link, if it's plain that they all fit every candidate.
+// Returns one example to stand for every link, if it's plain that they all fit every candidate.
 // It spends up to `max_work` on each of those.
 pub fn only_example(
   template: [Piece],
   candidates: Set<Goal>,
   catalog: Catalog,
   max_work: Int,
-) -> Example? {
+) -> List<Example>? {
   proved require are_candidates(candidates, template, catalog.shapes)
-  claim if result is some(example) { are_examples([example], template, catalog.shapes) }
+  claim if result is some(examples) { are_examples(examples, template, catalog.shapes) }
 
   goals = candidates.keys()
   for done, goal in goals {
@@ -74,7 +74,7 @@ pub fn only_example(
     not fits(template, link) or fits_just(catalog.shapes, goals, link)
   }
 
-  Example { link: try plainest_link(template), goals }
+  [Example { link: try plainest_link(template), goals }]
 }
 
 // Returns none if it goes past a limit. `app_count` is how many apps may need the result.
