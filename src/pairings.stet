@@ -38,7 +38,13 @@ pub fn outcomes<E>(
 
     if not pattern.is_met(goal => reached.has(goal)) { continue }
     captured = overlap.narrowed(contest.patterns, pattern.goals)
+    spec before = found
     found.append(outcomes_won_by(winner, captured, may_miss, template, app, contest, spend))
+
+    // Adding outcomes loses none of the earlier winners'. This makes the proof much quicker.
+    prove every outcome in before { found.has(outcome) }
+    prove every earlier in 0..winner { has_winner(template, app, found, earlier) }
+    prove has_winner(template, app, found, winner)
   }
 
   proof every_pairing_is_complete(template, app, found)
