@@ -49,20 +49,17 @@ pub fn report(release: Release, details: Details) -> Report {
 fn verdict_lines(link: Link, verdict: Verdict, shows_all: Bool, edit finder: Finder) -> List<Text> {
   proved require verdict.is_of(link, finder.release.apps)
 
+  if not shows_all and verdict.exposed_users == 0 { return [] }
   apps = finder.release.apps
-  var lines = List<Text>()
-  if shows_all or verdict.exposed_users > 0 {
-    template = link.template
-    lines.push(
-      "  line {template.line}: {template.address} should open {template.screens.join(" or ")}"
-    )
-  }
-
+  template = link.template
+  var lines: List<Text> = [
+    "  line {template.line}: {template.address} should open {template.screens.join(" or ")}",
+  ]
   for index, app_verdict in verdict.apps {
     shown = app_verdict.outcomes.filter(outcome => shows_all or outcome.is_failure())
     if shown.is_empty() { continue }
     lines.push("  {versions_text(apps[index], app_verdict.recipients)}")
-    lines.append(example_lines(shown, link.template, index, edit finder))
+    lines.append(example_lines(shown, template, index, edit finder))
   }
 
   for index, app_verdict in verdict.apps {
