@@ -15,13 +15,9 @@ None.
 9. The headlines, the last line and the exit code don't depend on `--all`, `--plan`, valid fallbacks or valid samples. Nor do a plan's `send` lines and counts depend on samples.
 
 ## Other rules that a user would notice
-- The right screen goes by its name, and not by the values that the app reads from the link.
-- A sending condition asks only for a platform and versions, and every version follows the one set of matching rules in README.md.
-- A link that no version in use is sent is reported as `unsent`, and doesn't fail the release.
-- If a link repeats a query parameter, any one of its values can satisfy a pattern.
 - `text` holds every escape, even one like `%aa` that isn't UTF-8, and it holds `.` and `..`. Narrowing it could miss a failure.
 - A report lists `app` blocks and their versions in the file's order.
-- The report doesn't mark a blank that leaves out its sample. A blank with no sample can get a different value when others show theirs.
+- Blanks take their samples from left to right, and the report doesn't mark one that leaves its sample out. A blank with no sample can get a different value when others show theirs.
 - A sample goes by its type's name, so another type with the same definition doesn't get it.
 - A plan has a line for each run of each of my `send` lines, even if two come out the same.
 - A fallback may repeat an earlier address, with the same screens or others.

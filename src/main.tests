@@ -3,28 +3,11 @@ import server/scenarios { CommandResult, run_command, start_command }
 
 const chirp: Str = embed "../examples/chirp.links"
 const chirp_report: Str = embed "../examples/chirp.report"
+const reply: Str = embed "../examples/reply.links"
+const story: Str = embed "../examples/story.links"
+const readme: Str = embed "../README.md"
 
 const one_app = "app ios\nversion 1 has 1 user\npattern /a opens A\n"
-
-const story = """
-  link story https://c.example/story/\{id:int}
-    opens Story
-    fallback https://c.example/s/\{id:int}
-    fallback https://c.example/ opens Home or Feed
-
-  app ios
-    version 3.0 has 40 users
-
-  app ios
-    version 4.2 has 500 users
-    pattern https://c.example/s/\{id:int} opens Story
-    pattern https://c.example/ opens Home
-
-  app ios
-    version 5.0 has 9,000 users
-    pattern https://c.example/story/\{id:int} opens Story
-    pattern https://c.example/s/\{id:int} opens Story
-  """
 
 fn with_tool(scene: fn()) {
   scenarios.run(main, autostart: false, files: [("chirp", chirp), ("bad", "\nlnk a /a")], scene)
@@ -52,6 +35,21 @@ fn expect_refusal(input: Str, line: Int, message: Str) {
 test "a release with failures exits with 1" with scenarios {
   with_tool(() => {
     expect run_command("chirp") == CommandResult { exit_code: 1, stdout: chirp_report }
+  })
+}
+
+fn as_code_block(text: Str) -> Text {
+  "\n\n"
+    + text.lines().map(line => if line.is_empty() { "\n" } else { "    {line}\n" }).join("")
+    + "\n"
+}
+
+test "README.md shows each of its example files whole, and what it really prints" with scenarios {
+  (file, arguments) = each((reply, "-"), (story, "- --plan"))
+  with_tool(() => {
+    run = run_command(arguments, input: file)
+    expect run.exit_code == 1
+    expect readme.contains(as_code_block(file)) and readme.contains(as_code_block(run.stdout))
   })
 }
 
